@@ -1,0 +1,26 @@
+import keys
+import server/scenarios { anonymous }
+import ./scenes { admin, with_server, with_token }
+
+with scenarios, Keys, keys.KeyChecks = scenes.fake_keys()
+
+test "only staff add accounts" {
+  with_server(() => {
+    body = `{"name":"bo","role":"staff"}`
+    added = admin().post("/accounts", `{"name":"ann","role":"merchandiser"}`)
+    expect with_token("ann", added.text_at("token")).post("/accounts", body).status() == 403
+    expect anonymous().post("/accounts", body).status() == 401
+    expect admin().post("/accounts", body).status() == 201
+    expect admin().post("/accounts", body).text_at("code") == "name_taken"
+  })
+}
+
+test "an account names a supplier just if it's a supplier's" {
+  with_server(() => {
+    expect admin().post("/accounts", `{"name":"a","role":"supplier"}`).status() == 400
+    expect admin().post("/accounts", `{"name":"a","role":"staff","supplier":"acme"}`).status()
+      == 400
+    added = admin().post("/accounts", `{"name":"a","role":"supplier","supplier":"acme"}`)
+    expect added.status() == 201 and added.text_at("supplier") == "acme"
+  })
+}

@@ -1,0 +1,25 @@
+// The tables. Every statement in the program is checked against them.
+import server/db
+
+pub type Migrations {}
+
+// At startup the server runs any of these that it hasn't run before. To change a table, add a step
+// at the end, and never edit one that has run.
+pub Migrations is db.Schema {
+  steps = [
+    // Another app has another id, so neither starts on the other's database.
+    db.app_id("dd9a7e64241d3c7d"),
+    db.step(
+      "create_account",
+      """
+        create table account (
+          id bigserial primary key,
+          name text not null unique,
+          role text not null,
+          supplier text,
+          token_hash bytea not null unique,
+          constraint supplier_is_named check ((role = 'supplier') = (supplier is not null)))
+        """,
+    ),
+  ]
+}
