@@ -24,3 +24,18 @@ test "an account names a supplier just if it's a supplier's" {
     expect added.status() == 201 and added.text_at("supplier") == "acme"
   })
 }
+
+test "a token stops working once it's replaced, or its account is removed" {
+  with_server(() => {
+    added = admin().post("/accounts", `{"name":"ann","role":"staff"}`)
+    (path, first) = ("/accounts/{added.int_at("id")}", with_token("ann", added.text_at("token")))
+    expect first.get("/accounts").json_at("items") == `[{"id":1,"name":"ann","role":"staff"}]`
+
+    second = with_token("ann", admin().post("{path}/token", "").text_at("token"))
+    expect first.get("/accounts").status() == 401 and second.get("/accounts").status() == 200
+
+    expect admin().delete(path).status() == 204
+    expect second.get("/accounts").status() == 401
+    expect admin().delete(path).status() == 404
+  })
+}
