@@ -40,3 +40,13 @@ pub type Accounts {}
 Accounts is tables.Shared { name = "account" }
 
 pub fn accounts(_: Staff<Text>) -> sql.Writable<Accounts, sql.Everyone> { Accounts.rows() }
+
+pub type Charts {}
+Charts is tables.Shared { name = "chart" }
+
+pub fn charts(_: Staff<Text>) -> sql.Writable<Charts, sql.Everyone> { Charts.rows() }
+
+pub type ChartSizes {}
+ChartSizes is tables.Shared { name = "chart_size" }
+
+pub fn chart_sizes(_: Staff<Text>) -> sql.Writable<ChartSizes, sql.Everyone> { ChartSizes.rows() }

@@ -1,8 +1,8 @@
-import keys
+import keys { KeyChecks }
 import server/scenarios { anonymous }
 import ./scenes { admin, with_server, with_token }
 
-with scenarios, Keys, keys.KeyChecks = scenes.fake_keys()
+with scenarios, Keys, KeyChecks = scenes.fake_keys()
 
 test "only staff add accounts" {
   with_server(() => {

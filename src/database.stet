@@ -21,5 +21,18 @@ pub Migrations is db.Schema {
           constraint supplier_is_named check ((role = 'supplier') = (supplier is not null)))
         """,
     ),
+    db.step(
+      "create_chart",
+      """
+        create table chart (id text primary key);
+        create table chart_size (
+          chart_id text not null references chart,
+          position int not null,
+          name text not null,
+          also text[] not null,
+          primary key (chart_id, name),
+          unique (chart_id, position))
+        """,
+    ),
   ]
 }

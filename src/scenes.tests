@@ -21,3 +21,9 @@ pub fn with_token(name: Str, token: Str) -> TestClient {
 }
 
 pub fn admin() -> TestClient { with_token("admin", admin_token) }
+
+// EU 40 to EU 45, which are also US 7 to US 12.
+pub fn standard_chart() -> Text {
+  sizes = List.filled_by(6, i => "\{\"name\":\"EU {40 + i}\",\"also\":[\"US {7 + i}\"]}")
+  "\{\"sizes\":[{sizes.join(",")}]}"
+}

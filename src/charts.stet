@@ -1,0 +1,58 @@
+// Size conversion charts. A chart says which labels mean the same size, and which sizes are
+// neighbors.
+import error
+import json { Json }
+import sql { Row }
+import server/db { Tx }
+import server/http { Staff }
+import server/verbs { Verbs }
+import ./access
+import ./names { Code, Name }
+
+// A size is stored and reported by its `name`, such as "EU 42". Staff can also load it by any of
+// the labels in `also`, such as "US 8.5".
+pub data ChartSize is Json, Row { name: Name, also: List<Name> = [] }
+
+// The sizes are listed from the smallest up.
+pub data Chart is Json { sizes: List<ChartSize> }
+
+// Returns the name of the size that has this label.
+pub fn Chart.convert(self, label: Str) -> Name? {
+  @sizes.first_where(size => size.name == label or size.also.any(other => other == label))?.name
+}
+
+fn Chart.repeats_a_label(self) -> Bool {
+  labels = @sizes.flat_map(size => [size.name] + size.also)
+  Set.of(labels).size < labels.size
+}
+
+pub fn add_routes(edit router: http.Router<Text>) {
+  router.change("PUT /charts/:id", put_chart)
+  router.query("GET /charts/:id", show_chart)
+}
+
+fn put_chart(staff: Staff<Text>, edit tx: Tx, id: Code, chart: Chart) -> Chart {
+  error.check(not chart.sizes.is_empty(), "a chart needs at least one size")
+  error.check(not chart.repeats_a_label(), "a label can only be on a chart once")
+
+  sizes = access.chart_sizes(staff)
+  tx.execute("insert into {access.charts(staff)} (id) values ({id}) on conflict do nothing")
+  tx.execute("delete from {sizes} where chart_id = {id}")
+  for position, size in chart.sizes {
+    tx.execute("""
+      insert into {sizes} (chart_id, position, name, also)
+      values ({id}, {position}, {size.name}, {size.also}::text[])
+      """)
+  }
+
+  chart
+}
+
+fn show_chart(staff: Staff<Text>, edit tx: Tx, id: Code) -> Chart {
+  error.found(find(edit tx, access.chart_sizes(staff).read_only(), id))
+}
+
+pub fn find(edit tx: Tx, rows: sql.Rows<access.ChartSizes>, id: Str) -> Chart? {
+  sizes = tx.all<ChartSize>("select * from {rows} where chart_id = {id} order by position")
+  if sizes.is_empty() { none } else { Chart { sizes } }
+}
