@@ -1,12 +1,15 @@
 // Who is calling, and which rows they may reach. A statement takes each table from one of these
 // functions, so a handler can't forget the rule.
 
+import error
 import json { Json }
 import keys
 import sql { Row }
 import server/auth
-import server/http { Staff }
+import server/db { Tx }
+import server/http { SignedIn, Staff }
 import server/tables
+import server/verbs
 
 // ## Callers
 
@@ -34,6 +37,28 @@ pub fn sign_in(request: http.SignInRequest, admin_token: keys.Key) -> auth.SignI
   })
 }
 
+// Someone who may read reports, which is anyone with a token.
+pub check Reader { reach: Reach }
+
+type Reach = every_model | models_of(supplier: Text)
+
+pub Reader is verbs.Caller<Text> {
+  checks = ["reader"]
+  may_write = false
+
+  fn admit(take by: SignedIn<Text>, _given: (), edit tx: Tx) -> Reader {
+    if by.role >= Int(Role.merchandiser) { return Reader { reach: :every_model } }
+
+    // The account may have been removed since its token was checked.
+    supplier = tx.one<Text>("""
+      select supplier from {Accounts.rows()} where id::text = {by.id} and supplier is not null
+      """)
+      else fail error.new(401)
+
+    Reader { reach: :models_of(supplier) }
+  }
+}
+
 // ## Tables
 
 pub type Accounts {}
@@ -50,3 +75,16 @@ pub type ChartSizes {}
 ChartSizes is tables.Shared { name = "chart_size" }
 
 pub fn chart_sizes(_: Staff<Text>) -> sql.Writable<ChartSizes, sql.Everyone> { ChartSizes.rows() }
+
+pub type Models {}
+Models is tables.Shared { name = "model" }
+
+pub fn models(_: Staff<Text>) -> sql.Writable<Models, sql.Everyone> { Models.rows() }
+
+// Everything else that a reader sees is reached through these.
+pub fn Reader.models(self) -> sql.Rows<Models> {
+  match @reach {
+    :every_model => Models.rows().read_only()
+    :models_of(supplier) => Models.rows().where("supplier = {supplier}").read_only()
+  }
+}

@@ -34,5 +34,17 @@ pub Migrations is db.Schema {
           unique (chart_id, position))
         """,
     ),
+    db.step(
+      "create_model",
+      """
+        create table model (
+          id text primary key,
+          name text not null,
+          supplier text not null,
+          chart_id text not null references chart,
+          unique (id, chart_id));
+        create index model_by_supplier on model (supplier, id)
+        """,
+    ),
   ]
 }

@@ -12,6 +12,7 @@ import ./access { Role }
 import ./accounts
 import ./charts
 import ./database
+import ./models
 
 fn add_routes(edit router: http.Router<Text>) {
   // What staff load has the store's own ids, which already make it safe to send again.
@@ -19,6 +20,7 @@ fn add_routes(edit router: http.Router<Text>) {
 
   accounts.add_routes(edit router)
   charts.add_routes(edit router)
+  models.add_routes(edit router)
   router.health("/healthz", () => true)
 }
 

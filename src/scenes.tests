@@ -1,8 +1,9 @@
 // Helpers for the tests that run the real server beside an empty database, on a simulated network
 // and clock. The clock starts on 2027-03-01, just after 09:00 UTC.
+import json
 import keys { FakeKeys }
 import server/db { Schema }
-import server/scenarios { TestClient, as_user }
+import server/scenarios { Reply, TestClient, as_user }
 import server/test_db
 import ./database
 import ./main
@@ -26,4 +27,24 @@ pub fn admin() -> TestClient { with_token("admin", admin_token) }
 pub fn standard_chart() -> Text {
   sizes = List.filled_by(6, i => "\{\"name\":\"EU {40 + i}\",\"also\":[\"US {7 + i}\"]}")
   "\{\"sizes\":[{sizes.join(",")}]}"
+}
+
+pub fn add_account(name: Str, role: Str) -> TestClient {
+  var body = json.object().put("name", name).put("role", role)
+  if role == "supplier" { body = body.put("supplier", name) }
+  with_token(name, admin().post("/accounts", body.finish()).text_at("token"))
+}
+
+pub fn put_model(id: Str, supplier: Str, chart: Str = "men") -> Reply {
+  body = json.object().put("name", "The {id}").put("supplier", supplier).put("chart", chart)
+  admin().put("/models/{id}", body.finish())
+}
+
+// Runs the scene in a store that has acme's boot and zenith's clog, both on the standard chart.
+pub fn with_catalog(scene: fn()) {
+  with_server(() => {
+    expect admin().put("/charts/men", standard_chart()).status() == 200
+    expect put_model("boot", "acme").status() == 200 and put_model("clog", "zenith").status() == 200
+    scene()
+  })
 }
