@@ -88,3 +88,13 @@ pub fn Reader.models(self) -> sql.Rows<Models> {
     :models_of(supplier) => Models.rows().where("supplier = {supplier}").read_only()
   }
 }
+
+pub type Orders {}
+Orders is tables.Shared { name = "shop_order" }
+
+pub fn orders(_: Staff<Text>) -> sql.Writable<Orders, sql.Everyone> { Orders.rows() }
+
+pub type Pairs {}
+Pairs is tables.Shared { name = "pair" }
+
+pub fn pairs(_: Staff<Text>) -> sql.Writable<Pairs, sql.Everyone> { Pairs.rows() }

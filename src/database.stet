@@ -46,5 +46,28 @@ pub Migrations is db.Schema {
         create index model_by_supplier on model (supplier, id)
         """,
     ),
+    db.step(
+      "create_order",
+      """
+        create table shop_order (
+          id text primary key,
+          shopper text not null,
+          sold_on date not null,
+          return_days int not null);
+        create table pair (
+          order_id text not null references shop_order on delete cascade,
+          number int not null,
+          model_id text not null,
+          chart_id text not null,
+          size text not null,
+          sent_on date not null,
+          return_by date not null,
+          primary key (order_id, number),
+          foreign key (model_id, chart_id) references model (id, chart_id) on update cascade,
+          constraint size_is_on_chart foreign key (chart_id, size) references chart_size
+            deferrable initially deferred);
+        create index pair_by_model on pair (model_id)
+        """,
+    ),
   ]
 }

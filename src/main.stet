@@ -13,6 +13,7 @@ import ./accounts
 import ./charts
 import ./database
 import ./models
+import ./sales
 
 fn add_routes(edit router: http.Router<Text>) {
   // What staff load has the store's own ids, which already make it safe to send again.
@@ -21,6 +22,7 @@ fn add_routes(edit router: http.Router<Text>) {
   accounts.add_routes(edit router)
   charts.add_routes(edit router)
   models.add_routes(edit router)
+  sales.add_routes(edit router)
   router.health("/healthz", () => true)
 }
 

@@ -8,7 +8,7 @@ import server/owned
 import server/row
 import server/verbs { Verbs }
 import ./access { Reader }
-import ./charts
+import ./charts { Chart }
 import ./names { Code, Name }
 
 pub data Model is Json { id: Text, name: Text, supplier: Text, chart: Text }
@@ -45,4 +45,37 @@ pub fn list_models(reader: Reader, edit tx: Tx, paging: Paging) -> Page<Model> {
 // Another supplier's model gets 404, as if it didn't exist.
 pub fn show_model(reader: Reader, edit tx: Tx, id: Code) -> Model {
   error.found(tx.find<Model>(reader.models(), id))
+}
+
+// ## Converting the sizes in a batch
+
+// Returns the id of each known model's chart.
+pub fn chart_ids(edit tx: Tx, staff: Staff<Text>, model_ids: [Text]) -> Map<Text, Text> {
+  ids = Set.of(model_ids).keys()
+  found = tx.all<Model>("select * from {access.models(staff)} where id = any({ids})")
+  Map.of(found, model => (model.id, model.chart))
+}
+
+// Some models, with their charts.
+pub type Catalog { chart_ids: Map<Text, Text>, charts: Map<Text, Chart> }
+
+pub fn catalog(edit tx: Tx, staff: Staff<Text>, model_ids: [Text]) -> Catalog {
+  var found = Catalog { chart_ids: chart_ids(edit tx, staff, model_ids), charts: Map() }
+  for id in Set.of(found.chart_ids.values()) {
+    found.charts[id] = charts.find(edit tx, access.chart_sizes(staff).read_only(), id)
+      else panic("a model's chart has sizes")
+  }
+
+  found
+}
+
+// Returns the name of the model's size that has this label. `field` is where the label came from.
+pub fn Catalog.convert(self, model: Str, label: Str, field: Str = "size") -> Text {
+  chart_id = @chart_ids.get(model) else fail error.with_field(
+    error.new(422, "isn't a known model", code: "unknown_model"),
+    "model",
+  )
+  chart = @charts.get(chart_id) else panic("a catalog has each of its models' charts")
+  chart.convert(label)
+    else fail error.with_field(error.new(422, "isn't on the chart", code: "unknown_size"), field)
 }

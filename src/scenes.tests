@@ -1,6 +1,6 @@
 // Helpers for the tests that run the real server beside an empty database, on a simulated network
 // and clock. The clock starts on 2027-03-01, just after 09:00 UTC.
-import json
+import json { Json }
 import keys { FakeKeys }
 import server/db { Schema }
 import server/scenarios { Reply, TestClient, as_user }
@@ -47,4 +47,30 @@ pub fn with_catalog(scene: fn()) {
     expect put_model("boot", "acme").status() == 200 and put_model("clog", "zenith").status() == 200
     scene()
   })
+}
+
+pub data Line is Json { model: Text = "boot", size: Text, quantity: Int = 1 }
+
+pub data Sale is Json {
+  id: Text,
+  shopper: Text = "ann",
+  sold_on: Text = "2027-01-10",
+  return_days: Int? = none,
+  lines: List<Line>,
+}
+
+// An order for one boot in each of these EU sizes.
+pub fn boots(id: Str, sizes: [Int]) -> Sale {
+  Sale { id, lines: sizes.map(size => Line { size: "EU {size}" }) }
+}
+
+pub fn post_orders(sales: [Sale]) -> Reply {
+  admin().post("/orders", "\{\"orders\":{json.encode(sales)}}")
+}
+
+pub fn sell(sales: [Sale]) { expect post_orders(sales).int_at("added") == sales.size }
+
+// Returns the parts of a refusal that a client acts on, as in "422 unknown_size returns[0].size".
+pub fn refusal(reply: Reply) -> Text {
+  "{reply.status()} {reply.text_at("code")} {reply.text_at("field")}"
 }

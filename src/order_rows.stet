@@ -1,0 +1,82 @@
+// Reads and writes whole orders, as a row for the order and one for each of its pairs.
+import sql { Row }
+import time { Date }
+import server/db { Tx }
+import server/http { Staff }
+import ./access
+import ./models
+import ./order { Order, Pair, ReturnDays }
+
+data OrderRow is Row { id: Text, shopper: Text, sold_on: Date, return_days: ReturnDays }
+
+data PairRow is Row {
+  order_id: Text,
+  number: Int,
+  model_id: Text,
+  chart_id: Text,
+  size: Text,
+  sent_on: Date,
+  return_by: Date,
+}
+
+fn PairRow.pair(self) -> Pair {
+  Pair { model: @model_id, size: @size, sent_on: @sent_on, return_by: @return_by }
+}
+
+fn pair_row(order_id: Str, number: Int, chart_id: Str, pair: Pair) -> PairRow {
+  PairRow {
+    order_id,
+    number,
+    model_id: pair.model,
+    chart_id,
+    size: pair.size,
+    sent_on: pair.sent_on,
+    return_by: pair.return_by,
+  }
+}
+
+// Returns those of the orders that exist, by id.
+pub fn load(edit tx: Tx, staff: Staff<Text>, ids: [Text]) -> Map<Text, Order> {
+  var orders = Map<Text, Order>()
+  for row in tx.all<OrderRow>("select * from {access.orders(staff)} where id = any({ids})") {
+    OrderRow { id, shopper, sold_on, return_days } = row
+    orders[id] = Order { id, shopper, sold_on, return_days }
+  }
+
+  pairs = tx.all<PairRow>(
+    "select * from {access.pairs(staff)} where order_id = any({ids}) order by order_id, number"
+  )
+  for row in pairs {
+    edit owner = orders.get(row.order_id) else panic("a foreign key ties a pair to its order")
+    owner.pairs.push(row.pair())
+  }
+
+  orders
+}
+
+pub fn add(edit tx: Tx, staff: Staff<Text>, orders: [Order]) {
+  rows = orders.map(new => OrderRow {
+    id: new.id,
+    shopper: new.shopper,
+    sold_on: new.sold_on,
+    return_days: new.return_days,
+  })
+
+  _ = tx.insert_all(access.orders(staff), rows)
+  add_pairs(edit tx, staff, orders)
+}
+
+fn add_pairs(edit tx: Tx, staff: Staff<Text>, orders: [Order]) {
+  model_ids = orders.flat_map(each => each.pairs.map(pair => pair.model))
+  chart_ids = models.chart_ids(edit tx, staff, model_ids)
+
+  var rows = List<PairRow>()
+  for each in orders {
+    for number, pair in each.pairs {
+      chart_id = chart_ids.get(pair.model) else panic("only a known model is sold")
+      rows.push(pair_row(each.id, number, chart_id, pair))
+    }
+  }
+
+  _ = tx.insert_all(access.pairs(staff), rows)
+}

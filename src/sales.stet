@@ -1,0 +1,73 @@
+// The routes by which staff load orders and look them up.
+import error
+import json { Json }
+import time { Date }
+import server/db { Tx }
+import server/http { Staff }
+import server/verbs { Verbs }
+import ./batches { Loaded, RecordDate }
+import ./models { Catalog }
+import ./names { Code, Name }
+import ./order { Order, ReturnDays }
+import ./order_rows
+
+pub fn add_routes(edit router: http.Router<Text>) {
+  router.with(batches.options, group => group.change("POST /orders", load_orders))
+  router.query("GET /orders/:id", show_order)
+}
+
+const max_pairs_in_order = 100
+
+type Quantity = Int where 1 <= it <= max_pairs_in_order
+data Line is Json { model: Code, size: Name, quantity: Quantity = 1 }
+
+type Lines = List<Line>
+  where 1 <= it.sum(line => Int(line.quantity)) <= max_pairs_in_order,
+    "must come to between 1 and 100 pairs"
+
+data NewOrder is Json {
+  id: Code,
+  shopper: Name,
+  sold_on: RecordDate,
+  return_days: ReturnDays = 30,
+  lines: Lines,
+}
+
+type NewOrders = List<NewOrder> where it.size <= batches.max_records
+data Batch is Json { orders: NewOrders }
+
+fn load_orders(staff: Staff<Text>, edit tx: Tx, batch: Batch) -> Loaded {
+  today = time.date(Clock.now())
+  model_ids: List<Text> = batch.orders.flat_map(new => new.lines.map(line => line.model))
+  catalog = models.catalog(edit tx, staff, model_ids)
+  stored = order_rows.load(edit tx, staff, batch.orders.map(new => new.id))
+
+  var added = Map<Text, Order>()
+  for index, new in batch.orders {
+    sale = new.to_order(catalog, today) catch e { fail batches.inside("orders", index, e) }
+    if (stored.get(sale.id) else added.get(sale.id)) is some(earlier) {
+      if not earlier.is_same_sale(sale) { fail batches.inside("orders", index, batches.id_taken()) }
+    } else {
+      added[sale.id] = sale
+    }
+  }
+
+  order_rows.add(edit tx, staff, added.values())
+  Loaded { added: added.size, unchanged: batch.orders.size - added.size }
+}
+
+fn NewOrder.to_order(self, catalog: Catalog, today: Date) -> Order {
+  batches.check_date("sold_on", @sold_on, today)
+
+  var sale = Order { id: @id, shopper: @shopper, sold_on: @sold_on, return_days: @return_days }
+  for index, line in @lines {
+    size = catalog.convert(line.model, line.size) catch e { fail batches.inside("lines", index, e) }
+    for _ in 0..line.quantity { sale.sell(line.model, size) }
+  }
+
+  sale
+}
+
+fn show_order(staff: Staff<Text>, edit tx: Tx, id: Code) -> Order {
+  error.found(order_rows.load(edit tx, staff, [id]).swap_remove(id))
+}

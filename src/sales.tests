@@ -1,0 +1,69 @@
+import keys { KeyChecks }
+import tasks
+import server/scenarios
+import ./scenes { Sale, admin, boots, post_orders, refusal, sell, with_catalog }
+
+with scenarios, Keys, KeyChecks = scenes.fake_keys()
+
+test "an order has a pair for each one sold, in the chart's sizes, with 30 days to return it" {
+  with_catalog(() => {
+    sell([Sale { id: "A", lines: [scenes.Line { size: "US 9", quantity: 2 }] }])
+    pair = `{"model":"boot","size":"EU 42","sent_on":"2027-01-10","return_by":"2027-02-09"}`
+    expect admin().get("/orders/A").json_at("pairs") == "[{pair},{pair}]"
+
+    sell([Sale { ..boots("B", [42]), return_days: 60 }])
+    expect admin().get("/orders/B").text_at("pairs.0.return_by") == "2027-03-11"
+    expect admin().get("/orders/C").status() == 404
+  })
+}
+
+test "an order that's sent again is skipped, unless its details differ" {
+  with_catalog(() => {
+    first = boots("A", [41, 42])
+    expect post_orders([first, first]).body == `{"added":1,"unchanged":1}`
+    expect post_orders([boots("A", [42, 41]), boots("B", [40])]).body == `{"added":1,"unchanged":1}`
+
+    for changed in [
+      boots("A", [41, 42, 42]),
+      Sale { ..first, shopper: "bo" },
+      Sale { ..first, sold_on: "2027-01-11" },
+      Sale { ..first, return_days: 31 },
+    ] {
+      expect refusal(post_orders([changed])) == "409 id_taken orders[0].id"
+    }
+
+    expect admin().get("/orders/A").int_at("pairs.size") == 2
+  })
+}
+
+test "one bad order refuses its whole batch, and is named" {
+  with_catalog(() => {
+    good = Sale { ..boots("A", [42]), sold_on: "2027-03-01" }
+    mule = Sale { id: "B", lines: [scenes.Line { model: "mule", size: "EU 42" }] }
+    expect refusal(post_orders([good, mule])) == "422 unknown_model orders[1].lines[0].model"
+    expect refusal(post_orders([good, boots("B", [42, 50])]))
+      == "422 unknown_size orders[1].lines[1].size"
+    expect refusal(post_orders([good, Sale { ..boots("B", [42]), sold_on: "2027-03-02" }]))
+      == "422 future_date orders[1].sold_on"
+
+    for bad in [
+      boots("B", []),
+      boots("B", List.filled(101, 42)),
+      boots("B/1", [42]),
+      Sale { ..boots("B", [42]), sold_on: "0000-01-01" },
+      Sale { ..boots("B", [42]), return_days: 0 },
+    ] {
+      expect post_orders([good, bad]).status() == 400
+    }
+
+    expect admin().get("/orders/A").status() == 404
+    sell([good])
+  })
+}
+
+test "when a batch is sent twice at once, its orders are added once" {
+  with_catalog(() => {
+    replies = tasks.map_index(2, _ => post_orders([boots("A", [42]), boots("B", [42])]))
+    expect replies.map(reply => reply.int_at("added")).sorted() == [0, 2]
+  })
+}
