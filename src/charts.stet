@@ -34,6 +34,7 @@ pub fn add_routes(edit router: http.Router<Text>) {
 fn put_chart(staff: Staff<Text>, edit tx: Tx, id: Code, chart: Chart) -> Chart {
   error.check(not chart.sizes.is_empty(), "a chart needs at least one size")
   error.check(not chart.repeats_a_label(), "a label can only be on a chart once")
+  check_keeps_sizes(edit tx, access.pairs(staff).where("chart_id = {id}").read_only(), chart)
 
   sizes = access.chart_sizes(staff)
   tx.execute("insert into {access.charts(staff)} (id) values ({id}) on conflict do nothing")
@@ -46,6 +47,15 @@ fn put_chart(staff: Staff<Text>, edit tx: Tx, id: Code, chart: Chart) -> Chart {
   }
 
   chart
+}
+
+// Refuses a chart that lacks the size of one of these pairs. A foreign key would too, but it
+// couldn't say why.
+pub fn check_keeps_sizes(edit tx: Tx, pairs: sql.Rows<access.Pairs>, chart: Chart) {
+  kept: List<Text> = chart.sizes.map(size => size.name)
+  if tx.one<Text>("select size from {pairs} where size <> all({kept}) limit 1") is not none {
+    fail error.conflict("a size that has been sold has to keep its name", code: "size_sold")
+  }
 }
 
 fn show_chart(staff: Staff<Text>, edit tx: Tx, id: Code) -> Chart {

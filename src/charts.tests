@@ -1,6 +1,7 @@
 import keys { KeyChecks }
+import tasks
 import server/scenarios
-import ./scenes { admin, standard_chart, with_server }
+import ./scenes { admin, boots, sell, standard_chart, with_catalog, with_server }
 
 with scenarios, Keys, KeyChecks = scenes.fake_keys()
 
@@ -35,5 +36,36 @@ test "a chart that's empty or ambiguous is refused" {
     }
 
     expect admin().get("/charts/men").status() == 404
+  })
+}
+
+const without_42: Str = `{"sizes":[{"name":"EU 41"},{"name":"US 9","also":["EU 42"]}]}`
+const with_42: Str = `{"sizes":[{"name":"EU 42","also":["UK 8"]}]}`
+
+test "a size that has been sold stays on its model's chart" {
+  with_catalog(() => {
+    sell([boots("A", [42])])
+    expect admin().put("/charts/men", without_42).text_at("code") == "size_sold"
+    expect admin().put("/charts/men", with_42).status() == 200
+
+    expect admin().put("/charts/new", without_42).status() == 200
+    expect scenes.put_model("boot", "acme", chart: "new").text_at("code") == "size_sold"
+    expect admin().put("/charts/new", with_42).status() == 200
+    expect scenes.put_model("boot", "acme", chart: "new").status() == 200
+
+    // The sale has moved to the new chart, along with its model.
+    expect admin().put("/charts/new", without_42).text_at("code") == "size_sold"
+    expect admin().put("/charts/men", without_42).status() == 200
+  })
+}
+
+test "when a size is sold and dropped at once, only one of those happens" {
+  with_catalog(() => {
+    statuses = tasks.map_index(2, i => {
+      if i == 0 { return scenes.post_orders([boots("A", [45])]).status() }
+      admin().put("/charts/men", with_42).status()
+    })
+
+    expect statuses == [200, 409] or statuses == [422, 200]
   })
 }

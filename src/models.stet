@@ -23,9 +23,12 @@ pub fn add_routes(edit router: http.Router<Text>) {
 data Details is Json { name: Name, supplier: Code, chart: Code }
 
 fn put_model(staff: Staff<Text>, edit tx: Tx, id: Code, details: Details) -> Model {
-  if charts.find(edit tx, access.chart_sizes(staff).read_only(), details.chart) is none {
-    fail error.with_field(error.new(422, "no chart has that id", code: "unknown_chart"), "chart")
-  }
+  chart = charts.find(edit tx, access.chart_sizes(staff).read_only(), details.chart)
+    else fail error.with_field(
+      error.new(422, "isn't a known chart", code: "unknown_chart"),
+      "chart",
+    )
+  charts.check_keeps_sizes(edit tx, access.pairs(staff).where("model_id = {id}").read_only(), chart)
 
   row.required(tx.execute_one<Model>("""
     insert into {access.models(staff)} (id, name, supplier, chart_id)
