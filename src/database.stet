@@ -69,5 +69,16 @@ pub Migrations is db.Schema {
         create index pair_by_model on pair (model_id)
         """,
     ),
+    db.step(
+      "add_returns",
+      """
+        alter table pair
+          add return_id text unique,
+          add reason text,
+          add returned_on date,
+          add constraint return_is_whole check (num_nulls(return_id, reason, returned_on) in (0, 3)),
+          add constraint returned_in_window check (returned_on between sent_on and return_by)
+        """,
+    ),
   ]
 }

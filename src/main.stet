@@ -13,6 +13,7 @@ import ./accounts
 import ./charts
 import ./database
 import ./models
+import ./returns
 import ./sales
 
 fn add_routes(edit router: http.Router<Text>) {
@@ -23,6 +24,7 @@ fn add_routes(edit router: http.Router<Text>) {
   charts.add_routes(edit router)
   models.add_routes(edit router)
   sales.add_routes(edit router)
+  returns.add_routes(edit router)
   router.health("/healthz", () => true)
 }
 

@@ -1,14 +1,23 @@
 // An order and the pairs that went out for it. Nothing here reads the database or the clock.
 import json { Json }
+import sql { Row }
 import time { Date }
 
 pub type ReturnDays = Int where 1 <= it <= 3650
+
+pub type Reason = too_small | too_large | changed_mind | damaged | wrong_item | other
+pub Reason is Json
+pub Reason is Row
+
+// A return is always of one pair.
+pub data Return is Json { id: Text, reason: Reason, returned_on: Date }
 
 pub data Pair is Json {
   model: Text,
   size: Text,  // its name on the model's chart
   sent_on: Date,
   return_by: Date,  // the last day of its return window
+  returned: Return? = none,
 }
 
 pub data Order is Json {
@@ -37,4 +46,35 @@ pub fn Order.is_same_sale(self, other: Order) -> Bool {
 
 fn Order.pairs_ordered(self) -> List<(Text, Text)> {
   @pairs.map(pair => (pair.model, pair.size)).sorted()
+}
+
+// ## Returns
+
+pub table Refusal  | message: Literal {
+  not_in_order     | "no pair of that model and size went out for the order"
+  already_returned | "every pair of that model and size has already come back"
+  outside_window   | "that day isn't inside the pair's return window"
+}
+
+fn Pair.is_of(self, model: Str, size: Str) -> Bool { @model == model and @size == size }
+
+fn Pair.can_come_back(self, model: Str, size: Str, day: Date) -> Bool {
+  @is_of(model, size) and @returned is none and @sent_on <= day <= @return_by
+}
+
+// Records that a pair of this model and size came back.
+pub fn Order.take_back(edit self, model: Str, size: Str, slip: Return) {
+  at = @pairs.find_where(pair => pair.can_come_back(model, size, slip.returned_on))
+    else fail @refusal(model, size)
+  @pairs[at].returned = slip
+}
+
+// Says why no pair of this model and size could come back.
+fn Order.refusal(self, model: Str, size: Str) -> Refusal {
+  if not @pairs.any(pair => pair.is_of(model, size)) { return :not_in_order }
+  if @pairs.any(pair => pair.is_of(model, size) and pair.returned is none) {
+    return :outside_window
+  }
+
+  :already_returned
 }

@@ -5,7 +5,7 @@ import server/db { Tx }
 import server/http { Staff }
 import ./access
 import ./models
-import ./order { Order, Pair, ReturnDays }
+import ./order { Order, Pair, Reason, Return, ReturnDays }
 
 data OrderRow is Row { id: Text, shopper: Text, sold_on: Date, return_days: ReturnDays }
 
@@ -17,10 +17,23 @@ data PairRow is Row {
   size: Text,
   sent_on: Date,
   return_by: Date,
+  return_id: Text?,
+  reason: Reason?,
+  returned_on: Date?,
 }
 
 fn PairRow.pair(self) -> Pair {
-  Pair { model: @model_id, size: @size, sent_on: @sent_on, return_by: @return_by }
+  Pair {
+    model: @model_id,
+    size: @size,
+    sent_on: @sent_on,
+    return_by: @return_by,
+    returned: @returned(),
+  }
+}
+
+fn PairRow.returned(self) -> Return? {
+  Return { id: try @return_id, reason: try @reason, returned_on: try @returned_on }
 }
 
 fn pair_row(order_id: Str, number: Int, chart_id: Str, pair: Pair) -> PairRow {
@@ -32,6 +45,9 @@ fn pair_row(order_id: Str, number: Int, chart_id: Str, pair: Pair) -> PairRow {
     size: pair.size,
     sent_on: pair.sent_on,
     return_by: pair.return_by,
+    return_id: pair.returned?.id,
+    reason: pair.returned?.reason,
+    returned_on: pair.returned?.returned_on,
   }
 }
 
@@ -54,6 +70,13 @@ pub fn load(edit tx: Tx, staff: Staff<Text>, ids: [Text]) -> Map<Text, Order> {
   orders
 }
 
+// Returns the ids of the orders that have any of these returns.
+pub fn with_returns(edit tx: Tx, staff: Staff<Text>, return_ids: [Text]) -> List<Text> {
+  tx.all<Text>(
+    "select distinct order_id from {access.pairs(staff)} where return_id = any({return_ids})"
+  )
+}
+
 pub fn add(edit tx: Tx, staff: Staff<Text>, orders: [Order]) {
   rows = orders.map(new => OrderRow {
     id: new.id,
@@ -63,6 +86,13 @@ pub fn add(edit tx: Tx, staff: Staff<Text>, orders: [Order]) {
   })
 
   _ = tx.insert_all(access.orders(staff), rows)
+  add_pairs(edit tx, staff, orders)
+}
+
+// Saves the pairs of orders that were loaded in this transaction.
+pub fn save_pairs(edit tx: Tx, staff: Staff<Text>, orders: [Order]) {
+  ids = orders.map(each => each.id)
+  tx.execute("delete from {access.pairs(staff)} where order_id = any({ids})")
   add_pairs(edit tx, staff, orders)
 }
 

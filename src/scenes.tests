@@ -70,6 +70,26 @@ pub fn post_orders(sales: [Sale]) -> Reply {
 
 pub fn sell(sales: [Sale]) { expect post_orders(sales).int_at("added") == sales.size }
 
+pub data Slip is Json {
+  id: Text,
+  order: Text,
+  model: Text = "boot",
+  size: Text,
+  reason: Text = "too_small",
+  returned_on: Text = "2027-01-20",
+}
+
+// A return of the order's boot in this EU size.
+pub fn slip(order: Str, size: Int) -> Slip {
+  Slip { id: "{order}-{size}", order, size: "EU {size}" }
+}
+
+pub fn post_returns(slips: [Slip]) -> Reply {
+  admin().post("/returns", "\{\"returns\":{json.encode(slips)}}")
+}
+
+pub fn send_back(slips: [Slip]) { expect post_returns(slips).int_at("added") == slips.size }
+
 // Returns the parts of a refusal that a client acts on, as in "422 unknown_size returns[0].size".
 pub fn refusal(reply: Reply) -> Text {
   "{reply.status()} {reply.text_at("code")} {reply.text_at("field")}"

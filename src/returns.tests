@@ -1,0 +1,92 @@
+import keys { KeyChecks }
+import tasks
+import server/scenarios
+import ./scenes {
+  Sale, Slip, admin, boots, post_returns, refusal, sell, send_back, slip, with_catalog,
+}
+
+with scenarios, Keys, KeyChecks = scenes.fake_keys()
+
+test "a return finds its pair by any label, and only that pair comes back" {
+  with_catalog(() => {
+    sell([boots("A", [41, 42, 42])])
+    send_back([Slip { ..slip("A", 42), size: "US 9" }])
+
+    shown = admin().get("/orders/A")
+    expect shown.json_at("pairs.1.returned")
+      == `{"id":"A-42","reason":"too_small","returned_on":"2027-01-20"}`
+    expect shown.body.count("returned_on") == 1
+  })
+}
+
+test "only a pair that went out can come back, and only once" {
+  with_catalog(() => {
+    sell([boots("A", [42])])
+    again = Slip { ..slip("A", 42), id: "again" }
+    expect refusal(post_returns([slip("B", 42)])) == "422 unknown_order returns[0].order"
+    expect refusal(post_returns([slip("A", 43)])) == "422 not_in_order returns[0].size"
+    expect refusal(post_returns([Slip { ..again, model: "clog" }]))
+      == "422 not_in_order returns[0].size"
+    expect refusal(post_returns([slip("A", 42), again])) == "422 already_returned returns[1].size"
+
+    send_back([slip("A", 42)])  // The batch before saved nothing.
+    expect refusal(post_returns([again])) == "422 already_returned returns[0].size"
+  })
+}
+
+test "a pair can come back from the day of its sale to the last day of its window" {
+  with_catalog(() => {
+    sell([boots("A", [41, 42]), Sale { ..boots("B", [42]), sold_on: "2027-02-28" }])
+    for returned_on in ["2027-01-09", "2027-02-10"] {
+      expect refusal(post_returns([Slip { ..slip("A", 42), returned_on }]))
+        == "422 outside_window returns[0].returned_on"
+    }
+
+    expect refusal(post_returns([Slip { ..slip("B", 42), returned_on: "2027-03-02" }]))
+      == "422 future_date returns[0].returned_on"
+    send_back([
+      Slip { ..slip("A", 41), returned_on: "2027-01-10" },
+      Slip { ..slip("A", 42), returned_on: "2027-02-09" },
+    ])
+  })
+}
+
+test "a return that's sent again is skipped, unless its details differ" {
+  with_catalog(() => {
+    sell([boots("A", [42, 42]), boots("B", [42])])
+    first = slip("A", 42)
+    expect post_returns([first, first]).body == `{"added":1,"unchanged":1}`
+    expect post_returns([Slip { ..first, size: "US 9" }]).body == `{"added":0,"unchanged":1}`
+    for changed in [Slip { ..first, order: "B" }, Slip { ..first, reason: "damaged" }] {
+      expect refusal(post_returns([changed])) == "409 id_taken returns[0].id"
+    }
+
+    // Nor does sending the order again undo the return.
+    expect scenes.post_orders([boots("A", [42, 42])]).int_at("unchanged") == 1
+    expect admin().get("/orders/A").body.count("returned_on") == 1
+  })
+}
+
+test "when three returns race for two pairs, two are saved" {
+  with_catalog(() => {
+    sell([boots("A", [42, 42])])
+    statuses =
+      tasks.map_index(3, i => post_returns([Slip { ..slip("A", 42), id: "R{i}" }]).status())
+    expect statuses.sorted() == [200, 200, 422]
+    expect admin().get("/orders/A").body.count("returned_on") == 2
+  })
+}
+
+test "whatever fails, a batch is saved whole or not at all, and a retry doesn't double it" {
+  with_catalog(() => {
+    sell([boots("A", [42, 42]), boots("B", [42])])
+    batch = [slip("A", 42), slip("B", 42)]
+    first = simulate(() => post_returns(batch))
+
+    added = post_returns(batch).int_at("added")
+    expect added == 0 or (added == 2 and first.end is not :status(200))
+    for id in ["A", "B"] {
+      expect admin().get("/orders/{id}").body.count("returned_on") == 1
+    }
+  })
+}
