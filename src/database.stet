@@ -80,5 +80,14 @@ pub Migrations is db.Schema {
           add constraint returned_in_window check (returned_on between sent_on and return_by)
         """,
     ),
+    db.step(
+      "add_exchanges",
+      """
+        alter table pair
+          add exchanged_for text,
+          add replaces text unique references pair (return_id) deferrable initially deferred,
+          add constraint exchange_is_a_return check (exchanged_for is null or return_id is not null)
+        """,
+    ),
   ]
 }

@@ -9,14 +9,15 @@ pub type Reason = too_small | too_large | changed_mind | damaged | wrong_item | 
 pub Reason is Json
 pub Reason is Row
 
-// A return is always of one pair.
-pub data Return is Json { id: Text, reason: Reason, returned_on: Date }
+// A return is always of one pair. It's an exchange if another pair went out in its place.
+pub data Return is Json { id: Text, reason: Reason, returned_on: Date, exchanged_for: Text? = none }
 
 pub data Pair is Json {
   model: Text,
   size: Text,  // its name on the model's chart
   sent_on: Date,
-  return_by: Date,  // the last day of its return window
+  return_by: Date,         // the last day of its return window
+  replaces: Text? = none,  // the id of the exchange that sent it, if it wasn't ordered
   returned: Return? = none,
 }
 
@@ -45,7 +46,7 @@ pub fn Order.is_same_sale(self, other: Order) -> Bool {
 }
 
 fn Order.pairs_ordered(self) -> List<(Text, Text)> {
-  @pairs.map(pair => (pair.model, pair.size)).sorted()
+  @pairs.filter(pair => pair.replaces is none).map(pair => (pair.model, pair.size)).sorted()
 }
 
 // ## Returns
@@ -62,11 +63,34 @@ fn Pair.can_come_back(self, model: Str, size: Str, day: Date) -> Bool {
   @is_of(model, size) and @returned is none and @sent_on <= day <= @return_by
 }
 
-// Records that a pair of this model and size came back.
+// Records that a pair of this model and size came back, and sends the replacement if it's an
+// exchange.
 pub fn Order.take_back(edit self, model: Str, size: Str, slip: Return) {
-  at = @pairs.find_where(pair => pair.can_come_back(model, size, slip.returned_on))
-    else fail @refusal(model, size)
+  at = @pair_to_take_back(model, size, slip.returned_on) else fail @refusal(model, size)
   @pairs[at].returned = slip
+
+  if slip.exchanged_for is some(new_size) {
+    @pairs.push(Pair {
+      model,
+      size: new_size,
+      sent_on: slip.returned_on,
+      return_by: @last_day_to_return(slip.returned_on),
+      replaces: slip.id,
+    })
+  }
+}
+
+// Pairs of one size can't be told apart. Choosing the one whose window closes first leaves the most
+// time for the others to come back.
+fn Order.pair_to_take_back(self, model: Str, size: Str, day: Date) -> Size? {
+  var best: Size? = none
+  for at, pair in @pairs {
+    if not pair.can_come_back(model, size, day) { continue }
+    if best is some(other) and @pairs[other].return_by <= pair.return_by { continue }
+    best = at
+  }
+
+  best
 }
 
 // Says why no pair of this model and size could come back.

@@ -17,9 +17,11 @@ data PairRow is Row {
   size: Text,
   sent_on: Date,
   return_by: Date,
+  replaces: Text?,
   return_id: Text?,
   reason: Reason?,
   returned_on: Date?,
+  exchanged_for: Text?,
 }
 
 fn PairRow.pair(self) -> Pair {
@@ -28,12 +30,18 @@ fn PairRow.pair(self) -> Pair {
     size: @size,
     sent_on: @sent_on,
     return_by: @return_by,
+    replaces: @replaces,
     returned: @returned(),
   }
 }
 
 fn PairRow.returned(self) -> Return? {
-  Return { id: try @return_id, reason: try @reason, returned_on: try @returned_on }
+  Return {
+    id: try @return_id,
+    reason: try @reason,
+    returned_on: try @returned_on,
+    exchanged_for: @exchanged_for,
+  }
 }
 
 fn pair_row(order_id: Str, number: Int, chart_id: Str, pair: Pair) -> PairRow {
@@ -45,9 +53,11 @@ fn pair_row(order_id: Str, number: Int, chart_id: Str, pair: Pair) -> PairRow {
     size: pair.size,
     sent_on: pair.sent_on,
     return_by: pair.return_by,
+    replaces: pair.replaces,
     return_id: pair.returned?.id,
     reason: pair.returned?.reason,
     returned_on: pair.returned?.returned_on,
+    exchanged_for: pair.returned?.exchanged_for,
   }
 }
 

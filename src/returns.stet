@@ -1,4 +1,4 @@
-// The routes by which staff load returns.
+// The routes by which staff load returns and exchanges.
 import error
 import json { Json }
 import time { Date }
@@ -22,18 +22,24 @@ data NewReturn is Json {
   size: Name,
   reason: Reason,
   returned_on: RecordDate,
+  exchanged_for: Name? = none,  // a size of the same model
 }
 
 type NewReturns = List<NewReturn> where it.size <= batches.max_records
 data Batch is Json { returns: NewReturns }
 
-// All that's recorded about a return, with its size converted.
+// All that's recorded about a return, with its sizes converted.
 data Entry { order_id: Text, model: Text, size: Text, slip: Return }
 
 fn NewReturn.to_entry(self, catalog: Catalog, today: Date) -> Entry {
   batches.check_date("returned_on", @returned_on, today)
-  slip = Return { id: @id, reason: @reason, returned_on: @returned_on }
-  Entry { order_id: @order, model: @model, size: catalog.convert(@model, @size), slip }
+  size = catalog.convert(@model, @size)
+  var slip = Return { id: @id, reason: @reason, returned_on: @returned_on }
+  if @exchanged_for is some(label) {
+    slip.exchanged_for = catalog.convert(@model, label, field: "exchanged_for")
+  }
+
+  Entry { order_id: @order, model: @model, size, slip }
 }
 
 // The orders that a batch touches, and the returns that they have so far.
@@ -87,9 +93,14 @@ fn load_returns(staff: Staff<Text>, edit tx: Tx, batch: Batch) -> Loaded {
   for new in batch.returns { order_ids.push(new.order) }
   var intake = Intake(order_rows.load(edit tx, staff, order_ids))
 
+  // A replacement can't come back until its exchange is recorded, so go by date.
+  by_date = List
+    .filled_by(batch.returns.size, index => index)
+    .sorted_by(index => batch.returns[index].returned_on)
+
   var added = 0
-  for index, new in batch.returns {
-    is_new = intake.add(new.to_entry(catalog, today)) catch e {
+  for index in by_date {
+    is_new = intake.add(batch.returns[index].to_entry(catalog, today)) catch e {
       fail batches.inside("returns", index, e)
     }
 

@@ -2,7 +2,7 @@ import keys { KeyChecks }
 import tasks
 import server/scenarios
 import ./scenes {
-  Sale, Slip, admin, boots, post_returns, refusal, sell, send_back, slip, with_catalog,
+  Sale, Slip, admin, boots, exchange, post_returns, refusal, sell, send_back, slip, with_catalog,
 }
 
 with scenarios, Keys, KeyChecks = scenes.fake_keys()
@@ -88,5 +88,50 @@ test "whatever fails, a batch is saved whole or not at all, and a retry doesn't 
     for id in ["A", "B"] {
       expect admin().get("/orders/{id}").body.count("returned_on") == 1
     }
+  })
+}
+
+// ## Exchanges
+
+test "an exchange sends one replacement, with a window of its own" {
+  with_catalog(() => {
+    sell([boots("A", [42])])
+    expect refusal(post_returns([exchange("A", 42, 50)]))
+      == "422 unknown_size returns[0].exchanged_for"
+    send_back([Slip { ..slip("A", 42), exchanged_for: "US 10" }])
+    expect post_returns([exchange("A", 42, 43)]).int_at("unchanged") == 1
+    expect post_returns([slip("A", 42)]).status() == 409
+    expect scenes.post_orders([boots("A", [42])]).int_at("unchanged") == 1
+
+    shown = admin().get("/orders/A")
+    expect shown.int_at("pairs.size") == 2
+    expect shown.json_at("pairs.1")
+      == `{"model":"boot","size":"EU 43","sent_on":"2027-01-20","return_by":"2027-02-19","replaces":"A-42"}`
+
+    for returned_on in ["2027-01-19", "2027-02-20"] {
+      expect post_returns([Slip { ..slip("A", 43), returned_on }]).text_at("code")
+        == "outside_window"
+    }
+
+    send_back([Slip { ..slip("A", 43), returned_on: "2027-02-19" }])
+  })
+}
+
+test "a batch may list a replacement's return before its exchange" {
+  with_catalog(() => {
+    sell([boots("A", [42])])
+    send_back([Slip { ..slip("A", 43), returned_on: "2027-01-25" }, exchange("A", 42, 43)])
+  })
+}
+
+test "of two pairs in one size, the one whose window closes first comes back first" {
+  with_catalog(() => {
+    sell([boots("A", [41, 42])])
+    send_back([Slip { ..exchange("A", 41, 43), returned_on: "2027-02-01" }])
+    send_back([exchange("A", 42, 43)])  // This is the earlier exchange, loaded late.
+    send_back([
+      Slip { ..slip("A", 43), id: "first", returned_on: "2027-02-05" },
+      Slip { ..slip("A", 43), id: "second", returned_on: "2027-03-01" },
+    ])
   })
 }

@@ -77,11 +77,16 @@ pub data Slip is Json {
   size: Text,
   reason: Text = "too_small",
   returned_on: Text = "2027-01-20",
+  exchanged_for: Text? = none,
 }
 
 // A return of the order's boot in this EU size.
 pub fn slip(order: Str, size: Int) -> Slip {
   Slip { id: "{order}-{size}", order, size: "EU {size}" }
+}
+
+pub fn exchange(order: Str, size: Int, new_size: Int) -> Slip {
+  Slip { ..slip(order, size), exchanged_for: "EU {new_size}" }
 }
 
 pub fn post_returns(slips: [Slip]) -> Reply {
