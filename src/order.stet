@@ -102,3 +102,17 @@ fn Order.refusal(self, model: Str, size: Str) -> Refusal {
 
   :already_returned
 }
+
+pub data ReplacementCameBack {}
+
+// Forgets a return that was loaded by mistake, along with any replacement that it sent.
+pub fn Order.cancel_return(edit self, id: Str) {
+  if @pairs.any(pair => pair.replaces == id and pair.returned is not none) {
+    fail ReplacementCameBack {}
+  }
+
+  @pairs.retain(pair => pair.replaces != id)
+  for edit pair in @pairs {
+    if pair.returned?.id == id { pair.returned = none }
+  }
+}

@@ -1,4 +1,4 @@
-// The routes by which staff load returns and exchanges.
+// The routes by which staff load returns and exchanges, and delete mistaken ones.
 import error
 import json { Json }
 import time { Date }
@@ -13,6 +13,7 @@ import ./order_rows
 
 pub fn add_routes(edit router: http.Router<Text>) {
   router.with(batches.options, group => group.change("POST /returns", load_returns))
+  router.change("DELETE /returns/:id", cancel_return)
 }
 
 data NewReturn is Json {
@@ -110,4 +111,14 @@ fn load_returns(staff: Staff<Text>, edit tx: Tx, batch: Batch) -> Loaded {
   changed = intake.orders.values().filter(each => intake.changed.has(each.id))
   order_rows.save_pairs(edit tx, staff, changed)
   Loaded { added, unchanged: batch.returns.size - added }
+}
+
+fn cancel_return(staff: Staff<Text>, edit tx: Tx, id: Code) {
+  order_ids = order_rows.with_returns(edit tx, staff, [id])
+  var owner = error.found(order_rows.load(edit tx, staff, order_ids).values().first())
+  owner.cancel_return(id) catch order.ReplacementCameBack(_) {
+    fail error.conflict("delete its replacement's return first", code: "replacement_returned")
+  }
+
+  order_rows.save_pairs(edit tx, staff, [owner])
 }

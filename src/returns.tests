@@ -135,3 +135,32 @@ test "of two pairs in one size, the one whose window closes first comes back fir
     ])
   })
 }
+
+// ## Corrections
+
+test "deleting returns, the last one first, leaves the order as it was sold" {
+  with_catalog(() => {
+    sell([boots("A", [41, 42])])
+    send_back([slip("A", 41)])
+    before = admin().get("/orders/A").body
+    send_back([exchange("A", 42, 43), slip("A", 43)])
+
+    expect admin().delete("/returns/A-42").text_at("code") == "replacement_returned"
+    expect admin().delete("/returns/A-43").status() == 204
+    expect admin().delete("/returns/A-42").status() == 204
+    expect admin().delete("/returns/A-42").status() == 404
+    expect admin().get("/orders/A").body == before
+  })
+}
+
+test "a deleted order takes its returns with it, and can be loaded afresh" {
+  with_catalog(() => {
+    sell([boots("A", [42])])
+    send_back([exchange("A", 42, 43)])
+    expect admin().delete("/orders/A").status() == 204
+    expect admin().delete("/orders/A").status() == 404
+
+    sell([boots("A", [42, 44])])
+    send_back([slip("A", 42)])
+  })
+}

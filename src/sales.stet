@@ -1,10 +1,11 @@
-// The routes by which staff load orders and look them up.
+// The routes by which staff load orders, look them up and delete them.
 import error
 import json { Json }
 import time { Date }
 import server/db { Tx }
 import server/http { Staff }
 import server/verbs { Verbs }
+import ./access
 import ./batches { Loaded, RecordDate }
 import ./models { Catalog }
 import ./names { Code, Name }
@@ -14,6 +15,7 @@ import ./order_rows
 pub fn add_routes(edit router: http.Router<Text>) {
   router.with(batches.options, group => group.change("POST /orders", load_orders))
   router.query("GET /orders/:id", show_order)
+  router.change("DELETE /orders/:id", delete_order)
 }
 
 const max_pairs_in_order = 100
@@ -70,4 +72,9 @@ fn NewOrder.to_order(self, catalog: Catalog, today: Date) -> Order {
 
 fn show_order(staff: Staff<Text>, edit tx: Tx, id: Code) -> Order {
   error.found(order_rows.load(edit tx, staff, [id]).swap_remove(id))
+}
+
+// Its pairs, returns and exchanges go with it.
+fn delete_order(staff: Staff<Text>, edit tx: Tx, id: Code) {
+  tx.must_change("delete from {access.orders(staff)} where id = {id}")
 }
