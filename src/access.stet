@@ -5,11 +5,13 @@ import error
 import json { Json }
 import keys
 import sql { Row }
+import time { Date }
 import server/auth
 import server/db { Tx }
 import server/http { SignedIn, Staff }
 import server/tables
 import server/verbs
+import ./order { Reason }
 
 // ## Callers
 
@@ -98,3 +100,27 @@ pub type Pairs {}
 Pairs is tables.Shared { name = "pair" }
 
 pub fn pairs(_: Staff<Text>) -> sql.Writable<Pairs, sql.Everyone> { Pairs.rows() }
+
+// ## What a reader's reports are made from
+
+pub fn Reader.chart_sizes(self) -> sql.Rows<ChartSizes> {
+  ChartSizes.rows().read_only().where("chart_id in (select model.chart_id from {@models()})")
+}
+
+// A pair, with the day on which its order was sold. A replacement has that day too.
+pub data SoldPair is Row {
+  model_id: Text,
+  size: Text,
+  sold_on: Date,
+  return_by: Date,
+  reason: Reason?,
+}
+
+pub fn Reader.sold_pairs(self) -> sql.Rows<SoldPair> {
+  """
+    select pair.model_id, pair.size, shop_order.sold_on, pair.return_by, pair.reason
+    from {Pairs.rows()}
+    join {Orders.rows()} on shop_order.id = pair.order_id
+    join {@models()} on model.id = pair.model_id
+    """
+}

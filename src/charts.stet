@@ -21,6 +21,10 @@ pub fn Chart.convert(self, label: Str) -> Name? {
   @sizes.first_where(size => size.name == label or size.also.any(other => other == label))?.name
 }
 
+pub fn unknown_size(field: Str) -> error.Error {
+  error.with_field(error.new(422, "isn't on the model's chart", code: "unknown_size"), field)
+}
+
 fn Chart.repeats_a_label(self) -> Bool {
   labels = @sizes.flat_map(size => [size.name] + size.also)
   Set.of(labels).size < labels.size

@@ -13,6 +13,7 @@ import ./accounts
 import ./charts
 import ./database
 import ./models
+import ./rates
 import ./returns
 import ./sales
 
@@ -25,6 +26,7 @@ fn add_routes(edit router: http.Router<Text>) {
   models.add_routes(edit router)
   sales.add_routes(edit router)
   returns.add_routes(edit router)
+  rates.add_routes(edit router)
   router.health("/healthz", () => true)
 }
 

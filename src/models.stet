@@ -50,6 +50,10 @@ pub fn show_model(reader: Reader, edit tx: Tx, id: Code) -> Model {
   error.found(tx.find<Model>(reader.models(), id))
 }
 
+pub fn chart_of(reader: Reader, edit tx: Tx, model: Model) -> Chart {
+  charts.find(edit tx, reader.chart_sizes(), model.chart) else panic("a model's chart has sizes")
+}
+
 // ## Converting the sizes in a batch
 
 // Returns the id of each known model's chart.
@@ -79,6 +83,5 @@ pub fn Catalog.convert(self, model: Str, label: Str, field: Str = "size") -> Tex
     "model",
   )
   chart = @charts.get(chart_id) else panic("a catalog has each of its models' charts")
-  chart.convert(label)
-    else fail error.with_field(error.new(422, "isn't on the chart", code: "unknown_size"), field)
+  chart.convert(label) else fail charts.unknown_size(field)
 }

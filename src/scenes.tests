@@ -3,7 +3,7 @@
 import json { Json }
 import keys { FakeKeys }
 import server/db { Schema }
-import server/scenarios { Reply, TestClient, as_user }
+import server/scenarios { Reply, TestClient, as_user, kill, start, wait }
 import server/test_db
 import ./database
 import ./main
@@ -98,4 +98,11 @@ pub fn send_back(slips: [Slip]) { expect post_returns(slips).int_at("added") == 
 // Returns the parts of a refusal that a client acts on, as in "422 unknown_size returns[0].size".
 pub fn refusal(reply: Reply) -> Text {
   "{reply.status()} {reply.text_at("code")} {reply.text_at("field")}"
+}
+
+// Time passes quickest while the server is off.
+pub fn skip(time: Duration) {
+  kill()
+  wait(time)
+  start([])
 }

@@ -1,0 +1,115 @@
+// Return rates by model, by size and by month of sale. They're worked out afresh for each request.
+import error
+import format { Flat }
+import json { Json }
+import sql { Row }
+import time { YearMonth }
+import server/db { Page, Tx }
+import server/http
+import server/verbs { Verbs }
+import ./access { Reader, SoldPair }
+import ./charts
+import ./models { Paging }
+import ./names { Code, Name }
+import ./tally { Count, Tally }
+
+pub fn add_routes(edit router: http.Router<Text>) {
+  router.query("GET /rates/by-model", rates_by_model)
+  router.query("GET /rates/by-size", rates_by_size)
+  router.query("GET /rates/by-month", rates_by_month)
+}
+
+// ## Counting
+
+type Month = YearMonth where it.year >= 1970, "can't be before 1970"
+
+// Months of sale, including both ends.
+data Period is http.Query { from: Month? = none, to: Month? = none }
+
+fn sold_in(reader: Reader, period: Period) -> sql.Rows<SoldPair> {
+  var pairs = reader.sold_pairs()
+  if period.from is some(month) { pairs = pairs.where("sold_on >= {month.first_day()}") }
+  if period.to is some(month) { pairs = pairs.where("sold_on <= {month.last_day()}") }
+  pairs
+}
+
+type GroupKey {}
+data KeyedCount is Row { key: Text, count: Count }
+
+// Returns the counts for each value of `key` that some pair has.
+fn count_by(
+  edit tx: Tx,
+  pairs: sql.Rows<SoldPair>,
+  key: sql.Fragment<GroupKey>,
+) -> Map<Text, List<Count>> {
+  today = time.date(Clock.now())
+  rows = tx.all<KeyedCount>("""
+    select {key} as key, return_by < {today} as is_closed, reason, count(*) as pairs
+    from {pairs} group by 1, 2, 3
+    """)
+
+  var counts = Map<Text, List<Count>>()
+  for row in rows { counts.get_or_insert(row.key, []).push(row.count) }
+  counts
+}
+
+fn tally_of(counts: Map<Text, List<Count>>, key: Str) -> Flat<Tally> {
+  Flat(tally.add_up(counts.get(key) else []))
+}
+
+// ## Routes
+
+data ModelRate is Json { model: Text, tally: Flat<Tally> }
+
+fn rates_by_model(reader: Reader, edit tx: Tx, period: Period, paging: Paging) -> Page<ModelRate> {
+  page = models.list_models(reader, edit tx, paging)
+  ids = page.items.map(model => model.id)
+  counts = count_by(edit tx, sold_in(reader, period).where("model_id = any({ids})"), "model_id")
+  Page {
+    items: ids.map(id => ModelRate { model: id, tally: tally_of(counts, id) }),
+    next: page.next,
+  }
+}
+
+data OfModel is http.Query { model: Code }
+data SizeRate is Json { size: Text, tally: Flat<Tally> }
+data SizeRates is Json { items: List<SizeRate> }
+
+// Lists every size on the model's chart, from the smallest up.
+fn rates_by_size(reader: Reader, edit tx: Tx, of: OfModel, period: Period) -> SizeRates {
+  chart = models.chart_of(reader, edit tx, models.show_model(reader, edit tx, of.model))
+  counts = count_by(edit tx, sold_in(reader, period).where("model_id = {of.model}"), "size")
+  SizeRates {
+    items: chart.sizes.map(size => SizeRate {
+      size: size.name,
+      tally: tally_of(counts, size.name),
+    }),
+  }
+}
+
+data Narrowing is http.Query { model: Code? = none, size: Name? = none }
+data MonthRate is Json { month: Text, tally: Flat<Tally> }
+data MonthRates is Json { items: List<MonthRate> }
+
+// Lists the months that had sales, from the earliest on.
+fn rates_by_month(reader: Reader, edit tx: Tx, only: Narrowing, period: Period) -> MonthRates {
+  var pairs = sold_in(reader, period)
+  if only.model is some(id) {
+    model = models.show_model(reader, edit tx, id)
+    pairs = pairs.where("model_id = {id}")
+    if only.size is some(label) {
+      size =
+        models.chart_of(reader, edit tx, model).convert(label) else fail charts.unknown_size("size")
+      pairs = pairs.where("size = {size}")
+    }
+  } else if only.size is not none {
+    fail error.with_field(
+      error.bad_request("needs a model, whose chart gives it a meaning"),
+      "size",
+    )
+  }
+
+  counts = count_by(edit tx, pairs, "to_char(sold_on, 'YYYY-MM')")
+  months = counts.keys().sorted()
+  MonthRates { items: months.map(month => MonthRate { month, tally: tally_of(counts, month) }) }
+}
