@@ -1,0 +1,64 @@
+const last_day = Date { year: 2027, month: 2, day: 9 }
+const next_day = Date { year: 2027, month: 2, day: 10 }
+
+// Reads a story such as "42:too_small +43", in which a 42 was ordered and came back, and a 43 was
+// sent as a replacement and kept.
+fn pairs_in(story: Str) -> List<Tried> {
+  story.words().map(word => {
+    (size, reason) = word.trim_prefix("+").cut(':')
+    Tried {
+      position: size.to_int() else panic("a size is a number"),
+      was_ordered: not word.starts_with("+"),
+      return_by: last_day,
+      reason: reason.map(name => Reason.from_name(name) else panic("that's a reason")),
+    }
+  })
+}
+
+fn vote_in(story: Str) -> Vote? { vote_of(pairs_in(story), next_day) }
+
+// Orders of neighboring sizes. It's the size that was kept that counts, and not the reason given.
+test vote_in {
+  "41:too_small 42"               => :runs_small
+  "42 41:changed_mind"            => :runs_small
+  "41:too_large 42"               => :runs_small
+  "41 42:too_large"               => :runs_large
+  "41 41 42:other"                => :runs_large
+  "41:too_small 42 43:too_large"  => :true_to_size
+  "41:other 42:other 43"          => :runs_small
+  "41:other 42 43:other 44:other" => :runs_large
+}
+
+// Exchanges.
+test vote_in {
+  "42:too_small +43"               => :runs_small
+  "42:too_large +40"               => :runs_large
+  "42:too_small +44:too_large +43" => :runs_small
+  "42:too_small +43:too_large +42" => :true_to_size
+  "42:too_small +43:damaged +43"   => :runs_small
+  "41:too_small 42:too_small +43"  => :runs_small
+}
+
+// Purchases that say nothing about fit.
+test vote_in {
+  ""                            => none
+  "42"                          => none
+  "42:too_small"                => none
+  "42 42:too_small"             => none
+  "41 42"                       => none
+  "41:too_small 42 43"          => none
+  "41:too_small 42:too_small"   => none
+  "40:too_small 42"             => none
+  "41:damaged 42"               => none
+  "42:wrong_item +43"           => none
+  "42:changed_mind +42"         => none
+  "42:too_small +43:too_small"  => none
+  "41:damaged 42 +43:too_large" => none
+}
+
+test "there's no vote until every pair's window has closed" {
+  var pairs = pairs_in("42:too_small +43")
+  expect vote_of(pairs, last_day) is none
+  pairs[1].return_by = next_day
+  expect vote_of(pairs, next_day) is none
+}
