@@ -1,0 +1,49 @@
+// Counts one vote for each shopper, and turns the count into advice.
+import json { Json }
+import time { Date }
+import ./fit { Tried, Vote }
+
+// All of one order's pairs of one model.
+pub data Purchase { shopper: Text, pairs: List<Tried> }
+
+pub data Votes is Json { runs_small: Size, true_to_size: Size, runs_large: Size }
+
+// `purchases` are of one model, from the earliest to the latest.
+pub fn count(purchases: [Purchase], today: Date) -> Votes {
+  votes = latest_votes(purchases, today).values()
+  Votes {
+    runs_small: votes.count(vote => vote == :runs_small),
+    true_to_size: votes.count(vote => vote == :true_to_size),
+    runs_large: votes.count(vote => vote == :runs_large),
+  }
+}
+
+// Returns each shopper's vote. A later purchase that says nothing leaves an earlier vote standing.
+fn latest_votes(purchases: [Purchase], today: Date) -> Map<Text, Vote> {
+  var votes = Map<Text, Vote>()
+  for purchase in purchases {
+    if fit.vote_of(purchase.pairs, today) is some(vote) { votes[purchase.shopper] = vote }
+  }
+
+  votes
+}
+
+pub type Advice = size_up | size_down
+pub Advice is Json
+
+pub fn Votes.advice(self) -> Advice? {
+  total = @runs_small + @true_to_size + @runs_large
+  if is_clear_lean(@runs_small, total) { return :size_up }
+  if is_clear_lean(@runs_large, total) { return :size_down }
+  none
+}
+
+const min_votes = 10
+
+// A shopper who orders two sizes has to keep one, so even a model that fits well gets votes both
+// ways. If those were coin tosses, the lead's standard deviation would be the square root of the
+// total, and a clear lead is at least twice that.
+fn is_clear_lean(agreeing: Int, total: Int) -> Bool {
+  lead = agreeing - (total - agreeing)
+  total >= min_votes and 3 * agreeing >= 2 * total and lead * lead >= 4 * total
+}
