@@ -11,6 +11,7 @@ import server/db { Tx }
 import server/http { SignedIn, Staff }
 import server/tables
 import server/verbs
+import ./fit { Tried }
 import ./order { Reason }
 
 // ## Callers
@@ -122,5 +123,20 @@ pub fn Reader.sold_pairs(self) -> sql.Rows<SoldPair> {
     from {Pairs.rows()}
     join {Orders.rows()} on shop_order.id = pair.order_id
     join {@models()} on model.id = pair.model_id
+    """
+}
+
+// Votes are counted from these. Only the counts may be shown, and not the order or the shopper.
+pub data TriedPair is Row { order_id: Text, shopper: Text, sold_on: Date, tried: Tried }
+
+pub fn Reader.tried_pairs(self, model_id: Str) -> sql.Rows<TriedPair> {
+  """
+    select pair.order_id, shop_order.shopper, shop_order.sold_on, chart_size.position,
+      pair.replaces is null as was_ordered, pair.return_by, pair.reason
+    from {Pairs.rows()}
+    join {Orders.rows()} on shop_order.id = pair.order_id
+    join {ChartSizes.rows()} on chart_size.chart_id = pair.chart_id and chart_size.name = pair.size
+    join {@models()} on model.id = pair.model_id
+    where pair.model_id = {model_id}
     """
 }

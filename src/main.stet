@@ -10,6 +10,7 @@ import server/db { Db, Tx }
 import server/http
 import ./access { Role }
 import ./accounts
+import ./advice
 import ./charts
 import ./database
 import ./models
@@ -27,6 +28,7 @@ fn add_routes(edit router: http.Router<Text>) {
   sales.add_routes(edit router)
   returns.add_routes(edit router)
   rates.add_routes(edit router)
+  advice.add_routes(edit router)
   router.health("/healthz", () => true)
 }
 
