@@ -126,17 +126,28 @@ pub fn Reader.sold_pairs(self) -> sql.Rows<SoldPair> {
     """
 }
 
-// Votes are counted from these. Only the counts may be shown, and not the order or the shopper.
-pub data TriedPair is Row { order_id: Text, shopper: Text, sold_on: Date, tried: Tried }
+// All of one order's pairs of one model. Votes are counted from these, and only the counts may be
+// shown.
+pub data Purchase is Row {
+  order_id: Text,
+  shopper: Text,
+  sold_on: Date,
+  pairs: json.AsText<List<Tried>>,
+}
 
-pub fn Reader.tried_pairs(self, model_id: Str) -> sql.Rows<TriedPair> {
+// Most purchases are of one pair. Those are left out, since they can't vote.
+pub fn Reader.purchases(self, model_id: Str) -> sql.Rows<Purchase> {
   """
-    select pair.order_id, shop_order.shopper, shop_order.sold_on, chart_size.position,
-      pair.replaces is null as was_ordered, pair.return_by, pair.reason
+    select shop_order.id as order_id, shop_order.shopper, shop_order.sold_on,
+      json_agg(json_build_object(
+        'position', chart_size.position, 'was_ordered', pair.replaces is null,
+        'return_by', pair.return_by, 'reason', pair.reason)) as pairs
     from {Pairs.rows()}
     join {Orders.rows()} on shop_order.id = pair.order_id
     join {ChartSizes.rows()} on chart_size.chart_id = pair.chart_id and chart_size.name = pair.size
     join {@models()} on model.id = pair.model_id
     where pair.model_id = {model_id}
+    group by shop_order.id, shop_order.shopper, shop_order.sold_on
+    having count(*) > 1
     """
 }

@@ -1,49 +1,44 @@
 // The routes that give a model's fit votes, and its advice to size up or down.
+import error
 import json { Json }
 import time
-import server/db { Page, Tx }
+import server/db { Page }
 import server/http
+import server/owned
 import server/verbs { Verbs }
-import ./access { Reader, TriedPair }
-import ./models { Model, Paging }
+import ./access { Purchase, Reader }
+import ./models { Model }
 import ./names { Code }
-import ./poll { Advice, Purchase, Votes }
+import ./poll { Advice, Poll, Votes }
 
 pub fn add_routes(edit router: http.Router<Text>) {
-  router.query("GET /advice", list_advice)
-  router.query("GET /advice/:id", show_advice)
+  router.read("GET /advice", list_advice)
+  router.read("GET /advice/:id", show_advice)
 }
 
 data Report { model: Text, votes: Votes, advice: Advice? }
 Report is Json { writes_null = true }
 
-fn list_advice(reader: Reader, edit tx: Tx, paging: Paging) -> Page<Report> {
-  page = models.list_models(reader, edit tx, paging)
-  Page { items: page.items.map(model => report_on(reader, edit tx, model)), next: page.next }
+// Each model's purchases are read in turn, so a page is short.
+fn list_advice(reader: Reader, paging: owned.Wanted<20>) -> Page<Report> {
+  page = db.page<Model>(reader.models(), "id", paging.page())
+  Page { items: page.items.map(model => report_on(reader, model)), next: page.next }
 }
 
-fn show_advice(reader: Reader, edit tx: Tx, id: Code) -> Report {
-  report_on(reader, edit tx, models.show_model(reader, edit tx, id))
+fn show_advice(reader: Reader, id: Code) -> Report {
+  report_on(reader, error.found(db.find<Model>(reader.models(), id)))
 }
 
-fn report_on(reader: Reader, edit tx: Tx, model: Model) -> Report {
+fn report_on(reader: Reader, model: Model) -> Report {
   today = time.date(Clock.now())
-  votes = poll.count(purchases_of(reader, edit tx, model), today)
+  var voters = Poll()
+
+  // A best seller has too many purchases to read in one go without holding up other requests.
+  db.each_batch<Purchase>(
+    "select * from {reader.purchases(model.id)} order by sold_on, order_id collate \"C\"",
+    batch => for each in batch { voters.add_purchase(each.shopper, each.pairs.value, today) },
+  )
+
+  votes = voters.count()
   Report { model: model.id, votes, advice: votes.advice() }
-}
-
-// Returns them from the earliest to the latest. Most purchases are of one pair, and those are left
-// out, since they can't vote.
-fn purchases_of(reader: Reader, edit tx: Tx, model: Model) -> List<Purchase> {
-  rows = tx.all<TriedPair>("""
-    select * from (
-      select *, count(*) over (partition by order_id) as pairs_in_purchase
-      from {reader.tried_pairs(model.id)}) counted
-    where pairs_in_purchase > 1
-    order by sold_on, order_id collate "C"
-    """)
-
-  rows
-    .chunks_by(row => row.order_id[..])
-    .map(chunk => Purchase { shopper: chunk[0].shopper, pairs: chunk.map(row => row.tried) })
 }

@@ -1,12 +1,12 @@
 // Works out what one purchase says about how its model fits.
-import sql { Row }
+import json { Json }
 import time { Date }
 import ./order { Reason }
 
 pub type Vote = runs_small | true_to_size | runs_large
 
 // A pair that a shopper was sent.
-pub data Tried is Row {
+pub data Tried is Json {
   position: Size,     // on the model's chart, where a larger size has a higher one
   was_ordered: Bool,  // false for a replacement
   return_by: Date,

@@ -3,29 +3,26 @@ import json { Json }
 import time { Date }
 import ./fit { Tried, Vote }
 
-// All of one order's pairs of one model.
-pub data Purchase { shopper: Text, pairs: List<Tried> }
-
 pub data Votes is Json { runs_small: Size, true_to_size: Size, runs_large: Size }
 
-// `purchases` are of one model, from the earliest to the latest.
-pub fn count(purchases: [Purchase], today: Date) -> Votes {
-  votes = latest_votes(purchases, today).values()
+// The votes on one model, by shopper.
+pub type Poll { votes: Map<Text, Vote> = Map() }
+
+pub fn Poll.new() -> Poll { Poll {} }
+
+// Adds all of one order's pairs of the model. Its vote replaces the shopper's last one, so add
+// purchases from the earliest to the latest.
+pub fn Poll.add_purchase(edit self, shopper: Str, pairs: [Tried], today: Date) {
+  if fit.vote_of(pairs, today) is some(vote) { @votes[shopper] = vote }
+}
+
+pub fn Poll.count(self) -> Votes {
+  votes = @votes.values()
   Votes {
     runs_small: votes.count(vote => vote == :runs_small),
     true_to_size: votes.count(vote => vote == :true_to_size),
     runs_large: votes.count(vote => vote == :runs_large),
   }
-}
-
-// Returns each shopper's vote. A later purchase that says nothing leaves an earlier vote standing.
-fn latest_votes(purchases: [Purchase], today: Date) -> Map<Text, Vote> {
-  var votes = Map<Text, Vote>()
-  for purchase in purchases {
-    if fit.vote_of(purchase.pairs, today) is some(vote) { votes[purchase.shopper] = vote }
-  }
-
-  votes
 }
 
 pub type Advice = size_up | size_down

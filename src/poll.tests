@@ -21,23 +21,20 @@ test advice_for {
 
 const return_by = Date { year: 2027, month: 2, day: 9 }
 
-fn purchase(shopper: Str, kept: Size, returned: Size) -> Purchase {
-  pairs: List<Tried> = [
+fn Poll.add_two_sizes(edit self, shopper: Str, kept: Size, returned: Size) {
+  pairs = [
     Tried { position: kept, was_ordered: true, return_by, reason: none },
     Tried { position: returned, was_ordered: true, return_by, reason: :other },
   ]
 
-  Purchase { shopper, pairs }
+  @add_purchase(shopper, pairs, Date { year: 2027, month: 3, day: 1 })
 }
 
 test "a shopper's vote is that of their latest purchase that has one" {
-  purchases = [
-    purchase("ann", kept: 42, returned: 41),
-    purchase("bo", kept: 42, returned: 41),
-    purchase("ann", kept: 41, returned: 42),
-    purchase("bo", kept: 42, returned: 42),
-  ]
-
-  expect count(purchases, Date { year: 2027, month: 3, day: 1 })
-    == Votes { runs_small: 1, true_to_size: 0, runs_large: 1 }
+  var poll = Poll()
+  poll.add_two_sizes("ann", kept: 42, returned: 41)
+  poll.add_two_sizes("bo", kept: 42, returned: 41)
+  poll.add_two_sizes("ann", kept: 41, returned: 42)
+  poll.add_two_sizes("bo", kept: 42, returned: 42)
+  expect poll.count() == Votes { runs_small: 1, true_to_size: 0, runs_large: 1 }
 }
