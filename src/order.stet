@@ -63,9 +63,39 @@ fn Pair.can_come_back(self, model: Str, size: Str, day: Date) -> Bool {
   @is_of(model, size) and @returned is none and @sent_on <= day <= @return_by
 }
 
+spec fn is_out(pair: Pair, model: Str, size: Str, day: Date) -> Bool {
+  pair.model == model
+    and pair.size == size
+    and pair.returned is none
+    and not (day < pair.sent_on)
+    and not (pair.return_by < day)
+}
+
 // Records that a pair of this model and size came back, and sends the replacement if it's an
 // exchange.
 pub fn Order.take_back(edit self, model: Str, size: Str, slip: Return) {
+  // It's accepted just if such a pair is still out, and the day is inside its window.
+  claim succeeds == (old @pairs).any(pair => is_out(pair, model, size, slip.returned_on))
+  claim if fails { self == old self }
+
+  // That one pair comes back, and the rest stay as they were, so no return is ever overwritten.
+  claim if succeeds {
+    any at in 0..(old @pairs).size {
+      is_out((old @pairs)[at], model, size, slip.returned_on)
+        and @pairs[at] == Pair { ..(old @pairs)[at], returned: slip }
+        and every other in 0..(old @pairs).size {
+          other == at or @pairs[other] == (old @pairs)[other]
+        }
+    }
+  }
+
+  // Only an exchange sends another pair, and the day of the sale never moves.
+  claim if succeeds {
+    @pairs.size == (old @pairs).size + if slip.exchanged_for is none { 0 } else { 1 }
+  }
+
+  claim @sold_on == old @sold_on
+
   at = @pair_to_take_back(model, size, slip.returned_on) else fail @refusal(model, size)
   @pairs[at].returned = slip
 
@@ -83,6 +113,9 @@ pub fn Order.take_back(edit self, model: Str, size: Str, slip: Return) {
 // Pairs of one size can't be told apart. Choosing the one whose window closes first leaves the most
 // time for the others to come back.
 fn Order.pair_to_take_back(self, model: Str, size: Str, day: Date) -> Size? {
+  claim (result is none) == not @pairs.any(pair => is_out(pair, model, size, day))
+  claim if result is some(at) { at < @pairs.size and is_out(@pairs[at], model, size, day) }
+
   var best: Size? = none
   for at, pair in @pairs {
     if not pair.can_come_back(model, size, day) { continue }

@@ -20,6 +20,19 @@ pub data Tally {
 pub Tally is Json { writes_null = true }
 
 pub fn add_up(counts: [Count]) -> Tally {
+  claim result.sold == counts.sum(count => if count.is_closed { count.pairs } else { 0 })
+  claim result.returned == counts.sum(count => if count.is_closed and count.reason is not none {
+    count.pairs
+  } else {
+    0
+  })
+
+  claim result.rate == Rate.from_ratio(result.returned, result.sold, :half_up)
+
+  // No pair is lost, and no more come back than were sold.
+  claim result.sold + result.open == counts.sum(count => count.pairs)
+  claim 0 <= result.returned <= result.sold
+
   var sold = 0, returned = 0, open = 0
   for count in counts {
     if not count.is_closed {
