@@ -1,0 +1,35 @@
+import error
+import keys { KeyChecks }
+import server/scenarios
+import server/test_db
+import ./scenes { boots, exchange, sell, send_back, with_catalog }
+
+with scenarios, Keys, KeyChecks = scenes.fake_keys()
+
+// No route sends these. The constraints are there for the routes that are added later.
+test "the database refuses rows that would spoil the reports" {
+  with_catalog(() => {
+    sell([boots("A", [41, 42])])
+    send_back([exchange("A", 42, 43)])
+
+    with db.Pool = db.new_pool(), db.Db = test_db.of_scene() {
+      expect db.execute(
+        "update pair set returned_on = return_by + 1 where number = 1"
+      ) fails error.Error { cause: :constraint("returned_in_window"), .. }
+      expect db.execute("update pair set reason = 'other' where number = 0") fails error.Error {
+        cause: :constraint("return_is_whole"),
+        ..,
+      }
+
+      expect db.execute("update pair set replaces = 'A-42' where number = 0") fails error.Error {
+        cause: :duplicate(_),
+        ..,
+      }
+
+      expect db.execute("delete from chart_size where name = 'EU 43'") fails error.Error {
+        cause: :foreign_key("size_is_on_chart"),
+        ..,
+      }
+    }
+  })
+}
