@@ -17,3 +17,19 @@ SPEC.md is a short brief. Until the owner says otherwise, the service answers th
 4. A shopper has at most one fit vote on a model, and it follows the size that they kept.
 5. Nobody is told to size up or down unless enough votes lean clearly that way.
 6. A supplier sees only its own models, and never a shopper or an order. Only staff change anything.
+
+## Other rules
+- A purchase is all of one order's pairs of one model, with their replacements. Sizes that were bought in separate orders aren't compared.
+- A purchase votes only if all of its windows have closed, the sizes ordered have no gap, and just one size was kept. A plain return has no vote, whatever its reason.
+- The vote is "runs small" if the kept size is above the middle of those ordered and a smaller one was sent back, and "runs large" for the reverse. It's "true to size" if the kept size is the middle and any other was sent back.
+- A pair that came back as `damaged` or `wrong_item` counts in the rates, but isn't evidence about fit. No other reason affects a vote, even if it contradicts the size that was kept.
+- "True to size" votes count toward the total, and against either kind of advice. A lead is clear if the votes for, less all the others, come to at least twice the square root of the total.
+- Of a shopper's orders on one day, the latest is the one whose id sorts last.
+- Shoppers, ids and size labels are compared exactly, including case. So `shopper` should be the store's customer id, and not an address that people type.
+- Every pair that comes back counts as a return, including one that's exchanged, and the spare from an order of several sizes. A rate is rounded to four places, with halves going up.
+- An exchange is for the same model. Load a swap for another model as a return and a new order.
+- If several pairs of one size could be the one that came back, it's the one whose window closes first.
+- A batch of returns is applied in order of date, and on one day in the order listed. An exchange has to be loaded before its replacement's return, and can't be deleted until that return is.
+- A date can't be in the future, or before 1970. A window is from 1 to 3,650 days.
+- A chart can be replaced, and a model moved to another chart, as long as each size that was sold keeps its name. Votes follow the chart as it is now, so adding a size between two others means that they're no longer neighbors, even in old orders.
+- A model that moves to another supplier takes its history with it.
