@@ -78,6 +78,7 @@ test "when three returns race for two pairs, two are saved" {
 }
 
 test "whatever fails, a batch is saved whole or not at all, and a retry doesn't double it" {
+  set_time_limit(120s)
   with_catalog(() => {
     sell([boots("A", [42, 42]), boots("B", [42])])
     batch = [slip("A", 42), slip("B", 42)]
