@@ -25,6 +25,9 @@ fn Tried.was_turned_down(self) -> Bool { @reason is some(reason) and is_by_choic
 // the middle of those that were ordered, which is where the shopper expected their size to be. So
 // an exchange and an order of neighboring sizes follow the same rule.
 pub fn vote_of(pairs: [Tried], today: Date) -> Vote? {
+  // Each vote is given just when NOTES.md says, however many pairs there are.
+  claim every vote: Vote { (result == vote) == earns(pairs, today, vote) }
+
   // A sale that's still open has no say.
   claim if result is not none {
     every pair in pairs { pair.return_by < today }
@@ -34,15 +37,14 @@ pub fn vote_of(pairs: [Tried], today: Date) -> Vote? {
   // model runs small needs a smaller one to have gone back, and likewise for large.
   claim if result is some(vote) {
     any kept in pairs {
-      keeps_only(pairs, kept.position) and any other in pairs {
-        is_unwanted(other) and match vote {
-          :runs_small => other.position < kept.position
-          :runs_large => other.position > kept.position
-          :true_to_size => other.position != kept.position
-        }
-      }
+      keeps_only(pairs, kept.position) and is_borne_out(pairs, kept.position, vote)
     }
   }
+
+  // Whoever needed a size above all that they ordered never votes any other way than "runs small",
+  // and likewise for one below.
+  claim if result is some(vote) and vote != :runs_small { not keeps_above_all_ordered(pairs) }
+  claim if result is some(vote) and vote != :runs_large { not keeps_below_all_ordered(pairs) }
 
   // Sizes with a gap between them are never taken for alternatives.
   claim if result is not none { has_no_gap(pairs) }
@@ -115,6 +117,60 @@ spec fn has_no_gap(pairs: [Tried]) -> Bool {
   }
 }
 
+spec fn keeps_above_all_ordered(pairs: [Tried]) -> Bool {
+  any kept in pairs {
+    kept.reason is none and every pair in pairs {
+      if pair.was_ordered { pair.position < kept.position }
+    }
+  }
+}
+
+spec fn keeps_below_all_ordered(pairs: [Tried]) -> Bool {
+  any kept in pairs {
+    kept.reason is none and every pair in pairs {
+      if pair.was_ordered { pair.position > kept.position }
+    }
+  }
+}
+
+spec fn is_range_ordered(pairs: [Tried], smallest: Tried, largest: Tried) -> Bool {
+  smallest.was_ordered and largest.was_ordered and every pair in pairs {
+    if pair.was_ordered { smallest.position <= pair.position <= largest.position }
+  }
+}
+
+// Whether the kept size is on the vote's side of the middle of those ordered.
+spec fn is_on_side(pairs: [Tried], kept: Int, vote: Vote) -> Bool {
+  any smallest in pairs {
+    any largest in pairs {
+      is_range_ordered(pairs, smallest, largest) and match vote {
+        :runs_small => kept - smallest.position > largest.position - kept
+        :runs_large => kept - smallest.position < largest.position - kept
+        :true_to_size => kept - smallest.position == largest.position - kept
+      }
+    }
+  }
+}
+
+// Whether the shopper chose to send back a size that bears the vote out.
+spec fn is_borne_out(pairs: [Tried], kept: Int, vote: Vote) -> Bool {
+  any other in pairs {
+    is_unwanted(other) and match vote {
+      :runs_small => other.position < kept
+      :runs_large => other.position > kept
+      :true_to_size => other.position != kept
+    }
+  }
+}
+
+spec fn earns(pairs: [Tried], today: Date, vote: Vote) -> Bool {
+  (every pair in pairs { pair.return_by < today }) and has_no_gap(pairs) and any kept in pairs {
+    keeps_only(pairs, kept.position)
+      and is_on_side(pairs, kept.position, vote)
+      and is_borne_out(pairs, kept.position, vote)
+  }
+}
+
 // An exchange for another size, or an order of two neighboring sizes, always votes once it has
 // closed, and votes for the size that was kept.
 pub proof fn the_kept_size_decides(kept: Tried, other: Tried, today: Date) {
@@ -126,6 +182,59 @@ pub proof fn the_kept_size_decides(kept: Tried, other: Tried, today: Date) {
   claim vote_of([other, kept], today)
     == if kept.position > other.position { Vote.runs_small } else { Vote.runs_large }
   claim vote_of([kept, other], today) == vote_of([other, kept], today)
+}
+
+// A shopper who orders three neighboring sizes and keeps one votes by which one that was.
+pub proof fn the_middle_of_three_is_true_to_size(low: Tried, mid: Tried, high: Tried, today: Date) {
+  require low.position + 1 == mid.position, mid.position + 1 == high.position
+  require every pair in [low, mid, high] { pair.was_ordered and pair.return_by < today }
+
+  claim if is_unwanted(low) and mid.reason is none and is_unwanted(high) {
+    vote_of([low, mid, high], today) == Vote.true_to_size
+  }
+
+  claim if is_unwanted(low) and is_unwanted(mid) and high.reason is none {
+    vote_of([low, mid, high], today) == Vote.runs_small
+  }
+
+  claim if low.reason is none and is_unwanted(mid) and is_unwanted(high) {
+    vote_of([low, mid, high], today) == Vote.runs_large
+  }
+}
+
+// The database hands over a purchase's pairs in no particular order, and that's safe.
+pub proof fn the_order_of_pairs_is_ignored(pairs: [Tried], shuffled: [Tried], today: Date) {
+  require is_permutation(pairs, shuffled)
+
+  claim vote_of(pairs, today) == vote_of(shuffled, today)
+
+  prove every pair in pairs { shuffled.has(pair) }
+  prove every pair in shuffled { pairs.has(pair) }
+
+  if vote_of(pairs, today) is some(vote) { same_pairs_earn_the_same(pairs, shuffled, today, vote) }
+  if vote_of(shuffled, today) is some(vote) {
+    same_pairs_earn_the_same(shuffled, pairs, today, vote)
+  }
+}
+
+proof fn same_pairs_earn_the_same(a: [Tried], b: [Tried], today: Date, vote: Vote) {
+  require (every pair in a { b.has(pair) }), every pair in b { a.has(pair) }
+  require earns(a, today, vote)
+
+  claim earns(b, today, vote)
+
+  prove has_no_gap(b)
+  prove every kept in a {
+    if keeps_only(a, kept.position) { keeps_only(b, kept.position) }
+  }
+
+  prove every kept in a {
+    if is_on_side(a, kept.position, vote) { is_on_side(b, kept.position, vote) }
+  }
+
+  prove every kept in a {
+    if is_borne_out(a, kept.position, vote) { is_borne_out(b, kept.position, vote) }
+  }
 }
 
 // So a report can leave out the purchases of one pair.
