@@ -30,10 +30,28 @@ pub data Order is Json {
 }
 
 fn Order.last_day_to_return(self, sent_on: Date) -> Date {
+  claim result.day_number() == sent_on.day_number() + @return_days
+
   sent_on.plus_days(@return_days) else panic("no pair is sent in the far future")
 }
 
+// Whether the pair went out on that day, has the order's window from then, and hasn't come back.
+spec fn is_new_pair(order: Order, pair: Pair, model: Str, size: Str, day: Date) -> Bool {
+  pair.model == model
+    and pair.size == size
+    and pair.sent_on == day
+    and pair.return_by.day_number() == day.day_number() + order.return_days
+    and pair.returned is none
+}
+
 pub fn Order.sell(edit self, model: Str, size: Str) {
+  // One pair is added, which goes out on the day of the sale, and nothing else changes.
+  claim @pairs.last() is some(sold)
+    and self == Order { ..old self, pairs: @pairs }
+    and @pairs == old @pairs + [sold]
+    and is_new_pair(self, sold, model, size, @sold_on)
+    and sold.replaces is none
+
   @pairs.push(Pair { model, size, sent_on: @sold_on, return_by: @last_day_to_return(@sold_on) })
 }
 
@@ -71,6 +89,13 @@ spec fn is_out(pair: Pair, model: Str, size: Str, day: Date) -> Bool {
     and not (pair.return_by < day)
 }
 
+// Whether no pair of the same kind that could come back that day has less time left.
+spec fn closes_first(pairs: [Pair], chosen: Pair, day: Date) -> Bool {
+  every pair in pairs {
+    if is_out(pair, chosen.model, chosen.size, day) { not (pair.return_by < chosen.return_by) }
+  }
+}
+
 // Records that a pair of this model and size came back, and sends the replacement if it's an
 // exchange.
 pub fn Order.take_back(edit self, model: Str, size: Str, slip: Return) {
@@ -78,10 +103,12 @@ pub fn Order.take_back(edit self, model: Str, size: Str, slip: Return) {
   claim succeeds == (old @pairs).any(pair => is_out(pair, model, size, slip.returned_on))
   claim if fails { self == old self }
 
-  // That one pair comes back, and the rest stay as they were, so no return is ever overwritten.
+  // Of those, one whose window closes first comes back. The rest stay as they were, so no return is
+  // ever overwritten.
   claim if succeeds {
     any at in 0..(old @pairs).size {
       is_out((old @pairs)[at], model, size, slip.returned_on)
+        and closes_first(old @pairs, (old @pairs)[at], slip.returned_on)
         and @pairs[at] == Pair { ..(old @pairs)[at], returned: slip }
         and every other in 0..(old @pairs).size {
           other == at or @pairs[other] == (old @pairs)[other]
@@ -89,12 +116,21 @@ pub fn Order.take_back(edit self, model: Str, size: Str, slip: Return) {
     }
   }
 
-  // Only an exchange sends another pair, and the day of the sale never moves.
+  // Only an exchange sends another pair.
   claim if succeeds {
     @pairs.size == (old @pairs).size + if slip.exchanged_for is none { 0 } else { 1 }
   }
 
-  claim @sold_on == old @sold_on
+  // That's the same model in the size that was asked for, with a whole window from the day of the
+  // exchange, and it names the exchange that sent it.
+  claim if succeeds and slip.exchanged_for is some(new_size) {
+    @pairs.last() is some(sent)
+      and is_new_pair(self, sent, model, new_size, slip.returned_on)
+      and sent.replaces == slip.id
+  }
+
+  // The sale stays in its month, with its shopper and its length of window.
+  claim self == Order { ..old self, pairs: @pairs }
 
   at = @pair_to_take_back(model, size, slip.returned_on) else fail @refusal(model, size)
   @pairs[at].returned = slip
@@ -115,6 +151,7 @@ pub fn Order.take_back(edit self, model: Str, size: Str, slip: Return) {
 fn Order.pair_to_take_back(self, model: Str, size: Str, day: Date) -> Size? {
   claim (result is none) == not @pairs.any(pair => is_out(pair, model, size, day))
   claim if result is some(at) { at < @pairs.size and is_out(@pairs[at], model, size, day) }
+  claim if result is some(at) { at < @pairs.size and closes_first(@pairs, @pairs[at], day) }
 
   var best: Size? = none
   for at, pair in @pairs {

@@ -45,6 +45,10 @@ fn PairRow.returned(self) -> Return? {
 }
 
 fn pair_row(order_id: Str, number: Int, chart_id: Str, pair: Pair) -> PairRow {
+  // An order's rows are written afresh for each return, so nothing may be lost on the way.
+  claim result.pair() == pair
+  claim result.order_id == order_id and result.number == number and result.chart_id == chart_id
+
   PairRow {
     order_id,
     number,
