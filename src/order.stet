@@ -51,6 +51,7 @@ pub fn Order.sell(edit self, model: Str, size: Str) {
     and @pairs == old @pairs + [sold]
     and is_new_pair(self, sold, model, size, @sold_on)
     and sold.replaces is none
+  claim if replacements_are_explained(old @pairs) { replacements_are_explained(@pairs) }
 
   @pairs.push(Pair { model, size, sent_on: @sold_on, return_by: @last_day_to_return(@sold_on) })
 }
@@ -96,6 +97,23 @@ spec fn closes_first(pairs: [Pair], chosen: Pair, day: Date) -> Bool {
   }
 }
 
+// Whether each replacement was sent by an exchange that's on record, so that none swells the rates.
+spec fn replacements_are_explained(pairs: [Pair]) -> Bool {
+  every sent in pairs {
+    if sent.replaces is not none {
+      any back in pairs { was_exchanged_for(back, sent) }
+    }
+  }
+}
+
+spec fn was_exchanged_for(back: Pair, sent: Pair) -> Bool {
+  back.returned is some(slip)
+    and sent.replaces == slip.id
+    and sent.model == back.model
+    and slip.exchanged_for == sent.size
+    and sent.sent_on == slip.returned_on
+}
+
 // Records that a pair of this model and size came back, and sends the replacement if it's an
 // exchange.
 pub fn Order.take_back(edit self, model: Str, size: Str, slip: Return) {
@@ -128,6 +146,8 @@ pub fn Order.take_back(edit self, model: Str, size: Str, slip: Return) {
       and is_new_pair(self, sent, model, new_size, slip.returned_on)
       and sent.replaces == slip.id
   }
+
+  claim if replacements_are_explained(old @pairs) { replacements_are_explained(@pairs) }
 
   // The sale stays in its month, with its shopper and its length of window.
   claim self == Order { ..old self, pairs: @pairs }
@@ -175,8 +195,40 @@ fn Order.refusal(self, model: Str, size: Str) -> Refusal {
 
 pub data ReplacementCameBack {}
 
+spec fn has_return(pair: Pair, id: Str) -> Bool { pair.returned is some(slip) and slip.id == id }
+
+spec fn without_return(pair: Pair, id: Str) -> Pair {
+  if has_return(pair, id) { Pair { ..pair, returned: none } } else { pair }
+}
+
 // Forgets a return that was loaded by mistake, along with any replacement that it sent.
 pub fn Order.cancel_return(edit self, id: Str) {
+  // It's refused just if the replacement has come back, and then nothing changes.
+  claim fails == any pair in old @pairs { pair.replaces == id and pair.returned is not none }
+  claim if fails { self == old self }
+
+  // The replacement goes, the pair that came back is out again, and all else stays, in its order.
+  claim if succeeds {
+    @pairs == (old @pairs).filter(pair => pair.replaces != id).map(pair => without_return(pair, id))
+  }
+
+  claim self == Order { ..old self, pairs: @pairs }
+
+  // Nothing is left of the return.
+  claim if succeeds {
+    every pair in @pairs { pair.replaces != id and not has_return(pair, id) }
+  }
+
+  claim if replacements_are_explained(old @pairs) { replacements_are_explained(@pairs) }
+
+  // No other return is lost, and nor is a pair that was ordered.
+  claim every pair in old @pairs {
+    if pair.returned is not none and not has_return(pair, id) { @pairs.has(pair) }
+  }
+
+  claim @pairs.count(pair => pair.replaces is none)
+    == (old @pairs).count(pair => pair.replaces is none)
+
   if @pairs.any(pair => pair.replaces == id and pair.returned is not none) {
     fail ReplacementCameBack {}
   }
@@ -185,4 +237,32 @@ pub fn Order.cancel_return(edit self, id: Str) {
   for edit pair in @pairs {
     if pair.returned?.id == id { pair.returned = none }
   }
+}
+
+// Deleting a return or an exchange that has just been loaded always works, and leaves the order
+// exactly as it was. Nothing calls this, since it's only here to be proved.
+pub fn deleting_undoes_a_return(order: Order, model: Str, size: Str, slip: Return) -> Bool
+    fails nothing {
+  claim result
+
+  // The route refuses an id that's in use.
+  if order.pairs.any(pair => pair.returned?.id == slip.id or pair.replaces == slip.id) {
+    return true
+  }
+
+  var changed = copy order
+  changed.take_back(model, size, slip) catch _ { return true }
+  spec taken = changed.pairs
+  spec sold = order.pairs.size
+  prove every at in 0..sold {
+    taken[at].replaces != slip.id and without_return(taken[at], slip.id) == order.pairs[at]
+  }
+
+  prove taken[..sold].filter(pair => pair.replaces != slip.id) == taken[..sold]
+  prove taken == taken[..sold] + taken[sold..]
+  prove taken[sold..].filter(pair => pair.replaces != slip.id) == []
+  prove taken.filter(pair => pair.replaces != slip.id) == taken[..sold]
+  prove taken[..sold].map(pair => without_return(pair, slip.id)) == order.pairs
+  changed.cancel_return(slip.id) catch _ { return false }
+  changed == order
 }
