@@ -3,13 +3,14 @@ import error
 import format { Flat }
 import json { Json }
 import sql { Row }
-import time { YearMonth }
+import time { Date, YearMonth }
 import server/db { Page, Tx }
 import server/http
 import server/verbs { Verbs }
 import ./access { Reader, SoldPair }
 import ./charts
 import ./models { Paging }
+import ./monthly { MonthRate, Sales }
 import ./names { Code, Name }
 import ./tally { Count, Tally }
 
@@ -36,16 +37,18 @@ fn sold_in(reader: Reader, period: Period) -> sql.Rows<SoldPair> {
 type GroupKey {}
 data KeyedCount is Row { key: Text, count: Count }
 
-// Returns the counts for each value of `key` that some pair has.
+// Returns the counts for each value of `key` that some pair has. Open pairs are bundled apart from
+// closed ones, since a tally refuses a count that has both.
 fn count_by(
   edit tx: Tx,
   pairs: sql.Rows<SoldPair>,
   key: sql.Fragment<GroupKey>,
+  today: Date,
 ) -> Map<Text, List<Count>> {
-  today = time.date(Clock.now())
   rows = tx.all<KeyedCount>("""
-    select {key} as key, return_by < {today} as is_closed, reason, count(*) as pairs
-    from {pairs} group by 1, 2, 3
+    select {key} as key, reason, count(*) as pairs,
+      min(return_by) as first_return_by, max(return_by) as last_return_by
+    from {pairs} group by 1, 2, return_by < {today}
     """)
 
   var counts = Map<Text, List<Count>>()
@@ -53,8 +56,17 @@ fn count_by(
   counts
 }
 
-fn tally_of(counts: Map<Text, List<Count>>, key: Str) -> Flat<Tally> {
-  Flat(tally.add_up(counts.get(key) else []))
+// Like `count_by`, but no count has sales from more than one month.
+fn count_sales(edit tx: Tx, pairs: sql.Rows<SoldPair>, today: Date) -> List<Sales> {
+  tx.all<Sales>("""
+    select min(sold_on) as first_sold_on, max(sold_on) as last_sold_on, reason, count(*) as pairs,
+      min(return_by) as first_return_by, max(return_by) as last_return_by
+    from {pairs} group by date_trunc('month', sold_on::timestamp), reason, return_by < {today}
+    """)
+}
+
+fn tally_of(counts: Map<Text, List<Count>>, key: Str, today: Date) -> Flat<Tally> {
+  Flat(tally.add_up(counts.get(key) else [], today))
 }
 
 // ## Routes
@@ -64,9 +76,11 @@ data ModelRate is Json { model: Text, tally: Flat<Tally> }
 fn rates_by_model(reader: Reader, edit tx: Tx, period: Period, paging: Paging) -> Page<ModelRate> {
   page = models.list_models(reader, edit tx, paging)
   ids = page.items.map(model => model.id)
-  counts = count_by(edit tx, sold_in(reader, period).where("model_id = any({ids})"), "model_id")
+  today = time.date(Clock.now())
+  counts =
+    count_by(edit tx, sold_in(reader, period).where("model_id = any({ids})"), "model_id", today)
   Page {
-    items: ids.map(id => ModelRate { model: id, tally: tally_of(counts, id) }),
+    items: ids.map(id => ModelRate { model: id, tally: tally_of(counts, id, today) }),
     next: page.next,
   }
 }
@@ -78,17 +92,17 @@ data SizeRates is Json { items: List<SizeRate> }
 // Lists every size on the model's chart, from the smallest up.
 fn rates_by_size(reader: Reader, edit tx: Tx, of: OfModel, period: Period) -> SizeRates {
   chart = models.chart_of(reader, edit tx, models.show_model(reader, edit tx, of.model))
-  counts = count_by(edit tx, sold_in(reader, period).where("model_id = {of.model}"), "size")
+  today = time.date(Clock.now())
+  counts = count_by(edit tx, sold_in(reader, period).where("model_id = {of.model}"), "size", today)
   SizeRates {
     items: chart.sizes.map(size => SizeRate {
       size: size.name,
-      tally: tally_of(counts, size.name),
+      tally: tally_of(counts, size.name, today),
     }),
   }
 }
 
 data Narrowing is http.Query { model: Code? = none, size: Name? = none }
-data MonthRate is Json { month: Text, tally: Flat<Tally> }
 data MonthRates is Json { items: List<MonthRate> }
 
 // Lists the months that had sales, from the earliest on.
@@ -109,7 +123,6 @@ fn rates_by_month(reader: Reader, edit tx: Tx, only: Narrowing, period: Period) 
     )
   }
 
-  counts = count_by(edit tx, pairs, "to_char(sold_on, 'YYYY-MM')")
-  months = counts.keys().sorted()
-  MonthRates { items: months.map(month => MonthRate { month, tally: tally_of(counts, month) }) }
+  today = time.date(Clock.now())
+  MonthRates { items: monthly.by_month(count_sales(edit tx, pairs, today), today) }
 }
