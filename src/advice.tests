@@ -72,3 +72,102 @@ test "the chart's order decides which size is larger, and not the sizes' names" 
     expect votes_on("boot") == (1, 0, 0)
   })
 }
+
+// ## Charts that change after the sale
+
+fn put_chart(id: Str, sizes: [Str]) {
+  listed = sizes.map(size => "\{\"name\":\"EU {size}\"}").join(",")
+  expect admin().put("/charts/{id}", "\{\"sizes\":[{listed}]}").status() == 200
+}
+
+// Ann keeps the larger of two neighbors, Bo the smaller of 42 and 44, and Cy exchanges for a
+// larger.
+fn sell_to_three_shoppers() {
+  sell([
+    boots("A", [41, 42]),
+    Sale { ..boots("B", [42, 44]), shopper: "bo" },
+    Sale { ..boots("C", [41]), shopper: "cy" },
+  ])
+  send_back([slip("A", 41), slip("B", 44), exchange("C", 41, 42)])
+  expect votes_on("boot") == (2, 0, 0)
+}
+
+test "votes follow a chart that's replaced after the sale" {
+  with_catalog(() => {
+    sell_to_three_shoppers()
+
+    put_chart("men", ["41", "42", "44"])  // Now Bo's sizes are neighbors.
+    expect votes_on("boot") == (2, 0, 1)
+
+    // Ann's no longer are, but an exchange still votes.
+    put_chart("men", ["41", "41.5", "42", "44"])
+    expect votes_on("boot") == (1, 0, 1)
+    put_chart("men", ["44", "42", "41"])
+    expect votes_on("boot") == (1, 0, 2)
+
+    expect admin().put("/charts/men", scenes.standard_chart()).status() == 200
+    expect votes_on("boot") == (2, 0, 0)
+  })
+}
+
+test "votes follow a model to another chart, and no longer depend on the one that it left" {
+  with_catalog(() => {
+    sell_to_three_shoppers()
+
+    put_chart("wide", ["41", "41.5", "42", "44"])
+    expect votes_on("boot") == (2, 0, 0)
+    expect scenes.put_model("boot", "acme", chart: "wide").status() == 200
+    expect votes_on("boot") == (1, 0, 1)
+    put_chart("men", ["44", "42", "41"])
+    expect votes_on("boot") == (1, 0, 1)
+  })
+}
+
+// ## Which purchase is the latest
+
+test "of a shopper's orders on one day, the one whose id sorts last by its bytes votes" {
+  with_catalog(() => {
+    for id in ["B9", "a10", "a9", "Z"] { sell([boots(id, [41, 42])]) }
+    send_back([slip("B9", 41), slip("a10", 41), slip("a9", 42), slip("Z", 41)])
+    expect votes_on("boot") == (0, 0, 1)
+  })
+}
+
+test "a later purchase that's still open, or that says nothing, leaves the shopper's vote alone" {
+  with_catalog(() => {
+    sell([
+      boots("voted", [41, 42]),
+      Sale { ..boots("kept both", [41, 42]), sold_on: "2027-01-15" },
+      Sale { ..boots("open", [41, 42]), sold_on: "2027-01-30" },
+    ])
+    send_back([slip("voted", 41), Slip { ..slip("open", 42), returned_on: "2027-02-01" }])
+    expect votes_on("boot") == (1, 0, 0)
+    scenes.skip(day)
+    expect votes_on("boot") == (0, 0, 1)
+  })
+}
+
+// A model's purchases are read about 64 KB at a time. With names this long, each shopper's 300 come
+// to over 100 KB, so they're in several batches whatever order they're read in.
+test "a shopper keeps one vote, the latest, across the batches of a best seller's read" {
+  set_time_limit(120s)
+  with_catalog(() => {
+    // Each shopper's latest sale has a different place among their ids, and is their only one to
+    // say "runs large".
+    for (name, latest) in [("ann", 0), ("bo", 150), ("cy", 299)] {
+      ids = List.filled_by(300, i => "{i.zero_pad(90)}-{name}")
+      sell(List.filled_by(300, i => Sale {
+        ..boots(ids[i], [41, 42]),
+        shopper: name.pad_end(100, '.'),
+        sold_on: if i == latest { "2027-01-19" } else { "2027-01-{(1 + i % 18).zero_pad(2)}" },
+      }))
+
+      send_back(List.filled_by(300, i => slip(ids[i], if i == latest { 42 } else { 41 })))
+    }
+
+    // This shopper's only vote is the first of all, by date and by id.
+    sell([Sale { ..boots("#1", [41, 42, 43]), shopper: "di", sold_on: "2026-12-31" }])
+    send_back([slip("#1", 41), slip("#1", 43)])
+    expect votes_on("boot") == (0, 1, 3)
+  })
+}
