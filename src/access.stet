@@ -11,8 +11,8 @@ import server/db { Tx }
 import server/http { SignedIn, Staff }
 import server/tables
 import server/verbs
-import ./fit { Tried }
 import ./order { Reason }
+import ./poll { Purchase }
 
 // ## Callers
 
@@ -124,15 +124,6 @@ pub fn Reader.sold_pairs(self) -> sql.Rows<SoldPair> {
     join {Orders.rows()} on shop_order.id = pair.order_id
     join {@models()} on model.id = pair.model_id
     """
-}
-
-// All of one order's pairs of one model. Votes are counted from these, and only the counts may be
-// shown.
-pub data Purchase is Row {
-  order_id: Text,
-  shopper: Text,
-  sold_on: Date,
-  pairs: json.AsText<List<Tried>>,
 }
 
 // Most purchases are of one pair. Those are left out, since they can't vote.

@@ -6,10 +6,10 @@ import server/db { Page }
 import server/http
 import server/owned
 import server/verbs { Verbs }
-import ./access { Purchase, Reader }
+import ./access { Reader }
 import ./models { Model }
 import ./names { Code }
-import ./poll { Advice, Poll, Votes }
+import ./poll { Advice, Poll, Purchase, Votes }
 
 pub fn add_routes(edit router: http.Router<Text>) {
   router.read("GET /advice", list_advice)
@@ -35,8 +35,8 @@ fn report_on(reader: Reader, model: Model) -> Report {
 
   // A best seller has too many purchases to read in one go without holding up other requests.
   db.each_batch<Purchase>(
-    "select * from {reader.purchases(model.id)} order by sold_on, order_id collate \"C\"",
-    batch => for each in batch { voters.add_purchase(each.shopper, each.pairs.value, today) },
+    "select * from {reader.purchases(model.id)}",
+    batch => voters.add_purchases(batch, today),
   )
 
   votes = voters.count()

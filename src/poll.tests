@@ -21,20 +21,30 @@ test advice_for {
 
 const return_by = Date { year: 2027, month: 2, day: 9 }
 
-fn Poll.add_two_sizes(edit self, shopper: Str, kept: Size, returned: Size) {
-  pairs = [
+fn two_sizes(shopper: Str, day: Int, kept: Size, returned: Size) -> Purchase {
+  pairs: List<Tried> = [
     Tried { position: kept, was_ordered: true, return_by, reason: none },
     Tried { position: returned, was_ordered: true, return_by, reason: :other },
   ]
 
-  @add_purchase(shopper, pairs, Date { year: 2027, month: 3, day: 1 })
+  sold_on = Date.of(2027, 1, day) else panic("that's a day in January")
+  Purchase { order_id: "{shopper}-{day}", shopper, sold_on, pairs: json.AsText(pairs) }
 }
 
-test "a shopper's vote is that of their latest purchase that has one" {
+test "a shopper's vote is that of their latest purchase that has one, whichever batch it's in" {
+  var purchases: List<Purchase> = [
+    two_sizes("ann", day: 9, kept: 42, returned: 41),
+    two_sizes("bo", day: 9, kept: 42, returned: 41),
+    two_sizes("ann", day: 10, kept: 41, returned: 42),
+    two_sizes("bo", day: 10, kept: 42, returned: 42),
+  ]
+
+  if each(false, true) { purchases.reverse() }
+
   var poll = Poll()
-  poll.add_two_sizes("ann", kept: 42, returned: 41)
-  poll.add_two_sizes("bo", kept: 42, returned: 41)
-  poll.add_two_sizes("ann", kept: 41, returned: 42)
-  poll.add_two_sizes("bo", kept: 42, returned: 42)
+  for batch in purchases.chunks(each(1..=4)) {
+    poll.add_purchases(batch, Date { year: 2027, month: 3, day: 1 })
+  }
+
   expect poll.count() == Votes { runs_small: 1, true_to_size: 0, runs_large: 1 }
 }
