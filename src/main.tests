@@ -1,9 +1,10 @@
 // Compares the server's reports with a slow, plain model, on random histories. The model is written
 // from NOTES.md and README.md, and calls none of the server's code.
+import json
 import keys { KeyChecks }
 import random { Rng }
 import time { Date }
-import server/scenarios { Reply, day }
+import server/scenarios { Reply, TestClient, day }
 import ./scenes { Line, Sale, Slip, admin, sell, send_back, with_catalog }
 
 with scenarios, Keys, KeyChecks = scenes.fake_keys()
@@ -28,7 +29,17 @@ fn Shoe.month(self) -> Text { "{date(@sold).year_month()}" }
 
 // ## Making up a history
 
-data History { sales: List<Sale> = [], slips: List<Slip> = [], shoes: List<Shoe> = [] }
+data Listing { model: Text, supplier: Text }
+
+data History {
+  listings: List<Listing> = [
+    Listing { model: "boot", supplier: "acme" },
+    Listing { model: "clog", supplier: "zenith" },
+  ],
+  sales: List<Sale> = [],
+  slips: List<Slip> = [],
+  shoes: List<Shoe> = [],
+}
 
 const reasons: List<Text> = [
   "too_small", "too_large", "changed_mind", "other", "damaged", "wrong_item",
@@ -87,21 +98,68 @@ fn History.add_order(edit self, edit rng: Rng) {
   @shoes.extend(shoes)
 }
 
-// ## What the reports should say
+// A new shopper orders a 41 and a 42, and sends one back.
+fn History.add_voter(edit self, edit rng: Rng, model: Str, unwanted: Int) {
+  (order, sold) = ("{@sales.size.zero_pad(3)}", -rng.below(75))
+  shopper = "voter {order}"
+  lines = [41, 42].map(size => Line { model, size: label(edit rng, size) })
+  @sales.push(Sale { id: order, shopper, sold_on: "{date(sold)}", return_days: 14, lines })
 
-fn expect_row(reply: Reply, row: Int, shoes: [Shoe], today: Int) {
-  closed = shoes.filter(shoe => shoe.last_day < today)
-  expect reply.int_at("items.{row}.sold") == closed.size
-  expect reply.int_at("items.{row}.returned") == closed.count(shoe => shoe.reason is not none)
-  expect reply.int_at("items.{row}.open") == shoes.size - closed.size
-  for reason in reasons {
-    pairs = closed.count(shoe => shoe.reason == reason)
-    if pairs > 0 { expect reply.int_at("items.{row}.reasons.{reason}") == pairs }
+  id = "R{@slips.size}"
+  @slips.push(Slip {
+    id,
+    order,
+    model,
+    size: label(edit rng, unwanted),
+    reason: "other",
+    returned_on: "{date(sold)}",
+  })
+
+  for size in [41, 42] {
+    var shoe = Shoe { order, shopper, sold, model, size, last_day: sold + 14 }
+    if size == unwanted { shoe.reason = "other" }
+    @shoes.push(shoe)
   }
 }
 
-fn expect_months(query: Str, shoes: [Shoe], today: Int) {
-  reply = admin().get("/rates/by-month?{query}")
+fn random_history(edit rng: Rng) -> History {
+  var history = History {}
+  for _ in 0..100 { history.add_order(edit rng) }
+
+  // Those orders lean neither way, so add enough that do for a model to be near having advice.
+  for model in ["boot", "clog"] {
+    unwanted = 41 + rng.below(2)
+    for _ in 0..rng.below(30) { history.add_voter(edit rng, model, unwanted) }
+  }
+
+  rng.shuffle(edit history.sales)
+  history
+}
+
+// ## What the reports should say
+
+// Works by long division, to four places with halves going up.
+fn rate(returned: Int, sold: Int) -> Text {
+  if sold == 0 { return "null" }
+  units = returned * 10_000 / sold + if 2 * (returned * 10_000 % sold) >= sold { 1 } else { 0 }
+  "{units / 10_000}.{(units % 10_000).zero_pad(4)}"
+}
+
+fn expect_row(reply: Reply, row: Int, shoes: [Shoe], today: Int) {
+  closed = shoes.filter(shoe => shoe.last_day < today)
+  given = closed.filter_map(shoe => shoe.reason)
+  expect reply.int_at("items.{row}.sold") == closed.size
+  expect reply.int_at("items.{row}.returned") == given.size
+  expect reply.json_at("items.{row}.rate") == rate(given.size, closed.size)
+  expect reply.int_at("items.{row}.open") == shoes.size - closed.size
+
+  var by_reason = Map<Text, Int>()
+  for reason in given { by_reason.increment(reason) }
+  expect json.decode<Map<Text, Int>>(reply.json_at("items.{row}.reasons")) == by_reason
+}
+
+fn expect_months(reader: TestClient, query: Str, shoes: [Shoe], today: Int) {
+  reply = reader.get("/rates/by-month?{query}")
   months = Set.of(shoes.map(shoe => shoe.month())).keys().sorted()
   expect reply.int_at("items.size") == months.size
   for row, month in months {
@@ -126,7 +184,8 @@ fn vote(shoes: [Shoe], today: Int) -> Text? {
   none
 }
 
-fn expect_votes(model: Str, shoes: [Shoe], today: Int) {
+// Returns each shopper's vote, given all of one model's shoes.
+fn votes_from(shoes: [Shoe], today: Int) -> List<Text> {
   var votes = List<Text>()
   for shopper in Set.of(shoes.map(shoe => shoe.shopper)) {
     own = shoes.filter(shoe => shoe.shopper == shopper)
@@ -135,43 +194,102 @@ fn expect_votes(model: Str, shoes: [Shoe], today: Int) {
     if said.first() is some(latest) { votes.push(latest) }
   }
 
-  reply = admin().get("/advice/{model}")
+  votes
+}
+
+fn advice_from(votes: [Text]) -> Text? {
+  for (kind, advice) in [("runs_small", "size_up"), ("runs_large", "size_down")] {
+    (agreeing, total) = (F64(votes.count(each => each == kind)), F64(votes.size))
+    lead = agreeing - (total - agreeing)
+    if total >= 10.0 and agreeing * 1.5 >= total and lead >= 2.0 * total.sqrt() { return advice }
+  }
+
+  none
+}
+
+fn expect_advice(reply: Reply, votes: [Text]) {
   for kind in ["runs_small", "true_to_size", "runs_large"] {
     expect reply.int_at("votes.{kind}") == votes.count(each => each == kind)
   }
+
+  expect json.decode<Text?>(reply.json_at("advice")) == advice_from(votes)
 }
 
-fn expect_reports(all: [Shoe], today: Int) {
-  expect_months("", all, today)
-  by_model = admin().get("/rates/by-model")
-  for row, model in ["boot", "clog"] {
-    shoes = all.filter(shoe => shoe.model == model)
-    expect_row(by_model, row, shoes, today)
-    expect_months("model={model}&size=US%208", shoes.filter(shoe => shoe.size == 41), today)
-    expect_votes(model, shoes, today)
+// Someone who reads reports. Staff and merchandisers have no `supplier`.
+data Viewer { client: TestClient, supplier: Text? = none }
 
-    by_size = admin().get("/rates/by-size?model={model}&from=2027-01&to=2027-01")
+fn add_viewers() -> List<Viewer> {
+  suppliers = ["acme", "zenith"].map(name => Viewer {
+    client: scenes.add_account(name, "supplier"),
+    supplier: name,
+  })
+
+  suppliers
+    + [Viewer { client: admin() }, Viewer { client: scenes.add_account("mia", "merchandiser") }]
+}
+
+fn History.expect_reports(self, viewer: Viewer, today: Int) {
+  reader = viewer.client
+  seen = @listings.filter(each => viewer.supplier is none or viewer.supplier == each.supplier)
+  all = @shoes.filter(shoe => seen.any(each => each.model == shoe.model))
+  expect_months(reader, "", all, today)
+
+  (by_model, advice_list) = (reader.get("/rates/by-model"), reader.get("/advice"))
+  expect by_model.int_at("items.size") == seen.size
+    and advice_list.int_at("items.size") == seen.size
+  for row, listing in seen {
+    model = listing.model
+    shoes = all.filter(shoe => shoe.model == model)
+    expect by_model.text_at("items.{row}.model") == model
+    expect_row(by_model, row, shoes, today)
+    expect_months(reader, "model={model}&size=US%208", shoes.filter(shoe => shoe.size == 41), today)
+
+    advice = reader.get("/advice/{model}")
+    expect_advice(advice, votes_from(shoes, today))
+    expect advice_list.json_at("items.{row}") == advice.body
+
+    by_size = reader.get("/rates/by-size?model={model}&from=2027-01&to=2027-01")
     for i in 0..6 {
       wanted = shoes.filter(shoe => shoe.size == 40 + i and shoe.month() == "2027-01")
       expect_row(by_size, i, wanted, today)
+    }
+  }
+
+  for hidden in @listings.filter(each => not seen.has(each)) {
+    for path in ["/advice/", "/rates/by-size?model=", "/rates/by-month?model="] {
+      expect reader.get("{path}{hidden.model}").status() == 404
     }
   }
 }
 
 test "the reports agree with a plain model, as windows close" (seed: u64) {
   set_time_limit(120s)
-  var rng = random.new(seed), history = History {}
-  for _ in 0..100 { history.add_order(edit rng) }
-  rng.shuffle(edit history.sales)
+  var rng = random.new(seed)
+  history = random_history(edit rng)
 
   with_catalog(() => {
+    viewers = add_viewers()
     sell(history.sales)
     send_back(history.slips)
-    expect_reports(history.shoes, 0)
+    for viewer in viewers { history.expect_reports(viewer, 0) }
 
     scenes.skip(day * 10)
     expect scenes.post_orders(history.sales).int_at("added") == 0
     expect scenes.post_returns(history.slips).int_at("added") == 0
-    expect_reports(history.shoes, 10)
+    for viewer in viewers { history.expect_reports(viewer, 10) }
   })
+}
+
+// Otherwise the comparison could pass by only ever expecting null.
+test "even a few random histories have each kind of advice, and none" {
+  var given = Set<Text>()
+  for seed in 0..8 {
+    var rng = random.new(u64(seed))
+    shoes = random_history(edit rng).shoes
+    for model in ["boot", "clog"] {
+      given.add(advice_from(votes_from(shoes.filter(shoe => shoe.model == model), 0)) else "none")
+    }
+  }
+
+  expect given.keys().sorted() == ["none", "size_down", "size_up"]
 }
