@@ -21,7 +21,8 @@ data Shoe {
   model: Text,
   size: Int,
   last_day: Int,
-  is_replacement: Bool = false,
+  sent_by: Text? = none,  // the id of the exchange, if it's a replacement
+  return_id: Text? = none,
   reason: Text? = none,
 }
 
@@ -29,13 +30,19 @@ fn Shoe.month(self) -> Text { "{date(@sold).year_month()}" }
 
 // ## Making up a history
 
-data Listing { model: Text, supplier: Text }
+data Listing { model: Text, supplier: Text, chart: Text = "men" }
+
+// A chart lists its sizes in halves, so 83 is EU 41.5. Only whole sizes are sold.
+const standard_halves: List<Int> = [80, 82, 84, 86, 88, 90]
+
+fn size_name(halves: Int) -> Text { "EU {halves / 2}{if halves % 2 == 0 { "" } else { ".5" }}" }
 
 data History {
   listings: List<Listing> = [
     Listing { model: "boot", supplier: "acme" },
     Listing { model: "clog", supplier: "zenith" },
   ],
+  charts: Map<Text, List<Int>> = Map.of_pairs([("men", standard_halves)]),
   sales: List<Sale> = [],
   slips: List<Slip> = [],
   shoes: List<Shoe> = [],
@@ -76,9 +83,11 @@ fn History.add_order(edit self, edit rng: Rng) {
     }) else panic("the chosen one is there")
 
     reason = reasons[rng.below(reasons.size)]
+    id = "R{@slips.size}"
     shoes[at].reason = reason
+    shoes[at].return_id = id
     var slip = Slip {
-      id: "R{@slips.size}",
+      id,
       order,
       model: chosen.model,
       size: label(edit rng, chosen.size),
@@ -89,7 +98,7 @@ fn History.add_order(edit self, edit rng: Rng) {
     if rng.below(3) == 0 {
       new_size = 40 + rng.below(4)
       slip.exchanged_for = label(edit rng, new_size)
-      shoes.push(Shoe { ..chosen, size: new_size, last_day: now + window, is_replacement: true })
+      shoes.push(Shoe { ..chosen, size: new_size, last_day: now + window, sent_by: id })
     }
 
     @slips.push(slip)
@@ -116,9 +125,10 @@ fn History.add_voter(edit self, edit rng: Rng, model: Str, unwanted: Int) {
   })
 
   for size in [41, 42] {
-    var shoe = Shoe { order, shopper, sold, model, size, last_day: sold + 14 }
-    if size == unwanted { shoe.reason = "other" }
-    @shoes.push(shoe)
+    shoe = Shoe { order, shopper, sold, model, size, last_day: sold + 14 }
+    @shoes.push(
+      if size == unwanted { Shoe { ..shoe, return_id: id, reason: "other" } } else { shoe }
+    )
   }
 }
 
@@ -171,7 +181,7 @@ fn expect_months(reader: TestClient, query: Str, shoes: [Shoe], today: Int) {
 fn vote(shoes: [Shoe], today: Int) -> Text? {
   kept = Set.of(shoes.filter(shoe => shoe.reason is none).map(shoe => shoe.size)).keys()
   ordered =
-    Set.of(shoes.filter(shoe => not shoe.is_replacement).map(shoe => shoe.size)).keys().sorted()
+    Set.of(shoes.filter(shoe => shoe.sent_by is none).map(shoe => shoe.size)).keys().sorted()
   if shoes.any(shoe => shoe.last_day >= today) or kept.size != 1 { return none }
   if ordered[ordered.size - 1] - ordered[0] != ordered.size - 1 { return none }
 
@@ -184,8 +194,19 @@ fn vote(shoes: [Shoe], today: Int) -> Text? {
   none
 }
 
-// Returns each shopper's vote, given all of one model's shoes.
-fn votes_from(shoes: [Shoe], today: Int) -> List<Text> {
+fn History.chart_of(self, listing: Listing) -> List<Int> {
+  @charts.get(listing.chart) else panic("a model's chart has been loaded")
+}
+
+// Returns each shopper's vote on the model.
+fn History.votes_on(self, listing: Listing, today: Int) -> List<Text> {
+  // From here on, a shoe's size is its row on the chart as that is now.
+  chart = @chart_of(listing)
+  shoes = @shoes.filter(shoe => shoe.model == listing.model).map(shoe => Shoe {
+    ..shoe,
+    size: chart.find(2 * shoe.size) else panic("a sold size is on its chart"),
+  })
+
   var votes = List<Text>()
   for shopper in Set.of(shoes.map(shoe => shoe.shopper)) {
     own = shoes.filter(shoe => shoe.shopper == shopper)
@@ -245,12 +266,14 @@ fn History.expect_reports(self, viewer: Viewer, today: Int) {
     expect_months(reader, "model={model}&size=US%208", shoes.filter(shoe => shoe.size == 41), today)
 
     advice = reader.get("/advice/{model}")
-    expect_advice(advice, votes_from(shoes, today))
+    expect_advice(advice, @votes_on(listing, today))
     expect advice_list.json_at("items.{row}") == advice.body
 
     by_size = reader.get("/rates/by-size?model={model}&from=2027-01&to=2027-01")
-    for i in 0..6 {
-      wanted = shoes.filter(shoe => shoe.size == 40 + i and shoe.month() == "2027-01")
+    expect by_size.int_at("items.size") == @chart_of(listing).size
+    for i, halves in @chart_of(listing) {
+      expect by_size.text_at("items.{i}.size") == size_name(halves)
+      wanted = shoes.filter(shoe => 2 * shoe.size == halves and shoe.month() == "2027-01")
       expect_row(by_size, i, wanted, today)
     }
   }
@@ -285,11 +308,142 @@ test "even a few random histories have each kind of advice, and none" {
   var given = Set<Text>()
   for seed in 0..8 {
     var rng = random.new(u64(seed))
-    shoes = random_history(edit rng).shoes
-    for model in ["boot", "clog"] {
-      given.add(advice_from(votes_from(shoes.filter(shoe => shoe.model == model), 0)) else "none")
+    history = random_history(edit rng)
+    for listing in history.listings {
+      given.add(advice_from(history.votes_on(listing, 0)) else "none")
     }
   }
 
   expect given.keys().sorted() == ["none", "size_down", "size_up"]
+}
+
+// ## Corrections
+// Each of these makes one change to both the server and the model, and checks the server's answer.
+
+fn History.delete_order(edit self, edit rng: Rng) {
+  id = @sales[rng.below(@sales.size)].id
+  expect admin().delete("/orders/{id}").status() == 204
+  @sales.retain(sale => sale.id != id)
+  @slips.retain(slip => slip.order != id)
+  @shoes.retain(shoe => shoe.order != id)
+}
+
+// The order is deleted, and loaded afresh for another shopper, along with its returns.
+fn History.reload_order(edit self, edit rng: Rng) {
+  at = rng.below(@sales.size)
+  (id, shopper) = (@sales[at].id, "shopper {rng.below(25)}")
+  @sales[at].shopper = shopper
+  for edit shoe in @shoes {
+    if shoe.order == id { shoe.shopper = shopper }
+  }
+
+  expect admin().delete("/orders/{id}").status() == 204
+  sell([@sales[at]])
+  send_back(@slips.filter(slip => slip.order == id))
+}
+
+fn History.delete_one_of(edit self, edit rng: Rng, ids: [Text]) {
+  id = rng.choice(ids) else return
+  status = admin().delete("/returns/{id}").status()
+  if @shoes.any(shoe => shoe.sent_by == id and shoe.return_id is not none) {
+    expect status == 409
+    return
+  }
+
+  expect status == 204
+  @slips.retain(slip => slip.id != id)
+  @shoes.retain(shoe => shoe.sent_by != id)
+  for edit shoe in @shoes {
+    if shoe.return_id == id { shoe = Shoe { ..shoe, return_id: none, reason: none } }
+  }
+}
+
+fn History.fits(self, model: Str, chart: [Int]) -> Bool {
+  @shoes.all(shoe => shoe.model != model or chart.has(2 * shoe.size))
+}
+
+// The new chart has some half sizes. Now and then it lacks one of the largest sizes, which may have
+// been sold, or has two sizes the other way around.
+fn History.put_chart(edit self, edit rng: Rng, id: Str) {
+  var chart = List<Int>()
+  for halves in 80..=92 {
+    is_listed = if halves % 2 == 1 { rng.below(4) == 0 } else { halves < 88 or rng.below(4) > 0 }
+    if is_listed { chart.push(halves) }
+  }
+
+  if rng.below(3) == 0 { chart.swap(1, 2) }
+
+  sizes = chart.map(halves => {
+    also: List<Text> = if halves % 2 == 0 { ["US {halves / 2 - 33}"] } else { [] }
+    json.object().put("name", size_name(halves)).put("also", also).finish()
+  })
+
+  is_allowed = @listings.all(each => each.chart != id or @fits(each.model, chart))
+  status = admin().put("/charts/{id}", "\{\"sizes\":[{sizes.join(",")}]}").status()
+  expect status == if is_allowed { 200 } else { 409 }
+  if is_allowed { @charts[id] = chart }
+}
+
+fn History.put_model(edit self, at: Size, moved: Listing) {
+  is_allowed = @fits(moved.model, @chart_of(moved))
+  status = scenes.put_model(moved.model, moved.supplier, moved.chart).status()
+  expect status == if is_allowed { 200 } else { 409 }
+  if is_allowed { @listings[at] = moved }
+}
+
+type Correction =
+  | delete_order
+  | reload_order
+  | delete_return
+  | delete_exchange
+  | replace_chart
+  | change_chart
+  | change_supplier
+
+fn History.correct(edit self, edit rng: Rng, correction: Correction) {
+  at = rng.below(@listings.size)
+  listing = @listings[at]
+  match correction {
+    :delete_order => @delete_order(edit rng)
+    :reload_order => @reload_order(edit rng)
+    :delete_return => @delete_one_of(edit rng, @slips.map(slip => slip.id))
+    :delete_exchange => @delete_one_of(edit rng, @shoes.filter_map(shoe => shoe.sent_by))
+    :replace_chart => @put_chart(edit rng, listing.chart)
+    :change_chart => @put_model(at, Listing {
+      ..listing,
+      chart: if listing.chart == "men" { "wide" } else { "men" },
+    })
+    :change_supplier => @put_model(at, Listing {
+      ..listing,
+      supplier: if listing.supplier == "acme" { "zenith" } else { "acme" },
+    })
+  }
+}
+
+test "the reports agree with a plain model, as mistakes are deleted and the catalog changes" (
+  seed: u64,
+) {
+  set_time_limit(120s)
+  var rng = random.new(seed)
+  var history = random_history(edit rng)
+  var corrections = List.filled_by(2 * Correction.all.size, i => Correction.all[i / 2])
+  rng.shuffle(edit corrections)
+
+  with_catalog(() => {
+    viewers = add_viewers()
+    sell(history.sales)
+    send_back(history.slips)
+    history.put_chart(edit rng, "wide")
+
+    for correction in corrections {
+      history.correct(edit rng, correction)
+      history.expect_reports(viewers[rng.below(viewers.size)], 0)
+    }
+
+    // By now every window has closed, so a change to a recent order shows in the final figures too.
+    scenes.skip(day * 31)
+    expect scenes.post_orders(history.sales).int_at("added") == 0
+    expect scenes.post_returns(history.slips).int_at("added") == 0
+    for viewer in viewers { history.expect_reports(viewer, 31) }
+  })
 }
