@@ -19,6 +19,9 @@ import ./returns
 import ./sales
 
 fn add_routes(edit router: http.Router<Text>) {
+  // Only staff change anything, by these routes or by any that are added later.
+  claim before http.Router.adds(_, route, _) { route.entry is :staff or not route.writes }
+
   // What staff load has the store's own ids, which already make it safe to send again.
   router.ignore_idempotency_keys()
 

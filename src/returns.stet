@@ -64,6 +64,17 @@ fn Intake.new(orders: Map<Text, Order>) -> Intake {
 
 // Returns false if the return was already there.
 fn Intake.add(edit self, entry: Entry) -> Bool {
+  // An id that's there already changes nothing. It's skipped if its details are the same, and
+  // refused if they aren't.
+  claim if (old @entries).get(entry.slip.id) is some(earlier) {
+    identical(self, old self) and if earlier == entry { succeeds and not result } else { fails }
+  }
+
+  // Any other that's accepted is remembered, and its order is marked to be saved.
+  claim if succeeds and not (old @entries).has(entry.slip.id) {
+    result and @entries.get(entry.slip.id) == entry and @changed.has(entry.order_id)
+  }
+
   if @entries.get(entry.slip.id) is some(earlier) {
     if earlier != entry { fail batches.id_taken() }
     return false

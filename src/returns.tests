@@ -137,6 +137,20 @@ test "of two pairs in one size, the one whose window closes first comes back fir
   })
 }
 
+// NOTES.md has this as an open question.
+test "a late return is refused if a later one has taken its pair, until both are loaded together" {
+  with_catalog(() => {
+    sell([boots("A", [41, 42])])
+    earlier = Slip { ..slip("A", 42), id: "earlier", returned_on: "2027-01-15" }
+    later = Slip { ..slip("A", 42), id: "later", returned_on: "2027-01-25" }
+    send_back([exchange("A", 41, 42), later])
+    expect refusal(post_returns([earlier])) == "422 outside_window returns[0].returned_on"
+
+    expect admin().delete("/returns/later").status() == 204
+    send_back([later, earlier])
+  })
+}
+
 // ## Corrections
 
 test "deleting returns, the last one first, leaves the order as it was sold" {
@@ -163,5 +177,24 @@ test "a deleted order takes its returns with it, and can be loaded afresh" {
 
     sell([boots("A", [42, 44])])
     send_back([slip("A", 42)])
+  })
+}
+
+test "when an exchange is deleted as its replacement comes back, only one of those happens" {
+  with_catalog(() => {
+    sell([boots("A", [42])])
+    send_back([exchange("A", 42, 43)])
+    statuses = simulate(only: [], () => tasks.map_index(2, i => {
+      if i == 0 {
+        admin().delete("/returns/A-42").status()
+      } else {
+        post_returns([slip("A", 43)]).status()
+      }
+    }))
+
+    shown = admin().get("/orders/A")
+    outcome =
+      (statuses[0], statuses[1], shown.int_at("pairs.size"), shown.body.count("returned_on"))
+    expect outcome == (204, 422, 1, 0) or outcome == (409, 200, 2, 2)
   })
 }
