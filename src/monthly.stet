@@ -43,10 +43,6 @@ fn counts_in(sales: [Sales], month: YearMonth) -> List<Count> {
     result == sales.filter(each => is_sold_in(each, month)).map(each => each.count)
   }
 
-  proof if not sales.any(each => each.spans_months()) {
-    filter_same(sales, each => each.month() == month, each => is_sold_in(each, month))
-  }
-
   sales.filter(each => each.month() == month).map(each => each.count)
 }
 

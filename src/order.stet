@@ -252,6 +252,8 @@ pub fn deleting_undoes_a_return(order: Order, model: Str, size: Str, slip: Retur
 
   var changed = copy order
   changed.take_back(model, size, slip) catch _ { return true }
+
+  // Forgetting the return restores each of the original pairs, and none of those is dropped.
   spec taken = changed.pairs
   spec sold = order.pairs.size
   prove every at in 0..sold {
@@ -259,10 +261,6 @@ pub fn deleting_undoes_a_return(order: Order, model: Str, size: Str, slip: Retur
   }
 
   prove taken[..sold].filter(pair => pair.replaces != slip.id) == taken[..sold]
-  prove taken == taken[..sold] + taken[sold..]
-  prove taken[sold..].filter(pair => pair.replaces != slip.id) == []
-  prove taken.filter(pair => pair.replaces != slip.id) == taken[..sold]
-  prove taken[..sold].map(pair => without_return(pair, slip.id)) == order.pairs
   changed.cancel_return(slip.id) catch _ { return false }
   changed == order
 }

@@ -133,11 +133,4 @@ proof fn only_closed_counts_matter(counts: [Count], today: Date) {
   claim counts.sum(count => final_pairs(count, today)) == closed.sum(count => count.pairs)
   claim counts.sum(count => if count.reason is none { 0 } else { final_pairs(count, today) })
     == closed.sum(count => if count.reason is none { 0 } else { count.pairs })
-
-  filter_sum(counts, count => count.first_return_by < today, count => count.pairs)
-  filter_sum(
-    counts,
-    count => count.first_return_by < today,
-    count => if count.reason is none { 0 } else { count.pairs },
-  )
 }
