@@ -5,6 +5,7 @@ SPEC.md is a short brief. Until the owner says otherwise, the service answers th
 
 - **How long is a return window?** 30 days from the sale, unless the order gives its own `return_days`. A pair can still come back on the last day. Days are in UTC.
 - **What about a return that the store accepted after the window?** It's refused, so it isn't in any rate. Load such an order with a longer window. A return that's dated inside the window but loaded late is accepted, and corrects the figures.
+- **Should a late return move a later one to another pair?** It doesn't. Say that an order has a 42, and then gets a second 42 as a replacement. A return of a 42 goes to the first pair. If a return from before the replacement was sent is loaded after that, no pair is left for it, so it's refused as `outside_window`, unlike other late returns. Delete the later return, and load the two in one batch.
 - **How many votes are enough, and what's a clear lean?** At least 10 votes, with at least two thirds of them the same way, and a lead that's unlikely to be luck (9 of 10, 15 of 20, 24 of 36).
 - **Which sizes are neighbors?** Those next to each other on the model's chart. If the chart has half sizes, 9 and 10 aren't neighbors unless 9.5 was ordered too.
 - **Is the replacement in an exchange a sale?** It counts as one more pair, in its own size and in the month of the original sale. It has a window of the same length, from the day of the exchange.

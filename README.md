@@ -52,16 +52,26 @@ A batch has up to 1,000 records and 8 MiB, and an order up to 100 pairs. It's sa
 
 The rates take `from` and `to`, which are months of sale such as 2026-03, and include both. In a row, `sold`, `returned`, `rate` and `reasons` cover the pairs whose windows have closed, and `open` counts the rest. The lists of accounts, models, rates by model and advice come in pages: pass a page's `next` as `after`.
 
-Reports are worked out on each request. With a million orders on four cores, rates took about a second, and advice took 0.1 s for an ordinary model and 3 s for one with 300,000 orders (slow/big_store.py).
+Reports are worked out on each request. With a million orders on four cores, rates took about a second, and advice took 0.1 s for an ordinary model and 2 s for one with 300,000 orders (slow/big_store.py).
 
 ## What's proved, and what's tested
-These are proved of the functions that make each decision, for every call that returns:
-- **Returns.** An order accepts a return just if it has a pair of that model and size that's still out, and the day is inside that pair's window. That one pair comes back, and no earlier return is overwritten. Working out a window's last day is only tested.
-- **Rates.** Pairs that are marked as open add nothing to `sold`, `returned` or `rate`, and no more are returned than sold. Marking them, and grouping them by model, size and month of sale, is done in SQL and only tested, as is the count of reasons.
-- **Votes.** A purchase has no vote while any of its pairs' windows is open, or if the sizes ordered have a gap. A vote needs one size kept and another sent back: a smaller one for "runs small", and a larger one for "runs large". One exchange for another size, or an order of two neighboring sizes with one kept, always gives the matching vote once it has closed, unless the returned pair was damaged or the wrong item. Which vote a longer story gives, and finding the purchases in order of date, are only tested.
-- **One vote each.** A new vote replaces that shopper's last one, and changes nobody else's. The counts add up to the number of shoppers who have a vote.
+These are proved of the functions that make each decision, for every call that returns. No proof sees what a SQL statement does, so each says where it stops.
+
+- **Windows.** A pair that's sold goes out on the day of the sale, and its last day is exactly `return_days` later.
+- **Returns.** An order accepts a return just if it has a pair of that model and size that's still out, and the day is inside that pair's window. Of those, one whose window closes first comes back, and no earlier return is overwritten. A return whose id is already known changes nothing, and is refused if its details differ. Finding the known ids, and which reason a refusal gives, are only tested.
+- **Exchanges.** An exchange sends one replacement, and a plain return sends none. It's the same model in the size that was asked for, has a whole window from the day of the exchange, and names that exchange. The order's day of sale never moves. Converting a size's label to its name is only tested.
+- **Deleting a return** is refused just if its replacement has come back. Otherwise the pair is out again, its replacement is gone, and the rest of the order is unchanged. So deleting the return that was just loaded restores the order exactly. No sale, return or deletion leaves a replacement without its exchange. A pair loses nothing by being turned into a row and back, but loading and saving the rows is only tested, as is deleting an order.
+- **Rates.** The database bundles pairs, and reports each bundle's size and its earliest and latest dates. Given those, a pair is in `sold`, `returned`, `reasons` and `rate` just if its last day is over, and is otherwise in `open`. The rate is from 0 to 1, and rounded as NOTES.md says. Each month's row has just the pairs that were sold in that month, and each month with a sale is listed once, in order. The SQL is only tested: that it counts each pair once, gives a replacement its order's day of sale, and picks the right model, size and period.
+- **Votes.** A purchase of any number of pairs gives each vote just when NOTES.md says, in whatever order the pairs are read. So it has none while any of its windows is open, the middle of three neighbors is "true to size", and whoever keeps a size above all that they ordered can only vote "runs small". Gathering a purchase's pairs, and finding their rows on the chart as it is now, is SQL and only tested.
+- **One vote each.** A shopper's vote is that of their latest purchase that has one, however the purchases are ordered or split into batches. The counts add up to the number of shoppers who have a vote. That every batch goes into the same count is only tested.
 - **Advice** appears just when the counts meet the thresholds in NOTES.md, so never with fewer than nine votes for it, or without a majority.
+- **Only staff** can call a route that writes. Who is signed in as staff is only tested.
 
-The database checks on every write that a return is inside its pair's window, that an exchange sends at most one replacement, and that a sold size is on its chart.
+These are checked at run time:
+- On every report of rates, that no bundle mixes open and closed pairs, and in a report by month, that none mixes months. A request fails if one does.
+- On every write, by the database, that a return is inside its pair's window, that an exchange sends at most one replacement, and that a sold size is on its chart.
 
-The rest is only tested, by running the server on Postgres: who may see and change what, converting sizes, sending a batch again, races and crashes during a load, and deleting mistakes. The reports are also compared with a plain model, on random histories.
+The rest is only tested, by running the server on Postgres:
+- **Privacy.** Scenes are played in two worlds, and a supplier's replies have to be the same, byte for byte, whatever another supplier lists, sells or gets back, and whatever the shoppers and orders are called (src/privacy.tests). Timing isn't compared. The counts do depend on which of a model's orders are one shopper's, and there's no minimum below which they're hidden. Each route is also called as each kind of caller.
+- **The reports** are compared with a plain model on random histories, as staff, a merchandiser and each supplier, including `rate` and `advice`. Along the way windows close, orders and returns are deleted, charts are replaced, and models change chart or supplier (src/main.tests).
+- **Loading:** converting sizes, sending a batch again, the largest batches, and races and crashes during a load.
