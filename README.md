@@ -62,7 +62,7 @@ These are proved of the functions that make each decision, for every call that r
 - **Exchanges.** An exchange sends one replacement, and a plain return sends none. It's the same model in the size that was asked for, has a whole window from the day of the exchange, and names that exchange. The order's day of sale never moves. Converting a size's label to its name is only tested.
 - **Deleting a return** is refused just if its replacement has come back. Otherwise the pair is out again, its replacement is gone, and the rest of the order is unchanged. So deleting the return that was just loaded restores the order exactly. No sale, return or deletion leaves a replacement without its exchange. A pair loses nothing by being turned into a row and back, but loading and saving the rows is only tested, as is deleting an order.
 - **Rates.** The database bundles pairs, and reports each bundle's size and its earliest and latest dates. Given those, a pair is in `sold`, `returned`, `reasons` and `rate` just if its last day is over, and is otherwise in `open`. The rate is from 0 to 1, and rounded as NOTES.md says. Each month's row has just the pairs that were sold in that month, and each month with a sale is listed once, in order. The SQL is only tested: that it counts each pair once, gives a replacement its order's day of sale, and picks the right model, size and period.
-- **Votes.** A purchase of any number of pairs gives each vote just when NOTES.md says, in whatever order the pairs are read. So it has none while any of its windows is open, the middle of three neighbors is "true to size", and whoever keeps a size above all that they ordered can only vote "runs small". Gathering a purchase's pairs, and finding their rows on the chart as it is now, is SQL and only tested.
+- **Votes.** A purchase of any number of pairs gives each vote just when NOTES.md says, in whatever order the pairs are read. So it has none while any of its windows is open, choosing the middle of three neighbors over the other two is "true to size", and whoever keeps a size above all that they ordered can only vote "runs small". Gathering a purchase's pairs, and finding their rows on the chart as it is now, is SQL and only tested.
 - **One vote each.** A shopper's vote is that of their latest purchase that has one, however the purchases are ordered or split into batches. The counts add up to the number of shoppers who have a vote. That every batch goes into the same count is only tested.
 - **Advice** appears just when the counts meet the thresholds in NOTES.md, so never with fewer than nine votes for it, or without a majority.
 - **Only staff** can call a route that writes. Who is signed in as staff is only tested.
