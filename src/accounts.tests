@@ -1,5 +1,6 @@
 import keys { KeyChecks }
-import server/scenarios { anonymous }
+import tasks
+import server/scenarios { anonymous, wait }
 import ./scenes { admin, with_server, with_token }
 
 with scenarios, Keys, KeyChecks = scenes.fake_keys()
@@ -37,5 +38,22 @@ test "a token stops working once it's replaced, or its account is removed" {
     expect admin().delete(path).status() == 204
     expect second.get("/accounts").status() == 401
     expect admin().delete(path).status() == 404
+  })
+}
+
+test "staff who are removed while a request is on its way can't leave an account behind" {
+  with_server(() => {
+    ann = scenes.add_account("ann", "staff")
+    statuses = tasks.map_index(2, i => {
+      if i == 0 {
+        return ann.with_slow_body(1s).post("/accounts", `{"name":"bo","role":"staff"}`).status()
+      }
+
+      wait(300ms)
+      admin().delete("/accounts/1").status()
+    })
+
+    expect statuses == [401, 204]
+    expect admin().get("/accounts").int_at("items.size") == 0
   })
 }
