@@ -8,3 +8,7 @@ limits src/main.stet
   // One file says which rows a statement can reach. Plain SQL can reach any (stet doc POSTGRES).
   only src/access may use server/tables
   nobody may use db.unchecked
+
+  // The library's callers go by a token that was checked before the request's body arrived. Routes
+  // take those of src/access, which look the account up in the request's transaction.
+  nobody may use http.SignedIn.admit, http.Staff.admit, http.MaybeStaff.admit

@@ -1,6 +1,7 @@
 import keys { KeyChecks }
+import tasks
 import server/access_test { Customer }
-import server/scenarios { anonymous }
+import server/scenarios { anonymous, wait }
 import server/test_db
 import ./scenes { Line, Sale, Slip, add_account, admin, boots, sell, send_back, slip, with_catalog }
 
@@ -30,6 +31,43 @@ test "only staff reach orders, charts and accounts, or change anything" {
       path = rest else panic("a route has a path")
       expect anonymous().call(method, path, "").status() == 401
       for caller in [acme, mia] { expect caller.call(method, path, "").status() == 403 }
+    }
+  })
+}
+
+const writes: List<(Text, Text, Text)> = [
+  ("POST", "/accounts", `{"name":"bo","role":"staff"}`),
+  ("POST", "/accounts/1/token", `{}`),
+  ("DELETE", "/accounts/1", `{}`),
+  ("PUT", "/charts/new", `{"sizes":[{"name":"S"}]}`),
+  ("PUT", "/models/boot", `{"name":"Boot","supplier":"zenith","chart":"men"}`),
+  ("POST", "/orders", `{"orders":[]}`),
+  ("DELETE", "/orders/A", `{}`),
+  ("POST", "/returns", `{"returns":[]}`),
+  ("DELETE", "/returns/A-41", `{}`),
+]
+
+test "no write that's still on its way is let in once its token has stopped working" {
+  with_catalog(() => {
+    _ = add_account("mia", "merchandiser")
+    sell([boots("A", [41, 42])])
+    send_back([slip("A", 41)])
+
+    for (method, path, body) in writes {
+      for (revoke, suffix) in [("DELETE", ""), ("POST", "/token")] {
+        name = "{method} {path} {revoke}"
+        added =
+          admin().post("/accounts", json.object().put("name", name).put("role", "staff").finish())
+        slow = scenes.with_token("ann", added.text_at("token")).with_slow_body(1s)
+
+        statuses = tasks.map_index(2, i => {
+          if i == 0 { return slow.call(method, path, body).status() }
+          wait(300ms)
+          admin().call(revoke, "/accounts/{added.int_at("id")}{suffix}", "").status()
+        })
+
+        expect statuses == [401, if revoke == "DELETE" { 204 } else { 201 }]
+      }
     }
   })
 }
