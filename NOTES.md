@@ -34,3 +34,4 @@ SPEC.md is a short brief. Until the owner says otherwise, the service answers th
 - A date can't be in the future, or before 1970. A window is from 1 to 3,650 days.
 - A chart can be replaced, and a model moved to another chart, as long as each size that was sold keeps its name. Votes follow the chart as it is now, so adding a size between two others means that they're no longer neighbors, even in old orders.
 - A model that moves to another supplier takes its history with it.
+- A token that's replaced, or whose account is removed, stops working at once, even for a request that's still arriving. A write that's already being saved may finish.

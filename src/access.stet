@@ -8,7 +8,7 @@ import sql { Row }
 import time { Date }
 import server/auth
 import server/db { Tx }
-import server/http { SignedIn, Staff }
+import server/http { SignedIn }
 import server/tables
 import server/verbs
 import ./order { Reason }
@@ -21,23 +21,64 @@ pub type Role = supplier | merchandiser | staff
 pub Role is Json
 pub Role is Row
 
+// Whose token a request came with. The admin is staff, and has a token from a setting in place of
+// an account. Every other token is stored, as its hash.
+pub type User = admin | account(id: Int, token_hash: [u8; 32])
+
+fn User.name(self) -> Text {
+  match self {
+    :admin => "admin"
+    :account(id, _) => "{id}"
+  }
+}
+
 data TokenOwner is Row { id: Int, role: Role }
 
-// The admin is staff, and has a token from a setting in place of an account. Every other token is
-// stored, as its hash.
-pub fn sign_in(request: http.SignInRequest, admin_token: keys.Key) -> auth.SignIn<Text> {
+pub fn sign_in(request: http.SignInRequest, admin_token: keys.Key) -> auth.SignIn<User> {
   proof = auth.verify_key("ADMIN_TOKEN", request.bearer(), admin_token) catch e {
     return auth.key_unavailable(e)
   }
 
   if proof is not none {
-    return auth.by_proof_lookup(proof, _ => :found("admin", Int(Role.staff)))
+    return auth.by_proof_lookup_with_id(
+      proof,
+      _ => :found(User.admin, Int(Role.staff)),
+      user => user.name(),
+    )
   }
 
-  auth.by_hash(request.bearer(), hash => {
-    owner = Accounts.whole().find_by_token<TokenOwner>("token_hash", hash) else return :unknown
-    :found("{owner.id}", Int(owner.role))
-  })
+  auth.by_hash_with_id(
+    request.bearer(),
+    hash => {
+      owner = Accounts.whole().find_by_token<TokenOwner>("token_hash", hash) else return :unknown
+      :found(User.account(owner.id, hash), Int(owner.role))
+    },
+    user => user.name(),
+  )
+}
+
+data Standing is Row { role: Role, supplier: Text? }
+
+// The account may have been removed, or its token replaced, since `sign_in`. A caller can make that
+// gap last seconds, by holding a request's body back.
+fn standing_now(edit tx: Tx, user: User) -> Standing {
+  :account(id, token_hash) = user else return Standing { role: :staff, supplier: none }
+  tx.one<Standing>("""
+    select role, supplier from {Accounts.rows()} where id = {id} and token_hash = {token_hash}
+    """)
+    else fail error.new(401)
+}
+
+// Someone who is staff as of the request's transaction.
+pub check Staff {}
+
+pub Staff is verbs.Caller<User> {
+  checks = ["staff"]
+
+  fn admit(take by: http.Staff<User>, _given: (), edit tx: Tx) -> Staff {
+    if standing_now(edit tx, by.id).role != :staff { fail error.forbidden() }
+    Staff {}
+  }
 }
 
 // Someone who may read reports, which is anyone with a token.
@@ -45,20 +86,14 @@ pub check Reader { reach: Reach }
 
 type Reach = every_model | models_of(supplier: Text)
 
-pub Reader is verbs.Caller<Text> {
+pub Reader is verbs.Caller<User> {
   checks = ["reader"]
   may_write = false
 
-  fn admit(take by: SignedIn<Text>, _given: (), edit tx: Tx) -> Reader {
-    if by.role >= Int(Role.merchandiser) { return Reader { reach: :every_model } }
-
-    // The account may have been removed since its token was checked.
-    supplier = tx.one<Text>("""
-      select supplier from {Accounts.rows()} where id::text = {by.id} and supplier is not null
-      """)
-      else fail error.new(401)
-
-    Reader { reach: :models_of(supplier) }
+  fn admit(take by: SignedIn<User>, _given: (), edit tx: Tx) -> Reader {
+    standing = standing_now(edit tx, by.id)
+    if standing.role != :supplier { return Reader { reach: :every_model } }
+    Reader { reach: :models_of(standing.supplier else panic("a constraint names its supplier")) }
   }
 }
 
@@ -67,22 +102,22 @@ pub Reader is verbs.Caller<Text> {
 pub type Accounts {}
 Accounts is tables.Shared { name = "account" }
 
-pub fn accounts(_: Staff<Text>) -> sql.Writable<Accounts, sql.Everyone> { Accounts.rows() }
+pub fn accounts(_: Staff) -> sql.Writable<Accounts, sql.Everyone> { Accounts.rows() }
 
 pub type Charts {}
 Charts is tables.Shared { name = "chart" }
 
-pub fn charts(_: Staff<Text>) -> sql.Writable<Charts, sql.Everyone> { Charts.rows() }
+pub fn charts(_: Staff) -> sql.Writable<Charts, sql.Everyone> { Charts.rows() }
 
 pub type ChartSizes {}
 ChartSizes is tables.Shared { name = "chart_size" }
 
-pub fn chart_sizes(_: Staff<Text>) -> sql.Writable<ChartSizes, sql.Everyone> { ChartSizes.rows() }
+pub fn chart_sizes(_: Staff) -> sql.Writable<ChartSizes, sql.Everyone> { ChartSizes.rows() }
 
 pub type Models {}
 Models is tables.Shared { name = "model" }
 
-pub fn models(_: Staff<Text>) -> sql.Writable<Models, sql.Everyone> { Models.rows() }
+pub fn models(_: Staff) -> sql.Writable<Models, sql.Everyone> { Models.rows() }
 
 // Everything else that a reader sees is reached through these.
 pub fn Reader.models(self) -> sql.Rows<Models> {
@@ -95,12 +130,12 @@ pub fn Reader.models(self) -> sql.Rows<Models> {
 pub type Orders {}
 Orders is tables.Shared { name = "shop_order" }
 
-pub fn orders(_: Staff<Text>) -> sql.Writable<Orders, sql.Everyone> { Orders.rows() }
+pub fn orders(_: Staff) -> sql.Writable<Orders, sql.Everyone> { Orders.rows() }
 
 pub type Pairs {}
 Pairs is tables.Shared { name = "pair" }
 
-pub fn pairs(_: Staff<Text>) -> sql.Writable<Pairs, sql.Everyone> { Pairs.rows() }
+pub fn pairs(_: Staff) -> sql.Writable<Pairs, sql.Everyone> { Pairs.rows() }
 
 // ## What a reader's reports are made from
 

@@ -4,13 +4,13 @@ import json { Json }
 import sql { Row }
 import server/auth
 import server/db { Page, Tx }
-import server/http { Staff }
+import server/http
 import server/owned
 import server/verbs { Verbs }
-import ./access { Role }
+import ./access { Role, Staff, User }
 import ./names { Code, Name }
 
-pub fn add_routes(edit router: http.Router<Text>) {
+pub fn add_routes(edit router: http.Router<User>) {
   router.change("POST /accounts", add_account)
   router.read("GET /accounts", list_accounts)
   router.change("POST /accounts/:id/token", replace_token)
@@ -21,7 +21,7 @@ data NewAccount is Json { name: Name, role: Role, supplier: Code? = none }
 data Account is Json, Row { id: Int, name: Text, role: Role, supplier: Text? }
 
 // Only the token's hash is stored, so this reply is the one chance to see it.
-fn add_account(staff: Staff<Text>, edit tx: Tx, new: NewAccount) -> http.Response {
+fn add_account(staff: Staff, edit tx: Tx, new: NewAccount) -> http.Response {
   error.check(
     (new.role == :supplier) == (new.supplier is not none),
     "a supplier's account has to name its supplier, and no other account may",
@@ -38,17 +38,17 @@ fn add_account(staff: Staff<Text>, edit tx: Tx, new: NewAccount) -> http.Respons
   http.json(201, json.encode(account)).with_token("token", token)
 }
 
-fn list_accounts(staff: Staff<Text>, paging: owned.Wanted<100>) -> Page<Account> {
+fn list_accounts(staff: Staff, paging: owned.Wanted<100>) -> Page<Account> {
   db.page<Account>(access.accounts(staff), "id", paging.page())
 }
 
 // The account's last token stops working.
-fn replace_token(staff: Staff<Text>, edit tx: Tx, id: Int) -> http.Response {
+fn replace_token(staff: Staff, edit tx: Tx, id: Int) -> http.Response {
   token = auth.new_token()
   tx.must_change("update {access.accounts(staff)} set token_hash = {token.hash} where id = {id}")
   http.json_with_token(201, "token", token)
 }
 
-fn remove_account(staff: Staff<Text>, edit tx: Tx, id: Int) {
+fn remove_account(staff: Staff, edit tx: Tx, id: Int) {
   tx.must_change("delete from {access.accounts(staff)} where id = {id}")
 }

@@ -6,12 +6,12 @@ import server/db { Page }
 import server/http
 import server/owned
 import server/verbs { Verbs }
-import ./access { Reader }
+import ./access { Reader, User }
 import ./models { Model }
 import ./names { Code }
 import ./poll { Advice, Poll, Purchase, Votes }
 
-pub fn add_routes(edit router: http.Router<Text>) {
+pub fn add_routes(edit router: http.Router<User>) {
   router.read("GET /advice", list_advice)
   router.read("GET /advice/:id", show_advice)
 }

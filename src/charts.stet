@@ -4,9 +4,9 @@ import error
 import json { Json }
 import sql { Row }
 import server/db { Tx }
-import server/http { Staff }
+import server/http
 import server/verbs { Verbs }
-import ./access
+import ./access { Staff, User }
 import ./names { Code, Name }
 
 // A size is stored and reported by its `name`, such as "EU 42". Staff can also load it by any of
@@ -30,12 +30,12 @@ fn Chart.repeats_a_label(self) -> Bool {
   Set.of(labels).size < labels.size
 }
 
-pub fn add_routes(edit router: http.Router<Text>) {
+pub fn add_routes(edit router: http.Router<User>) {
   router.change("PUT /charts/:id", put_chart)
   router.query("GET /charts/:id", show_chart)
 }
 
-fn put_chart(staff: Staff<Text>, edit tx: Tx, id: Code, chart: Chart) -> Chart {
+fn put_chart(staff: Staff, edit tx: Tx, id: Code, chart: Chart) -> Chart {
   error.check(not chart.sizes.is_empty(), "a chart needs at least one size")
   error.check(not chart.repeats_a_label(), "a label can only be on a chart once")
   check_keeps_sizes(edit tx, access.pairs(staff).where("chart_id = {id}").read_only(), chart)
@@ -62,7 +62,7 @@ pub fn check_keeps_sizes(edit tx: Tx, pairs: sql.Rows<access.Pairs>, chart: Char
   }
 }
 
-fn show_chart(staff: Staff<Text>, edit tx: Tx, id: Code) -> Chart {
+fn show_chart(staff: Staff, edit tx: Tx, id: Code) -> Chart {
   error.found(find(edit tx, access.chart_sizes(staff).read_only(), id))
 }
 

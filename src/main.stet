@@ -8,7 +8,7 @@ import system
 import server/config
 import server/db { Db, Tx }
 import server/http
-import ./access { Role }
+import ./access { Role, User }
 import ./accounts
 import ./advice
 import ./charts
@@ -18,7 +18,7 @@ import ./rates
 import ./returns
 import ./sales
 
-fn add_routes(edit router: http.Router<Text>) {
+fn add_routes(edit router: http.Router<User>) {
   // Only staff change anything, by these routes or by any that are added later.
   claim before http.Router.adds(_, route, _) { route.entry is :staff or not route.writes }
 

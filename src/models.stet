@@ -3,18 +3,18 @@ import error
 import json { Json }
 import sql { Row }
 import server/db { Page, Tx }
-import server/http { Staff }
+import server/http
 import server/owned
 import server/row
 import server/verbs { Verbs }
-import ./access { Reader }
+import ./access { Reader, Staff, User }
 import ./charts { Chart }
 import ./names { Code, Name }
 
 pub data Model is Json { id: Text, name: Text, supplier: Text, chart: Text }
 pub Model is Row { chart as "chart_id" }
 
-pub fn add_routes(edit router: http.Router<Text>) {
+pub fn add_routes(edit router: http.Router<User>) {
   router.change("PUT /models/:id", put_model)
   router.query("GET /models", list_models)
   router.query("GET /models/:id", show_model)
@@ -22,7 +22,7 @@ pub fn add_routes(edit router: http.Router<Text>) {
 
 data Details is Json { name: Name, supplier: Code, chart: Code }
 
-fn put_model(staff: Staff<Text>, edit tx: Tx, id: Code, details: Details) -> Model {
+fn put_model(staff: Staff, edit tx: Tx, id: Code, details: Details) -> Model {
   chart = charts.find(edit tx, access.chart_sizes(staff).read_only(), details.chart)
     else fail error.with_field(
       error.new(422, "isn't a known chart", code: "unknown_chart"),
@@ -57,7 +57,7 @@ pub fn chart_of(reader: Reader, edit tx: Tx, model: Model) -> Chart {
 // ## Converting the sizes in a batch
 
 // Returns the id of each known model's chart.
-pub fn chart_ids(edit tx: Tx, staff: Staff<Text>, model_ids: [Text]) -> Map<Text, Text> {
+pub fn chart_ids(edit tx: Tx, staff: Staff, model_ids: [Text]) -> Map<Text, Text> {
   ids = Set.of(model_ids).keys()
   found = tx.all<Model>("select * from {access.models(staff)} where id = any({ids})")
   Map.of(found, model => (model.id, model.chart))
@@ -66,7 +66,7 @@ pub fn chart_ids(edit tx: Tx, staff: Staff<Text>, model_ids: [Text]) -> Map<Text
 // Some models, with their charts.
 pub type Catalog { chart_ids: Map<Text, Text>, charts: Map<Text, Chart> }
 
-pub fn catalog(edit tx: Tx, staff: Staff<Text>, model_ids: [Text]) -> Catalog {
+pub fn catalog(edit tx: Tx, staff: Staff, model_ids: [Text]) -> Catalog {
   var found = Catalog { chart_ids: chart_ids(edit tx, staff, model_ids), charts: Map() }
   for id in Set.of(found.chart_ids.values()) {
     found.charts[id] = charts.find(edit tx, access.chart_sizes(staff).read_only(), id)

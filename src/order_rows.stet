@@ -2,8 +2,7 @@
 import sql { Row }
 import time { Date }
 import server/db { Tx }
-import server/http { Staff }
-import ./access
+import ./access { Staff }
 import ./models
 import ./order { Order, Pair, Reason, Return, ReturnDays }
 
@@ -66,7 +65,7 @@ fn pair_row(order_id: Str, number: Int, chart_id: Str, pair: Pair) -> PairRow {
 }
 
 // Returns those of the orders that exist, by id.
-pub fn load(edit tx: Tx, staff: Staff<Text>, ids: [Text]) -> Map<Text, Order> {
+pub fn load(edit tx: Tx, staff: Staff, ids: [Text]) -> Map<Text, Order> {
   var orders = Map<Text, Order>()
   for row in tx.all<OrderRow>("select * from {access.orders(staff)} where id = any({ids})") {
     OrderRow { id, shopper, sold_on, return_days } = row
@@ -85,13 +84,13 @@ pub fn load(edit tx: Tx, staff: Staff<Text>, ids: [Text]) -> Map<Text, Order> {
 }
 
 // Returns the ids of the orders that have any of these returns.
-pub fn with_returns(edit tx: Tx, staff: Staff<Text>, return_ids: [Text]) -> List<Text> {
+pub fn with_returns(edit tx: Tx, staff: Staff, return_ids: [Text]) -> List<Text> {
   tx.all<Text>(
     "select distinct order_id from {access.pairs(staff)} where return_id = any({return_ids})"
   )
 }
 
-pub fn add(edit tx: Tx, staff: Staff<Text>, orders: [Order]) {
+pub fn add(edit tx: Tx, staff: Staff, orders: [Order]) {
   rows = orders.map(new => OrderRow {
     id: new.id,
     shopper: new.shopper,
@@ -104,13 +103,13 @@ pub fn add(edit tx: Tx, staff: Staff<Text>, orders: [Order]) {
 }
 
 // Saves the pairs of orders that were loaded in this transaction.
-pub fn save_pairs(edit tx: Tx, staff: Staff<Text>, orders: [Order]) {
+pub fn save_pairs(edit tx: Tx, staff: Staff, orders: [Order]) {
   ids = orders.map(each => each.id)
   tx.execute("delete from {access.pairs(staff)} where order_id = any({ids})")
   add_pairs(edit tx, staff, orders)
 }
 
-fn add_pairs(edit tx: Tx, staff: Staff<Text>, orders: [Order]) {
+fn add_pairs(edit tx: Tx, staff: Staff, orders: [Order]) {
   model_ids = orders.flat_map(each => each.pairs.map(pair => pair.model))
   chart_ids = models.chart_ids(edit tx, staff, model_ids)
 

@@ -7,14 +7,14 @@ import time { Date, YearMonth }
 import server/db { Page, Tx }
 import server/http
 import server/verbs { Verbs }
-import ./access { Reader, SoldPair }
+import ./access { Reader, SoldPair, User }
 import ./charts
 import ./models { Paging }
 import ./monthly { MonthRate, Sales }
 import ./names { Code, Name }
 import ./tally { Count, Tally }
 
-pub fn add_routes(edit router: http.Router<Text>) {
+pub fn add_routes(edit router: http.Router<User>) {
   router.query("GET /rates/by-model", rates_by_model)
   router.query("GET /rates/by-size", rates_by_size)
   router.query("GET /rates/by-month", rates_by_month)

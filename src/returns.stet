@@ -3,15 +3,16 @@ import error
 import json { Json }
 import time { Date }
 import server/db { Tx }
-import server/http { Staff }
+import server/http
 import server/verbs { Verbs }
+import ./access { Staff, User }
 import ./batches { Loaded, RecordDate }
 import ./models { Catalog }
 import ./names { Code, Name }
 import ./order { Order, Reason, Return }
 import ./order_rows
 
-pub fn add_routes(edit router: http.Router<Text>) {
+pub fn add_routes(edit router: http.Router<User>) {
   router.with(batches.options, group => group.change("POST /returns", load_returns))
   router.change("DELETE /returns/:id", cancel_return)
 }
@@ -96,7 +97,7 @@ fn to_error(refusal: order.Refusal) -> error.Error {
   error.with_field(error.new(422, "{refusal.message}", code: "{refusal}"), field)
 }
 
-fn load_returns(staff: Staff<Text>, edit tx: Tx, batch: Batch) -> Loaded {
+fn load_returns(staff: Staff, edit tx: Tx, batch: Batch) -> Loaded {
   today = time.date(Clock.now())
   catalog = models.catalog(edit tx, staff, batch.returns.map(new => new.model))
 
@@ -124,7 +125,7 @@ fn load_returns(staff: Staff<Text>, edit tx: Tx, batch: Batch) -> Loaded {
   Loaded { added, unchanged: batch.returns.size - added }
 }
 
-fn cancel_return(staff: Staff<Text>, edit tx: Tx, id: Code) {
+fn cancel_return(staff: Staff, edit tx: Tx, id: Code) {
   order_ids = order_rows.with_returns(edit tx, staff, [id])
   var owner = error.found(order_rows.load(edit tx, staff, order_ids).values().first())
   owner.cancel_return(id) catch order.ReplacementCameBack(_) {

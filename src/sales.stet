@@ -3,16 +3,16 @@ import error
 import json { Json }
 import time { Date }
 import server/db { Tx }
-import server/http { Staff }
+import server/http
 import server/verbs { Verbs }
-import ./access
+import ./access { Staff, User }
 import ./batches { Loaded, RecordDate }
 import ./models { Catalog }
 import ./names { Code, Name }
 import ./order { Order, ReturnDays }
 import ./order_rows
 
-pub fn add_routes(edit router: http.Router<Text>) {
+pub fn add_routes(edit router: http.Router<User>) {
   router.with(batches.options, group => group.change("POST /orders", load_orders))
   router.query("GET /orders/:id", show_order)
   router.change("DELETE /orders/:id", delete_order)
@@ -38,7 +38,7 @@ data NewOrder is Json {
 type NewOrders = List<NewOrder> where it.size <= batches.max_records
 data Batch is Json { orders: NewOrders }
 
-fn load_orders(staff: Staff<Text>, edit tx: Tx, batch: Batch) -> Loaded {
+fn load_orders(staff: Staff, edit tx: Tx, batch: Batch) -> Loaded {
   today = time.date(Clock.now())
   model_ids: List<Text> = batch.orders.flat_map(new => new.lines.map(line => line.model))
   catalog = models.catalog(edit tx, staff, model_ids)
@@ -70,11 +70,11 @@ fn NewOrder.to_order(self, catalog: Catalog, today: Date) -> Order {
   sale
 }
 
-fn show_order(staff: Staff<Text>, edit tx: Tx, id: Code) -> Order {
+fn show_order(staff: Staff, edit tx: Tx, id: Code) -> Order {
   error.found(order_rows.load(edit tx, staff, [id]).swap_remove(id))
 }
 
 // Its pairs, returns and exchanges go with it.
-fn delete_order(staff: Staff<Text>, edit tx: Tx, id: Code) {
+fn delete_order(staff: Staff, edit tx: Tx, id: Code) {
   tx.must_change("delete from {access.orders(staff)} where id = {id}")
 }
