@@ -137,17 +137,18 @@ test "of two pairs in one size, the one whose window closes first comes back fir
   })
 }
 
-// NOTES.md has this as an open question.
-test "a late return is refused if a later one has taken its pair, until both are loaded together" {
+test "a late return is accepted even if a later one has taken its pair" {
   with_catalog(() => {
     sell([boots("A", [41, 42])])
-    earlier = Slip { ..slip("A", 42), id: "earlier", returned_on: "2027-01-15" }
-    later = Slip { ..slip("A", 42), id: "later", returned_on: "2027-01-25" }
-    send_back([exchange("A", 41, 42), later])
-    expect refusal(post_returns([earlier])) == "422 outside_window returns[0].returned_on"
+    send_back([
+      exchange("A", 41, 42),
+      Slip { ..slip("A", 42), id: "later", returned_on: "2027-01-25" },
+    ])
+    send_back([Slip { ..slip("A", 42), id: "earlier", returned_on: "2027-01-15" }])
 
-    expect admin().delete("/returns/later").status() == 204
-    send_back([later, earlier])
+    shown = admin().get("/orders/A")
+    expect shown.text_at("pairs.1.returned.id") == "earlier"
+    expect shown.text_at("pairs.2.returned.id") == "later"
   })
 }
 
@@ -165,6 +166,22 @@ test "deleting returns, the last one first, leaves the order as it was sold" {
     expect admin().delete("/returns/A-42").status() == 204
     expect admin().delete("/returns/A-42").status() == 404
     expect admin().get("/orders/A").body == before
+  })
+}
+
+test "a return that's deleted leaves no trace in the rates, or in what else can come back" {
+  with_catalog(() => {
+    sell([boots("A", [41, 42])])
+    send_back([
+      Slip { ..slip("A", 42), id: "mistake" },
+      Slip { ..exchange("A", 41, 42), returned_on: "2027-02-01" },
+      Slip { ..slip("A", 42), returned_on: "2027-02-05" },
+    ])
+    expect admin().delete("/returns/mistake").status() == 204
+
+    // Both of the pairs that were ordered have come back, and the replacement is still open.
+    expect admin().get("/rates/by-model").json_at("items.0.rate") == "1.0000"
+    send_back([Slip { ..slip("A", 42), id: "replacement", returned_on: "2027-02-20" }])
   })
 }
 
