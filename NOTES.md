@@ -5,7 +5,6 @@ SPEC.md is a short brief. Until the owner says otherwise, the service answers th
 
 - **How long is a return window?** 30 days from the sale, unless the order gives its own `return_days`. A pair can still come back on the last day. Days are in UTC.
 - **What about a return that the store accepted after the window?** It's refused, so it isn't in any rate. Load such an order with a longer window. A return that's dated inside the window but loaded late is accepted, and corrects the figures.
-- **Should a late return move a later one to another pair?** It doesn't. Say that an order has a 42, and then gets a second 42 as a replacement. A return of a 42 goes to the first pair. If a return from before the replacement was sent is loaded after that, no pair is left for it, so it's refused as `outside_window`, unlike other late returns. Delete the later return, and load the two in one batch.
 - **How many votes are enough, and what's a clear lean?** At least 10 votes, with at least two thirds of them the same way, and a lead that's unlikely to be luck (9 of 10, 15 of 20, 24 of 36).
 - **Which sizes are neighbors?** Those next to each other on the model's chart. If the chart has half sizes, 9 and 10 aren't neighbors unless 9.5 was ordered too.
 - **Is the replacement in an exchange a sale?** It counts as one more pair, in its own size and in the month of the original sale. It has a window of the same length, from the day of the exchange.
@@ -14,7 +13,7 @@ SPEC.md is a short brief. Until the owner says otherwise, the service answers th
 ## What must always hold
 1. A pair that's still inside its return window never moves a final rate or a vote, even if it has already come back.
 2. A return counts against the month in which the pair was sold, and not the month in which it came back.
-3. Only a pair that went out can come back, and only once. Loading the same data again changes nothing.
+3. Only a pair that went out can come back, and only once. Loading the same data again changes nothing. A return that's loaded late counts as if it had been on time, and one that's deleted leaves no trace.
 4. A shopper has at most one fit vote on a model, and it follows the size that they kept.
 5. Nobody is told to size up or down unless enough votes lean clearly that way.
 6. A supplier sees only its own models, and never a shopper or an order. Only staff change anything.
@@ -29,8 +28,8 @@ SPEC.md is a short brief. Until the owner says otherwise, the service answers th
 - Shoppers, ids and size labels are compared exactly, including case. So `shopper` should be the store's customer id, and not an address that people type.
 - Every pair that comes back counts as a return, including one that's exchanged, and the spare from an order of several sizes. A rate is rounded to four places, with halves going up.
 - An exchange is for the same model. Load a swap for another model as a return and a new order.
-- If several pairs of one size could be the one that came back, it's the one whose window closes first.
-- A batch of returns is applied in order of date, and on one day in the order listed. An exchange has to be loaded before its replacement's return, and can't be deleted until that return is.
+- If several pairs of one size could be the one that came back, it's the one whose window closes first. That goes by the returns' dates, so loading a late return, or deleting one, can move a later return to another pair.
+- An order's returns are applied in order of date. On one day, exchanges go first, in the order in which they were loaded. An exchange has to be loaded with or before its replacement's return, and can't be deleted while a return needs that replacement.
 - A date can't be in the future, or before 1970. A window is from 1 to 3,650 days.
 - A chart can be replaced, and a model moved to another chart, as long as each size that was sold keeps its name. Votes follow the chart as it is now, so adding a size between two others means that they're no longer neighbors, even in old orders.
 - A model that moves to another supplier takes its history with it.

@@ -58,9 +58,9 @@ Reports are worked out on each request. With a million orders on four cores, rat
 These are proved of the functions that make each decision, for every call that returns. No proof sees what a SQL statement does, so each says where it stops.
 
 - **Windows.** A pair that's sold goes out on the day of the sale, and its last day is exactly `return_days` later.
-- **Returns.** An order accepts a return just if it has a pair of that model and size that's still out, and the day is inside that pair's window. Of those, one whose window closes first comes back, and no earlier return is overwritten. A return whose id is already known changes nothing, and is refused if its details differ. Finding the known ids, and which reason a refusal gives, are only tested.
+- **Returns.** Each return that's accepted is on one pair of its own model and size, inside that pair's window, and no other return is lost or made up. Of the pairs that were out that day, it has one whose window closes first, whenever it was loaded. The sale itself never changes. A return whose id is already known changes nothing, and is refused if its details differ. That every return which could have happened is accepted is only tested, as are finding the known ids and the reason that a refusal gives.
 - **Exchanges.** An exchange sends one replacement, and a plain return sends none. It's the same model in the size that was asked for, has a whole window from the day of the exchange, and names that exchange. The order's day of sale never moves. Converting a size's label to its name is only tested.
-- **Deleting a return** is refused just if its replacement has come back. Otherwise the pair is out again, its replacement is gone, and the rest of the order is unchanged. So deleting the return that was just loaded restores the order exactly. No sale, return or deletion leaves a replacement without its exchange. A pair loses nothing by being turned into a row and back, but loading and saving the rows is only tested, as is deleting an order.
+- **Deleting a return** leaves nothing of it or of its replacement, and keeps the order's other returns, under the rules above. When it's refused is only tested. No sale, return or deletion leaves a replacement without its exchange. A pair loses nothing by being turned into a row and back, but loading and saving the rows is only tested, as is deleting an order.
 - **Rates.** The database bundles pairs, and reports each bundle's size and its earliest and latest dates. Given those, a pair is in `sold`, `returned`, `reasons` and `rate` just if its last day is over, and is otherwise in `open`. The rate is from 0 to 1, and rounded as NOTES.md says. Each month's row has just the pairs that were sold in that month, and each month with a sale is listed once, in order. The SQL is only tested: that it counts each pair once, gives a replacement its order's day of sale, and picks the right model, size and period.
 - **Votes.** A purchase of any number of pairs gives each vote just when NOTES.md says, in whatever order the pairs are read. So it has none while any of its windows is open, choosing the middle of three neighbors over the other two is "true to size", and whoever keeps a size above all that they ordered can only vote "runs small". Gathering a purchase's pairs, and finding their rows on the chart as it is now, is SQL and only tested.
 - **One vote each.** A shopper's vote is that of their latest purchase that has one, however the purchases are ordered or split into batches. The counts add up to the number of shoppers who have a vote. That every batch goes into the same count is only tested.
@@ -74,4 +74,4 @@ These are checked at run time:
 The rest is only tested, by running the server on Postgres:
 - **Privacy.** Scenes are played in two worlds, and a supplier's replies have to be the same, byte for byte, whatever another supplier lists, sells or gets back, and whatever the shoppers and orders are called (src/privacy.tests). Timing isn't compared. The counts do depend on which of a model's orders are one shopper's, and there's no minimum below which they're hidden. Each route is also called as each kind of caller.
 - **The reports** are compared with a plain model on random histories, as staff, a merchandiser and each supplier, including `rate` and `advice`. Along the way windows close, orders and returns are deleted, charts are replaced, and models change chart or supplier (src/main.tests).
-- **Loading:** converting sizes, sending a batch again, the largest batches, and races and crashes during a load.
+- **Loading:** one order's returns, loaded and deleted in random order, are compared with a search through every way to match them to pairs (src/load_order.tests). Also tested are converting sizes, sending a batch again, the largest batches, and races and crashes during a load.

@@ -22,7 +22,6 @@ data Shoe {
   size: Int,
   last_day: Int,
   sent_by: Text? = none,  // the id of the exchange, if it's a replacement
-  return_id: Text? = none,
   reason: Text? = none,
 }
 
@@ -56,6 +55,56 @@ fn label(edit rng: Rng, size: Int) -> Text {
   if rng.below(2) == 0 { "EU {size}" } else { "US {size - 33}" }
 }
 
+fn size_of(label: Str) -> Int {
+  number = label[3..].to_int() else panic("a label ends in a number")
+  if label.starts_with("US") { number + 33 } else { number }
+}
+
+// Works out afresh what became of an order's shoes, or returns none if one of its slips has no
+// shoe.
+fn History.fates(self, order: Str, slips: [Slip]) -> List<Shoe>? {
+  var shoes = @shoes
+    .filter(shoe => shoe.order == order and shoe.sent_by is none)
+    .map(shoe => Shoe { ..shoe, reason: none })
+  (sold, window) = (shoes[0].sold, shoes[0].last_day - shoes[0].sold)
+
+  for now in sold..=0 {
+    of_day = slips.filter(slip => slip.order == order and slip.returned_on == "{date(now)}")
+    exchanges = of_day.filter(slip => slip.exchanged_for is not none)
+    for slip in exchanges + of_day.filter(each => each.exchanged_for is none) {
+      // Shoes are in the order that their windows close, so this finds the first of its kind.
+      at = try shoes.find_where(shoe => {
+        shoe.model == slip.model
+          and shoe.size == size_of(slip.size)
+          and shoe.reason is none
+          and now <= shoe.last_day
+      })
+
+      if slip.exchanged_for is some(new) {
+        shoes.push(Shoe {
+          ..shoes[at],
+          size: size_of(new),
+          last_day: now + window,
+          sent_by: slip.id,
+        })
+      }
+
+      shoes[at].reason = slip.reason
+    }
+  }
+
+  shoes
+}
+
+// Replaces the slips, of which only this order's differ. Returns false, and changes nothing, if
+// they can't all have happened.
+fn History.set_slips(edit self, order: Str, slips: List<Slip>) -> Bool {
+  shoes = @fates(order, slips) else return false
+  @shoes = @shoes.filter(shoe => shoe.order != order) + shoes
+  @slips = slips
+  true
+}
+
 fn History.add_order(edit self, edit rng: Rng) {
   (order, shopper) = ("{@sales.size.zero_pad(3)}", "shopper {rng.below(25)}")
   (sold, window) = (-rng.below(75), 1 + rng.below(30))
@@ -70,24 +119,19 @@ fn History.add_order(edit self, edit rng: Rng) {
   lines = shoes.map(shoe => Line { model: shoe.model, size: label(edit rng, shoe.size) })
   @sales.push(Sale { id: order, shopper, sold_on: "{date(sold)}", return_days: window, lines })
 
+  @shoes.extend(shoes)
+
   var now = sold
   for _ in 0..rng.below(4) {
     now += rng.below(8)
-    can_return = shoes.filter(shoe => shoe.reason is none and now <= shoe.last_day)
+    can_return =
+      @shoes.filter(shoe => shoe.order == order and shoe.reason is none and now <= shoe.last_day)
     if now > 0 or can_return.is_empty() { break }
 
-    // Shoes are in the order that their windows close, so this finds the first of its kind.
     chosen = can_return[rng.below(can_return.size)]
-    at = shoes.find_where(shoe => {
-      can_return.has(shoe) and shoe.model == chosen.model and shoe.size == chosen.size
-    }) else panic("the chosen one is there")
-
     reason = reasons[rng.below(reasons.size)]
-    id = "R{@slips.size}"
-    shoes[at].reason = reason
-    shoes[at].return_id = id
     var slip = Slip {
-      id,
+      id: "R{@slips.size}",
       order,
       model: chosen.model,
       size: label(edit rng, chosen.size),
@@ -98,13 +142,10 @@ fn History.add_order(edit self, edit rng: Rng) {
     if rng.below(3) == 0 {
       new_size = 40 + rng.below(4)
       slip.exchanged_for = label(edit rng, new_size)
-      shoes.push(Shoe { ..chosen, size: new_size, last_day: now + window, sent_by: id })
     }
 
-    @slips.push(slip)
+    expect @set_slips(order, @slips + [slip])
   }
-
-  @shoes.extend(shoes)
 }
 
 // A new shopper orders a 41 and a 42, and sends one back.
@@ -126,9 +167,7 @@ fn History.add_voter(edit self, edit rng: Rng, model: Str, unwanted: Int) {
 
   for size in [41, 42] {
     shoe = Shoe { order, shopper, sold, model, size, last_day: sold + 14 }
-    @shoes.push(
-      if size == unwanted { Shoe { ..shoe, return_id: id, reason: "other" } } else { shoe }
-    )
+    @shoes.push(if size == unwanted { Shoe { ..shoe, reason: "other" } } else { shoe })
   }
 }
 
@@ -344,18 +383,9 @@ fn History.reload_order(edit self, edit rng: Rng) {
 
 fn History.delete_one_of(edit self, edit rng: Rng, ids: [Text]) {
   id = rng.choice(ids) else return
-  status = admin().delete("/returns/{id}").status()
-  if @shoes.any(shoe => shoe.sent_by == id and shoe.return_id is not none) {
-    expect status == 409
-    return
-  }
-
-  expect status == 204
-  @slips.retain(slip => slip.id != id)
-  @shoes.retain(shoe => shoe.sent_by != id)
-  for edit shoe in @shoes {
-    if shoe.return_id == id { shoe = Shoe { ..shoe, return_id: none, reason: none } }
-  }
+  order = @slips.first_where(slip => slip.id == id)?.order else panic("that's a slip's id")
+  is_allowed = @set_slips(order, @slips.filter(slip => slip.id != id))
+  expect admin().delete("/returns/{id}").status() == if is_allowed { 204 } else { 409 }
 }
 
 fn History.fits(self, model: Str, chart: [Int]) -> Bool {

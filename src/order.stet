@@ -114,9 +114,13 @@ spec fn was_exchanged_for(back: Pair, sent: Pair) -> Bool {
     and sent.sent_on == slip.returned_on
 }
 
+spec fn count_back(pairs: [Pair]) -> Int { pairs.count(pair => pair.returned is not none) }
+
+spec fn count_replacements(pairs: [Pair]) -> Int { pairs.count(pair => pair.replaces is not none) }
+
 // Records that a pair of this model and size came back, and sends the replacement if it's an
-// exchange.
-pub fn Order.take_back(edit self, model: Str, size: Str, slip: Return) {
+// exchange. It only picks the right pair if no later return has been recorded.
+fn Order.take_back(edit self, model: Str, size: Str, slip: Return) {
   // It's accepted just if such a pair is still out, and the day is inside its window.
   claim succeeds == (old @pairs).any(pair => is_out(pair, model, size, slip.returned_on))
   claim if fails { self == old self }
@@ -149,8 +153,15 @@ pub fn Order.take_back(edit self, model: Str, size: Str, slip: Return) {
 
   claim if replacements_are_explained(old @pairs) { replacements_are_explained(@pairs) }
 
-  // The sale stays in its month, with its shopper and its length of window.
-  claim self == Order { ..old self, pairs: @pairs }
+  // The sale stays in its month, with its shopper, its length of window and its pairs.
+  claim keeps_sale(old self, self)
+
+  // One more pair has come back, and there's one more replacement if it's an exchange.
+  claim if succeeds { count_back(@pairs) == count_back(old @pairs) + 1 }
+  claim if succeeds {
+    count_replacements(@pairs)
+      == count_replacements(old @pairs) + if slip.exchanged_for is none { 0 } else { 1 }
+  }
 
   at = @pair_to_take_back(model, size, slip.returned_on) else fail @refusal(model, size)
   @pairs[at].returned = slip
@@ -193,74 +204,153 @@ fn Order.refusal(self, model: Str, size: Str) -> Refusal {
   :already_returned
 }
 
-pub data ReplacementCameBack {}
+// ## Matching returns to pairs
+// Returns may be loaded in any order, and deleted again. So after each change, all of an order's
+// are matched to its pairs afresh, from the earliest on.
 
-spec fn has_return(pair: Pair, id: Str) -> Bool { pair.returned is some(slip) and slip.id == id }
+// What came back in one return. It doesn't say which of the order's pairs of that size it was.
+pub data Parcel { model: Text, size: Text, slip: Return }
 
-spec fn without_return(pair: Pair, id: Str) -> Pair {
-  if has_return(pair, id) { Pair { ..pair, returned: none } } else { pair }
-}
+// On one day exchanges go first, since a plain return may be of a replacement.
+fn Parcel.turn(self) -> (Date, Bool) { (@slip.returned_on, @slip.exchanged_for is none) }
 
-// Forgets a return that was loaded by mistake, along with any replacement that it sent.
-pub fn Order.cancel_return(edit self, id: Str) {
-  // It's refused just if the replacement has come back, and then nothing changes.
-  claim fails == any pair in old @pairs { pair.replaces == id and pair.returned is not none }
-  claim if fails { self == old self }
+fn Pair.parcel(self) -> Parcel? { Parcel { model: @model, size: @size, slip: try @returned } }
 
-  // The replacement goes, the pair that came back is out again, and all else stays, in its order.
-  claim if succeeds {
-    @pairs == (old @pairs).filter(pair => pair.replaces != id).map(pair => without_return(pair, id))
+// The returns on record. Exchanges are in the order of their replacements, so that those of one day
+// stay in the order in which they were loaded.
+pub fn Order.parcels(self) -> List<Parcel> {
+  claim records_just(@pairs, result)
+
+  var places = Map<Text, Int>()
+  for at, pair in @pairs {
+    if pair.replaces is some(id) { places[id] = at }
   }
 
-  claim self == Order { ..old self, pairs: @pairs }
+  @pairs.filter_map(pair => pair.parcel()).sorted_by(parcel => places.get(parcel.slip.id) else 0)
+}
+
+fn Order.pairs_as_sold(self) -> List<Pair> {
+  @pairs.filter(pair => pair.replaces is none).map(pair => Pair { ..pair, returned: none })
+}
+
+pub data Refused { parcel: Parcel, why: Refusal }
+
+// Returns the order as it would be with just these returns, or fails at the first that has no pair.
+fn Order.with_only(self, parcels: [Parcel]) -> Order {
+  claim if succeeds {
+    keeps_sale(self, result) and is_matched(result.pairs, parcels)
+  }
+
+  var matched = Order { ..self, pairs: @pairs_as_sold() }
+  in_turn = parcels.sorted_by(each => each.turn())
+  for at, parcel in in_turn {
+    invariant keeps_sale(self, matched) and is_matched(matched.pairs, in_turn[..at])
+
+    matched.take_back(parcel.model, parcel.size, parcel.slip) catch why {
+      fail Refused { parcel, why }
+    }
+  }
+
+  matched
+}
+
+// Records all of these returns, or refuses one of them and changes nothing.
+pub fn Order.add_returns(edit self, new: [Parcel]) {
+  claim if fails { self == old self }
+  claim if succeeds { is_matched(@pairs, (old self).parcels() + new) }
+  claim keeps_sale(old self, self)
+
+  self = @with_only(@parcels() + new) catch stuck { fail @blame(new, stuck) }
+}
+
+// Says which of the new returns to refuse, given the first of all that found no pair.
+fn Order.blame(self, new: [Parcel], stuck: Refused) -> Refused {
+  Parcel { model, size, .. } = stuck.parcel
+  if new.has(stuck.parcel) {
+    is_sent_later = stuck.why is :not_in_order and @pairs.any(pair => pair.is_of(model, size))
+    return Refused { ..stuck, why: if is_sent_later { :outside_window } else { stuck.why } }
+  }
+
+  // It's on record, so it had a pair until an earlier one of the new returns took that.
+  rivals = new.filter(each => {
+    each.model == model and each.size == size and each.turn() <= stuck.parcel.turn()
+  })
+
+  parcel = rivals.max_by(each => each.turn()) else panic("the returns on record all had pairs")
+  Refused { parcel, why: :already_returned }
+}
+
+pub data ReplacementCameBack {}
+
+// Forgets a return that was loaded by mistake, along with any replacement that it sent. That's
+// refused if another return would be left without a pair.
+pub fn Order.cancel_return(edit self, id: Str) {
+  claim if fails { self == old self }
+  claim if succeeds {
+    is_matched(@pairs, (old self).parcels().filter(parcel => parcel.slip.id != id))
+  }
+
+  claim keeps_sale(old self, self)
 
   // Nothing is left of the return.
   claim if succeeds {
-    every pair in @pairs { pair.replaces != id and not has_return(pair, id) }
+    every pair in @pairs { pair.replaces != id and pair.returned?.id != id }
   }
 
-  claim if replacements_are_explained(old @pairs) { replacements_are_explained(@pairs) }
-
-  // No other return is lost, and nor is a pair that was ordered.
-  claim every pair in old @pairs {
-    if pair.returned is not none and not has_return(pair, id) { @pairs.has(pair) }
-  }
-
-  claim @pairs.count(pair => pair.replaces is none)
-    == (old @pairs).count(pair => pair.replaces is none)
-
-  if @pairs.any(pair => pair.replaces == id and pair.returned is not none) {
+  self = @with_only(@parcels().filter(parcel => parcel.slip.id != id)) catch _ {
     fail ReplacementCameBack {}
-  }
-
-  @pairs.retain(pair => pair.replaces != id)
-  for edit pair in @pairs {
-    if pair.returned?.id == id { pair.returned = none }
   }
 }
 
-// Deleting a return or an exchange that has just been loaded always works, and leaves the order
-// exactly as it was. Nothing calls this, since it's only here to be proved.
-pub fn deleting_undoes_a_return(order: Order, model: Str, size: Str, slip: Return) -> Bool
-    fails nothing {
-  claim result
+// ## What's proved about matching
 
-  // The route refuses an id that's in use.
-  if order.pairs.any(pair => pair.returned?.id == slip.id or pair.replaces == slip.id) {
-    return true
+// Whether the day, the shopper, the length of window and the pairs that were ordered are the same.
+spec fn keeps_sale(before: Order, after: Order) -> Bool {
+  after == Order { ..before, pairs: after.pairs } and ordered(after.pairs) == ordered(before.pairs)
+}
+
+spec fn ordered(pairs: [Pair]) -> [Pair] {
+  pairs.filter(pair => pair.replaces is none).map(pair => Pair { ..pair, returned: none })
+}
+
+// Whether the pairs have just these returns, each inside its window, with one replacement for each
+// exchange.
+spec fn is_matched(pairs: [Pair], parcels: [Parcel]) -> Bool {
+  records_just(pairs, parcels)
+    and are_back_in_time(pairs)
+    and first_to_close_come_back_first(pairs)
+    and replacements_are_explained(pairs)
+    and count_replacements(pairs) == parcels.count(each => each.slip.exchanged_for is not none)
+}
+
+spec fn holds(pair: Pair, parcel: Parcel) -> Bool {
+  pair.model == parcel.model and pair.size == parcel.size and pair.returned == parcel.slip
+}
+
+// Whether each of these returns is on a pair of its own model and size, and no other is on any.
+spec fn records_just(pairs: [Pair], parcels: [Parcel]) -> Bool {
+  count_back(pairs) == parcels.size
+    and parcels.all(parcel => pairs.any(pair => holds(pair, parcel)))
+    and pairs.all(pair => pair.returned is none or parcels.any(parcel => holds(pair, parcel)))
+}
+
+spec fn are_back_in_time(pairs: [Pair]) -> Bool {
+  every pair in pairs {
+    if pair.returned is some(slip) { pair.sent_on <= slip.returned_on <= pair.return_by }
   }
+}
 
-  var changed = copy order
-  changed.take_back(model, size, slip) catch _ { return true }
-
-  // Forgetting the return restores each of the original pairs, and none of those is dropped.
-  spec taken = changed.pairs
-  spec sold = order.pairs.size
-  prove every at in 0..sold {
-    taken[at].replaces != slip.id and without_return(taken[at], slip.id) == order.pairs[at]
+// Whether no return passed over a like pair that was still out, and whose window closes sooner.
+spec fn first_to_close_come_back_first(pairs: [Pair]) -> Bool {
+  every back in pairs {
+    every other in pairs {
+      if back.returned is some(slip)
+          and other.model == back.model
+          and other.size == back.size
+          and other.sent_on < slip.returned_on <= other.return_by
+          and other.return_by < back.return_by {
+        other.returned is some(earlier) and earlier.returned_on <= slip.returned_on
+      }
+    }
   }
-
-  prove taken[..sold].filter(pair => pair.replaces != slip.id) == taken[..sold]
-  changed.cancel_return(slip.id) catch _ { return false }
-  changed == order
 }

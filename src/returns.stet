@@ -9,7 +9,7 @@ import ./access { Staff, User }
 import ./batches { Loaded, RecordDate }
 import ./models { Catalog }
 import ./names { Code, Name }
-import ./order { Order, Reason, Return }
+import ./order { Order, Parcel, Reason, Return }
 import ./order_rows
 
 pub fn add_routes(edit router: http.Router<User>) {
@@ -31,7 +31,7 @@ type NewReturns = List<NewReturn> where it.size <= batches.max_records
 data Batch is Json { returns: NewReturns }
 
 // All that's recorded about a return, with its sizes converted.
-data Entry { order_id: Text, model: Text, size: Text, slip: Return }
+data Entry { order_id: Text, parcel: Parcel }
 
 fn NewReturn.to_entry(self, catalog: Catalog, today: Date) -> Entry {
   batches.check_date("returned_on", @returned_on, today)
@@ -41,55 +41,60 @@ fn NewReturn.to_entry(self, catalog: Catalog, today: Date) -> Entry {
     slip.exchanged_for = catalog.convert(@model, label, field: "exchanged_for")
   }
 
-  Entry { order_id: @order, model: @model, size, slip }
+  Entry { order_id: @order, parcel: Parcel { model: @model, size, slip } }
 }
 
 // The orders that a batch touches, and the returns that they have so far.
 type Intake {
   orders: Map<Text, Order>,
-  entries: Map<Text, Entry> = Map(),  // by the return's id
-  changed: Set<Text> = Set(),         // the ids of the orders that have to be saved
+  entries: Map<Text, Entry>,  // by the return's id
+  added: List<Entry> = [],    // those that aren't in `orders` yet
 }
 
 fn Intake.new(orders: Map<Text, Order>) -> Intake {
   var entries = Map<Text, Entry>()
   for order_id, each in orders {
-    for pair in each.pairs {
-      slip = pair.returned else continue
-      entries[slip.id] = Entry { order_id, model: pair.model, size: pair.size, slip }
-    }
+    for parcel in each.parcels() { entries[parcel.slip.id] = Entry { order_id, parcel } }
   }
 
   Intake { orders, entries }
 }
 
-// Returns false if the return was already there.
-fn Intake.add(edit self, entry: Entry) -> Bool {
+fn Intake.add(edit self, entry: Entry) {
   // An id that's there already changes nothing. It's skipped if its details are the same, and
   // refused if they aren't.
-  claim if (old @entries).get(entry.slip.id) is some(earlier) {
-    identical(self, old self) and if earlier == entry { succeeds and not result } else { fails }
+  claim if (old @entries).get(entry.parcel.slip.id) is some(earlier) {
+    identical(self, old self) and succeeds == (earlier == entry)
   }
 
-  // Any other that's accepted is remembered, and its order is marked to be saved.
-  claim if succeeds and not (old @entries).has(entry.slip.id) {
-    result and @entries.get(entry.slip.id) == entry and @changed.has(entry.order_id)
+  // Any other that's accepted is remembered, and added once.
+  claim if succeeds and not (old @entries).has(entry.parcel.slip.id) {
+    @entries.get(entry.parcel.slip.id) == entry and @added == old @added + [entry]
   }
 
-  if @entries.get(entry.slip.id) is some(earlier) {
+  if @entries.get(entry.parcel.slip.id) is some(earlier) {
     if earlier != entry { fail batches.id_taken() }
-    return false
+    return
   }
 
-  edit target = @orders.get(entry.order_id) else fail error.with_field(
-    error.new(422, "isn't a known order", code: "unknown_order"),
-    "order",
-  )
-  target.take_back(entry.model, entry.size, entry.slip) catch refusal { fail to_error(refusal) }
+  if not @orders.has(entry.order_id) {
+    fail error.with_field(error.new(422, "isn't a known order", code: "unknown_order"), "order")
+  }
 
-  @entries[entry.slip.id] = entry
-  @changed.add(entry.order_id)
-  true
+  @entries[entry.parcel.slip.id] = entry
+  @added.push(entry)
+}
+
+// Returns the orders that have new returns, with those recorded.
+fn Intake.changed_orders(self) -> List<Order> {
+  var changed = List<Order>()
+  for order_id, entries in @added.group_by(entry => entry.order_id) {
+    var target = @orders.get(order_id) else panic("only a known order's returns are added")
+    target.add_returns(entries.map(entry => entry.parcel))
+    changed.push(target)
+  }
+
+  changed
 }
 
 fn to_error(refusal: order.Refusal) -> error.Error {
@@ -106,23 +111,18 @@ fn load_returns(staff: Staff, edit tx: Tx, batch: Batch) -> Loaded {
   for new in batch.returns { order_ids.push(new.order) }
   var intake = Intake(order_rows.load(edit tx, staff, order_ids))
 
-  // A replacement can't come back until its exchange is recorded, so go by date.
-  by_date = List
-    .filled_by(batch.returns.size, index => index)
-    .sorted_by(index => batch.returns[index].returned_on)
-
-  var added = 0
-  for index in by_date {
-    is_new = intake.add(batch.returns[index].to_entry(catalog, today)) catch e {
-      fail batches.inside("returns", index, e)
-    }
-
-    if is_new { added += 1 }
+  for index, new in batch.returns {
+    intake.add(new.to_entry(catalog, today)) catch e { fail batches.inside("returns", index, e) }
   }
 
-  changed = intake.orders.values().filter(each => intake.changed.has(each.id))
+  changed = intake.changed_orders() catch refused {
+    index = batch.returns.find_where(new => new.id == refused.parcel.slip.id)
+      else panic("only a new return is refused")
+    fail batches.inside("returns", index, to_error(refused.why))
+  }
+
   order_rows.save_pairs(edit tx, staff, changed)
-  Loaded { added, unchanged: batch.returns.size - added }
+  Loaded { added: intake.added.size, unchanged: batch.returns.size - intake.added.size }
 }
 
 fn cancel_return(staff: Staff, edit tx: Tx, id: Code) {

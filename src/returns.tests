@@ -122,6 +122,32 @@ test "a batch may list a replacement's return before its exchange" {
   with_catalog(() => {
     sell([boots("A", [42])])
     send_back([Slip { ..slip("A", 43), returned_on: "2027-01-25" }, exchange("A", 42, 43)])
+
+    sell([boots("B", [42])])
+    send_back([slip("B", 43), exchange("B", 42, 43)])  // on the same day
+  })
+}
+
+test "exchanges on one day keep the order in which they were loaded" {
+  with_catalog(() => {
+    sell([boots("A", [42, 41])])
+    send_back([exchange("A", 41, 42), exchange("A", 42, 43)])
+    before = admin().get("/orders/A").body
+
+    // With the 42 that was ordered gone, the second exchange needs the first one's replacement.
+    send_back([Slip { ..slip("A", 42), id: "earlier", returned_on: "2027-01-15" }])
+    expect admin().delete("/returns/earlier").status() == 204
+    expect admin().get("/orders/A").body == before
+  })
+}
+
+test "a late return that would leave a recorded one without a pair is the one that's refused" {
+  with_catalog(() => {
+    sell([boots("A", [41, 42]), boots("B", [42])])
+    send_back([slip("A", 42)])
+    earlier = Slip { ..slip("A", 42), id: "earlier", returned_on: "2027-01-15" }
+    expect refusal(post_returns([slip("B", 42), earlier, slip("A", 41)]))
+      == "422 already_returned returns[1].size"
   })
 }
 
