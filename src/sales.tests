@@ -67,3 +67,14 @@ test "when a batch is sent twice at once, its orders are added once" {
     expect replies.map(reply => reply.int_at("added")).sorted() == [0, 2]
   })
 }
+
+test "a stray space from a spreadsheet doesn't make a second order, or a second shopper" {
+  with_catalog(() => {
+    first = boots("A", [42])
+    sell([first])
+    for space in ["\u{a0}", "\u{202f}", "\u{3000}"] {
+      expect post_orders([Sale { ..first, id: "A{space}" }]).status() == 400
+      expect post_orders([Sale { ..first, id: "B", shopper: "{space}ann" }]).status() == 400
+    }
+  })
+}
