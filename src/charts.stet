@@ -11,13 +11,13 @@ import ./names { Code, Name }
 
 // A size is stored and reported by its `name`, such as "EU 42". Staff can also load it by any of
 // the labels in `also`, such as "US 8.5".
-pub data ChartSize is Json, Row { name: Name, also: List<Name> = [] }
+pub data ChartSize is Json, Row { name: Text, also: List<Text> }
 
 // The sizes are listed from the smallest up.
 pub data Chart is Json { sizes: List<ChartSize> }
 
 // Returns the name of the size that has this label.
-pub fn Chart.convert(self, label: Str) -> Name? {
+pub fn Chart.convert(self, label: Str) -> Text? {
   @sizes.first_where(size => size.name == label or size.also.any(other => other == label))?.name
 }
 
@@ -35,7 +35,12 @@ pub fn add_routes(edit router: http.Router<User>) {
   router.query("GET /charts/:id", show_chart)
 }
 
-fn put_chart(staff: Staff, edit tx: Tx, id: Code, chart: Chart) -> Chart {
+// Labels are checked as they come in, so a stricter rule can't make a saved chart unreadable.
+data NewSize is Json { name: Name, also: List<Name> = [] }
+data NewChart is Json { sizes: List<NewSize> }
+
+fn put_chart(staff: Staff, edit tx: Tx, id: Code, new: NewChart) -> Chart {
+  chart = Chart { sizes: new.sizes.map(size => ChartSize { name: size.name, also: size.also }) }
   error.check(not chart.sizes.is_empty(), "a chart needs at least one size")
   error.check(not chart.repeats_a_label(), "a label can only be on a chart once")
   check_keeps_sizes(edit tx, access.pairs(staff).where("chart_id = {id}").read_only(), chart)

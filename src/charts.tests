@@ -1,6 +1,7 @@
 import keys { KeyChecks }
 import tasks
 import server/scenarios
+import server/test_db
 import ./scenes { admin, boots, sell, standard_chart, with_catalog, with_server }
 
 with scenarios, Keys, KeyChecks = scenes.fake_keys()
@@ -31,11 +32,23 @@ test "a chart that's empty or ambiguous is refused" {
       `{"name":"S","also":["M"]},{"name":"M"}`,
       `{"name":"S","also":["8"]},{"name":"M","also":["8"]}`,
       `{"name":"S "}`,
+      `{"name":"S","also":["8\u00a0"]}`,
     ] {
       expect admin().put("/charts/men", "\{\"sizes\":[{sizes}]}").status() == 400
     }
 
     expect admin().get("/charts/men").status() == 404
+  })
+}
+
+test "a saved chart can still be read if it has a label that would now be refused" {
+  with_catalog(() => {
+    with db.Pool = db.new_pool(), db.Db = test_db.of_scene() {
+      _ = db.execute("update chart_size set also = array['US 9' || chr(160)] where name = 'EU 42'")
+    }
+
+    expect admin().get("/charts/men").text_at("sizes.2.also.0") == "US 9\u{a0}"
+    sell([boots("A", [42])])
   })
 }
 

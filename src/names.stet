@@ -1,4 +1,5 @@
 // The names and ids that staff load. They're compared exactly, so stray spaces are refused.
+import unicode
 
 pub type Name = Text
   where is_name(it),
@@ -11,7 +12,7 @@ pub type Code = Text
 
 fn is_name(text: Str) -> Bool {
   1 <= text.char_count() <= 100
-    and text.trim() == text
+    and unicode.trim(text) == text
     and not text.chars.any(char => char.is_unsafe_to_print())
 }
 
