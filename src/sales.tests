@@ -78,3 +78,12 @@ test "a stray space from a spreadsheet doesn't make a second order, or a second 
     }
   })
 }
+
+test "an id that the server would refuse in a path is refused when it's loaded" {
+  with_catalog(() => {
+    for id in ["1001;.", `..\1001`] {
+      expect admin().get("/orders/{id.percent_encode()}").status() == 400
+      expect post_orders([boots(id, [42])]).status() == 400
+    }
+  })
+}
