@@ -87,3 +87,19 @@ test "an id that the server would refuse in a path is refused when it's loaded" 
     }
   })
 }
+
+// These are the characters that mean something in a path or a query.
+const marks: Str = `./\;%?#+:*& a`
+
+test "whatever id an order is loaded under, it can be deleted by that id" {
+  with_catalog(() => {
+    for first in marks.chars {
+      for second in marks.chars {
+        for id in ["{first}{second}", "{first}{second}.", "..{first}{second}"] {
+          if post_orders([boots(id, [42])]).status() == 400 { continue }
+          expect admin().delete("/orders/{id.percent_encode()}").status() == 204
+        }
+      }
+    }
+  })
+}
