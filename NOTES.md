@@ -3,10 +3,12 @@
 ## Open questions
 SPEC.md is a short brief. Until the owner says otherwise, the service answers these as follows.
 
+- **What should happen to old orders when a chart's conversions change?** They keep the sizes that they were converted to, but their returns are converted by the new chart. So if US 8 moves from EU 41 to EU 42, the return of an earlier US 8 is refused, or is taken for the order's US 9, which reverses the vote with no warning. Sending that order again gets 409. Until this is decided, load sizes by their names, or delete and reload the orders after such a change. The alternatives are to refuse to move a label that's been sold, or to keep each pair's label and convert it afresh.
+- **Should a supplier see small counts?** It does. If a size has one sale in a month, its row shows that one pair's return and reason, though not who bought it. The alternative is to hide rows below some minimum.
 - **How long is a return window?** 30 days from the sale, unless the order gives its own `return_days`. A pair can still come back on the last day. Days are in UTC.
-- **What about a return that the store accepted after the window?** It's refused, so it isn't in any rate. Load such an order with a longer window. A return that's dated inside the window but loaded late is accepted, and corrects the figures.
+- **What about a return that the store accepted after the window?** It's refused, so the pair counts as kept, which lowers the rate and can give a vote for a size that went back. Load such an order with a longer window, which means deleting it and loading its returns again. A return that's dated inside the window but loaded late is accepted, and corrects the figures.
 - **How many votes are enough, and what's a clear lean?** At least 10 votes, with at least two thirds of them the same way, and a lead that's unlikely to be luck (9 of 10, 15 of 20, 24 of 36).
-- **Which sizes are neighbors?** Those next to each other on the model's chart. If the chart has half sizes, 9 and 10 aren't neighbors unless 9.5 was ordered too.
+- **Which sizes are neighbors?** Those next to each other on the model's chart. If the chart has half sizes, 9 and 10 aren't neighbors unless 9.5 was ordered too. That also goes for old orders, so adding half sizes to a chart can take away a model's votes and advice.
 - **Is the replacement in an exchange a sale?** It counts as one more pair, in its own size and in the month of the original sale. It has a window of the same length, from the day of the exchange.
 - **Which vote counts if a shopper bought a model several times?** That of the latest closed order that says something about fit.
 

@@ -52,20 +52,20 @@ A batch has up to 1,000 records and 8 MiB, and an order up to 100 pairs. It's sa
 
 The rates take `from` and `to`, which are months of sale such as 2026-03, and include both. In a row, `sold`, `returned`, `rate` and `reasons` cover the pairs whose windows have closed, and `open` counts the rest. The lists of accounts, models, rates by model and advice come in pages: pass a page's `next` as `after`.
 
-Reports are worked out on each request. With a million orders on four cores, rates took about a second, and advice took 0.1 s for an ordinary model and 2 s for one with 300,000 orders (slow/big_store.py).
+Reports are worked out on each request. With a million orders on four cores, rates took about a second, and advice took 0.1 s for an ordinary model and 2 s for one with 300,000 orders (slow/big_store.py). Moving such a model to another chart took 13 s, of the 30 s that a request may take.
 
 ## What's proved, and what's tested
 These are proved of the functions that make each decision, for every call that returns. No proof sees what a SQL statement does, so each says where it stops.
 
 - **Windows.** A pair that's sold goes out on the day of the sale, and its last day is exactly `return_days` later.
-- **Returns.** Each return that's accepted is on one pair of its own model and size, inside that pair's window, and no other return is lost or made up. Of the pairs that were out that day, it has one whose window closes first, whenever it was loaded. The sale itself never changes. A return whose id is already known changes nothing, and is refused if its details differ. That every return which could have happened is accepted is only tested, as are finding the known ids and the reason that a refusal gives.
+- **Returns.** Each return that's accepted is on one pair of its own model and size, inside that pair's window, and no other return is lost or made up. Of the pairs that were out that day, it has one whose window closes first, whenever it was loaded. The sale itself never changes. A return whose id is already known changes nothing, and is refused if its details differ. That every return which could have happened is accepted is only tested, as are finding the known ids, handing each new return to its order, and the reason that a refusal gives.
 - **Exchanges.** An exchange sends one replacement, and a plain return sends none. It's the same model in the size that was asked for, has a whole window from the day of the exchange, and names that exchange. The order's day of sale never moves. Converting a size's label to its name is only tested.
 - **Deleting a return** leaves nothing of it or of its replacement, and keeps the order's other returns, under the rules above. When it's refused is only tested. No sale, return or deletion leaves a replacement without its exchange. A pair loses nothing by being turned into a row and back, but loading and saving the rows is only tested, as is deleting an order.
 - **Rates.** The database bundles pairs, and reports each bundle's size and its earliest and latest dates. Given those, a pair is in `sold`, `returned`, `reasons` and `rate` just if its last day is over, and is otherwise in `open`. The rate is from 0 to 1, and rounded as NOTES.md says. Each month's row has just the pairs that were sold in that month, and each month with a sale is listed once, in order. The SQL is only tested: that it counts each pair once, gives a replacement its order's day of sale, and picks the right model, size and period.
 - **Votes.** A purchase of any number of pairs gives each vote just when NOTES.md says, in whatever order the pairs are read. So it has none while any of its windows is open, choosing the middle of three neighbors over the other two is "true to size", and whoever keeps a size above all that they ordered can only vote "runs small". Gathering a purchase's pairs, and finding their rows on the chart as it is now, is SQL and only tested.
 - **One vote each.** A shopper's vote is that of their latest purchase that has one, however the purchases are ordered or split into batches. The counts add up to the number of shoppers who have a vote. That every batch goes into the same count is only tested.
 - **Advice** appears just when the counts meet the thresholds in NOTES.md, so never with fewer than nine votes for it, or without a majority.
-- **Only staff** can call a route that writes. Who is signed in as staff is only tested.
+- **Only staff** can call a route that writes. Who is signed in as staff is only tested, as is looking their token up again when the write begins.
 
 These are checked at run time:
 - On every report of rates, that no bundle mixes open and closed pairs, and in a report by month, that none mixes months. A request fails if one does.
