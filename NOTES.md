@@ -4,13 +4,7 @@
 SPEC.md is a short brief. Until the owner says otherwise, the service answers these as follows.
 
 - **What should happen to old orders when a chart's conversions change?** They keep the sizes that they were converted to, but their returns are converted by the new chart. So if US 8 moves from EU 41 to EU 42, the return of an earlier US 8 is refused, or is taken for the order's US 9, which reverses the vote with no warning. Sending that order again gets 409. Until this is decided, load sizes by their names, or delete and reload the orders after such a change. The alternatives are to refuse to move a label that's been sold, or to keep each pair's label and convert it afresh.
-- **Should a supplier see small counts?** It does. If a size has one sale in a month, its row shows that one pair's return and reason, though not who bought it. The alternative is to hide rows below some minimum.
-- **How long is a return window?** 30 days from the sale, unless the order gives its own `return_days`. A pair can still come back on the last day. Days are in UTC.
-- **What about a return that the store accepted after the window?** It's refused, so the pair counts as kept, which lowers the rate and can give a vote for a size that went back. Load such an order with a longer window, which means deleting it and loading its returns again. A return that's dated inside the window but loaded late is accepted, and corrects the figures.
-- **How many votes are enough, and what's a clear lean?** At least 10 votes, with at least two thirds of them the same way, and a lead that's unlikely to be luck (9 of 10, 15 of 20, 24 of 36).
 - **Which sizes are neighbors?** Those next to each other on the model's chart. If the chart has half sizes, 9 and 10 aren't neighbors unless 9.5 was ordered too. That also goes for old orders, so adding half sizes to a chart can take away a model's votes and advice.
-- **Is the replacement in an exchange a sale?** It counts as one more pair, in its own size and in the month of the original sale. It has a window of the same length, from the day of the exchange.
-- **Which vote counts if a shopper bought a model several times?** That of the latest closed order that says something about fit.
 
 ## What must always hold
 1. A pair that's still inside its return window never moves a final rate or a vote, even if it has already come back.
@@ -21,12 +15,16 @@ SPEC.md is a short brief. Until the owner says otherwise, the service answers th
 6. A supplier sees only its own models, and never a shopper or an order. Only staff change anything.
 
 ## Other rules
+- A return window is 30 days from the sale, unless the order gives its own `return_days`. A pair can still come back on the last day. Days are in UTC.
+- A return that's dated after the window is refused, so its pair counts as kept, in the rates and in the votes. If the store accepted one, delete the order, and load it with a longer window, along with its returns. A return that's dated inside the window but loaded late is accepted, and corrects the figures.
+- The replacement in an exchange counts as one more pair, in its own size and in the month of the original sale. It has a window of the same length, from the day of the exchange.
 - A purchase is all of one order's pairs of one model, with their replacements. Sizes that were bought in separate orders aren't compared.
 - A purchase votes only if all of its windows have closed, the sizes ordered have no gap, and just one size was kept. A plain return has no vote, whatever its reason.
 - The vote is "runs small" if the kept size is above the middle of those ordered and a smaller one was sent back, and "runs large" for the reverse. It's "true to size" if the kept size is the middle and any other was sent back.
 - A pair that came back as `damaged` or `wrong_item` counts in the rates, but isn't evidence about fit. No other reason affects a vote, even if it contradicts the size that was kept.
+- Advice needs at least 10 votes, with at least two thirds of them the same way, and a lead that's unlikely to be luck (9 of 10, 15 of 20, 24 of 36).
 - "True to size" votes count toward the total, and against either kind of advice. A lead is clear if the votes for, less all the others, come to at least twice the square root of the total.
-- Of a shopper's orders on one day, the latest is the one whose id sorts last.
+- If a shopper bought a model several times, their vote is that of the latest closed order that says something about fit. Of their orders on one day, the latest is the one whose id sorts last.
 - Shoppers, ids and size labels are compared exactly, including case. So `shopper` should be the store's customer id, and not an address that people type.
 - Every pair that comes back counts as a return, including one that's exchanged, and the spare from an order of several sizes. A rate is rounded to four places, with halves going up.
 - An exchange is for the same model. Load a swap for another model as a return and a new order.
@@ -34,5 +32,6 @@ SPEC.md is a short brief. Until the owner says otherwise, the service answers th
 - An order's returns are applied in order of date. On one day, exchanges go first, in the order in which they were loaded. An exchange has to be loaded with or before its replacement's return, and can't be deleted while a return needs that replacement.
 - A date can't be in the future, or before 1970. A window is from 1 to 3,650 days.
 - A chart can be replaced, and a model moved to another chart, as long as each size that was sold keeps its name. Votes follow the chart as it is now, so adding a size between two others means that they're no longer neighbors, even in old orders.
+- A supplier sees counts however small they are. If a size has one sale in a month, its row shows that pair's return and reason, though not who bought it.
 - A model that moves to another supplier takes its history with it.
 - A token that's replaced, or whose account is removed, stops working at once, even for a request that's still arriving. A write that's already being saved may finish.
