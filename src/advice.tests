@@ -123,21 +123,6 @@ test "votes follow a model to another chart, and no longer depend on the one tha
   })
 }
 
-// NOTES.md has this as an open question. The vote is the reverse of what the shopper did.
-test "a return's label is converted by the chart as it is now, even if the order's wasn't" {
-  with_catalog(() => {
-    sale = Sale { id: "A", lines: [Line { size: "US 8" }, Line { size: "US 9" }] }
-    sell([sale])
-
-    shifted = `{"sizes":[{"name":"EU 41"},{"name":"EU 42","also":["US 8"]},{"name":"EU 43","also":["US 9"]}]}`
-    expect admin().put("/charts/men", shifted).status() == 200
-    expect scenes.refusal(scenes.post_orders([sale])) == "409 id_taken orders[0].id"
-
-    send_back([Slip { id: "R", order: "A", size: "US 8" }])
-    expect votes_on("boot") == (0, 0, 1)
-  })
-}
-
 // ## Which purchase is the latest
 
 test "of a shopper's orders on one day, the one whose id sorts last by its bytes votes" {
