@@ -1,6 +1,8 @@
 // A label that a saved record was loaded by has to keep its size.
 import json
 import keys { KeyChecks }
+import random { Rng }
+import tasks
 import server/scenarios { Reply }
 import ./scenes { Line, Sale, Slip, admin, boots, put_model, sell, send_back, with_catalog }
 
@@ -75,5 +77,197 @@ test "an exchange holds the label of its new size, until it's deleted" {
 
     expect admin().delete("/returns/R").status() == 204
     expect outcome(put_chart("men", without_us_9)) == "ok"
+  })
+}
+
+test "when a label is used and moved at once, the order means what the chart then says" {
+  set_time_limit(120s)
+  with_three_sizes(() => {
+    sale = sale_of("A", ["US 8"])
+    is_move = each(false, true)
+    expect outcome(put_chart("brand", shifted)) == "ok"
+    outcomes = simulate(only: [], () => tasks.map_index(2, i => {
+      if i == 0 { return outcome(scenes.post_orders([sale])) }
+      outcome(if is_move { put_model("boot", "acme", "brand") } else { put_chart("men", shifted) })
+    }))
+
+    size = admin().get("/orders/A").text_at("pairs.0.size")
+    expect (outcomes == ["ok", "409 label_used"] and size == "EU 41")
+      or (outcomes == ["ok", "ok"] and size == "EU 42")
+  })
+}
+
+// ## Any history of records and charts
+
+// Each of a chart's labels, with the name of its size. A name is a label too.
+type Meanings = Map<Text, Text>
+
+// What a label meant when a record was saved. A return's uses name both it and its order.
+data Use { order: Text, slip: Text? = none, model: Text, label: Text, size: Text }
+
+data Store {
+  charts: Map<Text, Meanings> = Map(),
+  chart_ids: Map<Text, Text> = Map.of_pairs([("boot", "men"), ("clog", "men")]),
+  sales: List<Sale> = [],
+  slips: List<Slip> = [],
+  uses: List<Use> = [],
+}
+
+const models: List<Text> = ["boot", "clog"]
+const chart_ids: List<Text> = ["men", "wide"]
+
+const first_meanings: List<(Text, Text)> = [
+  ("A", "A"),
+  ("B", "B"),
+  ("C", "C"),
+  ("a", "A"),
+  ("b", "B"),
+  ("c", "C"),
+  ("d", "A"),
+]
+
+fn pick(edit rng: Rng, texts: [Text]) -> Text { texts[rng.below(texts.size)] }
+
+fn Store.meanings(self, model: Str) -> Meanings {
+  id = @chart_ids.get(model) else panic("that's a model")
+  @charts.get(id) else panic("a model's chart has been loaded")
+}
+
+fn Store.size_of(self, model: Str, label: Str) -> Text {
+  @meanings(model).get(label) else panic("that label is on the chart")
+}
+
+fn Store.any_label(self, edit rng: Rng, model: Str, size: Str) -> Text {
+  pick(edit rng, @meanings(model)
+    .filter_map((label, name) => if name == size { label } else { none }))
+}
+
+fn Store.random_line(self, edit rng: Rng) -> Line {
+  model = pick(edit rng, models)
+  Line { model, size: pick(edit rng, @meanings(model).keys()) }
+}
+
+// Each record is followed by itself under other labels, which is skipped, and so uses none.
+fn Store.add_order(edit self, edit rng: Rng, id: Str) {
+  sale = Sale { id, lines: List.filled_by(1 + rng.below(2), _ => @random_line(edit rng)) }
+  var again = copy sale
+  for edit line in again.lines {
+    size = @size_of(line.model, line.size)
+    @uses.push(Use { order: id, model: line.model, label: line.size, size })
+    line.size = @any_label(edit rng, line.model, size)
+  }
+
+  expect scenes.post_orders([sale, again]).body == `{"added":1,"unchanged":1}`
+  expect scenes.post_orders([again]).int_at("unchanged") == 1
+  @sales.push(sale)
+}
+
+fn Store.add_return(edit self, edit rng: Rng, id: Str) {
+  sale = rng.choice(@sales) else return
+  (order, model) = (sale.id, sale.lines[0].model)
+  size = @size_of(model, sale.lines[0].size)
+  if @slips.any(each => each.order == order) { return }
+
+  var slip = Slip { id, order, model, size: @any_label(edit rng, model, size) }
+  var again = Slip { ..slip, size: @any_label(edit rng, model, size) }
+  @uses.push(Use { order, slip: id, model, label: slip.size, size })
+  if rng.below(2) == 0 {
+    label = pick(edit rng, @meanings(model).keys())
+    new_size = @size_of(model, label)
+    slip.exchanged_for = label
+    again.exchanged_for = @any_label(edit rng, model, new_size)
+    @uses.push(Use { order, slip: id, model, label, size: new_size })
+  }
+
+  expect scenes.post_returns([slip, again]).body == `{"added":1,"unchanged":1}`
+  expect scenes.post_returns([again]).int_at("unchanged") == 1
+  @slips.push(slip)
+}
+
+fn Store.delete_order(edit self, edit rng: Rng) {
+  id = rng.choice(@sales)?.id else return
+  expect admin().delete("/orders/{id}").status() == 204
+  @sales.retain(sale => sale.id != id)
+  @slips.retain(slip => slip.order != id)
+  @uses.retain(use => use.order != id)
+}
+
+fn Store.delete_return(edit self, edit rng: Rng) {
+  id = rng.choice(@slips)?.id else return
+  expect admin().delete("/returns/{id}").status() == 204
+  @slips.retain(slip => slip.id != id)
+  @uses.retain(use => use.slip != id)
+}
+
+// Takes on the changed catalog just if every saved record means the same under it, and expects the
+// server to have done likewise.
+fn Store.expect_answer(edit self, reply: Reply, changed: Store) {
+  broken = @uses.filter(use => changed.meanings(use.model).get(use.label) != use.size)
+  if @uses.any(use => changed.meanings(use.model).get(use.size) != use.size) {
+    expect outcome(reply) == "409 size_sold"
+  } else if not broken.is_empty() {
+    expect outcome(reply) == "409 label_used"
+    expect broken.any(use => use.label == reply.text_at("field"))
+  } else {
+    expect outcome(reply) == "ok"
+    self = changed
+  }
+}
+
+fn Store.put_chart(edit self, id: Str, meanings: Meanings) {
+  sizes = Set.of(meanings.values()).keys().map(size => {
+    also = meanings.keys().filter(label => label != size and meanings.get(label) == size)
+    ([size] + also).join("=")
+  })
+
+  var changed = copy self
+  changed.charts[id] = meanings
+  @expect_answer(put_chart(id, sizes.join(", ")), changed)
+}
+
+// One label is added, moved, dropped or made the name of a size. A size goes with its name.
+fn Store.correct_chart(edit self, edit rng: Rng) {
+  (id, label) = (pick(edit rng, chart_ids), first_meanings[rng.below(first_meanings.size)].0)
+  var meanings = copy (@charts.get(id) else panic("both charts have been loaded"))
+  meanings.retain((other, size) => other != label and size != label)
+  if meanings.is_empty() or rng.below(6) == 0 {
+    meanings[label] = label
+  } else if rng.below(4) > 0 {
+    meanings[label] = pick(edit rng, meanings.values())
+  }
+
+  @put_chart(id, meanings)
+}
+
+fn Store.move_model(edit self, edit rng: Rng) {
+  (model, id) = (pick(edit rng, models), pick(edit rng, chart_ids))
+  var changed = copy self
+  changed.chart_ids[model] = id
+  @expect_answer(put_model(model, "acme", chart: id), changed)
+}
+
+test "a chart or a move is accepted just if every saved record's labels keep their sizes" (
+  seed: u64,
+) {
+  set_time_limit(120s)
+  var rng = random.new(seed)
+  with_catalog(() => {
+    var store = Store {}
+    for id in chart_ids { store.put_chart(id, Map.of_pairs(first_meanings)) }
+
+    for step in 0..60 {
+      match rng.below(10) {
+        0 => store.add_order(edit rng, "O{step}")
+        1 | 2 => store.add_return(edit rng, "R{step}")
+        3 => if rng.below(2) == 0 { store.delete_order(edit rng) }
+        4 => store.delete_return(edit rng)
+        5 | 6 => store.move_model(edit rng)
+        else => store.correct_chart(edit rng)
+      }
+
+      // So whatever has changed, each record still reads as it did when it was saved.
+      expect scenes.post_orders(store.sales).int_at("unchanged") == store.sales.size
+      expect scenes.post_returns(store.slips).int_at("unchanged") == store.slips.size
+    }
   })
 }
