@@ -3,7 +3,6 @@
 ## Open questions
 SPEC.md is a short brief. Until the owner says otherwise, the service answers these as follows.
 
-- **What should happen to old orders when a chart's conversions change?** They keep the sizes that they were converted to, but their returns are converted by the new chart. So if US 8 moves from EU 41 to EU 42, the return of an earlier US 8 is refused, or is taken for the order's US 9, which reverses the vote with no warning. Sending that order again gets 409. Until this is decided, load sizes by their names, or delete and reload the orders after such a change. The alternatives are to refuse to move a label that's been sold, or to keep each pair's label and convert it afresh.
 - **Which sizes are neighbors?** Those next to each other on the model's chart. If the chart has half sizes, 9 and 10 aren't neighbors unless 9.5 was ordered too. That also goes for old orders, so adding half sizes to a chart can take away a model's votes and advice.
 
 ## What must always hold
@@ -13,6 +12,7 @@ SPEC.md is a short brief. Until the owner says otherwise, the service answers th
 4. A shopper has at most one fit vote on a model, and it follows the size that they kept.
 5. Nobody is told to size up or down unless enough votes lean clearly that way.
 6. A supplier sees only its own models, and never a shopper or an order. Only staff change anything.
+7. No change to a chart, or move of a model, alters which size a saved record's label means.
 
 ## Other rules
 - A return window is 30 days from the sale, unless the order gives its own `return_days`. A pair can still come back on the last day. Days are in UTC.
@@ -31,7 +31,7 @@ SPEC.md is a short brief. Until the owner says otherwise, the service answers th
 - If several pairs of one size could be the one that came back, it's the one whose window closes first. That goes by the returns' dates, so loading a late return, or deleting one, can move a later return to another pair.
 - An order's returns are applied in order of date. On one day, exchanges go first, in the order in which they were loaded. An exchange has to be loaded with or before its replacement's return, and can't be deleted while a return needs that replacement.
 - A date can't be in the future, or before 1970. A window is from 1 to 3,650 days.
-- A chart can be replaced, and a model moved to another chart, as long as each size that was sold keeps its name. Votes follow the chart as it is now, so adding a size between two others means that they're no longer neighbors, even in old orders.
+- A chart can be replaced, and a model moved to another chart, as long as each size that was sold keeps its name, and each used label keeps its size (README.md). If several labels wouldn't, the refusal names one of them. Votes follow the chart as it is now, so adding a size between two others means that they're no longer neighbors, even in old orders.
 - A supplier sees counts however small they are. If a size has one sale in a month, its row shows that pair's return and reason, though not who bought it.
 - A model that moves to another supplier takes its history with it.
 - A token that's replaced, or whose account is removed, stops working at once, even for a request that's still arriving. A write that's already being saved may finish.

@@ -42,6 +42,12 @@ Every route but `GET /healthz` needs a bearer token. ADMIN_TOKEN has the role of
 
 A batch has up to 1,000 records and 8 MiB, and an order up to 100 pairs. It's saved whole or not at all. Records that are already there are skipped, and the reply is `{added, unchanged}`. An id that was loaded with other details gets 409, and a record that can't be right gets 400 or 422, with a `field` such as `returns[3].size`.
 
+**A label that's been used keeps its size.** While a saved order or return of a model was loaded by a label, as `size` or `exchanged_for`, replacing the model's chart or moving the model gets 409 `label_used` if that would move or drop the label. The reply has the label in `field`, and nothing changes. Dropping or renaming a size that was sold gets 409 `size_sold`, which comes first. Other labels can be corrected freely, and a record that's skipped as unchanged uses none.
+
+To correct a used label, delete the orders and returns that were loaded by it, replace the chart, and load them again. Deleting an order deletes its returns, so load those again too. The service doesn't list the records that use a label, so find them in what you loaded.
+
+Records that were saved before the service kept labels count as loaded by their sizes' names, even if they're sent again. So nothing stops their labels from moving, which can match a later return to the wrong pair. To protect them, delete them and load them afresh.
+
 | For every role | |
 |-|-|
 | `GET /models`, `GET /models/:id` | A supplier gets only its own models, here and below |
@@ -74,4 +80,5 @@ These are checked at run time:
 The rest is only tested, by running the server on Postgres:
 - **Privacy.** Scenes are played in two worlds, and a supplier's replies have to be the same, byte for byte, whatever another supplier lists, sells or gets back, and whatever the shoppers and orders are called (src/privacy.tests). Timing isn't compared. The counts do depend on which of a model's orders are one shopper's, and there's no minimum below which they're hidden. Each route is also called as each kind of caller.
 - **The reports** are compared with a plain model on random histories, as staff, a merchandiser and each supplier, including `rate` and `advice`. Along the way windows close, orders and returns are deleted, charts are replaced, and models change chart or supplier (src/main.tests).
+- **Used labels.** On random histories of records, deletions, chart corrections and moves, a change has to be accepted just if every saved record's labels keep their sizes (src/used_labels.tests).
 - **Loading:** one order's returns, loaded and deleted in random order, are compared with a search through every way to match them to pairs (src/load_order.tests). Also tested are converting sizes, sending a batch again, the largest batches, and races and crashes during a load.

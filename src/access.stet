@@ -137,6 +137,11 @@ Pairs is tables.Shared { name = "pair" }
 
 pub fn pairs(_: Staff) -> sql.Writable<Pairs, sql.Everyone> { Pairs.rows() }
 
+pub type UsedLabels {}
+UsedLabels is tables.Shared { name = "used_label" }
+
+pub fn used_labels(_: Staff) -> sql.Writable<UsedLabels, sql.Everyone> { UsedLabels.rows() }
+
 // ## What a reader's reports are made from
 
 pub fn Reader.chart_sizes(self) -> sql.Rows<ChartSizes> {

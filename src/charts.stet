@@ -43,7 +43,12 @@ fn put_chart(staff: Staff, edit tx: Tx, id: Code, new: NewChart) -> Chart {
   chart = Chart { sizes: new.sizes.map(size => ChartSize { name: size.name, also: size.also }) }
   error.check(not chart.sizes.is_empty(), "a chart needs at least one size")
   error.check(not chart.repeats_a_label(), "a label can only be on a chart once")
-  check_keeps_sizes(edit tx, access.pairs(staff).where("chart_id = {id}").read_only(), chart)
+  check_keeps_records(
+    edit tx,
+    staff,
+    access.models(staff).where("chart_id = {id}").read_only(),
+    chart,
+  )
 
   sizes = access.chart_sizes(staff)
   tx.execute("insert into {access.charts(staff)} (id) values ({id}) on conflict do nothing")
@@ -58,12 +63,37 @@ fn put_chart(staff: Staff, edit tx: Tx, id: Code, new: NewChart) -> Chart {
   chart
 }
 
-// Refuses a chart that lacks the size of one of these pairs. A foreign key would too, but it
-// couldn't say why.
-pub fn check_keeps_sizes(edit tx: Tx, pairs: sql.Rows<access.Pairs>, chart: Chart) {
+data Conversion is Row { label: Text, size: Text }
+
+// Refuses a chart under which a saved order or return of one of these models would mean something
+// else. A foreign key would refuse a missing size too, but it couldn't say why.
+pub fn check_keeps_records(
+  edit tx: Tx,
+  staff: Staff,
+  models: sql.Rows<access.Models>,
+  chart: Chart,
+) {
+  ids = tx.all<Text>("select id from {models}")
   kept: List<Text> = chart.sizes.map(size => size.name)
-  if tx.one<Text>("select size from {pairs} where size <> all({kept}) limit 1") is not none {
+  dropped = tx.one<Text>("""
+    select size from {access.pairs(staff)} where model_id = any({ids}) and size <> all({kept}) limit 1
+    """)
+  if dropped is not none {
     fail error.conflict("a size that has been sold has to keep its name", code: "size_sold")
+  }
+
+  used = tx.all<Conversion>("""
+    select distinct label, size from {access.used_labels(staff)} where model_id = any({ids})
+    order by label
+    """)
+  if used.first_where(each => chart.convert(each.label) != each.size) is some(changed) {
+    fail error.with_field(
+      error.conflict(
+        "a saved record was loaded by this label, so it has to keep its size",
+        code: "label_used",
+      ),
+      changed.label,
+    )
   }
 }
 

@@ -89,5 +89,20 @@ pub Migrations is db.Schema {
           add constraint exchange_is_a_return check (exchanged_for is null or return_id is not null)
         """,
     ),
+    // An older build would let a used label move.
+    db.step(
+      "create_used_label",
+      """
+        create table used_label (
+          order_id text not null references shop_order on delete cascade,
+          return_id text references pair (return_id) deferrable initially deferred,
+          model_id text not null,
+          label text not null,
+          size text not null);
+        create index used_label_by_order on used_label (order_id);
+        create index used_label_by_return on used_label (return_id);
+        create index used_label_by_model on used_label (model_id)
+        """,
+    ).block_rollback(),
   ]
 }

@@ -28,7 +28,12 @@ fn put_model(staff: Staff, edit tx: Tx, id: Code, details: Details) -> Model {
       error.new(422, "isn't a known chart", code: "unknown_chart"),
       "chart",
     )
-  charts.check_keeps_sizes(edit tx, access.pairs(staff).where("model_id = {id}").read_only(), chart)
+  charts.check_keeps_records(
+    edit tx,
+    staff,
+    access.models(staff).where("id = {id}").read_only(),
+    chart,
+  )
 
   row.required(tx.execute_one<Model>("""
     insert into {access.models(staff)} (id, name, supplier, chart_id)

@@ -11,6 +11,7 @@ import ./models { Catalog }
 import ./names { Code, Name }
 import ./order { Order, Parcel, Reason, Return }
 import ./order_rows
+import ./used_labels { UsedLabel }
 
 pub fn add_routes(edit router: http.Router<User>) {
   router.with(batches.options, group => group.change("POST /returns", load_returns))
@@ -42,6 +43,20 @@ fn NewReturn.to_entry(self, catalog: Catalog, today: Date) -> Entry {
   }
 
   Entry { order_id: @order, parcel: Parcel { model: @model, size, slip } }
+}
+
+// The labels that the parcel's sizes were converted from.
+fn NewReturn.labels(self, parcel: Parcel) -> List<UsedLabel> {
+  back = UsedLabel {
+    order_id: @order,
+    return_id: @id,
+    model_id: @model,
+    label: @size,
+    size: parcel.size,
+  }
+
+  (some(label), some(size)) = (@exchanged_for, parcel.slip.exchanged_for) else return [back]
+  [back, UsedLabel { ..back, label, size }]
 }
 
 // The orders that a batch touches, and the returns that they have so far.
@@ -111,8 +126,11 @@ fn load_returns(staff: Staff, edit tx: Tx, batch: Batch) -> Loaded {
   for new in batch.returns { order_ids.push(new.order) }
   var intake = Intake(order_rows.load(edit tx, staff, order_ids))
 
+  var used = List<UsedLabel>()
   for index, new in batch.returns {
-    intake.add(new.to_entry(catalog, today)) catch e { fail batches.inside("returns", index, e) }
+    entry = new.to_entry(catalog, today) catch e { fail batches.inside("returns", index, e) }
+    if not intake.entries.has(new.id) { used.append(new.labels(entry.parcel)) }
+    intake.add(entry) catch e { fail batches.inside("returns", index, e) }
   }
 
   changed = intake.changed_orders() catch refused {
@@ -122,6 +140,7 @@ fn load_returns(staff: Staff, edit tx: Tx, batch: Batch) -> Loaded {
   }
 
   order_rows.save_pairs(edit tx, staff, changed)
+  used_labels.add(edit tx, staff, used)
   Loaded { added: intake.added.size, unchanged: batch.returns.size - intake.added.size }
 }
 
@@ -133,4 +152,5 @@ fn cancel_return(staff: Staff, edit tx: Tx, id: Code) {
   }
 
   order_rows.save_pairs(edit tx, staff, [owner])
+  used_labels.free_return(edit tx, staff, id)
 }

@@ -11,6 +11,7 @@ import ./models { Catalog }
 import ./names { Code, Name }
 import ./order { Order, ReturnDays }
 import ./order_rows
+import ./used_labels { UsedLabel }
 
 pub fn add_routes(edit router: http.Router<User>) {
   router.with(batches.options, group => group.change("POST /orders", load_orders))
@@ -44,37 +45,45 @@ fn load_orders(staff: Staff, edit tx: Tx, batch: Batch) -> Loaded {
   catalog = models.catalog(edit tx, staff, model_ids)
   stored = order_rows.load(edit tx, staff, batch.orders.map(new => new.id))
 
-  var added = Map<Text, Order>()
+  var added = Map<Text, Order>(), used = List<UsedLabel>()
   for index, new in batch.orders {
-    sale = new.to_order(catalog, today) catch e { fail batches.inside("orders", index, e) }
+    (sale, labels) = new.to_order(catalog, today) catch e {
+      fail batches.inside("orders", index, e)
+    }
+
     if (stored.get(sale.id) else added.get(sale.id)) is some(earlier) {
       if not earlier.is_same_sale(sale) { fail batches.inside("orders", index, batches.id_taken()) }
     } else {
       added[sale.id] = sale
+      used.append(labels)
     }
   }
 
   order_rows.add(edit tx, staff, added.values())
+  used_labels.add(edit tx, staff, used)
   Loaded { added: added.size, unchanged: batch.orders.size - added.size }
 }
 
-fn NewOrder.to_order(self, catalog: Catalog, today: Date) -> Order {
+// Returns the order, and the labels that its sizes were converted from.
+fn NewOrder.to_order(self, catalog: Catalog, today: Date) -> (Order, List<UsedLabel>) {
   batches.check_date("sold_on", @sold_on, today)
 
   var sale = Order { id: @id, shopper: @shopper, sold_on: @sold_on, return_days: @return_days }
+  var labels = List<UsedLabel>()
   for index, line in @lines {
     size = catalog.convert(line.model, line.size) catch e { fail batches.inside("lines", index, e) }
     for _ in 0..line.quantity { sale.sell(line.model, size) }
+    labels.push(UsedLabel { order_id: @id, model_id: line.model, label: line.size, size })
   }
 
-  sale
+  (sale, labels)
 }
 
 fn show_order(staff: Staff, edit tx: Tx, id: Code) -> Order {
   error.found(order_rows.load(edit tx, staff, [id]).swap_remove(id))
 }
 
-// Its pairs, returns and exchanges go with it.
+// Its pairs, returns, exchanges and used labels go with it.
 fn delete_order(staff: Staff, edit tx: Tx, id: Code) {
   tx.must_change("delete from {access.orders(staff)} where id = {id}")
 }

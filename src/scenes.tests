@@ -2,6 +2,7 @@
 // and clock. The clock starts on 2027-03-01, just after 09:00 UTC.
 import json { Json }
 import keys { FakeKeys }
+import sql
 import server/db { Schema }
 import server/scenarios { Reply, TestClient, as_user, kill, start, wait }
 import server/test_db
@@ -16,6 +17,22 @@ pub fn fake_keys() -> FakeKeys {
 }
 
 pub fn with_server(scene: fn()) { test_db.run(main.main, database.Migrations.steps, scene) }
+
+// Runs the scene on a database from before labels and half sizes were kept. In it, Ann's order A
+// has boots in EU 41 and EU 42, and the EU 41 has come back.
+pub fn with_old_database(scene: fn()) {
+  rows: Sql = """
+    insert into chart values ('men');
+    insert into chart_size values
+      ('men', 0, 'EU 41', array['US 8']), ('men', 1, 'EU 42', array['US 9']), ('men', 2, 'EU 43', array['US 10']);
+    insert into model values ('boot', 'The boot', 'acme', 'men');
+    insert into shop_order values ('A', 'ann', '2027-01-10', 30);
+    insert into pair values
+      ('A', 0, 'boot', 'men', 'EU 41', '2027-01-10', '2027-02-09', 'A-41', 'too_small', '2027-01-20'),
+      ('A', 1, 'boot', 'men', 'EU 42', '2027-01-10', '2027-02-09', null, null, null)
+    """
+  test_db.run(main.main, database.Migrations.steps[..7], inserts: [rows], scene)
+}
 
 pub fn with_token(name: Str, token: Str) -> TestClient {
   as_user(name).with_header("authorization", "Bearer {token}")

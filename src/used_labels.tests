@@ -80,6 +80,14 @@ test "an exchange holds the label of its new size, until it's deleted" {
   })
 }
 
+test "a record from before labels were kept counts as loaded by its sizes' names" {
+  scenes.with_old_database(() => {
+    expect scenes.post_orders([sale_of("A", ["US 8", "US 9"])]).int_at("unchanged") == 1
+    expect outcome(put_chart("men", shifted)) == "ok"
+    expect outcome(put_chart("men", "EU 42, EU 43")) == "409 size_sold"
+  })
+}
+
 test "when a label is used and moved at once, the order means what the chart then says" {
   set_time_limit(120s)
   with_three_sizes(() => {
