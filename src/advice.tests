@@ -1,5 +1,5 @@
 import keys { KeyChecks }
-import server/scenarios { day }
+import server/scenarios { Reply, day }
 import ./scenes {
   Line, Sale, Slip, add_account, admin, boots, exchange, sell, send_back, slip, with_catalog,
 }
@@ -120,6 +120,60 @@ test "votes follow a model to another chart, and no longer depend on the one tha
     expect votes_on("boot") == (1, 0, 1)
     put_chart("men", ["44", "42", "41"])
     expect votes_on("boot") == (1, 0, 1)
+  })
+}
+
+// ## Half sizes
+
+// Loads a chart that's written as "9, 9.5*, 10", where a star marks a half size.
+fn put_marked_chart(id: Str, chart: Str) -> Reply {
+  sizes = chart.split_text(", ").map(size => {
+    name = size.trim_suffix("*")
+    "\{\"name\":\"{name}\"{if name == size { "" } else { `,"half":true` }}}"
+  })
+
+  admin().put("/charts/{id}", "\{\"sizes\":[{sizes.join(",")}]}")
+}
+
+test "adding a half size to a chart leaves a model's votes and advice alone" {
+  with_catalog(() => {
+    sell(List.filled_by(12, i => Sale { ..boots("A{i}", [41, 42]), shopper: "shopper {i}" }))
+    send_back(List.filled_by(12, i => slip("A{i}", 41)))
+    report = `{"model":"boot","votes":{"runs_small":12,"true_to_size":0,"runs_large":0},"advice":"size_up"}`
+    expect admin().get("/advice/boot").body == report
+
+    expect put_marked_chart("men", "EU 41, EU 41.5*, EU 42, EU 43").status() == 200
+    expect admin().get("/advice/boot").body == report
+    expect put_marked_chart("men", "EU 41, EU 41.5*, EU 42*, EU 43").status() == 400
+  })
+}
+
+test "neighbors are at most a whole size apart, and the middle is measured in sizes" {
+  with_catalog(() => {
+    expect put_marked_chart("us", "9, 9.5*, 10, 10.5*, 11, 12, 13").status() == 200
+    expect scenes.put_model("clog", "zenith", chart: "us").status() == 200
+
+    for (ordered, kept, votes) in [
+      ("9 10", "10", (1, 0, 0)),
+      ("9.5 10.5", "9.5", (1, 0, 1)),
+      ("10 11 12", "11", (1, 1, 1)),
+      ("9 10.5", "10.5", (1, 1, 1)),
+      ("11 13", "13", (1, 1, 1)),
+    ] {
+      lines = ordered.words().map(size => Line { model: "clog", size })
+      sell([Sale { id: ordered, shopper: ordered, lines }])
+      send_back(lines.filter(line => line.size != kept).map(line => Slip {
+        id: "{ordered} {line.size}",
+        order: ordered,
+        model: "clog",
+        size: line.size,
+        reason: "changed_mind",
+      }))
+
+      expect votes_on("clog") == votes
+    }
+
+    expect admin().get("/advice/clog").json_at("advice") == "null"
   })
 }
 
