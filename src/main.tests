@@ -31,8 +31,11 @@ fn Shoe.month(self) -> Text { "{date(@sold).year_month()}" }
 
 data Listing { model: Text, supplier: Text, chart: Text = "men" }
 
-// A chart lists its sizes in halves, so 83 is EU 41.5. Only whole sizes are sold.
-const standard_halves: List<Int> = [80, 82, 84, 86, 88, 90]
+// A size is named by its number of halves, so 83 is EU 41.5. Only even ones are sold, but any may
+// be marked as a half size, since the server doesn't read names.
+data ChartRow { halves: Int, is_marked: Bool = false }
+
+const standard_rows: List<ChartRow> = [80, 82, 84, 86, 88, 90].map(halves => ChartRow { halves })
 
 fn size_name(halves: Int) -> Text { "EU {halves / 2}{if halves % 2 == 0 { "" } else { ".5" }}" }
 
@@ -41,7 +44,7 @@ data History {
     Listing { model: "boot", supplier: "acme" },
     Listing { model: "clog", supplier: "zenith" },
   ],
-  charts: Map<Text, List<Int>> = Map.of_pairs([("men", standard_halves)]),
+  charts: Map<Text, List<ChartRow>> = Map.of_pairs([("men", standard_rows)]),
   sales: List<Sale> = [],
   slips: List<Slip> = [],
   shoes: List<Shoe> = [],
@@ -217,14 +220,32 @@ fn expect_months(reader: TestClient, query: Str, shoes: [Shoe], today: Int) {
   }
 }
 
+// Distances on a chart are in hundredths of a size.
+const whole_size = 100
+
+fn distance_from_first(chart: [ChartRow], halves: Int) -> Int {
+  var distance = 0
+  for i, row in chart {
+    if i > 0 {
+      distance += if row.is_marked or chart[i - 1].is_marked { 50 } else { whole_size }
+    }
+
+    if row.halves == halves { return distance }
+  }
+
+  panic("a sold size is on its chart")
+}
+
 fn vote(shoes: [Shoe], today: Int) -> Text? {
   kept = Set.of(shoes.filter(shoe => shoe.reason is none).map(shoe => shoe.size)).keys()
   ordered =
     Set.of(shoes.filter(shoe => shoe.sent_by is none).map(shoe => shoe.size)).keys().sorted()
   if shoes.any(shoe => shoe.last_day >= today) or kept.size != 1 { return none }
-  if ordered[ordered.size - 1] - ordered[0] != ordered.size - 1 { return none }
+  for i in 1..ordered.size {
+    if ordered[i] - ordered[i - 1] > whole_size { return none }
+  }
 
-  side = (kept[0] * ordered.size - ordered.sum()).sign()  // of the average size that was ordered
+  side = (kept[0] - (ordered[0] + ordered[ordered.size - 1]) / 2).sign()
   unwanted =
     shoes.filter(shoe => shoe.reason is some(why) and why != "damaged" and why != "wrong_item")
   if side > 0 and unwanted.any(shoe => shoe.size < kept[0]) { return "runs_small" }
@@ -233,18 +254,17 @@ fn vote(shoes: [Shoe], today: Int) -> Text? {
   none
 }
 
-fn History.chart_of(self, listing: Listing) -> List<Int> {
+fn History.chart_of(self, listing: Listing) -> List<ChartRow> {
   @charts.get(listing.chart) else panic("a model's chart has been loaded")
 }
 
 // Returns each shopper's vote on the model.
 fn History.votes_on(self, listing: Listing, today: Int) -> List<Text> {
-  // From here on, a shoe's size is its row on the chart as that is now.
+  // From here on, a shoe's size is how far up it is on the chart as that is now.
   chart = @chart_of(listing)
-  shoes = @shoes.filter(shoe => shoe.model == listing.model).map(shoe => Shoe {
-    ..shoe,
-    size: chart.find(2 * shoe.size) else panic("a sold size is on its chart"),
-  })
+  shoes = @shoes
+    .filter(shoe => shoe.model == listing.model)
+    .map(shoe => Shoe { ..shoe, size: distance_from_first(chart, 2 * shoe.size) })
 
   var votes = List<Text>()
   for shopper in Set.of(shoes.map(shoe => shoe.shopper)) {
@@ -310,7 +330,7 @@ fn History.expect_reports(self, viewer: Viewer, today: Int) {
 
     by_size = reader.get("/rates/by-size?model={model}&from=2027-01&to=2027-01")
     expect by_size.int_at("items.size") == @chart_of(listing).size
-    for i, halves in @chart_of(listing) {
+    for i, halves in @chart_of(listing).map(each => each.halves) {
       expect by_size.text_at("items.{i}.size") == size_name(halves)
       wanted = shoes.filter(shoe => 2 * shoe.size == halves and shoe.month() == "2027-01")
       expect_row(by_size, i, wanted, today)
@@ -388,30 +408,55 @@ fn History.delete_one_of(edit self, edit rng: Rng, ids: [Text]) {
   expect admin().delete("/returns/{id}").status() == if is_allowed { 204 } else { 409 }
 }
 
-fn History.fits(self, model: Str, chart: [Int]) -> Bool {
-  @shoes.all(shoe => shoe.model != model or chart.has(2 * shoe.size))
+fn History.fits(self, model: Str, chart: [ChartRow]) -> Bool {
+  @shoes.all(shoe => shoe.model != model or chart.any(row => row.halves == 2 * shoe.size))
 }
 
-// The new chart has some half sizes. Now and then it lacks one of the largest sizes, which may have
-// been sold, or has two sizes the other way around.
-fn History.put_chart(edit self, edit rng: Rng, id: Str) {
-  var chart = List<Int>()
+// The new chart has some sizes between the usual ones, and some marks. Now and then it lacks one of
+// the largest sizes, which may have been sold, or has two sizes the other way around.
+fn random_chart(edit rng: Rng) -> List<ChartRow> {
+  var chart = List<ChartRow>()
   for halves in 80..=92 {
     is_listed = if halves % 2 == 1 { rng.below(4) == 0 } else { halves < 88 or rng.below(4) > 0 }
-    if is_listed { chart.push(halves) }
+    if is_listed { chart.push(ChartRow { halves }) }
   }
 
   if rng.below(3) == 0 { chart.swap(1, 2) }
 
-  sizes = chart.map(halves => {
-    also: List<Text> = if halves % 2 == 0 { ["US {halves / 2 - 33}"] } else { [] }
-    json.object().put("name", size_name(halves)).put("also", also).finish()
+  for i in 0..chart.size {
+    chart[i].is_marked = (i == 0 or not chart[i - 1].is_marked) and rng.below(3) == 0
+  }
+
+  chart
+}
+
+fn History.put_chart(edit self, id: Str, chart: List<ChartRow>) {
+  sizes = chart.map(row => {
+    also: List<Text> = if row.halves % 2 == 0 { ["US {row.halves / 2 - 33}"] } else { [] }
+    size = json.object().put("name", size_name(row.halves)).put("also", also)
+    size.put("half", row.is_marked).finish()
   })
 
   is_allowed = @listings.all(each => each.chart != id or @fits(each.model, chart))
   status = admin().put("/charts/{id}", "\{\"sizes\":[{sizes.join(",")}]}").status()
   expect status == if is_allowed { 200 } else { 409 }
   if is_allowed { @charts[id] = chart }
+}
+
+// Wherever they go, including at either end, they change no vote.
+fn History.add_half_sizes(edit self, edit rng: Rng, listing: Listing) {
+  var chart = @chart_of(listing)
+  for at in reverse 0..=chart.size {
+    is_free = chart.get(at - 1)?.is_marked != true and chart.get(at)?.is_marked != true
+    unused = 2 + ((chart.map(row => row.halves).max() else panic("a chart has sizes")) | 1)
+    if is_free and rng.below(3) > 0 {
+      chart.insert(at, ChartRow { halves: unused, is_marked: true })
+    }
+  }
+
+  before = admin().get("/advice").body
+  @put_chart(listing.chart, chart)
+  expect admin().get("/advice").body == before
 }
 
 fn History.put_model(edit self, at: Size, moved: Listing) {
@@ -427,6 +472,7 @@ type Correction =
   | delete_return
   | delete_exchange
   | replace_chart
+  | add_half_sizes
   | change_chart
   | change_supplier
 
@@ -438,7 +484,8 @@ fn History.correct(edit self, edit rng: Rng, correction: Correction) {
     :reload_order => @reload_order(edit rng)
     :delete_return => @delete_one_of(edit rng, @slips.map(slip => slip.id))
     :delete_exchange => @delete_one_of(edit rng, @shoes.filter_map(shoe => shoe.sent_by))
-    :replace_chart => @put_chart(edit rng, listing.chart)
+    :replace_chart => @put_chart(listing.chart, random_chart(edit rng))
+    :add_half_sizes => @add_half_sizes(edit rng, listing)
     :change_chart => @put_model(at, Listing {
       ..listing,
       chart: if listing.chart == "men" { "wide" } else { "men" },
@@ -463,7 +510,7 @@ test "the reports agree with a plain model, as mistakes are deleted and the cata
     viewers = add_viewers()
     sell(history.sales)
     send_back(history.slips)
-    history.put_chart(edit rng, "wide")
+    history.put_chart("wide", random_chart(edit rng))
 
     for correction in corrections {
       history.correct(edit rng, correction)
