@@ -1,9 +1,7 @@
 # Notes
 
 ## Open questions
-SPEC.md is a short brief. Until the owner says otherwise, the service answers these as follows.
-
-- **Which sizes are neighbors?** Those next to each other on the model's chart. If the chart has half sizes, 9 and 10 aren't neighbors unless 9.5 was ordered too. That also goes for old orders, so adding half sizes to a chart can take away a model's votes and advice.
+None.
 
 ## What must always hold
 1. A pair that's still inside its return window never moves a final rate or a vote, even if it has already come back.
@@ -13,13 +11,16 @@ SPEC.md is a short brief. Until the owner says otherwise, the service answers th
 5. Nobody is told to size up or down unless enough votes lean clearly that way.
 6. A supplier sees only its own models, and never a shopper or an order. Only staff change anything.
 7. No change to a chart, or move of a model, alters which size a saved record's label means.
+8. Adding half sizes to a chart, marked as such, changes no vote.
 
 ## Other rules
 - A return window is 30 days from the sale, unless the order gives its own `return_days`. A pair can still come back on the last day. Days are in UTC.
 - A return that's dated after the window is refused, so its pair counts as kept, in the rates and in the votes. If the store accepted one, delete the order, and load it with a longer window, along with its returns. A return that's dated inside the window but loaded late is accepted, and corrects the figures.
 - The replacement in an exchange counts as one more pair, in its own size and in the month of the original sale. It has a window of the same length, from the day of the exchange.
 - A purchase is all of one order's pairs of one model, with their replacements. Sizes that were bought in separate orders aren't compared.
-- A purchase votes only if all of its windows have closed, the sizes ordered have no gap, and just one size was kept. A plain return has no vote, whatever its reason.
+- Two sizes are neighbors if they're at most a whole size apart on the chart, so 9.5 and 10.5 are, and 9 and 10.5 aren't. The middle of those ordered is halfway between the smallest and the largest, measured in sizes.
+- A chart may begin or end with a half size. Only a chart's own replies show the mark, and rates by size don't.
+- A purchase votes only if all of its windows have closed, each size ordered is a neighbor of the next, and just one size was kept. A plain return has no vote, whatever its reason.
 - The vote is "runs small" if the kept size is above the middle of those ordered and a smaller one was sent back, and "runs large" for the reverse. It's "true to size" if the kept size is the middle and any other was sent back.
 - A pair that came back as `damaged` or `wrong_item` counts in the rates, but isn't evidence about fit. No other reason affects a vote, even if it contradicts the size that was kept.
 - Advice needs at least 10 votes, with at least two thirds of them the same way, and a lead that's unlikely to be luck (9 of 10, 15 of 20, 24 of 36).
@@ -31,7 +32,7 @@ SPEC.md is a short brief. Until the owner says otherwise, the service answers th
 - If several pairs of one size could be the one that came back, it's the one whose window closes first. That goes by the returns' dates, so loading a late return, or deleting one, can move a later return to another pair.
 - An order's returns are applied in order of date. On one day, exchanges go first, in the order in which they were loaded. An exchange has to be loaded with or before its replacement's return, and can't be deleted while a return needs that replacement.
 - A date can't be in the future, or before 1970. A window is from 1 to 3,650 days.
-- A chart can be replaced, and a model moved to another chart, as long as each size that was sold keeps its name, and each used label keeps its size (README.md). If several labels wouldn't, the refusal names one of them. Votes follow the chart as it is now, so adding a size between two others means that they're no longer neighbors, even in old orders.
+- A chart can be replaced, and a model moved to another chart, as long as each size that was sold keeps its name, and each used label keeps its size (README.md). If several labels wouldn't, the refusal names one of them. Votes follow the chart as it is now, so adding an unmarked size between two others means that they're no longer neighbors, even in old orders.
 - A supplier sees counts however small they are. If a size has one sale in a month, its row shows that pair's return and reason, though not who bought it.
 - A model that moves to another supplier takes its history with it.
 - A token that's replaced, or whose account is removed, stops working at once, even for a request that's still arriving. A write that's already being saved may finish.

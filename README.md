@@ -33,7 +33,7 @@ Every route but `GET /healthz` needs a bearer token. ADMIN_TOKEN has the role of
 |-|-|
 | `POST /accounts` | `{name, role, supplier?}`, where the role is `staff`, `merchandiser` or `supplier`. A supplier's account names the `supplier` of its models. The reply has the token, which is only shown once |
 | `GET /accounts`, `POST /accounts/:id/token`, `DELETE /accounts/:id` | Lists accounts, replaces a token, or removes an account |
-| `PUT /charts/:id`, `GET /charts/:id` | `{sizes: [{name, also?}]}`, from the smallest up. A size can be given by any of its labels, and is reported by its `name` |
+| `PUT /charts/:id`, `GET /charts/:id` | `{sizes: [{name, also?, half?}]}`, from the smallest up. A size can be given by any of its labels, and is reported by its `name` |
 | `PUT /models/:id` | `{name, supplier, chart}` |
 | `POST /orders` | `{orders: [{id, shopper, sold_on, return_days?, lines: [{model, size, quantity?}]}]}` |
 | `POST /returns` | `{returns: [{id, order, model, size, reason, returned_on, exchanged_for?}]}`, one for each pair. An exchange gives the new size in `exchanged_for`. The reason is `too_small`, `too_large`, `changed_mind`, `damaged`, `wrong_item` or `other` |
@@ -41,6 +41,8 @@ Every route but `GET /healthz` needs a bearer token. ADMIN_TOKEN has the role of
 | `DELETE /orders/:id`, `DELETE /returns/:id` | Removes a mistake, so that it can be loaded afresh |
 
 A batch has up to 1,000 records and 8 MiB, and an order up to 100 pairs. It's saved whole or not at all. Records that are already there are skipped, and the reply is `{added, unchanged}`. An id that was loaded with other details gets 409, and a record that can't be right gets 400 or 422, with a `field` such as `returns[3].size`.
+
+**Mark a chart's half sizes,** as in `{"name": "EU 41.5", "half": true}`, including on charts that are already loaded. Unmarked sizes are a whole size apart, whatever their names, and a marked one is half a size from those beside it. So with an unmarked EU 41.5 between them, EU 41 and EU 42 aren't neighbors, and orders of those two give no vote. Two marked sizes in a row get 400.
 
 **A label that's been used keeps its size.** While a saved order or return of a model was loaded by a label, as `size` or `exchanged_for`, replacing the model's chart or moving the model gets 409 `label_used` if that would move or drop the label. The reply has the label in `field`, and nothing changes. Dropping or renaming a size that was sold gets 409 `size_sold`, which comes first. Other labels can be corrected freely, and a record that's skipped as unchanged uses none.
 
@@ -68,7 +70,8 @@ These are proved of the functions that make each decision, for every call that r
 - **Exchanges.** An exchange sends one replacement, and a plain return sends none. It's the same model in the size that was asked for, has a whole window from the day of the exchange, and names that exchange. The order's day of sale never moves. Converting a size's label to its name is only tested.
 - **Deleting a return** leaves nothing of it or of its replacement, and keeps the order's other returns, under the rules above. When it's refused is only tested. No sale, return or deletion leaves a replacement without its exchange. A pair loses nothing by being turned into a row and back, but loading and saving the rows is only tested, as is deleting an order.
 - **Rates.** The database bundles pairs, and reports each bundle's size and its earliest and latest dates. Given those, a pair is in `sold`, `returned`, `reasons` and `rate` just if its last day is over, and is otherwise in `open`. The rate is from 0 to 1, and rounded as NOTES.md says. Each month's row has just the pairs that were sold in that month, and each month with a sale is listed once, in order. The SQL is only tested: that it counts each pair once, gives a replacement its order's day of sale, and picks the right model, size and period.
-- **Votes.** A purchase of any number of pairs gives each vote just when NOTES.md says, in whatever order the pairs are read. So it has none while any of its windows is open, choosing the middle of three neighbors over the other two is "true to size", and whoever keeps a size above all that they ordered can only vote "runs small". Gathering a purchase's pairs, and finding their rows on the chart as it is now, is SQL and only tested.
+- **Votes.** A purchase of any number of pairs gives each vote just when NOTES.md says, in whatever order the pairs are read. So it has none while any of its windows is open, choosing the middle of three evenly spaced neighbors over the other two is "true to size", and whoever keeps a size above all that they ordered can only vote "runs small". Gathering a purchase's pairs, and finding their positions on the chart as it is now, is SQL and only tested.
+- **Half sizes.** A size's position is half a size above the one before if either is marked, and a whole size otherwise. Adding a marked size anywhere moves no other size's position, and a vote knows the chart only by those. Saving the positions is only tested.
 - **One vote each.** A shopper's vote is that of their latest purchase that has one, however the purchases are ordered or split into batches. The counts add up to the number of shoppers who have a vote. That every batch goes into the same count is only tested.
 - **Advice** appears just when the counts meet the thresholds in NOTES.md, so never with fewer than nine votes for it, or without a majority.
 - **Only staff** can call a route that writes. Who is signed in as staff is only tested, as is looking their token up again when the write begins.

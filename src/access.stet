@@ -171,7 +171,7 @@ pub fn Reader.purchases(self, model_id: Str) -> sql.Rows<Purchase> {
   """
     select shop_order.id as order_id, shop_order.shopper, shop_order.sold_on,
       json_agg(json_build_object(
-        'position', chart_size.position, 'was_ordered', pair.replaces is null,
+        'position', chart_size.position_in_halves, 'was_ordered', pair.replaces is null,
         'return_by', pair.return_by, 'reason', pair.reason)) as pairs
     from {Pairs.rows()}
     join {Orders.rows()} on shop_order.id = pair.order_id

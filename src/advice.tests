@@ -148,6 +148,15 @@ test "adding a half size to a chart leaves a model's votes and advice alone" {
   })
 }
 
+test "a chart from before half sizes were marked has its sizes a whole size apart" {
+  scenes.with_old_database(() => {
+    sell([Sale { ..boots("B", [41, 43]), shopper: "bo" }])
+    send_back([slip("B", 43)])
+    expect votes_on("boot") == (1, 0, 0)
+    expect not admin().get("/charts/men").body.contains("half")
+  })
+}
+
 test "neighbors are at most a whole size apart, and the middle is measured in sizes" {
   with_catalog(() => {
     expect put_marked_chart("us", "9, 9.5*, 10, 10.5*, 11, 12, 13").status() == 200

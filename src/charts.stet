@@ -10,8 +10,10 @@ import ./access { Staff, User }
 import ./names { Code, Name }
 
 // A size is stored and reported by its `name`, such as "EU 42". Staff can also load it by any of
-// the labels in `also`, such as "US 8.5".
-pub data ChartSize is Json, Row { name: Text, also: List<Text> }
+// the labels in `also`, such as "US 8.5". A size that's marked `half` is half a size from those
+// beside it, and the others are a whole size apart.
+pub data ChartSize is Row { name: Text, also: List<Text>, half: Bool = false }
+pub ChartSize is Json { omits_defaults = true }
 
 // The sizes are listed from the smallest up.
 pub data Chart is Json { sizes: List<ChartSize> }
@@ -30,19 +32,70 @@ fn Chart.repeats_a_label(self) -> Bool {
   Set.of(labels).size < labels.size
 }
 
+fn Chart.has_halves_in_a_row(self) -> Bool {
+  claim result == any at in 1..@sizes.size { @sizes[at - 1].half and @sizes[at].half }
+
+  for at in 1..@sizes.size {
+    if @sizes[at - 1].half and @sizes[at].half { return true }
+  }
+
+  false
+}
+
+// Returns how far up the chart a size is, in half sizes. Whole sizes are at 1, 3, 5 and so on,
+// which leaves room for a half size before, between and after them.
+fn Chart.position_in_halves(self, at: Size) -> Int {
+  require at < @sizes.size
+
+  2 * @sizes[..at].count(size => not size.half) + if @sizes[at].half { 0 } else { 1 }
+}
+
+pub proof fn a_half_size_is_half_a_step(chart: Chart, at: Size) {
+  require 1 <= at < chart.sizes.size, not chart.has_halves_in_a_row()
+
+  claim chart.position_in_halves(at) - chart.position_in_halves(at - 1)
+    == if chart.sizes[at - 1].half or chart.sizes[at].half { 1 } else { 2 }
+}
+
+// A vote only knows the chart by these positions, so adding a half size changes none.
+pub proof fn adding_a_half_size_moves_no_other(
+  before: Chart,
+  after: Chart,
+  at: Size,
+  new: ChartSize,
+  other: Size,
+) {
+  require at <= before.sizes.size, other < before.sizes.size, new.half
+  require after.sizes == before.sizes[..at] + [new] + before.sizes[at..]
+
+  claim after.position_in_halves(if other < at { other } else { other + 1 })
+    == before.position_in_halves(other)
+
+  prove if other < at {
+    after.sizes[..other] == before.sizes[..other]
+  } else {
+    after.sizes[..other + 1] == before.sizes[..at] + [new] + before.sizes[at..other]
+      and before.sizes[..other] == before.sizes[..at] + before.sizes[at..other]
+  }
+}
+
 pub fn add_routes(edit router: http.Router<User>) {
   router.change("PUT /charts/:id", put_chart)
   router.query("GET /charts/:id", show_chart)
 }
 
 // Labels are checked as they come in, so a stricter rule can't make a saved chart unreadable.
-data NewSize is Json { name: Name, also: List<Name> = [] }
+data NewSize is Json { name: Name, also: List<Name> = [], half: Bool = false }
 data NewChart is Json { sizes: List<NewSize> }
 
 fn put_chart(staff: Staff, edit tx: Tx, id: Code, new: NewChart) -> Chart {
-  chart = Chart { sizes: new.sizes.map(size => ChartSize { name: size.name, also: size.also }) }
+  chart = Chart {
+    sizes: new.sizes.map(size => ChartSize { name: size.name, also: size.also, half: size.half }),
+  }
+
   error.check(not chart.sizes.is_empty(), "a chart needs at least one size")
   error.check(not chart.repeats_a_label(), "a label can only be on a chart once")
+  error.check(not chart.has_halves_in_a_row(), "two sizes in a row can't both be half sizes")
   check_keeps_records(
     edit tx,
     staff,
@@ -55,8 +108,9 @@ fn put_chart(staff: Staff, edit tx: Tx, id: Code, new: NewChart) -> Chart {
   tx.execute("delete from {sizes} where chart_id = {id}")
   for position, size in chart.sizes {
     tx.execute("""
-      insert into {sizes} (chart_id, position, name, also)
-      values ({id}, {position}, {size.name}, {size.also}::text[])
+      insert into {sizes} (chart_id, position, position_in_halves, name, also, half)
+      values ({id}, {position}, {chart.position_in_halves(position)}, {size.name},
+        {size.also}::text[], {size.half})
       """)
   }
 

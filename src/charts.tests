@@ -24,6 +24,15 @@ test "a chart reads back in its order, and can be replaced" {
   })
 }
 
+test "a chart shows its mark on just the half sizes" {
+  with_server(() => {
+    sizes = `{"name":"41","half":false},{"name":"41.5","half":true},{"name":"42"}`
+    shown = `{"sizes":[{"name":"41","also":[]},{"name":"41.5","also":[],"half":true},{"name":"42","also":[]}]}`
+    expect admin().put("/charts/men", "\{\"sizes\":[{sizes}]}").body == shown
+    expect admin().get("/charts/men").body == shown
+  })
+}
+
 test "a chart that's empty or ambiguous is refused" {
   with_server(() => {
     for sizes in [
@@ -32,6 +41,7 @@ test "a chart that's empty or ambiguous is refused" {
       `{"name":"S","also":["M"]},{"name":"M"}`,
       `{"name":"S","also":["8"]},{"name":"M","also":["8"]}`,
       `{"name":"S "}`,
+      `{"name":"S","half":true},{"name":"M","half":true}`,
       `{"name":"S","also":["8\u00a0"]}`,
     ] {
       expect admin().put("/charts/men", "\{\"sizes\":[{sizes}]}").status() == 400

@@ -104,5 +104,14 @@ pub Migrations is db.Schema {
         create index used_label_by_model on used_label (model_id)
         """,
     ).block_rollback(),
+    // The position has no default, so an older build that's still serving can't save a wrong one.
+    db.step(
+      "add_half_sizes",
+      """
+        alter table chart_size add half boolean not null default false, add position_in_halves int;
+        update chart_size set position_in_halves = 2 * position + 1;
+        alter table chart_size alter position_in_halves set not null
+        """,
+    ),
   ]
 }

@@ -7,11 +7,14 @@ pub type Vote = runs_small | true_to_size | runs_large
 
 // A pair that a shopper was sent.
 pub data Tried is Json {
-  position: Size,     // on the model's chart, where a larger size has a higher one
+  position: Size,     // how far up the model's chart its size is, in half sizes
   was_ordered: Bool,  // false for a replacement
   return_by: Date,
   reason: Reason?,  // none if it was kept
 }
+
+// Two sizes are neighbors if they're at most a whole size apart.
+const whole_size = 2
 
 // A pair that was damaged, or wasn't what was ordered, would have come back in any size.
 table is_by_choice(reason: Reason) -> Bool {
@@ -88,7 +91,8 @@ fn ordered_range(pairs: [Tried]) -> (Size, Size)? {
   smallest = (try ordered.min_by(pair => pair.position)).position
   largest = (try ordered.max_by(pair => pair.position)).position
   for pair in ordered {
-    is_next_ordered = ordered.any(next => next.position == pair.position + 1)
+    is_next_ordered =
+      ordered.any(next => pair.position < next.position <= pair.position + whole_size)
     if pair.position < largest and not is_next_ordered { return none }
   }
 
@@ -107,11 +111,15 @@ spec fn keeps_only(pairs: [Tried], position: Int) -> Bool {
   }
 }
 
+spec fn is_neighbor_above(low: Tried, next: Tried) -> Bool {
+  next.position == low.position + 1 or next.position == low.position + 2
+}
+
 spec fn has_no_gap(pairs: [Tried]) -> Bool {
   every low in pairs {
     every high in pairs {
       if low.was_ordered and high.was_ordered and low.position < high.position {
-        any next in pairs { next.was_ordered and next.position == low.position + 1 }
+        any next in pairs { next.was_ordered and is_neighbor_above(low, next) }
       }
     }
   }
@@ -177,20 +185,24 @@ pub proof fn the_kept_size_decides(kept: Tried, other: Tried, today: Date) {
   require kept.reason is none, is_unwanted(other), other.was_ordered
   require kept.return_by < today, other.return_by < today
   require kept.position != other.position
-  require if kept.was_ordered { (kept.position - other.position).abs() == 1 }
+  require if kept.was_ordered {
+    is_neighbor_above(kept, other) or is_neighbor_above(other, kept)
+  }
 
   claim vote_of([other, kept], today)
     == if kept.position > other.position { Vote.runs_small } else { Vote.runs_large }
   claim vote_of([kept, other], today) == vote_of([other, kept], today)
 }
 
-// A shopper who orders three neighboring sizes and keeps one votes by which one that was.
+// A shopper who orders three neighboring sizes and keeps one votes by which one that was. The
+// second is only the middle if they're evenly spaced, as they are on a chart with no half sizes.
 pub proof fn the_middle_of_three_is_true_to_size(low: Tried, mid: Tried, high: Tried, today: Date) {
-  require low.position + 1 == mid.position, mid.position + 1 == high.position
+  require is_neighbor_above(low, mid), is_neighbor_above(mid, high)
   require every pair in [low, mid, high] { pair.was_ordered and pair.return_by < today }
 
   claim if is_unwanted(low) and mid.reason is none and is_unwanted(high) {
-    vote_of([low, mid, high], today) == Vote.true_to_size
+    (vote_of([low, mid, high], today) == Vote.true_to_size)
+      == (mid.position - low.position == high.position - mid.position)
   }
 
   claim if is_unwanted(low) and is_unwanted(mid) and high.reason is none {

@@ -7,7 +7,8 @@ fn pairs_in(story: Str) -> List<Tried> {
   story.words().map(word => {
     (size, reason) = word.trim_prefix("+").cut(':')
     Tried {
-      position: size.to_int() else panic("a size is a number"),
+      position: 2 * (size.trim_suffix(".5").to_int() else panic("a size is a number"))
+        + size.count(".5"),
       was_ordered: not word.starts_with("+"),
       return_by: last_day,
       reason: reason.map(name => Reason.from_name(name) else panic("that's a reason")),
@@ -27,6 +28,17 @@ test vote_in {
   "41:too_small 42 43:too_large"  => :true_to_size
   "41:other 42:other 43"          => :runs_small
   "41:other 42 43:other 44:other" => :runs_large
+}
+
+// Half sizes.
+test vote_in {
+  "41:other 41.5"                   => :runs_small
+  "41.5 42.5:other"                 => :runs_large
+  "41:other 42.5"                   => none
+  "41:other 41.5 42:other"          => :true_to_size
+  "41:other 41.5 42.5:other"        => :runs_large
+  "41:other 41.5:other 42 43:other" => :true_to_size
+  "41:too_small 42:too_large +41.5" => :true_to_size
 }
 
 // Exchanges.
