@@ -1,6 +1,6 @@
 import keys { KeyChecks }
 import server/scenarios
-import ./scenes { admin, with_catalog }
+import ./scenes { Line, Sale, admin, sell, with_catalog }
 
 with scenarios, Keys, KeyChecks = scenes.fake_keys()
 
@@ -29,6 +29,68 @@ test "a report refuses a filter that would do nothing, and names it" {
       "/rates/by-month?m%6Fdel=boot&",
     ] {
       expect admin().get(path).status() == 200
+    }
+  })
+}
+
+// Returns a request for each route of rates or advice, including any that are added later. Each
+// ends where another parameter can go.
+fn report_requests() -> List<Text> {
+  reports = scenarios.served_routes().filter(((method, path)) => {
+    method == "GET" and (path.starts_with("/rates") or path.starts_with("/advice"))
+  })
+
+  expect reports.size >= 5
+  reports.map(((_, pattern)) => {
+    path = pattern.replace(":id", "boot")
+    if admin().get(path).status() == 200 { "{path}?" } else { "{path}?model=boot&" }
+  })
+}
+
+// The store is such that any of these parameters, if it's heeded, changes every report.
+test "each report either refuses a parameter by its name, or answers differently for it" (
+  made_up: Text,
+) {
+  set_time_limit(120s)
+  with_catalog(() => {
+    lines: List<Line> = [
+      Line { size: "EU 41" },
+      Line { size: "EU 42" },
+      Line { model: "clog", size: "EU 42" },
+    ]
+    sell(["2026-11-10", "2026-12-10", "2027-01-10"].map(sold_on => Sale {
+      id: sold_on,
+      sold_on,
+      lines,
+    }))
+
+    known: List<(Text, Text)> = [
+      ("model", "clog"),
+      ("size", "US 8"),
+      ("from", "2026-12"),
+      ("to", "2026-12"),
+      ("limit", "1"),
+    ]
+    for request in report_requests() {
+      plain = admin().get(request)
+      expect plain.status() == 200
+
+      for (name, value) in known {
+        for (sent, text) in [
+          (name, value),
+          (name, ""),
+          (name.upper_ascii(), value),
+          ("{name}[]", value),
+          ("{name}{made_up.first_bytes(40)}", value),
+        ] {
+          reply = admin().get("{request}{sent.percent_encode()}={text.percent_encode()}")
+          if reply.status() == 200 {
+            expect reply.body != plain.body
+          } else {
+            expect reply.status() == 400 and reply.text_at("field") == sent
+          }
+        }
+      }
     }
   })
 }
