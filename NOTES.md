@@ -1,7 +1,7 @@
 # Notes
 
 ## Open questions
-None.
+- **Should a filter that's sent empty be refused?** It is, so `?model=` or `?from=` gets 400, since it would otherwise give the whole store's figures. A form has to leave its blank fields out. An empty `after` still asks for the first page.
 
 ## What must always hold
 1. A pair that's still inside its return window never moves a final rate or a vote, even if it has already come back.
@@ -12,6 +12,7 @@ None.
 6. A supplier sees only its own models, and never a shopper or an order. Only staff change anything.
 7. No change to a chart, or move of a model, alters which size a saved record's label means.
 8. Adding half sizes to a chart, marked as such, changes no vote.
+9. A report never silently ignores a parameter.
 
 ## Other rules
 - A return window is 30 days from the sale, unless the order gives its own `return_days`. A pair can still come back on the last day. Days are in UTC.

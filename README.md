@@ -58,7 +58,9 @@ Records that were saved before the service kept labels count as loaded by their 
 | `GET /rates/by-month` | A row for each month of sale. Narrow it with `model`, or with `model` and `size` |
 | `GET /advice`, `GET /advice/:id` | A model's `votes`, and its `advice`: `size_up`, `size_down` or null |
 
-The rates take `from` and `to`, which are months of sale such as 2026-03, and include both. In a row, `sold`, `returned`, `rate` and `reasons` cover the pairs whose windows have closed, and `open` counts the rest. The lists of accounts, models, rates by model and advice come in pages: pass a page's `next` as `after`.
+The rates take `from` and `to`, which are months of sale such as 2026-03, and include both. In a row, `sold`, `returned`, `rate` and `reasons` cover the pairs whose windows have closed, and `open` counts the rest. The lists of accounts, models, rates by model and advice come in pages: pass a page's `next` as `after`, and `limit` for a shorter page.
+
+On the routes of rates and advice, a query parameter that the route doesn't take gets 400, with its name in `field`. So does an empty filter, and a `from` that's after `to`. Advice takes no period.
 
 Reports are worked out on each request. With a million orders on four cores, rates took about a second, and advice took 0.1 s for an ordinary model and 2 s for one with 300,000 orders (slow/big_store.py). Moving such a model to another chart took 13 s, of the 30 s that a request may take.
 
@@ -83,5 +85,6 @@ These are checked at run time:
 The rest is only tested, by running the server on Postgres:
 - **Privacy.** Scenes are played in two worlds, and a supplier's replies have to be the same, byte for byte, whatever another supplier lists, sells or gets back, and whatever the shoppers and orders are called (src/privacy.tests). Timing isn't compared. The counts do depend on which of a model's orders are one shopper's, and there's no minimum below which they're hidden. Each route is also called as each kind of caller.
 - **The reports** are compared with a plain model on random histories, as staff, a merchandiser and each supplier, including `rate` and `advice`. Along the way windows close, orders and returns are deleted, charts are replaced, and models change chart or supplier (src/main.tests).
+- **Filters.** Every route of rates or advice is sent each filter, along with empty and misspelled ones, and has to refuse it or answer differently (src/filters.tests).
 - **Used labels.** On random histories of records, deletions, chart corrections and moves, a change has to be accepted just if every saved record's labels keep their sizes (src/used_labels.tests).
 - **Loading:** one order's returns, loaded and deleted in random order, are compared with a search through every way to match them to pairs (src/load_order.tests). Also tested are converting sizes, sending a batch again, the largest batches, and races and crashes during a load.

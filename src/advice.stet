@@ -7,6 +7,7 @@ import server/http
 import server/owned
 import server/verbs { Verbs }
 import ./access { Reader, User }
+import ./filters { NoMore, Only }
 import ./models { Model }
 import ./names { Code }
 import ./poll { Advice, Poll, Purchase, Votes }
@@ -20,12 +21,14 @@ data Report { model: Text, votes: Votes, advice: Advice? }
 Report is Json { writes_null = true }
 
 // Each model's purchases are read in turn, so a page is short.
-fn list_advice(reader: Reader, paging: owned.Wanted<20>) -> Page<Report> {
+type Paging = owned.Wanted<20>
+
+fn list_advice(reader: Reader, _: Only<Paging, NoMore>, paging: Paging) -> Page<Report> {
   page = db.page<Model>(reader.models(), "id", paging.page())
   Page { items: page.items.map(model => report_on(reader, model)), next: page.next }
 }
 
-fn show_advice(reader: Reader, id: Code) -> Report {
+fn show_advice(reader: Reader, _: Only<NoMore, NoMore>, id: Code) -> Report {
   report_on(reader, error.found(db.find<Model>(reader.models(), id)))
 }
 

@@ -39,8 +39,8 @@ fn set_up_acme(edit worlds: Worlds) -> List<TestClient> {
 
   for model in ["boot", "clog", "flat"] {
     paths.extend(["/models/{model}", "/advice/{model}", "/rates/by-size?model={model}"])
-    for size in ["", "US%208", "EU%2099"] {
-      paths.push("/rates/by-month?model={model}&size={size}")
+    for size in ["", "&size=US%208", "&size=EU%2099"] {
+      paths.push("/rates/by-month?model={model}{size}")
     }
   }
 

@@ -9,6 +9,7 @@ import server/http
 import server/verbs { Verbs }
 import ./access { Reader, SoldPair, User }
 import ./charts
+import ./filters { Only }
 import ./models { Paging }
 import ./monthly { MonthRate, Sales }
 import ./names { Code, Name }
@@ -25,9 +26,14 @@ pub fn add_routes(edit router: http.Router<User>) {
 type Month = YearMonth where it.year >= 1970, "can't be before 1970"
 
 // Months of sale, including both ends.
-data Period is http.Query { from: Month? = none, to: Month? = none }
+data Period { from: Month? = none, to: Month? = none }
+Period is http.Query { null_is_none = false }
 
 fn sold_in(reader: Reader, period: Period) -> sql.Rows<SoldPair> {
+  if period.from is some(first) and period.to is some(last) and first > last {
+    fail error.with_field(error.bad_request("can't be after `to`"), "from")
+  }
+
   var pairs = reader.sold_pairs()
   if period.from is some(month) { pairs = pairs.where("sold_on >= {month.first_day()}") }
   if period.to is some(month) { pairs = pairs.where("sold_on <= {month.last_day()}") }
@@ -73,7 +79,13 @@ fn tally_of(counts: Map<Text, List<Count>>, key: Str, today: Date) -> Flat<Tally
 
 data ModelRate is Json { model: Text, tally: Flat<Tally> }
 
-fn rates_by_model(reader: Reader, edit tx: Tx, period: Period, paging: Paging) -> Page<ModelRate> {
+fn rates_by_model(
+  reader: Reader,
+  edit tx: Tx,
+  _: Only<Period, Paging>,
+  period: Period,
+  paging: Paging,
+) -> Page<ModelRate> {
   page = models.list_models(reader, edit tx, paging)
   ids = page.items.map(model => model.id)
   today = time.date(Clock.now())
@@ -90,7 +102,13 @@ data SizeRate is Json { size: Text, tally: Flat<Tally> }
 data SizeRates is Json { items: List<SizeRate> }
 
 // Lists every size on the model's chart, from the smallest up.
-fn rates_by_size(reader: Reader, edit tx: Tx, of: OfModel, period: Period) -> SizeRates {
+fn rates_by_size(
+  reader: Reader,
+  edit tx: Tx,
+  _: Only<OfModel, Period>,
+  of: OfModel,
+  period: Period,
+) -> SizeRates {
   chart = models.chart_of(reader, edit tx, models.show_model(reader, edit tx, of.model))
   today = time.date(Clock.now())
   counts = count_by(edit tx, sold_in(reader, period).where("model_id = {of.model}"), "size", today)
@@ -102,11 +120,19 @@ fn rates_by_size(reader: Reader, edit tx: Tx, of: OfModel, period: Period) -> Si
   }
 }
 
-data Narrowing is http.Query { model: Code? = none, size: Name? = none }
+data Narrowing { model: Code? = none, size: Name? = none }
+Narrowing is http.Query { null_is_none = false }
+
 data MonthRates is Json { items: List<MonthRate> }
 
 // Lists the months that had sales, from the earliest on.
-fn rates_by_month(reader: Reader, edit tx: Tx, only: Narrowing, period: Period) -> MonthRates {
+fn rates_by_month(
+  reader: Reader,
+  edit tx: Tx,
+  _: Only<Narrowing, Period>,
+  only: Narrowing,
+  period: Period,
+) -> MonthRates {
   var pairs = sold_in(reader, period)
   if only.model is some(id) {
     model = models.show_model(reader, edit tx, id)
