@@ -1,6 +1,6 @@
 import error
 import keys { KeyChecks }
-import server/scenarios
+import server/scenarios { anonymous, set_peer, wait }
 import server/test_db
 import ./scenes { boots, exchange, sell, send_back, with_catalog }
 
@@ -31,5 +31,21 @@ test "the database refuses rows that would spoil the reports" {
         ..,
       }
     }
+  })
+}
+
+// ## The health check
+
+fn health() -> Int { anonymous().get("/healthz").status() }
+
+test "the health check fails while the database is down, and recovers with it" {
+  with_catalog(() => {
+    expect health() == 200
+    set_peer("sql", :down)
+    wait(1s)
+    expect health() == 503
+    set_peer("sql", :ok)
+    wait(1s)
+    expect health() == 200
   })
 }
