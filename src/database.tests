@@ -2,7 +2,7 @@ import error
 import keys { KeyChecks }
 import server/scenarios { anonymous, set_peer, wait }
 import server/test_db
-import ./scenes { boots, exchange, sell, send_back, with_catalog }
+import ./scenes { admin, boots, exchange, sell, send_back, with_catalog }
 
 with scenarios, Keys, KeyChecks = scenes.fake_keys()
 
@@ -47,5 +47,30 @@ test "the health check fails while the database is down, and recovers with it" {
     set_peer("sql", :ok)
     wait(1s)
     expect health() == 200
+  })
+}
+
+type Link = up | down | silent | dropping
+
+test "whatever becomes of the database, the health check soon says whether reports can be read" (
+  links: [Link; 4],
+) {
+  with_catalog(() => {
+    for link in links {
+      set_peer("sql", match link {
+        :up => :ok
+        :down => :down
+        :silent => :stall
+        :dropping => :drop
+      })
+
+      wait(1s)
+
+      asked = Clock.monotonic()
+      status = health()
+      expect Clock.monotonic() - asked < 6s
+      expect status == if link is :up { 200 } else { 503 }
+      expect (status == 200) == (admin().get("/rates/by-model").status() == 200)
+    }
   })
 }
