@@ -27,7 +27,7 @@ The last two reply:
     {"model":"boot","votes":{"runs_small":1,"true_to_size":0,"runs_large":0},"advice":null}
 
 ## The API
-Every route but `GET /healthz` needs a bearer token. ADMIN_TOKEN has the role of staff. A `?` marks what's optional.
+Every route but `GET /healthz` needs a bearer token. ADMIN_TOKEN has the role of staff. `/healthz` gives 200, or 503 while the database can't be reached or doesn't answer within 5 s. A `?` marks what's optional.
 
 | For staff | |
 |-|-|
@@ -88,3 +88,4 @@ The rest is only tested, by running the server on Postgres:
 - **Filters.** Every route of rates or advice is sent each filter, along with empty and misspelled ones, and has to refuse it or answer differently (src/filters.tests).
 - **Used labels.** On random histories of records, deletions, chart corrections and moves, a change has to be accepted just if every saved record's labels keep their sizes (src/used_labels.tests).
 - **Loading:** one order's returns, loaded and deleted in random order, are compared with a search through every way to match them to pairs (src/load_order.tests). Also tested are converting sizes, sending a batch again, the largest batches, and races and crashes during a load.
+- **The health check,** as the database goes down, falls silent and comes back (src/database.tests).

@@ -1,4 +1,5 @@
 // The tables. Every statement in the program is checked against them.
+import tasks
 import server/db
 
 pub type Migrations {}
@@ -114,4 +115,9 @@ pub Migrations is db.Schema {
         """,
     ),
   ]
+}
+
+// A database that has gone silent counts as down, sooner than a monitor would give up waiting.
+pub fn is_reachable() -> Bool {
+  tasks.limit_waits(5s, () => db.one<Int>("select 1") is not none) catch _ { false }
 }

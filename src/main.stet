@@ -32,7 +32,7 @@ fn add_routes(edit router: http.Router<User>) {
   returns.add_routes(edit router)
   rates.add_routes(edit router)
   advice.add_routes(edit router)
-  router.health("/healthz", () => true)
+  router.health("/healthz", () => database.is_reachable())
 }
 
 // HOSTS lists the names that the server answers to, and DATABASE_URL names the database.
