@@ -6,7 +6,7 @@ import keys { KeyChecks }
 import random { Rng }
 import time { Date }
 import server/scenarios
-import ./scenes { Sale, Slip, admin, boots, post_returns, sell, with_catalog }
+import ./scenes { Line, Sale, Slip, admin, boots, post_returns, sell, with_catalog }
 
 with scenarios, Keys, KeyChecks = scenes.fake_keys()
 
@@ -123,5 +123,50 @@ test "returns are accepted just if they can all have happened, and only their da
   var rng = random.new(seed)
   with_catalog(() => {
     for order in ["A", "B", "C"] { load_and_delete(edit rng, order) }
+  })
+}
+
+// ## Undoing a load
+
+fn random_model(edit rng: Rng) -> Text {
+  if rng.below(3) == 0 { "clog" } else { "boot" }
+}
+
+// These share a few days, so that several exchanges and returns often tie. Their ids are in no
+// order.
+fn crowded_slip(edit rng: Rng, number: Int) -> Slip {
+  Slip {
+    id: "{rng.below(10)}-{number}",
+    order: "A",
+    model: random_model(edit rng),
+    size: "EU {random_size(edit rng)}",
+    returned_on: date([0, 2, 2, window, window + 2][rng.below(5)]),
+    exchanged_for: if rng.below(2) == 0 { some("EU {random_size(edit rng)}") } else { none },
+  }
+}
+
+test "deleting a return that was just loaded is accepted, and leaves the order exactly as it was" (
+  seed: u64,
+) {
+  set_time_limit(120s)
+  var rng = random.new(seed)
+  with_catalog(() => {
+    lines = List.filled_by(2 + rng.below(6), _ => Line {
+      model: random_model(edit rng),
+      size: "EU {random_size(edit rng)}",
+    })
+
+    sell([Sale { id: "A", sold_on: date(0), return_days: window, lines }])
+
+    for number in 0..30 {
+      before = admin().get("/orders/A").body
+      new = crowded_slip(edit rng, number)
+      status = post_returns([new]).status()
+      expect status == 200 or status == 422
+      if status == 200 { expect admin().delete("/returns/{new.id}").status() == 204 }
+      expect admin().get("/orders/A").body == before
+
+      if status == 200 and rng.below(3) > 0 { scenes.send_back([new]) }
+    }
   })
 }

@@ -195,6 +195,22 @@ test "deleting returns, the last one first, leaves the order as it was sold" {
   })
 }
 
+test "deleting a return that moved a later one to another pair moves that one back" {
+  with_catalog(() => {
+    sell([Sale { ..boots("A", [41, 42]), sold_on: "2026-03-01" }])
+    send_back([
+      Slip { ..exchange("A", 41, 42), returned_on: "2026-03-10" },
+      Slip { ..slip("A", 42), returned_on: "2026-03-20" },
+    ])
+    before = admin().get("/orders/A").body
+
+    send_back([Slip { ..slip("A", 42), id: "mistake", returned_on: "2026-03-05" }])
+    expect admin().get("/orders/A").text_at("pairs.2.returned.id") == "A-42"
+    expect admin().delete("/returns/mistake").status() == 204
+    expect admin().get("/orders/A").body == before
+  })
+}
+
 test "a return that's deleted leaves no trace in the rates, or in what else can come back" {
   with_catalog(() => {
     sell([boots("A", [41, 42])])
