@@ -70,7 +70,7 @@ These are proved of the functions that make each decision, for every call that r
 - **Windows.** A pair that's sold goes out on the day of the sale, and its last day is exactly `return_days` later.
 - **Returns.** Each return that's accepted is on one pair of its own model and size, inside that pair's window, and no other return is lost or made up. Of the pairs that were out that day, it has one whose window closes first, whenever it was loaded. The sale itself never changes. A return whose id is already known changes nothing, and is refused if its details differ. That every return which could have happened is accepted is only tested, as are finding the known ids, handing each new return to its order, and the reason that a refusal gives.
 - **Exchanges.** An exchange sends one replacement, and a plain return sends none. It's the same model in the size that was asked for, has a whole window from the day of the exchange, and names that exchange. The order's day of sale never moves. Converting a size's label to its name is only tested.
-- **Deleting a return** leaves nothing of it or of its replacement, and keeps the order's other returns, under the rules above. When it's refused is only tested. No sale, return or deletion leaves a replacement without its exchange. A pair loses nothing by being turned into a row and back, but loading and saving the rows is only tested, as is deleting an order.
+- **Deleting a return** leaves nothing of it or of its replacement, and keeps the order's other returns, under the rules above. Deleting one that was just loaded is always accepted, and leaves the order exactly as it was, with any number of models, or of exchanges on one day (src/undoing.stet). That takes an order's returns to have different ids, which the database checks. It doesn't cover an order whose returns an early version matched as they were loaded, until its next change matches them afresh. When any other deletion is refused is only tested. No sale, return or deletion leaves a replacement without its exchange. A pair loses nothing by being turned into a row and back, but loading and saving the rows is only tested, as is deleting an order.
 - **Rates.** The database bundles pairs, and reports each bundle's size and its earliest and latest dates. Given those, a pair is in `sold`, `returned`, `reasons` and `rate` just if its last day is over, and is otherwise in `open`. The rate is from 0 to 1, and rounded as NOTES.md says. Each month's row has just the pairs that were sold in that month, and each month with a sale is listed once, in order. The SQL is only tested: that it counts each pair once, gives a replacement its order's day of sale, and picks the right model, size and period.
 - **Votes.** A purchase of any number of pairs gives each vote just when NOTES.md says, in whatever order the pairs are read. So it has none while any of its windows is open, choosing the middle of three evenly spaced neighbors over the other two is "true to size", and whoever keeps a size above all that they ordered can only vote "runs small". Gathering a purchase's pairs, and finding their positions on the chart as it is now, is SQL and only tested.
 - **Half sizes.** A size's position is half a size above the one before if either is marked, and a whole size otherwise. Adding a marked size anywhere moves no other size's position, and a vote knows the chart only by those. Saving the positions is only tested.
@@ -87,5 +87,5 @@ The rest is only tested, by running the server on Postgres:
 - **The reports** are compared with a plain model on random histories, as staff, a merchandiser and each supplier, including `rate` and `advice`. Along the way windows close, orders and returns are deleted, charts are replaced, and models change chart or supplier (src/main.tests).
 - **Filters.** Every route of rates or advice is sent each filter, along with empty and misspelled ones, and has to refuse it or answer differently (src/filters.tests).
 - **Used labels.** On random histories of records, deletions, chart corrections and moves, a change has to be accepted just if every saved record's labels keep their sizes (src/used_labels.tests).
-- **Loading:** one order's returns, loaded and deleted in random order, are compared with a search through every way to match them to pairs (src/load_order.tests). Also tested are converting sizes, sending a batch again, the largest batches, and races and crashes during a load.
+- **Loading:** one order's returns, loaded and deleted in random order, are compared with a search through every way to match them to pairs (src/load_order.tests). That file also loads and deletes returns on crowded orders, and compares the order's reply byte for byte. Also tested are converting sizes, sending a batch again, the largest batches, and races and crashes during a load.
 - **The health check,** as the database goes down, falls silent and comes back (src/database.tests).

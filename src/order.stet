@@ -1,4 +1,6 @@
 // An order and the pairs that went out for it. Nothing here reads the database or the clock.
+part undoing
+
 import json { Json }
 import sql { Row }
 import time { Date }
@@ -52,6 +54,7 @@ pub fn Order.sell(edit self, model: Str, size: Str) {
     and is_new_pair(self, sold, model, size, @sold_on)
     and sold.replaces is none
   claim if replacements_are_explained(old @pairs) { replacements_are_explained(@pairs) }
+  claim if has_one_window(old self) { has_one_window(self) }
 
   @pairs.push(Pair { model, size, sent_on: @sold_on, return_by: @last_day_to_return(@sold_on) })
 }
@@ -163,6 +166,12 @@ fn Order.take_back(edit self, model: Str, size: Str, slip: Return) {
       == count_replacements(old @pairs) + if slip.exchanged_for is none { 0 } else { 1 }
   }
 
+  // Of pairs that close together, the first is taken.
+  claim if close_in_order(old @pairs) {
+    after_one(@return_days, old @pairs, Parcel { model, size, slip })
+      == if succeeds { some(@pairs) } else { none }
+  }
+
   at = @pair_to_take_back(model, size, slip.returned_on) else fail @refusal(model, size)
   @pairs[at].returned = slip
 
@@ -183,6 +192,9 @@ fn Order.pair_to_take_back(self, model: Str, size: Str, day: Date) -> Size? {
   claim (result is none) == not @pairs.any(pair => is_out(pair, model, size, day))
   claim if result is some(at) { at < @pairs.size and is_out(@pairs[at], model, size, day) }
   claim if result is some(at) { at < @pairs.size and closes_first(@pairs, @pairs[at], day) }
+  claim if close_in_order(@pairs) {
+    result == @pairs.find_where(pair => is_out(pair, model, size, day))
+  }
 
   var best: Size? = none
   for at, pair in @pairs {
@@ -220,17 +232,44 @@ fn Pair.parcel(self) -> Parcel? { Parcel { model: @model, size: @size, slip: try
 // stay in the order in which they were loaded.
 pub fn Order.parcels(self) -> List<Parcel> {
   claim records_just(@pairs, result)
+  claim are_listed_in_order(@pairs, result)
 
   var places = Map<Text, Int>()
   for at, pair in @pairs {
+    invariant every id: Text {
+      places.get(id) == @pairs[..at].find_last_where(each => each.replaces == id)
+    }
+
     if pair.replaces is some(id) { places[id] = at }
   }
 
-  @pairs.filter_map(pair => pair.parcel()).sorted_by(parcel => places.get(parcel.slip.id) else 0)
+  listed =
+    @pairs.filter_map(pair => pair.parcel()).sorted_by(parcel => places.get(parcel.slip.id) else 0)
+  prove every id: Text {
+    places.get(id) == @pairs.find_last_where(each => each.replaces == id)
+  }
+
+  prove every each in listed { place(@pairs, each) == (places.get(each.slip.id) else 0) }
+  prove every j in 0..listed.size {
+    every i in 0..j {
+      place(@pairs, listed[i]) < place(@pairs, listed[j])
+        or (place(@pairs, listed[i]) == place(@pairs, listed[j])
+          and appears_before(held_by(@pairs), listed[i], listed[j]))
+    }
+  }
+
+  proof parcels_follow_their_pairs(@pairs)
+  listed
 }
 
 fn Order.pairs_as_sold(self) -> List<Pair> {
   @pairs.filter(pair => pair.replaces is none).map(pair => Pair { ..pair, returned: none })
+}
+
+fn in_turn(parcels: [Parcel]) -> List<Parcel> {
+  claim is_put_in_turn(parcels, result)
+
+  parcels.sorted_by(each => each.turn())
 }
 
 pub data Refused { parcel: Parcel, why: Refusal }
@@ -241,11 +280,20 @@ fn Order.with_only(self, parcels: [Parcel]) -> Order {
     keeps_sale(self, result) and is_matched(result.pairs, parcels)
   }
 
-  var matched = Order { ..self, pairs: @pairs_as_sold() }
-  in_turn = parcels.sorted_by(each => each.turn())
-  for at, parcel in in_turn {
-    invariant keeps_sale(self, matched) and is_matched(matched.pairs, in_turn[..at])
+  claim if has_one_window(self) {
+    after_all(@return_days, ordered(@pairs), in_turn(parcels))
+      == if succeeds { some(result.pairs) } else { none }
+  }
 
+  var matched = Order { ..self, pairs: @pairs_as_sold() }
+  queue = in_turn(parcels)
+  for at, parcel in queue {
+    invariant keeps_sale(self, matched) and is_matched(matched.pairs, queue[..at])
+    invariant if has_one_window(self) {
+      after_all(@return_days, ordered(@pairs), queue[..at]) == matched.pairs
+    }
+
+    proof if has_one_window(self) { is_next_step(self, queue, at, matched.pairs) }
     matched.take_back(parcel.model, parcel.size, parcel.slip) catch why {
       fail Refused { parcel, why }
     }
@@ -259,6 +307,9 @@ pub fn Order.add_returns(edit self, new: [Parcel]) {
   claim if fails { self == old self }
   claim if succeeds { is_matched(@pairs, (old self).parcels() + new) }
   claim keeps_sale(old self, self)
+  claim if succeeds and has_one_window(old self) {
+    after_all(@return_days, ordered(@pairs), in_turn((old self).parcels() + new)) == @pairs
+  }
 
   self = @with_only(@parcels() + new) catch stuck { fail @blame(new, stuck) }
 }
@@ -291,6 +342,14 @@ pub fn Order.cancel_return(edit self, id: Str) {
   }
 
   claim keeps_sale(old self, self)
+
+  claim if has_one_window(old self) {
+    after_all(
+      @return_days,
+      ordered(@pairs),
+      in_turn((old self).parcels().filter(parcel => parcel.slip.id != id)),
+    ) == if succeeds { some(@pairs) } else { none }
+  }
 
   // Nothing is left of the return.
   claim if succeeds {
