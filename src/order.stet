@@ -289,6 +289,8 @@ fn Order.with_only(self, parcels: [Parcel]) -> Order {
   queue = in_turn(parcels)
   for at, parcel in queue {
     invariant keeps_sale(self, matched) and is_matched(matched.pairs, queue[..at])
+
+    // The loop applies the returns just as `after_all` does.
     invariant if has_one_window(self) {
       after_all(@return_days, ordered(@pairs), queue[..at]) == matched.pairs
     }

@@ -17,6 +17,7 @@ pub fn deleting_undoes_a_return(sale: Order, earlier: [Parcel], new: Parcel) -> 
   var changed = copy order
   changed.add_returns([new]) catch _ { return true }
 
+  // These are the lists that the first matching, the load and the deletion go through.
   spec days = sale.return_days
   spec sold = ordered(sale.pairs)
   first = in_turn(earlier)
@@ -26,6 +27,7 @@ pub fn deleting_undoes_a_return(sale: Order, earlier: [Parcel], new: Parcel) -> 
   relisted = changed.parcels()
   rest = relisted.filter(parcel => parcel.slip.id != new.slip.id)
   third = in_turn(rest)
+
   prove is_unreturned(sold)
   prove has_one_window(order) and has_one_window(changed)
   prove ordered(order.pairs) == sold and ordered(changed.pairs) == sold
@@ -33,15 +35,12 @@ pub fn deleting_undoes_a_return(sale: Order, earlier: [Parcel], new: Parcel) -> 
   proof matching_keeps_rivals_in_order(days, sold, earlier, first, order.pairs, listed, earlier)
   proof a_new_one_ranks_last(listed, new, earlier)
   prove order.return_days == days and changed.return_days == days
-  prove after_all(days, sold, second) == changed.pairs
   proof matching_keeps_rivals_in_order(
     days, sold, with_new, second, changed.pairs, relisted, earlier,
   )
   proof the_rest_stay_in_order(relisted, new.slip.id, earlier)
   proof sorting_keeps_rivals_in_order(earlier, first, earlier)
-  proof sorting_keeps_rivals_in_order(rest, third, earlier)
   proof the_rest_are_the_earlier(earlier, listed, new, relisted)
-  prove is_permutation(first, third)
   proof permutation_has_same(first, third)
   proof only_rivals_matter(days, sold, first, third, earlier)
 
@@ -133,15 +132,6 @@ proof fn windows_close_in_order(order: Order, parcels: [Parcel], pairs: [Pair]) 
   }
 }
 
-proof fn a_refusal_is_final(days: ReturnDays, sold: [Pair], parcels: [Parcel], count: Int) {
-  require 0 <= count <= parcels.size, after_all(days, sold, parcels[..count]) is none
-  claim after_all(days, sold, parcels) is none
-
-  if count < parcels.size {
-    a_refusal_is_final(days, sold, parcels[..parcels.size - 1], count)
-  }
-}
-
 // What each turn of the loop in `with_only` needs.
 proof fn is_next_step(order: Order, queue: [Parcel], at: Int, pairs: [Pair]) {
   require has_one_window(order), are_in_turn(queue), 0 <= at < queue.size
@@ -154,10 +144,6 @@ proof fn is_next_step(order: Order, queue: [Parcel], at: Int, pairs: [Pair]) {
   }
 
   windows_close_in_order(order, queue[..at], pairs)
-  prove queue[..at + 1][..at] == queue[..at]
-  if after_one(order.return_days, pairs, queue[at]) is none {
-    a_refusal_is_final(order.return_days, ordered(order.pairs), queue, at + 1)
-  }
 }
 
 // ## Only the order of rivals matters
@@ -230,14 +216,9 @@ proof fn one_can_go_last(days: ReturnDays, sold: [Pair], parcels: [Parcel], at: 
     }
 
   last = parcels.size - 1
-  if at == last {
-    prove parcels.without(at) == parcels[..last]
-    return
-  }
+  if at == last { return }
 
   one_can_go_last(days, sold, parcels[..last], at)
-  prove parcels.without(at)[..last - 1] == parcels[..last].without(at)
-  prove parcels.without(at).last() == parcels[last]
   if after_all(days, sold, parcels[..last].without(at)) is some(pairs) {
     two_can_swap(days, pairs, parcels[at], parcels[last])
   }
@@ -266,19 +247,11 @@ proof fn only_rivals_matter(
     have_same(a, b)
   claim after_all(days, sold, a) == after_all(days, sold, b)
 
-  if a.size == 0 {
-    prove if b.size > 0 { a.has(b[0]) }
-    return
-  }
+  if a.size == 0 { return }
 
   last = a.size - 1
   at = b.find(a[last]) else return
-  prove every later in at + 1..b.size { are_apart(b[at], b[later]) } by { prove a.has(b[later]) }
   one_can_go_last(days, sold, b, at)
-  prove every i in 0..last { b.without(at).has(a[i]) } by { prove a[i] != a[last] and b.has(a[i]) }
-  prove every i in 0..b.size - 1 { a[..last].has(b.without(at)[i]) } by {
-    prove b.without(at)[i] != b[at] and a.has(b.without(at)[i])
-  }
 
   only_rivals_matter(days, sold, a[..last], b.without(at), loaded)
 }
@@ -372,8 +345,6 @@ proof fn exchanges_stay_in_order(days: ReturnDays, sold: [Pair], parcels: [Parce
   rest = parcels[..parcels.size - 1]
   before = after_all(days, sold, rest) else return
   exchanges_stay_in_order(days, sold, rest, before)
-  prove before.size > 0 and pairs.size == before.size + if is_exchange(last) { 1 } else { 0 }
-  prove every at in 0..before.size { pairs[at].replaces == before[at].replaces }
   prove if is_exchange(last) {
     pairs[before.size].replaces == last.slip.id and place(pairs, last) == before.size
   }
@@ -447,7 +418,6 @@ proof fn matching_keeps_rivals_in_order(
   claim are_ranked(listed, loaded) and is_permutation(listed, given)
 
   sorting_keeps_rivals_in_order(given, queue, loaded)
-  prove have_own_ids(queue)
   each_is_held_once(days, sold, queue, pairs)
   prove is_permutation(listed, queue)
   exchanges_stay_in_order(days, sold, queue, pairs)
@@ -456,23 +426,18 @@ proof fn matching_keeps_rivals_in_order(
     if not is_exchange(each) { place(pairs, each) == 0 }
   }
 
-  prove have_own_ids(listed)
   prove every each in listed { queue.has(each) }
 }
 
 proof fn ranks_itself(loaded: [Parcel]) {
   require have_own_ids(loaded)
   claim are_ranked(loaded, loaded)
-  prove every i in 0..loaded.size { rank(loaded, loaded[i]) == i }
 }
 
 proof fn a_new_one_ranks_last(listed: [Parcel], new: Parcel, loaded: [Parcel]) {
   require have_own_ids(loaded), every each in loaded { each.slip.id != new.slip.id }
   require are_ranked(listed, loaded), is_permutation(listed, loaded)
   claim are_ranked(listed + [new], loaded) and have_own_ids(listed + [new])
-
-  prove have_own_ids(listed)
-  prove every each in listed { loaded.has(each) and rank(loaded, each) < rank(loaded, new) }
 }
 
 proof fn the_rest_stay_in_order(listed: [Parcel], id: Str, loaded: [Parcel]) {
@@ -489,7 +454,4 @@ proof fn the_rest_are_the_earlier(
   require is_permutation(listed, earlier), is_permutation(relisted, listed + [new])
   require every each in earlier { each.slip.id != new.slip.id }
   claim is_permutation(relisted.filter(each => each.slip.id != new.slip.id), earlier)
-
-  permutation_filter(relisted, listed + [new], each => each.slip.id != new.slip.id)
-  prove (listed + [new]).filter(each => each.slip.id != new.slip.id) == listed
 }
