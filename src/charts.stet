@@ -96,12 +96,11 @@ fn put_chart(staff: Staff, edit tx: Tx, id: Code, new: NewChart) -> Chart {
   error.check(not chart.sizes.is_empty(), "a chart needs at least one size")
   error.check(not chart.repeats_a_label(), "a label can only be on a chart once")
   error.check(not chart.has_halves_in_a_row(), "two sizes in a row can't both be half sizes")
-  check_keeps_records(
-    edit tx,
-    staff,
-    access.models(staff).where("chart_id = {id}").read_only(),
-    chart,
-  )
+
+  models = access.models(staff).where("chart_id = {id}").read_only()
+  pairs = access.pairs(staff).where("chart_id = {id}").read_only()
+  used = access.used_labels(staff).where("model_id in (select model.id from {models})").read_only()
+  check_keeps_records(edit tx, pairs, used, chart)
 
   sizes = access.chart_sizes(staff)
   tx.execute("insert into {access.charts(staff)} (id) values ({id}) on conflict do nothing")
@@ -117,38 +116,35 @@ fn put_chart(staff: Staff, edit tx: Tx, id: Code, new: NewChart) -> Chart {
   chart
 }
 
-data Conversion is Row { label: Text, size: Text }
-
-// Refuses a chart under which a saved order or return of one of these models would mean something
-// else. A foreign key would refuse a missing size too, but it couldn't say why.
+// Refuses a chart that lacks the size of one of these pairs, or that moves or drops one of these
+// labels. A foreign key would refuse the first too, but it couldn't say why.
 pub fn check_keeps_records(
   edit tx: Tx,
-  staff: Staff,
-  models: sql.Rows<access.Models>,
+  pairs: sql.Rows<access.Pairs>,
+  used: sql.Rows<access.UsedLabels>,
   chart: Chart,
 ) {
-  ids = tx.all<Text>("select id from {models}")
   kept: List<Text> = chart.sizes.map(size => size.name)
-  dropped = tx.one<Text>("""
-    select size from {access.pairs(staff)} where model_id = any({ids}) and size <> all({kept}) limit 1
-    """)
-  if dropped is not none {
+  if tx.one<Text>("select size from {pairs} where size <> all({kept}) limit 1") is not none {
     fail error.conflict("a size that has been sold has to keep its name", code: "size_sold")
   }
 
-  used = tx.all<Conversion>("""
-    select distinct label, size from {access.used_labels(staff)} where model_id = any({ids})
-    order by label
+  labels: List<Text> = chart.sizes.flat_map(size => size.also)
+  their_sizes: List<Text> = chart.sizes.flat_map(size => size.also.map(_ => size.name))
+  label = tx.one<Text>("""
+    select label from {used}
+    where (label, size) not in (select * from unnest({labels}::text[], {their_sizes}::text[]))
+    order by label limit 1
     """)
-  if used.first_where(each => chart.convert(each.label) != each.size) is some(changed) {
-    fail error.with_field(
-      error.conflict(
-        "a saved record was loaded by this label, so it has to keep its size",
-        code: "label_used",
-      ),
-      changed.label,
-    )
-  }
+    else return
+
+  fail error.with_field(
+    error.conflict(
+      "a saved record uses this label, so it has to keep its size",
+      code: "label_used",
+    ),
+    label,
+  )
 }
 
 fn show_chart(staff: Staff, edit tx: Tx, id: Code) -> Chart {

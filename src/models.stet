@@ -28,12 +28,9 @@ fn put_model(staff: Staff, edit tx: Tx, id: Code, details: Details) -> Model {
       error.new(422, "isn't a known chart", code: "unknown_chart"),
       "chart",
     )
-  charts.check_keeps_records(
-    edit tx,
-    staff,
-    access.models(staff).where("id = {id}").read_only(),
-    chart,
-  )
+  pairs = access.pairs(staff).where("model_id = {id}").read_only()
+  used = access.used_labels(staff).where("model_id = {id}").read_only()
+  charts.check_keeps_records(edit tx, pairs, used, chart)
 
   row.required(tx.execute_one<Model>("""
     insert into {access.models(staff)} (id, name, supplier, chart_id)
