@@ -1,12 +1,14 @@
 # Shoes That Run Small
 
-A returns service for an online shoe store, on Postgres. Staff load size charts, orders, returns and exchanges. Merchandisers get return rates by model, size and month of sale, with advice to size up or down, and suppliers get the same for their own models. Only sales whose return windows have closed count. NOTES.md has the exact rules, and the questions that SPEC.md leaves open.
+A returns service for an online shoe store, on Postgres. Staff load size charts, orders, returns and exchanges. Merchandisers get return rates by model, size and month of sale, with advice to size up or down, and suppliers get the same for their own models. Only sales whose return windows have closed count. NOTES.md has the exact rules, and any open questions.
 
 ## Running it
 Build it with `stet build`, and give it a Postgres database (14 or later). It creates its own tables, and listens on 127.0.0.1:8080 unless you set HOST or PORT.
 
     export ADMIN_TOKEN=$(openssl rand -hex 16)
     DATABASE_URL=postgres://user:secret@localhost/shoes tmp/main
+
+To upgrade, stop the older copies first. One that's still serving doesn't keep labels, and can't save a chart.
 
 For a development database, run `kit/bin/with-database tmp/main` in place of the second line. Then, with the same ADMIN_TOKEN:
 
@@ -62,7 +64,7 @@ The rates take `from` and `to`, which are months of sale such as 2026-03, and in
 
 On the routes of rates and advice, a query parameter that the route doesn't take gets 400, with its name in `field`. So does an empty filter, and a `from` that's after `to`. Advice takes no period.
 
-Reports are worked out on each request. With a million orders on four cores, rates took about a second, and advice took 0.1 s for an ordinary model and 2 s for one with 300,000 orders (slow/big_store.py). Moving such a model to another chart took 13 s, of the 30 s that a request may take.
+Reports are worked out on each request. With a million orders on four cores, rates took about a second, and advice took 0.1 s for an ordinary model and 2 s for one with 300,000 orders (slow/big_store.py). Replacing a chart took under a second. Moving that best seller to another chart took from 13 to 25 s, of the 30 s that a request may take.
 
 ## What's proved, and what's tested
 These are proved of the functions that make each decision, for every call that returns. No proof sees what a SQL statement does, so each says where it stops.

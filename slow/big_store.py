@@ -15,6 +15,11 @@ OFFSETS = {f"model-{n:03}": [0.7, 0, -0.7][n % 3] for n in range(300)}
 MODELS = list(OFFSETS)
 
 
+def label(size):
+    """Every record is loaded by a label that isn't its size's name, which takes the most work."""
+    return f"US {size - 33}"
+
+
 def simulate_order(id):
     """Returns an order and its returns."""
     model = MODELS[0] if rng.random() < 0.3 else rng.choice(MODELS)
@@ -24,15 +29,15 @@ def simulate_order(id):
     sold_on = datetime.date(2020, 1, 1) + datetime.timedelta(rng.randrange(1000))
 
     returns = [
-        {"id": f"{id}-{size}", "order": id, "model": model, "size": f"EU {size}",
+        {"id": f"{id}-{size}", "order": id, "model": model, "size": label(size),
          "reason": "too_small" if size < needed else "too_large",
          "returned_on": str(sold_on + datetime.timedelta(10))}
         for size in sizes if size != needed
     ]
     if needed not in sizes and rng.random() < 0.5:
-        returns[0]["exchanged_for"] = f"EU {needed}"
+        returns[0]["exchanged_for"] = label(needed)
 
-    lines = [{"model": model, "size": f"EU {size}"} for size in sizes]
+    lines = [{"model": model, "size": label(size)} for size in sizes]
     shopper = f"shopper-{rng.randrange(500_000)}"
     return {"id": id, "shopper": shopper, "sold_on": str(sold_on), "lines": lines}, returns
 
@@ -58,7 +63,7 @@ def all_pages(path):
 
 
 with running_server():
-    chart = {"sizes": [{"name": f"EU {size}"} for size in range(33, 52)]}
+    chart = {"sizes": [{"name": f"EU {size}", "also": [label(size)]} for size in range(33, 52)]}
     call("PUT", "/charts/eu", chart)
     for model in MODELS:
         call("PUT", f"/models/{model}", {"name": model, "supplier": "acme", "chart": "eu"})
@@ -70,6 +75,9 @@ with running_server():
         assert sum(row["returned"] for row in rows) == returned, path
     call("GET", f"/rates/by-size?model={MODELS[0]}")
     call("PUT", "/charts/eu", chart)
+    call("PUT", "/charts/eu", {"sizes": [{"name": size["name"]} for size in chart["sizes"]]}, 409)
+    call("PUT", "/charts/copy", chart)
+    call("PUT", f"/models/{MODELS[0]}", {"name": "Best seller", "supplier": "acme", "chart": "copy"})
     call("DELETE", "/orders/order-0-0", status=204)
 
     print(call("GET", f"/advice/{MODELS[0]}"))
