@@ -1,32 +1,42 @@
 # Notes
 
 ## Open questions
-- **Should a filter that's sent empty be refused?** It is, so `?model=` or `?from=` gets 400, since it would otherwise give the whole store's figures. A form has to leave its blank fields out. An empty `after` still asks for the first page.
+None.
 
 ## What must always hold
-1. A pair that's still inside its return window never moves a final rate or a vote, even if it has already come back.
+1. A pair that's still inside its return window never moves a final rate, a vote, `kept_as_ordered` or `by`, even if it has already come back.
 2. A return counts against the month in which the pair was sold, and not the month in which it came back.
 3. Only a pair that went out can come back, and only once. Loading the same data again changes nothing. A return that's loaded late counts as if it had been on time, and one that's deleted leaves no trace.
-4. A shopper has at most one fit vote on a model, and it follows the size that they kept.
+4. A shopper is counted at most once on a model, as a vote or in `kept_as_ordered`, however many orders they placed. A vote follows the size that they kept.
 5. Nobody is told to size up or down unless enough votes lean clearly that way.
 6. A supplier sees only its own models, and never a shopper or an order. Only staff change anything.
 7. No change to a chart, or move of a model, alters which size a saved record's label means.
 8. Adding half sizes to a chart, marked as such, changes no vote.
 9. A report never silently ignores a parameter.
+10. Once its windows have closed, a reorder gives the same vote and distance as an exchange for that size would.
 
 ## Other rules
 - A return window is 30 days from the sale, unless the order gives its own `return_days`. A pair can still come back on the last day. Days are in UTC.
 - A return that's dated after the window is refused, so its pair counts as kept, in the rates and in the votes. If the store accepted one, delete the order, and load it with a longer window, along with its returns. A return that's dated inside the window but loaded late is accepted, and corrects the figures.
 - The replacement in an exchange counts as one more pair, in its own size and in the month of the original sale. It has a window of the same length, from the day of the exchange.
-- A purchase is all of one order's pairs of one model, with their replacements. Sizes that were bought in separate orders aren't compared.
+- Purchases are made from one shopper's orders of one model. An order is left out while one of its pairs of that model, or a replacement for one, is inside its window. Of the rest, those sold on one day count as a single order, and they're taken by day of sale. Each begins a new purchase, unless it's a reorder.
+- An order is a reorder, and joins the purchase just before it, if all of these hold:
+  - Every pair of that purchase came back, including its replacements and earlier reorders.
+  - It was sold no more than 30 days after that purchase's latest return. It may be sold before the return.
+  - Each size ordered in it is a neighbor of the next, and one of them is at most a whole size from some pair of that purchase.
+- In a purchase, a reorder's pairs count as replacements do, so the sizes ordered are those of its first day. In the rates, a reorder is a sale in its own month.
 - Two sizes are neighbors if they're at most a whole size apart on the chart, so 9.5 and 10.5 are, and 9 and 10.5 aren't. The middle of those ordered is halfway between the smallest and the largest, measured in sizes.
 - A chart may begin or end with a half size. Only a chart's own replies show the mark, and rates by size don't.
-- A purchase votes only if all of its windows have closed, each size ordered is a neighbor of the next, and just one size was kept. A plain return has no vote, whatever its reason.
+- A purchase votes only if each size ordered is a neighbor of the next, and just one size was kept. A plain return has no vote, whatever its reason.
 - The vote is "runs small" if the kept size is above the middle of those ordered and a smaller one was sent back, and "runs large" for the reverse. It's "true to size" if the kept size is the middle and any other was sent back.
 - A pair that came back as `damaged` or `wrong_item` counts in the rates, but isn't evidence about fit. No other reason affects a vote, even if it contradicts the size that was kept.
 - Advice needs at least 10 votes, with at least two thirds of them the same way, and a lead that's unlikely to be luck (9 of 10, 15 of 20, 24 of 36).
 - "True to size" votes count toward the total, and against either kind of advice. A lead is clear if the votes for, less all the others, come to at least twice the square root of the total.
-- If a shopper bought a model several times, their vote is that of the latest closed order that says something about fit. Of their orders on one day, the latest is the one whose id sorts last.
+- Advice also needs that lead to be at least a fifth of the votes and `kept_as_ordered` together.
+- A shopper's vote is that of their latest purchase that has one. A shopper with no vote is in `kept_as_ordered` if they have a purchase in which they ordered just one size, kept it, and kept no other.
+- A "runs small" vote's distance is from the kept size down to the nearest smaller size ordered, and a "runs large" vote's is up to the nearest larger one. `by` is the median distance of the votes that agree with the advice, and of two middle ones it's the smaller.
+- A purchase belongs to the month of its first sale. Orders are joined without regard to a report's period, and then only the purchases inside it count, for the latest vote and for `kept_as_ordered` alike.
+- A filter that's sent empty, such as `?model=` or `?from=`, gets 400, so a form has to leave its blank fields out. An empty `after` still asks for the first page.
 - Shoppers, ids and size labels are compared exactly, including case. So `shopper` should be the store's customer id, and not an address that people type.
 - Every pair that comes back counts as a return, including one that's exchanged, and the spare from an order of several sizes. A rate is rounded to four places, with halves going up.
 - An exchange is for the same model. Load a swap for another model as a return and a new order.
