@@ -26,7 +26,7 @@ For a development database, run `kit/bin/with-database tmp/main` in place of the
 The last two reply:
 
     {"items":[{"month":"2026-03","sold":2,"returned":1,"rate":0.5000,"reasons":{"too_small":1},"open":0}]}
-    {"model":"boot","votes":{"runs_small":1,"true_to_size":0,"runs_large":0},"advice":null}
+    {"model":"boot","votes":{"runs_small":1,"true_to_size":0,"runs_large":0},"kept_as_ordered":0,"advice":null}
 
 ## The API
 Every route but `GET /healthz` needs a bearer token. ADMIN_TOKEN has the role of staff. `/healthz` gives 200, or 503 while the database can't be reached or doesn't answer within 5 s. A `?` marks what's optional.
@@ -58,13 +58,24 @@ Records that were saved before the service kept labels count as loaded by their 
 | `GET /rates/by-model` | A row for each model |
 | `GET /rates/by-size?model=boot` | A row for each size on the model's chart |
 | `GET /rates/by-month` | A row for each month of sale. Narrow it with `model`, or with `model` and `size` |
-| `GET /advice`, `GET /advice/:id` | A model's `votes`, and its `advice`: `size_up`, `size_down` or null |
+| `GET /advice`, `GET /advice/:id` | A model's `votes`, `kept_as_ordered` and `advice`, which are explained below |
 
 The rates take `from` and `to`, which are months of sale such as 2026-03, and include both. In a row, `sold`, `returned`, `rate` and `reasons` cover the pairs whose windows have closed, and `open` counts the rest. The lists of accounts, models, rates by model and advice come in pages: pass a page's `next` as `after`, and `limit` for a shorter page.
 
 On the routes of rates and advice, a query parameter that the route doesn't take gets 400, with its name in `field`. So does an empty filter, and a `from` that's after `to`. Advice takes no period.
 
 Reports are worked out on each request. With a million orders on four cores, rates took about a second, and advice took 0.1 s for an ordinary model and 2 s for one with 300,000 orders (slow/big_store.py). Replacing a chart took under a second. Moving that best seller to another chart took from 13 to 25 s, of the 30 s that a request may take.
+
+## Reading the advice
+Each shopper counts at most once on a model, however many orders they placed.
+
+| Field | |
+|-|-|
+| `votes` | The shoppers who tried more than one size and kept one, by what that says: `runs_small`, `true_to_size` or `runs_large`. A shopper's latest vote stands |
+| `kept_as_ordered` | The shoppers with no vote who ordered just one size, and kept it and no other. These aren't votes, but they hold advice back when the model fits most people |
+| `advice` | `size_up`, `size_down` or null. It takes at least 10 votes that lean clearly one way, and the votes for it, less all the other votes, have to be at least a fifth of `votes` and `kept_as_ordered` together |
+
+**Shoppers who follow published advice count as `kept_as_ordered`.** Once a product page says to size up, they order the larger size and keep it, and the service can't tell them from people whom their usual size fitted. So advice that works can fade to null, though the shoe hasn't changed. Don't take it off the page for that alone.
 
 ## What's proved, and what's tested
 These are proved of the functions that make each decision, for every call that returns. No proof sees what a SQL statement does, so each says where it stops.

@@ -166,7 +166,6 @@ pub fn Reader.sold_pairs(self) -> sql.Rows<SoldPair> {
     """
 }
 
-// Most purchases are of one pair. Those are left out, since they can't vote.
 pub fn Reader.purchases(self, model_id: Str) -> sql.Rows<Purchase> {
   """
     select shop_order.id as order_id, shop_order.shopper, shop_order.sold_on,
@@ -179,6 +178,5 @@ pub fn Reader.purchases(self, model_id: Str) -> sql.Rows<Purchase> {
     join {@models()} on model.id = pair.model_id
     where pair.model_id = {model_id}
     group by shop_order.id, shop_order.shopper, shop_order.sold_on
-    having count(*) > 1
     """
 }

@@ -17,7 +17,7 @@ pub fn add_routes(edit router: http.Router<User>) {
   router.read("GET /advice/:id", show_advice)
 }
 
-data Report { model: Text, votes: Votes, advice: Advice? }
+data Report { model: Text, votes: Votes, kept_as_ordered: Size, advice: Advice? }
 Report is Json { writes_null = true }
 
 // Each model's purchases are read in turn, so a page is short.
@@ -42,6 +42,6 @@ fn report_on(reader: Reader, model: Model) -> Report {
     batch => voters.add_purchases(batch, today),
   )
 
-  votes = voters.count()
-  Report { model: model.id, votes, advice: votes.advice() }
+  (votes, kept_as_ordered) = voters.count()
+  Report { model: model.id, votes, kept_as_ordered, advice: votes.advice(kept_as_ordered) }
 }

@@ -24,7 +24,7 @@ test "advice appears once the tenth shopper's replacement can no longer come bac
     send_back([Slip { ..exchange("A", 42, 43), returned_on: "2027-01-30" }])
 
     expect admin().get("/advice/boot").body
-      == `{"model":"boot","votes":{"runs_small":9,"true_to_size":0,"runs_large":0},"advice":null}`
+      == `{"model":"boot","votes":{"runs_small":9,"true_to_size":0,"runs_large":0},"kept_as_ordered":0,"advice":null}`
     scenes.skip(day)
     expect votes_on("boot") == (10, 0, 0)
     expect admin().get("/advice/boot").text_at("advice") == "size_up"
@@ -139,7 +139,7 @@ test "adding a half size to a chart leaves a model's votes and advice alone" {
   with_catalog(() => {
     sell(List.filled_by(12, i => Sale { ..boots("A{i}", [41, 42]), shopper: "shopper {i}" }))
     send_back(List.filled_by(12, i => slip("A{i}", 41)))
-    report = `{"model":"boot","votes":{"runs_small":12,"true_to_size":0,"runs_large":0},"advice":"size_up"}`
+    report = `{"model":"boot","votes":{"runs_small":12,"true_to_size":0,"runs_large":0},"kept_as_ordered":0,"advice":"size_up"}`
     expect admin().get("/advice/boot").body == report
 
     expect put_marked_chart("men", "EU 41, EU 41.5*, EU 42, EU 43").status() == 200
@@ -232,5 +232,62 @@ test "a shopper keeps one vote, the latest, across the batches of a best seller'
     sell([Sale { ..boots("#1", [41, 42, 43]), shopper: "di", sold_on: "2026-12-31" }])
     send_back([slip("#1", 41), slip("#1", 43)])
     expect votes_on("boot") == (0, 1, 3)
+  })
+}
+
+// ## Stories
+// These are in 2026, on a chart from 8 to 11 with its half sizes marked.
+
+fn with_half_sizes(scene: fn()) {
+  scenes.with_server(() => {
+    expect put_marked_chart("us", "8, 8.5*, 9, 9.5*, 10, 10.5*, 11").status() == 200
+    expect scenes.put_model("boot", "acme", chart: "us").status() == 200
+    expect scenes.put_model("clog", "zen", chart: "us").status() == 200
+    scene()
+  })
+}
+
+// An order of boots in sizes such as "9 10". Its shopper is its id, up to any dash.
+fn buy(id: Str, sizes: Str, on: Str = "03-01") -> Sale {
+  Sale {
+    id,
+    shopper: id.cut('-').0,
+    sold_on: "2026-{on}",
+    lines: sizes.words().map(size => Line { size }),
+  }
+}
+
+fn back(order: Str, size: Str, on: Str = "03-08") -> Slip {
+  Slip { id: "{order} {size}", order, size, reason: "changed_mind", returned_on: "2026-{on}" }
+}
+
+fn swap_for(order: Str, size: Str, new_size: Str, on: Str = "03-08") -> Slip {
+  Slip { ..back(order, size, on), exchanged_for: new_size }
+}
+
+fn kept_on(model: Str) -> Int { admin().get("/advice/{model}").int_at("kept_as_ordered") }
+
+test "advice needs a lead of a fifth of the shoppers, and each counts once" {
+  with_half_sizes(() => {
+    sell(List.filled_by(60, i => buy("A{i}", "9")))
+    send_back(List.filled_by(12, i => swap_for("A{i}", "9", "9.5")))
+    report = `{"model":"boot","votes":{"runs_small":12,"true_to_size":0,"runs_large":0},"kept_as_ordered":48,"advice":"size_up"}`
+    expect admin().get("/advice/boot").body == report
+
+    sell([buy("A0-again", "9.5", "06-01"), buy("A59-again", "9.5", "06-01")])
+    expect admin().get("/advice/boot").body == report
+
+    sell([buy("B", "9")])
+    expect admin().get("/advice/boot").body
+      == `{"model":"boot","votes":{"runs_small":12,"true_to_size":0,"runs_large":0},"kept_as_ordered":49,"advice":null}`
+  })
+}
+
+test "a shopper hasn't kept a pair until its last day is over" {
+  with_catalog(() => {
+    sell([Sale { ..boots("A", [42]), sold_on: "2027-01-30" }])
+    expect kept_on("boot") == 0
+    scenes.skip(day)
+    expect kept_on("boot") == 1
   })
 }

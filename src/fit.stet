@@ -70,6 +70,19 @@ pub fn vote_of(pairs: [Tried], today: Date) -> Vote? {
   none
 }
 
+// Whether the shopper ordered just one size, kept it, and kept no other.
+pub fn is_kept_as_ordered(pairs: [Tried], today: Date) -> Bool {
+  claim result
+    == ((every pair in pairs { pair.return_by < today }) and any kept in pairs {
+      keeps_only(pairs, kept.position) and orders_only(pairs, kept.position)
+    })
+
+  if pairs.any(pair => today <= pair.return_by) { return false }
+
+  kept = kept_size(pairs) else return false
+  ordered_range(pairs) == (kept, kept)
+}
+
 // Returns none if nothing was kept, or if several sizes were, as for two people.
 fn kept_size(pairs: [Tried]) -> Size? {
   first = try pairs.first_where(pair => pair.reason is none)
@@ -108,6 +121,12 @@ spec fn is_unwanted(pair: Tried) -> Bool {
 spec fn keeps_only(pairs: [Tried], position: Int) -> Bool {
   (any pair in pairs { pair.reason is none }) and every pair in pairs {
     if pair.reason is none { pair.position == position }
+  }
+}
+
+spec fn orders_only(pairs: [Tried], position: Int) -> Bool {
+  (any pair in pairs { pair.was_ordered }) and every pair in pairs {
+    if pair.was_ordered { pair.position == position }
   }
 }
 
@@ -249,5 +268,5 @@ proof fn same_pairs_earn_the_same(a: [Tried], b: [Tried], today: Date, vote: Vot
   }
 }
 
-// So a report can leave out the purchases of one pair.
+// One pair has nothing to be compared with.
 pub proof fn one_pair_has_no_vote(pair: Tried, today: Date) { claim vote_of([pair], today) is none }

@@ -68,6 +68,22 @@ test vote_in {
   "41:damaged 42 +43:too_large" => none
 }
 
+fn is_kept_in(story: Str) -> Bool { is_kept_as_ordered(pairs_in(story), next_day) }
+
+test is_kept_in {
+  "42"                         => true
+  "42 42"                      => true
+  "42 42:too_small"            => true
+  "42:damaged +42"             => true
+  "42:damaged +43:damaged +42" => true
+  ""                           => false
+  "42:too_small"               => false
+  "41 42"                      => false
+  "41:damaged 42"              => false
+  "42:damaged +43"             => false
+  "42 42:too_small +43"        => false
+}
+
 test "there's no vote until every pair's window has closed" {
   var pairs = pairs_in("42:too_small +43")
   expect vote_of(pairs, last_day) is none

@@ -254,45 +254,59 @@ fn vote(shoes: [Shoe], today: Int) -> Text? {
   none
 }
 
+fn is_kept_as_ordered(shoes: [Shoe], today: Int) -> Bool {
+  kept = Set.of(shoes.filter(shoe => shoe.reason is none).map(shoe => shoe.size))
+  ordered = Set.of(shoes.filter(shoe => shoe.sent_by is none).map(shoe => shoe.size))
+  shoes.all(shoe => shoe.last_day < today) and ordered.size == 1 and kept == ordered
+}
+
+data Survey { votes: List<Text> = [], kept_as_ordered: Int = 0 }
+
 fn History.chart_of(self, listing: Listing) -> List<ChartRow> {
   @charts.get(listing.chart) else panic("a model's chart has been loaded")
 }
 
-// Returns each shopper's vote on the model.
-fn History.votes_on(self, listing: Listing, today: Int) -> List<Text> {
+fn History.survey(self, listing: Listing, today: Int) -> Survey {
   // From here on, a shoe's size is how far up it is on the chart as that is now.
   chart = @chart_of(listing)
   shoes = @shoes
     .filter(shoe => shoe.model == listing.model)
     .map(shoe => Shoe { ..shoe, size: distance_from_first(chart, 2 * shoe.size) })
 
-  var votes = List<Text>()
+  var survey = Survey {}
   for shopper in Set.of(shoes.map(shoe => shoe.shopper)) {
     own = shoes.filter(shoe => shoe.shopper == shopper)
     latest_first = own.map(shoe => (shoe.sold, shoe.order)).sorted().reversed()
-    said = latest_first.filter_map(((_, id)) => vote(own.filter(shoe => shoe.order == id), today))
-    if said.first() is some(latest) { votes.push(latest) }
+    purchases = latest_first.map(((_, id)) => own.filter(shoe => shoe.order == id))
+    if purchases.filter_map(each => vote(each, today)).first() is some(latest) {
+      survey.votes.push(latest)
+    } else if purchases.any(each => is_kept_as_ordered(each, today)) {
+      survey.kept_as_ordered += 1
+    }
   }
 
-  votes
+  survey
 }
 
-fn advice_from(votes: [Text]) -> Text? {
+fn advice_from(survey: Survey) -> Text? {
+  votes = survey.votes
   for (kind, advice) in [("runs_small", "size_up"), ("runs_large", "size_down")] {
     (agreeing, total) = (F64(votes.count(each => each == kind)), F64(votes.size))
     lead = agreeing - (total - agreeing)
+    if lead < (total + F64(survey.kept_as_ordered)) / 5.0 { continue }
     if total >= 10.0 and agreeing * 1.5 >= total and lead >= 2.0 * total.sqrt() { return advice }
   }
 
   none
 }
 
-fn expect_advice(reply: Reply, votes: [Text]) {
+fn expect_advice(reply: Reply, survey: Survey) {
   for kind in ["runs_small", "true_to_size", "runs_large"] {
-    expect reply.int_at("votes.{kind}") == votes.count(each => each == kind)
+    expect reply.int_at("votes.{kind}") == survey.votes.count(each => each == kind)
   }
 
-  expect json.decode<Text?>(reply.json_at("advice")) == advice_from(votes)
+  expect reply.int_at("kept_as_ordered") == survey.kept_as_ordered
+  expect json.decode<Text?>(reply.json_at("advice")) == advice_from(survey)
 }
 
 // Someone who reads reports. Staff and merchandisers have no `supplier`.
@@ -325,7 +339,7 @@ fn History.expect_reports(self, viewer: Viewer, today: Int) {
     expect_months(reader, "model={model}&size=US%208", shoes.filter(shoe => shoe.size == 41), today)
 
     advice = reader.get("/advice/{model}")
-    expect_advice(advice, @votes_on(listing, today))
+    expect_advice(advice, @survey(listing, today))
     expect advice_list.json_at("items.{row}") == advice.body
 
     by_size = reader.get("/rates/by-size?model={model}&from=2027-01&to=2027-01")
@@ -369,7 +383,7 @@ test "even a few random histories have each kind of advice, and none" {
     var rng = random.new(u64(seed))
     history = random_history(edit rng)
     for listing in history.listings {
-      given.add(advice_from(history.votes_on(listing, 0)) else "none")
+      given.add(advice_from(history.survey(listing, 0)) else "none")
     }
   }
 

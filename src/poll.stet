@@ -1,4 +1,4 @@
-// Counts one vote for each shopper, and turns the count into advice.
+// Counts each shopper at most once, and turns the count into advice.
 import json { Json }
 import sql { Row }
 import time { Date }
@@ -18,97 +18,119 @@ pub data Purchase is Row {
 // A vote, and the order that gave it.
 data Ballot { vote: Vote, sold_on: Date, order_id: Text }
 
-fn Purchase.ballot(self, today: Date) -> Ballot? {
-  claim (result is none) == (fit.vote_of(@pairs.value, today) is none)
-  claim if result is some(cast) {
-    fit.vote_of(@pairs.value, today) == cast.vote
-      and cast.sold_on == @sold_on
-      and cast.order_id == @order_id
+// What a purchase, or a shopper, counts as.
+type Say = voted(Ballot) | kept_as_ordered
+
+fn Say.vote(self) -> Vote? {
+  if self is :voted(ballot) { ballot.vote } else { none }
+}
+
+fn Purchase.say(self, today: Date) -> Say? {
+  claim result?.vote() == fit.vote_of(@pairs.value, today)
+  claim if result is some(:voted(cast)) { cast.sold_on == @sold_on and cast.order_id == @order_id }
+  claim (result == :kept_as_ordered)
+    == (fit.vote_of(@pairs.value, today) is none and fit.is_kept_as_ordered(@pairs.value, today))
+
+  if fit.vote_of(@pairs.value, today) is some(vote) {
+    return :voted(Ballot { vote, sold_on: @sold_on, order_id: @order_id })
   }
 
-  Ballot { vote: try fit.vote_of(@pairs.value, today), sold_on: @sold_on, order_id: @order_id }
+  if fit.is_kept_as_ordered(@pairs.value, today) { :kept_as_ordered } else { none }
 }
 
 fn Ballot.is_after(self, other: Ballot) -> Bool {
   if @sold_on == other.sold_on { @order_id > other.order_id } else { @sold_on > other.sold_on }
 }
 
-// The votes on one model, by shopper.
-pub type Poll { ballots: Map<Text, Ballot> = Map() }
+// A vote replaces anything but a vote that's at least as late, and nothing else replaces anything.
+fn Say.replaces(self, held: Say) -> Bool {
+  :voted(cast) = self else return false
+  :voted(earlier) = held else return true
+  cast.is_after(earlier)
+}
+
+// What the shoppers of one model count as, by shopper.
+pub type Poll { says: Map<Text, Say> = Map() }
 
 pub fn Poll.new() -> Poll {
-  claim result.ballots.is_empty()
+  claim result.says.is_empty()
 
   Poll {}
 }
 
-// Each shopper ends up with the vote of their latest purchase that has one, in whatever order the
-// purchases are added, and however they're split between calls.
+// Each shopper ends up with the vote of their latest purchase that has one, or else as having kept
+// what they ordered, if they ever did. That holds in whatever order the purchases are added, and
+// however they're split between calls.
 pub fn Poll.add_purchases(edit self, purchases: [Purchase], today: Date) {
-  // No vote is made up, or given to another shopper.
-  claim every shopper, ballot in @ballots {
-    (old @ballots).get(shopper) == ballot or any purchase in purchases {
-      purchase.shopper == shopper and purchase.ballot(today) == ballot
-    }
+  // Nothing is made up, or given to another shopper.
+  claim every shopper, say in @says {
+    (old @says).get(shopper) == say
+      or any purchase in purchases { purchase.shopper == shopper and purchase.say(today) == say }
   }
 
-  // No vote is passed over, or lost, for that of an earlier sale.
+  // No shopper is passed over, and no vote is lost but for a later one.
   claim every purchase in purchases {
-    if purchase.ballot(today) is some(cast) {
-      holds_same_or_later(@ballots, purchase.shopper, cast)
-    }
+    if purchase.say(today) is some(say) { holds_as_much(@says, purchase.shopper, say) }
   }
 
-  claim every shopper, cast in old @ballots { holds_same_or_later(@ballots, shopper, cast) }
+  claim every shopper, say in old @says { holds_as_much(@says, shopper, say) }
 
   for purchase in purchases { @add_purchase(purchase, today) }
 }
 
 fn Poll.add_purchase(edit self, purchase: Purchase, today: Date) {
-  // It replaces the shopper's vote just if it has a later one, and changes nobody else's.
-  claim @ballots.get(purchase.shopper)
-    == if purchase.ballot(today) is some(cast)
-        and not holds_same_or_later(old @ballots, purchase.shopper, cast) {
-          some(cast)
-        } else {
-          (old @ballots).get(purchase.shopper)
-        }
+  // It replaces what the shopper counts as just if it says more, and changes nobody else.
+  claim @says.get(purchase.shopper)
+    == if purchase.say(today) is some(say) and not holds_as_much(old @says, purchase.shopper, say) {
+      some(say)
+    } else {
+      (old @says).get(purchase.shopper)
+    }
 
   claim every other: Text {
-    if other != purchase.shopper { @ballots.get(other) == (old @ballots).get(other) }
+    if other != purchase.shopper { @says.get(other) == (old @says).get(other) }
   }
 
-  cast = purchase.ballot(today) else return
-  if @ballots.get(purchase.shopper) is some(held) and not cast.is_after(held) { return }
-  @ballots[purchase.shopper] = cast
+  say = purchase.say(today) else return
+  if @says.get(purchase.shopper) is some(held) and not say.replaces(held) { return }
+  @says[purchase.shopper] = say
 }
 
-// Whether the shopper has a vote, and it's from the same order as `cast` or from a later one.
-spec fn holds_same_or_later(ballots: Map<Text, Ballot>, shopper: Str, cast: Ballot) -> Bool {
-  ballots.get(shopper) is some(held)
-    and (cast.sold_on < held.sold_on
-      or (cast.sold_on == held.sold_on and cast.order_id <= held.order_id))
-}
-
-pub fn Poll.count(self) -> Votes {
-  // There are just as many votes as shoppers who have one.
-  claim result.runs_small + result.true_to_size + result.runs_large == @ballots.size
-  claim result.runs_small == @ballots.values().count(ballot => ballot.vote is :runs_small)
-  claim result.runs_large == @ballots.values().count(ballot => ballot.vote is :runs_large)
-
-  Votes {
-    runs_small: @ballots.count((_, ballot) => ballot.vote == :runs_small),
-    true_to_size: @ballots.count((_, ballot) => ballot.vote == :true_to_size),
-    runs_large: @ballots.count((_, ballot) => ballot.vote == :runs_large),
+// Whether the shopper is counted and, if `say` is a vote, has one that's at least as late.
+spec fn holds_as_much(says: Map<Text, Say>, shopper: Str, say: Say) -> Bool {
+  match say {
+    :kept_as_ordered => says.has(shopper)
+    :voted(cast) => says.get(shopper) is some(:voted(held))
+      and (cast.sold_on < held.sold_on
+        or (cast.sold_on == held.sold_on and cast.order_id <= held.order_id))
   }
+}
+
+// Returns the votes, and how many other shoppers kept what they ordered.
+pub fn Poll.count(self) -> (Votes, Size) {
+  // Each shopper in the poll is counted once, and as what they said.
+  claim result.0.runs_small + result.0.true_to_size + result.0.runs_large + result.1 == @says.size
+  claim result.0.runs_small == @says.values().count(say => say.vote() == :runs_small)
+  claim result.0.runs_large == @says.values().count(say => say.vote() == :runs_large)
+  claim result.1 == @says.values().count(say => say is :kept_as_ordered)
+
+  votes = Votes {
+    runs_small: @says.count((_, say) => say.vote() == :runs_small),
+    true_to_size: @says.count((_, say) => say.vote() == :true_to_size),
+    runs_large: @says.count((_, say) => say.vote() == :runs_large),
+  }
+
+  (votes, @says.count((_, say) => say is :kept_as_ordered))
 }
 
 pub type Advice = size_up | size_down
 pub Advice is Json
 
-pub fn Votes.advice(self) -> Advice? {
-  claim (result == :size_up) == leans_clearly(@runs_small, @true_to_size + @runs_large)
-  claim (result == :size_down) == leans_clearly(@runs_large, @true_to_size + @runs_small)
+pub fn Votes.advice(self, kept_as_ordered: Size) -> Advice? {
+  claim (result == :size_up)
+    == leans_clearly(@runs_small, @true_to_size + @runs_large, kept_as_ordered)
+  claim (result == :size_down)
+    == leans_clearly(@runs_large, @true_to_size + @runs_small, kept_as_ordered)
 
   // Nobody is sent to another size by a handful of shoppers, or against the majority.
   claim if result == :size_up {
@@ -119,9 +141,13 @@ pub fn Votes.advice(self) -> Advice? {
     @runs_large >= 9 and @runs_large > @true_to_size + @runs_small
   }
 
+  // Nor is anyone sent away from a size that fitted more than four shoppers for each who disagrees.
+  claim if result == :size_up { kept_as_ordered <= 4 * @runs_small }
+  claim if result == :size_down { kept_as_ordered <= 4 * @runs_large }
+
   total = @runs_small + @true_to_size + @runs_large
-  if is_clear_lean(@runs_small, total) { return :size_up }
-  if is_clear_lean(@runs_large, total) { return :size_down }
+  if is_clear_lean(@runs_small, total, kept_as_ordered) { return :size_up }
+  if is_clear_lean(@runs_large, total, kept_as_ordered) { return :size_down }
   none
 }
 
@@ -129,14 +155,19 @@ const min_votes = 10
 
 // A shopper who orders two sizes has to keep one, so even a model that fits well gets votes both
 // ways. If those were coin tosses, the lead's standard deviation would be the square root of the
-// total, and a clear lead is at least twice that.
-fn is_clear_lean(agreeing: Int, total: Int) -> Bool {
+// total, and a clear lead is at least twice that. Those whom the model fitted mostly have no vote,
+// so the lead also has to be a fifth of all the shoppers who are counted.
+fn is_clear_lean(agreeing: Int, total: Int, kept_as_ordered: Int) -> Bool {
   lead = agreeing - (total - agreeing)
-  total >= min_votes and 3 * agreeing >= 2 * total and lead * lead >= 4 * total
+  total >= min_votes
+    and 3 * agreeing >= 2 * total
+    and lead * lead >= 4 * total
+    and 5 * lead >= total + kept_as_ordered
 }
 
-spec fn leans_clearly(agreeing: Int, others: Int) -> Bool {
+spec fn leans_clearly(agreeing: Int, others: Int, kept_as_ordered: Int) -> Bool {
   agreeing + others >= 10
     and agreeing >= 2 * others
     and (agreeing - others) * (agreeing - others) >= 4 * (agreeing + others)
+    and 4 * agreeing >= 6 * others + kept_as_ordered
 }

@@ -1,5 +1,5 @@
 fn advice_for(runs_small: Size, true_to_size: Size, runs_large: Size) -> Advice? {
-  Votes { runs_small, true_to_size, runs_large }.advice()
+  Votes { runs_small, true_to_size, runs_large }.advice(kept_as_ordered: 0)
 }
 
 test advice_for {
@@ -17,6 +17,18 @@ test advice_for {
   23, 6, 7      => none
   2000, 0, 1000 => :size_up
   1999, 0, 1001 => none
+}
+
+fn advice_among(runs_small: Size, true_to_size: Size, runs_large: Size, kept: Size) -> Advice? {
+  Votes { runs_small, true_to_size, runs_large }.advice(kept)
+}
+
+test advice_among {
+  12, 0, 0, 48    => :size_up
+  12, 0, 0, 49    => none
+  2, 3, 30, 90    => :size_down
+  2, 3, 30, 91    => none
+  218, 0, 0, 1742 => none
 }
 
 const return_by = Date { year: 2027, month: 2, day: 9 }
@@ -37,14 +49,16 @@ test "a shopper's vote is that of their latest purchase that has one, whichever 
     two_sizes("bo", day: 9, kept: 42, returned: 41),
     two_sizes("ann", day: 10, kept: 41, returned: 42),
     two_sizes("bo", day: 10, kept: 42, returned: 42),
+    two_sizes("cy", day: 9, kept: 42, returned: 42),
+    two_sizes("cy", day: 10, kept: 41, returned: 41),
   ]
 
   if each(false, true) { purchases.reverse() }
 
   var poll = Poll()
-  for batch in purchases.chunks(each(1..=4)) {
+  for batch in purchases.chunks(each(1..=6)) {
     poll.add_purchases(batch, Date { year: 2027, month: 3, day: 1 })
   }
 
-  expect poll.count() == Votes { runs_small: 1, true_to_size: 0, runs_large: 1 }
+  expect poll.count() == (Votes { runs_small: 1, true_to_size: 0, runs_large: 1 }, 1)
 }
