@@ -26,7 +26,7 @@ For a development database, run `kit/bin/with-database tmp/main` in place of the
 The last two reply:
 
     {"items":[{"month":"2026-03","sold":2,"returned":1,"rate":0.5000,"reasons":{"too_small":1},"open":0}]}
-    {"model":"boot","votes":{"runs_small":1,"true_to_size":0,"runs_large":0},"kept_as_ordered":0,"advice":null}
+    {"model":"boot","votes":{"runs_small":1,"true_to_size":0,"runs_large":0},"kept_as_ordered":0,"advice":null,"by":null}
 
 ## The API
 Every route but `GET /healthz` needs a bearer token. ADMIN_TOKEN has the role of staff. `/healthz` gives 200, or 503 while the database can't be reached or doesn't answer within 5 s. A `?` marks what's optional.
@@ -58,7 +58,7 @@ Records that were saved before the service kept labels count as loaded by their 
 | `GET /rates/by-model` | A row for each model |
 | `GET /rates/by-size?model=boot` | A row for each size on the model's chart |
 | `GET /rates/by-month` | A row for each month of sale. Narrow it with `model`, or with `model` and `size` |
-| `GET /advice`, `GET /advice/:id` | A model's `votes`, `kept_as_ordered` and `advice`, which are explained below |
+| `GET /advice`, `GET /advice/:id` | A model's `votes`, `kept_as_ordered`, `advice` and `by`, which are explained below |
 
 The rates take `from` and `to`, which are months of sale such as 2026-03, and include both. In a row, `sold`, `returned`, `rate` and `reasons` cover the pairs whose windows have closed, and `open` counts the rest. The lists of accounts, models, rates by model and advice come in pages: pass a page's `next` as `after`, and `limit` for a shorter page.
 
@@ -74,6 +74,7 @@ Each shopper counts at most once on a model, however many orders they placed.
 | `votes` | The shoppers who tried more than one size and kept one, by what that says: `runs_small`, `true_to_size` or `runs_large`. A shopper's latest vote stands |
 | `kept_as_ordered` | The shoppers with no vote who ordered just one size, and kept it and no other. These aren't votes, but they hold advice back when the model fits most people |
 | `advice` | `size_up`, `size_down` or null. It takes at least 10 votes that lean clearly one way, and the votes for it, less all the other votes, have to be at least a fifth of `votes` and `kept_as_ordered` together |
+| `by` | How many sizes to go up or down, such as 0.5 or 1, or null if there's no advice. Each vote for the advice is measured from the size that was kept to the nearest one that the shopper ordered and moved away from. This is their median, or the smaller of two middle ones |
 
 **Shoppers who follow published advice count as `kept_as_ordered`.** Once a product page says to size up, they order the larger size and keep it, and the service can't tell them from people whom their usual size fitted. So advice that works can fade to null, though the shoe hasn't changed. Don't take it off the page for that alone.
 

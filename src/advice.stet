@@ -17,7 +17,14 @@ pub fn add_routes(edit router: http.Router<User>) {
   router.read("GET /advice/:id", show_advice)
 }
 
-data Report { model: Text, votes: Votes, kept_as_ordered: Size, advice: Advice? }
+data Report {
+  model: Text,
+  votes: Votes,
+  kept_as_ordered: Size,
+  advice: Advice?,
+  by: F64?,  // in sizes. A half is exact, and a whole number is written without a point
+}
+
 Report is Json { writes_null = true }
 
 // Each model's purchases are read in turn, so a page is short.
@@ -43,5 +50,10 @@ fn report_on(reader: Reader, model: Model) -> Report {
   )
 
   (votes, kept_as_ordered) = voters.count()
-  Report { model: model.id, votes, kept_as_ordered, advice: votes.advice(kept_as_ordered) }
+  advice = votes.advice(kept_as_ordered)
+  by = advice.map(given => {
+    F64(voters.distance(given) else panic("advice has votes, and each has a distance")) / 2.0
+  })
+
+  Report { model: model.id, votes, kept_as_ordered, advice, by }
 }

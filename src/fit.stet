@@ -70,6 +70,27 @@ pub fn vote_of(pairs: [Tried], today: Date) -> Vote? {
   none
 }
 
+// Returns how many half sizes it is from the kept size to the nearest size that was ordered, going
+// down for "runs small" and up for "runs large". "True to size" has no distance.
+pub fn distance_of(pairs: [Tried], vote: Vote) -> Int? {
+  claim every kept in pairs {
+    if keeps_only(pairs, kept.position) {
+      match result {
+        some(distance) => is_distance(pairs, kept.position, vote, distance)
+        none => every pair in pairs { not is_passed(pair, kept.position, vote) }
+      }
+    }
+  }
+
+  kept = try kept_size(pairs)
+  ordered = pairs.filter(pair => pair.was_ordered).map(pair => pair.position)
+  match vote {
+    :runs_small => kept - (try ordered.filter(position => position < kept).max())
+    :runs_large => (try ordered.filter(position => position > kept).min()) - kept
+    :true_to_size => none
+  }
+}
+
 // Whether the shopper ordered just one size, kept it, and kept no other.
 pub fn is_kept_as_ordered(pairs: [Tried], today: Date) -> Bool {
   claim result
@@ -190,12 +211,35 @@ spec fn is_borne_out(pairs: [Tried], kept: Int, vote: Vote) -> Bool {
   }
 }
 
+// Whether the pair was ordered, and the vote is a move away from its size.
+spec fn is_passed(pair: Tried, kept: Int, vote: Vote) -> Bool {
+  pair.was_ordered
+    and ((vote == :runs_small and pair.position < kept)
+      or (vote == :runs_large and pair.position > kept))
+}
+
+spec fn is_distance(pairs: [Tried], kept: Int, vote: Vote, distance: Int) -> Bool {
+  (any pair in pairs {
+    is_passed(pair, kept, vote) and (pair.position - kept).abs() == distance
+  })
+    and every pair in pairs {
+      if is_passed(pair, kept, vote) { (pair.position - kept).abs() >= distance }
+    }
+}
+
 spec fn earns(pairs: [Tried], today: Date, vote: Vote) -> Bool {
   (every pair in pairs { pair.return_by < today }) and has_no_gap(pairs) and any kept in pairs {
     keeps_only(pairs, kept.position)
       and is_on_side(pairs, kept.position, vote)
       and is_borne_out(pairs, kept.position, vote)
   }
+}
+
+// So no vote is left out of a median.
+pub proof fn a_vote_either_way_has_a_distance(pairs: [Tried], today: Date, vote: Vote) {
+  require vote_of(pairs, today) == vote, vote != :true_to_size
+
+  claim distance_of(pairs, vote) is some(distance) and distance >= 1
 }
 
 // An exchange for another size, or an order of two neighboring sizes, always votes once it has

@@ -68,6 +68,20 @@ test vote_in {
   "41:damaged 42 +43:too_large" => none
 }
 
+fn halves_in(story: Str) -> Int? { distance_of(pairs_in(story), try vote_in(story)) }
+
+// It's measured from a size that was ordered, whatever was tried on the way or why it came back.
+test halves_in {
+  "41:other 42"                     => 2
+  "41:other 41.5:other 42"          => 1
+  "41:other 41.5:damaged 42"        => 1
+  "41 41.5:other 42:other"          => 1
+  "42:other +41:other +40.5"        => 3
+  "41:other 42:other 42.5 43:other" => 1
+  "41:other 42:other 43 43.5:other" => 2
+  "41:other 42 43:other"            => none
+}
+
 fn is_kept_in(story: Str) -> Bool { is_kept_as_ordered(pairs_in(story), next_day) }
 
 test is_kept_in {

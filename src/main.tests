@@ -236,7 +236,9 @@ fn distance_from_first(chart: [ChartRow], halves: Int) -> Int {
   panic("a sold size is on its chart")
 }
 
-fn vote(shoes: [Shoe], today: Int) -> Text? {
+data Voted { kind: Text, distance: Int = 0 }
+
+fn vote(shoes: [Shoe], today: Int) -> Voted? {
   kept = Set.of(shoes.filter(shoe => shoe.reason is none).map(shoe => shoe.size)).keys()
   ordered =
     Set.of(shoes.filter(shoe => shoe.sent_by is none).map(shoe => shoe.size)).keys().sorted()
@@ -248,9 +250,20 @@ fn vote(shoes: [Shoe], today: Int) -> Text? {
   side = (kept[0] - (ordered[0] + ordered[ordered.size - 1]) / 2).sign()
   unwanted =
     shoes.filter(shoe => shoe.reason is some(why) and why != "damaged" and why != "wrong_item")
-  if side > 0 and unwanted.any(shoe => shoe.size < kept[0]) { return "runs_small" }
-  if side < 0 and unwanted.any(shoe => shoe.size > kept[0]) { return "runs_large" }
-  if side == 0 and unwanted.any(shoe => shoe.size != kept[0]) { return "true_to_size" }
+  if side > 0 and unwanted.any(shoe => shoe.size < kept[0]) {
+    nearest = ordered.last_where(size => size < kept[0]) else panic("it's above the middle")
+    return Voted { kind: "runs_small", distance: kept[0] - nearest }
+  }
+
+  if side < 0 and unwanted.any(shoe => shoe.size > kept[0]) {
+    nearest = ordered.first_where(size => size > kept[0]) else panic("it's below the middle")
+    return Voted { kind: "runs_large", distance: nearest - kept[0] }
+  }
+
+  if side == 0 and unwanted.any(shoe => shoe.size != kept[0]) {
+    return Voted { kind: "true_to_size" }
+  }
+
   none
 }
 
@@ -260,7 +273,7 @@ fn is_kept_as_ordered(shoes: [Shoe], today: Int) -> Bool {
   shoes.all(shoe => shoe.last_day < today) and ordered.size == 1 and kept == ordered
 }
 
-data Survey { votes: List<Text> = [], kept_as_ordered: Int = 0 }
+data Survey { votes: List<Voted> = [], kept_as_ordered: Int = 0 }
 
 fn History.chart_of(self, listing: Listing) -> List<ChartRow> {
   @charts.get(listing.chart) else panic("a model's chart has been loaded")
@@ -291,7 +304,7 @@ fn History.survey(self, listing: Listing, today: Int) -> Survey {
 fn advice_from(survey: Survey) -> Text? {
   votes = survey.votes
   for (kind, advice) in [("runs_small", "size_up"), ("runs_large", "size_down")] {
-    (agreeing, total) = (F64(votes.count(each => each == kind)), F64(votes.size))
+    (agreeing, total) = (F64(votes.count(each => each.kind == kind)), F64(votes.size))
     lead = agreeing - (total - agreeing)
     if lead < (total + F64(survey.kept_as_ordered)) / 5.0 { continue }
     if total >= 10.0 and agreeing * 1.5 >= total and lead >= 2.0 * total.sqrt() { return advice }
@@ -300,13 +313,31 @@ fn advice_from(survey: Survey) -> Text? {
   none
 }
 
+// Drops the largest and the smallest distance in turn, until one is left.
+fn by_from(survey: Survey) -> Text {
+  kind = if (advice_from(survey) else return "null") == "size_up" {
+    "runs_small"
+  } else {
+    "runs_large"
+  }
+
+  var left = survey.votes.filter(each => each.kind == kind).map(each => each.distance).sorted()
+  while left.size > 1 {
+    _ = left.pop()
+    left.reverse()
+  }
+
+  "{left[0] / whole_size}{if left[0] % whole_size == 0 { "" } else { ".5" }}"
+}
+
 fn expect_advice(reply: Reply, survey: Survey) {
   for kind in ["runs_small", "true_to_size", "runs_large"] {
-    expect reply.int_at("votes.{kind}") == survey.votes.count(each => each == kind)
+    expect reply.int_at("votes.{kind}") == survey.votes.count(each => each.kind == kind)
   }
 
   expect reply.int_at("kept_as_ordered") == survey.kept_as_ordered
   expect json.decode<Text?>(reply.json_at("advice")) == advice_from(survey)
+  expect reply.json_at("by") == by_from(survey)
 }
 
 // Someone who reads reports. Staff and merchandisers have no `supplier`.

@@ -15,8 +15,8 @@ pub data Purchase is Row {
   pairs: json.AsText<List<Tried>>,
 }
 
-// A vote, and the order that gave it.
-data Ballot { vote: Vote, sold_on: Date, order_id: Text }
+// A vote, its distance in half sizes, and the order that gave it.
+data Ballot { vote: Vote, distance: Int?, sold_on: Date, order_id: Text }
 
 // What a purchase, or a shopper, counts as.
 type Say = voted(Ballot) | kept_as_ordered
@@ -25,14 +25,24 @@ fn Say.vote(self) -> Vote? {
   if self is :voted(ballot) { ballot.vote } else { none }
 }
 
+fn Say.distance_for(self, vote: Vote) -> Int? {
+  if self is :voted(ballot) and ballot.vote == vote { ballot.distance } else { none }
+}
+
 fn Purchase.say(self, today: Date) -> Say? {
   claim result?.vote() == fit.vote_of(@pairs.value, today)
-  claim if result is some(:voted(cast)) { cast.sold_on == @sold_on and cast.order_id == @order_id }
+  claim if result is some(:voted(cast)) {
+    cast.distance == fit.distance_of(@pairs.value, cast.vote)
+      and cast.sold_on == @sold_on
+      and cast.order_id == @order_id
+  }
+
   claim (result == :kept_as_ordered)
     == (fit.vote_of(@pairs.value, today) is none and fit.is_kept_as_ordered(@pairs.value, today))
 
   if fit.vote_of(@pairs.value, today) is some(vote) {
-    return :voted(Ballot { vote, sold_on: @sold_on, order_id: @order_id })
+    distance = fit.distance_of(@pairs.value, vote)
+    return :voted(Ballot { vote, distance, sold_on: @sold_on, order_id: @order_id })
   }
 
   if fit.is_kept_as_ordered(@pairs.value, today) { :kept_as_ordered } else { none }
@@ -121,6 +131,34 @@ pub fn Poll.count(self) -> (Votes, Size) {
   }
 
   (votes, @says.count((_, say) => say is :kept_as_ordered))
+}
+
+// Returns the median distance of the votes that agree with the advice, in half sizes.
+pub fn Poll.distance(self, advice: Advice) -> Int? {
+  claim if advice is :size_up {
+    result == median(@says.filter_map((_, say) => say.distance_for(:runs_small)))
+  } else {
+    result == median(@says.filter_map((_, say) => say.distance_for(:runs_large)))
+  }
+
+  agreeing: Vote = match advice {
+    :size_up => :runs_small
+    :size_down => :runs_large
+  }
+
+  median(@says.filter_map((_, say) => say.distance_for(agreeing)))
+}
+
+// Of two middle numbers, it's the smaller.
+fn median(numbers: [Int]) -> Int? {
+  claim (result is none) == numbers.is_empty()
+  claim if result is some(middle) {
+    2 * numbers.count(each => each < middle) < numbers.size
+      and 2 * numbers.count(each => each <= middle) >= numbers.size
+  }
+
+  if numbers.is_empty() { return none }
+  numbers.sorted()[(numbers.size - 1) / 2]
 }
 
 pub type Advice = size_up | size_down

@@ -31,6 +31,14 @@ test advice_among {
   218, 0, 0, 1742 => none
 }
 
+test median {
+  []                 => none
+  [3]                => 3
+  [2, 1]             => 1
+  [9, 1, 2]          => 2
+  [3, 2, 1, 2, 1, 1] => 1
+}
+
 const return_by = Date { year: 2027, month: 2, day: 9 }
 
 fn two_sizes(shopper: Str, day: Int, kept: Size, returned: Size) -> Purchase {

@@ -49,7 +49,7 @@ def check_reports():
     assert [row["sold"] for row in sizes] == [4000, 5000, 100_000], sizes
     report = call("GET", "/advice/boot")
     assert report["votes"] == {"runs_small": 1000, "true_to_size": 0, "runs_large": 4000}, report
-    assert report["advice"] == "size_down", report
+    assert (report["kept_as_ordered"], report["advice"], report["by"]) == (0, "size_down", 1), report
 
 
 with running_server():
