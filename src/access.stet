@@ -12,7 +12,7 @@ import server/http { SignedIn }
 import server/tables
 import server/verbs
 import ./order { Reason }
-import ./poll { Purchase }
+import ./purchases
 
 // ## Callers
 
@@ -166,12 +166,12 @@ pub fn Reader.sold_pairs(self) -> sql.Rows<SoldPair> {
     """
 }
 
-pub fn Reader.purchases(self, model_id: Str) -> sql.Rows<Purchase> {
+pub fn Reader.sales(self, model_id: Str) -> sql.Rows<purchases.Sale> {
   """
-    select shop_order.id as order_id, shop_order.shopper, shop_order.sold_on,
+    select shop_order.shopper, shop_order.sold_on, max(pair.return_by) as last_return_by,
       json_agg(json_build_object(
         'position', chart_size.position_in_halves, 'was_ordered', pair.replaces is null,
-        'return_by', pair.return_by, 'reason', pair.reason)) as pairs
+        'reason', pair.reason)) as pairs
     from {Pairs.rows()}
     join {Orders.rows()} on shop_order.id = pair.order_id
     join {ChartSizes.rows()} on chart_size.chart_id = pair.chart_id and chart_size.name = pair.size

@@ -10,7 +10,8 @@ import ./access { Reader, User }
 import ./filters { NoMore, Only }
 import ./models { Model }
 import ./names { Code }
-import ./poll { Advice, Poll, Purchase, Votes }
+import ./poll { Advice, Poll, Votes }
+import ./purchases { Joiner }
 
 pub fn add_routes(edit router: http.Router<User>) {
   router.read("GET /advice", list_advice)
@@ -27,7 +28,7 @@ data Report {
 
 Report is Json { writes_null = true }
 
-// Each model's purchases are read in turn, so a page is short.
+// Each model's sales are read in turn, so a page is short.
 type Paging = owned.Wanted<20>
 
 fn list_advice(reader: Reader, _: Only<Paging, NoMore>, paging: Paging) -> Page<Report> {
@@ -41,13 +42,16 @@ fn show_advice(reader: Reader, _: Only<NoMore, NoMore>, id: Code) -> Report {
 
 fn report_on(reader: Reader, model: Model) -> Report {
   today = time.date(Clock.now())
-  var voters = Poll()
+  var joiner = Joiner(), voters = Poll()
 
-  // A best seller has too many purchases to read in one go without holding up other requests.
-  db.each_batch<Purchase>(
-    "select * from {reader.purchases(model.id)}",
-    batch => voters.add_purchases(batch, today),
+  // A best seller has too many sales to read in one go without holding up other requests.
+  db.each_batch<purchases.Sale>(
+    """
+      select * from {reader.sales(model.id)} order by shopper collate "C", sold_on
+      """,
+    batch => voters.add_purchases(batch.filter_map(sale => joiner.add(sale, today))),
   )
+  voters.add_purchases(joiner.finish())
 
   (votes, kept_as_ordered) = voters.count()
   advice = votes.advice(kept_as_ordered)

@@ -188,14 +188,6 @@ test "neighbors are at most a whole size apart, and the middle is measured in si
 
 // ## Which purchase is the latest
 
-test "of a shopper's orders on one day, the one whose id sorts last by its bytes votes" {
-  with_catalog(() => {
-    for id in ["B9", "a10", "a9", "Z"] { sell([boots(id, [41, 42])]) }
-    send_back([slip("B9", 41), slip("a10", 41), slip("a9", 42), slip("Z", 41)])
-    expect votes_on("boot") == (0, 0, 1)
-  })
-}
-
 test "a later purchase that's still open, or that says nothing, leaves the shopper's vote alone" {
   with_catalog(() => {
     sell([
@@ -210,8 +202,8 @@ test "a later purchase that's still open, or that says nothing, leaves the shopp
   })
 }
 
-// A model's purchases are read about 64 KB at a time. With names this long, each shopper's 300 come
-// to over 100 KB, so they're in several batches whatever order they're read in.
+// A model's sales are read about 64 KB at a time. With names this long, each shopper's 300 come to
+// over 100 KB, so they're in several batches whatever order they're read in.
 test "a shopper keeps one vote, the latest, across the batches of a best seller's read" {
   set_time_limit(120s)
   with_catalog(() => {
@@ -221,7 +213,7 @@ test "a shopper keeps one vote, the latest, across the batches of a best seller'
       ids = List.filled_by(300, i => "{i.zero_pad(90)}-{name}")
       sell(List.filled_by(300, i => Sale {
         ..boots(ids[i], [41, 42]),
-        shopper: name.pad_end(100, '.'),
+        shopper: name + "é".repeat(97),
         sold_on: if i == latest { "2027-01-19" } else { "2027-01-{(1 + i % 18).zero_pad(2)}" },
       }))
 
@@ -312,5 +304,17 @@ test "`by` is the median distance of the votes that agree, or the smaller of two
     sell([buy("E", "9")])
     send_back([swap_for("E", "9", "9.5")])
     expect admin().get("/advice/boot").body.ends_with(`"advice":"size_down","by":1}`)
+  })
+}
+
+test "a shopper's orders of one day count as one, whichever id sorts first" {
+  with_half_sizes(() => {
+    sell([buy("A-1", "9"), buy("A-2", "10"), buy("B-1", "10"), buy("B-2", "9")])
+    send_back([back("A-2", "10"), back("B-1", "10")])
+    expect votes_on("boot") == (0, 0, 2) and kept_on("boot") == 0
+
+    // Now A has kept two sizes. B's third order is left out, since it's still open.
+    sell([buy("A-3", "9.5"), Sale { ..buy("B-3", "9.5"), return_days: 3650 }])
+    expect votes_on("boot") == (0, 0, 1) and kept_on("boot") == 0
   })
 }

@@ -1,6 +1,5 @@
 // Works out what one purchase says about how its model fits.
 import json { Json }
-import time { Date }
 import ./order { Reason }
 
 pub type Vote = runs_small | true_to_size | runs_large
@@ -9,8 +8,7 @@ pub type Vote = runs_small | true_to_size | runs_large
 pub data Tried is Json {
   position: Size,     // how far up the model's chart its size is, in half sizes
   was_ordered: Bool,  // false for a replacement
-  return_by: Date,
-  reason: Reason?,  // none if it was kept
+  reason: Reason?,    // none if it was kept
 }
 
 // Two sizes are neighbors if they're at most a whole size apart.
@@ -24,17 +22,12 @@ table is_by_choice(reason: Reason) -> Bool {
 
 fn Tried.was_turned_down(self) -> Bool { @reason is some(reason) and is_by_choice(reason) }
 
-// `pairs` are all of one order's pairs of one model. The vote compares the size that was kept with
-// the middle of those that were ordered, which is where the shopper expected their size to be. So
-// an exchange and an order of neighboring sizes follow the same rule.
-pub fn vote_of(pairs: [Tried], today: Date) -> Vote? {
+// `pairs` are those of one purchase, whose windows have closed. The vote compares the size that was
+// kept with the middle of those that were ordered, which is where the shopper expected their size
+// to be. So an exchange and an order of neighboring sizes follow the same rule.
+pub fn vote_of(pairs: [Tried]) -> Vote? {
   // Each vote is given just when NOTES.md says, however many pairs there are.
-  claim every vote: Vote { (result == vote) == earns(pairs, today, vote) }
-
-  // A sale that's still open has no say.
-  claim if result is not none {
-    every pair in pairs { pair.return_by < today }
-  }
+  claim every vote: Vote { (result == vote) == earns(pairs, vote) }
 
   // The shopper kept just one size, and chose it over one that they sent back. A vote that the
   // model runs small needs a smaller one to have gone back, and likewise for large.
@@ -51,8 +44,6 @@ pub fn vote_of(pairs: [Tried], today: Date) -> Vote? {
 
   // Sizes with a gap between them are never taken for alternatives.
   claim if result is not none { has_no_gap(pairs) }
-
-  if pairs.any(pair => today <= pair.return_by) { return none }
 
   kept = try kept_size(pairs)
   (smallest, largest) = try ordered_range(pairs)
@@ -92,13 +83,10 @@ pub fn distance_of(pairs: [Tried], vote: Vote) -> Int? {
 }
 
 // Whether the shopper ordered just one size, kept it, and kept no other.
-pub fn is_kept_as_ordered(pairs: [Tried], today: Date) -> Bool {
-  claim result
-    == ((every pair in pairs { pair.return_by < today }) and any kept in pairs {
-      keeps_only(pairs, kept.position) and orders_only(pairs, kept.position)
-    })
-
-  if pairs.any(pair => today <= pair.return_by) { return false }
+pub fn is_kept_as_ordered(pairs: [Tried]) -> Bool {
+  claim result == any kept in pairs {
+    keeps_only(pairs, kept.position) and orders_only(pairs, kept.position)
+  }
 
   kept = kept_size(pairs) else return false
   ordered_range(pairs) == (kept, kept)
@@ -227,8 +215,8 @@ spec fn is_distance(pairs: [Tried], kept: Int, vote: Vote, distance: Int) -> Boo
     }
 }
 
-spec fn earns(pairs: [Tried], today: Date, vote: Vote) -> Bool {
-  (every pair in pairs { pair.return_by < today }) and has_no_gap(pairs) and any kept in pairs {
+spec fn earns(pairs: [Tried], vote: Vote) -> Bool {
+  has_no_gap(pairs) and any kept in pairs {
     keeps_only(pairs, kept.position)
       and is_on_side(pairs, kept.position, vote)
       and is_borne_out(pairs, kept.position, vote)
@@ -236,67 +224,64 @@ spec fn earns(pairs: [Tried], today: Date, vote: Vote) -> Bool {
 }
 
 // So no vote is left out of a median.
-pub proof fn a_vote_either_way_has_a_distance(pairs: [Tried], today: Date, vote: Vote) {
-  require vote_of(pairs, today) == vote, vote != :true_to_size
+pub proof fn a_vote_either_way_has_a_distance(pairs: [Tried], vote: Vote) {
+  require vote_of(pairs) == vote, vote != :true_to_size
 
   claim distance_of(pairs, vote) is some(distance) and distance >= 1
 }
 
-// An exchange for another size, or an order of two neighboring sizes, always votes once it has
-// closed, and votes for the size that was kept.
-pub proof fn the_kept_size_decides(kept: Tried, other: Tried, today: Date) {
+// An exchange for another size, or an order of two neighboring sizes, always votes, and votes for
+// the size that was kept.
+pub proof fn the_kept_size_decides(kept: Tried, other: Tried) {
   require kept.reason is none, is_unwanted(other), other.was_ordered
-  require kept.return_by < today, other.return_by < today
   require kept.position != other.position
   require if kept.was_ordered {
     is_neighbor_above(kept, other) or is_neighbor_above(other, kept)
   }
 
-  claim vote_of([other, kept], today)
+  claim vote_of([other, kept])
     == if kept.position > other.position { Vote.runs_small } else { Vote.runs_large }
-  claim vote_of([kept, other], today) == vote_of([other, kept], today)
+  claim vote_of([kept, other]) == vote_of([other, kept])
 }
 
 // A shopper who orders three neighboring sizes and keeps one votes by which one that was. The
 // second is only the middle if they're evenly spaced, as they are on a chart with no half sizes.
-pub proof fn the_middle_of_three_is_true_to_size(low: Tried, mid: Tried, high: Tried, today: Date) {
+pub proof fn the_middle_of_three_is_true_to_size(low: Tried, mid: Tried, high: Tried) {
   require is_neighbor_above(low, mid), is_neighbor_above(mid, high)
-  require every pair in [low, mid, high] { pair.was_ordered and pair.return_by < today }
+  require every pair in [low, mid, high] { pair.was_ordered }
 
   claim if is_unwanted(low) and mid.reason is none and is_unwanted(high) {
-    (vote_of([low, mid, high], today) == Vote.true_to_size)
+    (vote_of([low, mid, high]) == Vote.true_to_size)
       == (mid.position - low.position == high.position - mid.position)
   }
 
   claim if is_unwanted(low) and is_unwanted(mid) and high.reason is none {
-    vote_of([low, mid, high], today) == Vote.runs_small
+    vote_of([low, mid, high]) == Vote.runs_small
   }
 
   claim if low.reason is none and is_unwanted(mid) and is_unwanted(high) {
-    vote_of([low, mid, high], today) == Vote.runs_large
+    vote_of([low, mid, high]) == Vote.runs_large
   }
 }
 
 // The database hands over a purchase's pairs in no particular order, and that's safe.
-pub proof fn the_order_of_pairs_is_ignored(pairs: [Tried], shuffled: [Tried], today: Date) {
+pub proof fn the_order_of_pairs_is_ignored(pairs: [Tried], shuffled: [Tried]) {
   require is_permutation(pairs, shuffled)
 
-  claim vote_of(pairs, today) == vote_of(shuffled, today)
+  claim vote_of(pairs) == vote_of(shuffled)
 
   prove every pair in pairs { shuffled.has(pair) }
   prove every pair in shuffled { pairs.has(pair) }
 
-  if vote_of(pairs, today) is some(vote) { same_pairs_earn_the_same(pairs, shuffled, today, vote) }
-  if vote_of(shuffled, today) is some(vote) {
-    same_pairs_earn_the_same(shuffled, pairs, today, vote)
-  }
+  if vote_of(pairs) is some(vote) { same_pairs_earn_the_same(pairs, shuffled, vote) }
+  if vote_of(shuffled) is some(vote) { same_pairs_earn_the_same(shuffled, pairs, vote) }
 }
 
-proof fn same_pairs_earn_the_same(a: [Tried], b: [Tried], today: Date, vote: Vote) {
+proof fn same_pairs_earn_the_same(a: [Tried], b: [Tried], vote: Vote) {
   require (every pair in a { b.has(pair) }), every pair in b { a.has(pair) }
-  require earns(a, today, vote)
+  require earns(a, vote)
 
-  claim earns(b, today, vote)
+  claim earns(b, vote)
 
   prove has_no_gap(b)
   prove every kept in a {
@@ -313,4 +298,4 @@ proof fn same_pairs_earn_the_same(a: [Tried], b: [Tried], today: Date, vote: Vot
 }
 
 // One pair has nothing to be compared with.
-pub proof fn one_pair_has_no_vote(pair: Tried, today: Date) { claim vote_of([pair], today) is none }
+pub proof fn one_pair_has_no_vote(pair: Tried) { claim vote_of([pair]) is none }

@@ -1,6 +1,3 @@
-const last_day = Date { year: 2027, month: 2, day: 9 }
-const next_day = Date { year: 2027, month: 2, day: 10 }
-
 // Reads a story such as "42:too_small +43", in which a 42 was ordered and came back, and a 43 was
 // sent as a replacement and kept.
 fn pairs_in(story: Str) -> List<Tried> {
@@ -10,13 +7,12 @@ fn pairs_in(story: Str) -> List<Tried> {
       position: 2 * (size.trim_suffix(".5").to_int() else panic("a size is a number"))
         + size.count(".5"),
       was_ordered: not word.starts_with("+"),
-      return_by: last_day,
       reason: reason.map(name => Reason.from_name(name) else panic("that's a reason")),
     }
   })
 }
 
-fn vote_in(story: Str) -> Vote? { vote_of(pairs_in(story), next_day) }
+fn vote_in(story: Str) -> Vote? { vote_of(pairs_in(story)) }
 
 // Orders of neighboring sizes. It's the size that was kept that counts, and not the reason given.
 test vote_in {
@@ -82,7 +78,7 @@ test halves_in {
   "41:other 42 43:other"            => none
 }
 
-fn is_kept_in(story: Str) -> Bool { is_kept_as_ordered(pairs_in(story), next_day) }
+fn is_kept_in(story: Str) -> Bool { is_kept_as_ordered(pairs_in(story)) }
 
 test is_kept_in {
   "42"                         => true
@@ -96,11 +92,4 @@ test is_kept_in {
   "41:damaged 42"              => false
   "42:damaged +43"             => false
   "42 42:too_small +43"        => false
-}
-
-test "there's no vote until every pair's window has closed" {
-  var pairs = pairs_in("42:too_small +43")
-  expect vote_of(pairs, last_day) is none
-  pairs[1].return_by = next_day
-  expect vote_of(pairs, next_day) is none
 }

@@ -238,11 +238,11 @@ fn distance_from_first(chart: [ChartRow], halves: Int) -> Int {
 
 data Voted { kind: Text, distance: Int = 0 }
 
-fn vote(shoes: [Shoe], today: Int) -> Voted? {
+fn vote(shoes: [Shoe]) -> Voted? {
   kept = Set.of(shoes.filter(shoe => shoe.reason is none).map(shoe => shoe.size)).keys()
   ordered =
     Set.of(shoes.filter(shoe => shoe.sent_by is none).map(shoe => shoe.size)).keys().sorted()
-  if shoes.any(shoe => shoe.last_day >= today) or kept.size != 1 { return none }
+  if kept.size != 1 { return none }
   for i in 1..ordered.size {
     if ordered[i] - ordered[i - 1] > whole_size { return none }
   }
@@ -267,10 +267,18 @@ fn vote(shoes: [Shoe], today: Int) -> Voted? {
   none
 }
 
-fn is_kept_as_ordered(shoes: [Shoe], today: Int) -> Bool {
+fn is_kept_as_ordered(shoes: [Shoe]) -> Bool {
   kept = Set.of(shoes.filter(shoe => shoe.reason is none).map(shoe => shoe.size))
   ordered = Set.of(shoes.filter(shoe => shoe.sent_by is none).map(shoe => shoe.size))
-  shoes.all(shoe => shoe.last_day < today) and ordered.size == 1 and kept == ordered
+  ordered.size == 1 and kept == ordered
+}
+
+// Returns one shopper's purchases of one model, from the earliest on.
+fn purchases_in(shoes: [Shoe], today: Int) -> List<List<Shoe>> {
+  closed =
+    shoes.filter(shoe => shoes.all(other => other.order != shoe.order or other.last_day < today))
+  days = Set.of(closed.map(shoe => shoe.sold)).keys().sorted()
+  days.map(sold => closed.filter(shoe => shoe.sold == sold))
 }
 
 data Survey { votes: List<Voted> = [], kept_as_ordered: Int = 0 }
@@ -288,12 +296,10 @@ fn History.survey(self, listing: Listing, today: Int) -> Survey {
 
   var survey = Survey {}
   for shopper in Set.of(shoes.map(shoe => shoe.shopper)) {
-    own = shoes.filter(shoe => shoe.shopper == shopper)
-    latest_first = own.map(shoe => (shoe.sold, shoe.order)).sorted().reversed()
-    purchases = latest_first.map(((_, id)) => own.filter(shoe => shoe.order == id))
-    if purchases.filter_map(each => vote(each, today)).first() is some(latest) {
+    purchases = purchases_in(shoes.filter(shoe => shoe.shopper == shopper), today)
+    if purchases.filter_map(each => vote(each)).last() is some(latest) {
       survey.votes.push(latest)
-    } else if purchases.any(each => is_kept_as_ordered(each, today)) {
+    } else if purchases.any(each => is_kept_as_ordered(each)) {
       survey.kept_as_ordered += 1
     }
   }

@@ -1,22 +1,13 @@
 // Counts each shopper at most once, and turns the count into advice.
 import json { Json }
-import sql { Row }
 import time { Date }
-import ./fit { Tried, Vote }
+import ./fit { Vote }
+import ./purchases { Purchase }
 
 pub data Votes is Json { runs_small: Size, true_to_size: Size, runs_large: Size }
 
-// All of one order's pairs of one model. Votes are counted from these, and only the counts may be
-// shown.
-pub data Purchase is Row {
-  order_id: Text,
-  shopper: Text,
-  sold_on: Date,
-  pairs: json.AsText<List<Tried>>,
-}
-
-// A vote, its distance in half sizes, and the order that gave it.
-data Ballot { vote: Vote, distance: Int?, sold_on: Date, order_id: Text }
+// A vote, its distance in half sizes, and the first day of the purchase that gave it.
+data Ballot { vote: Vote, distance: Int?, sold_on: Date }
 
 // What a purchase, or a shopper, counts as.
 type Say = voted(Ballot) | kept_as_ordered
@@ -29,34 +20,28 @@ fn Say.distance_for(self, vote: Vote) -> Int? {
   if self is :voted(ballot) and ballot.vote == vote { ballot.distance } else { none }
 }
 
-fn Purchase.say(self, today: Date) -> Say? {
-  claim result?.vote() == fit.vote_of(@pairs.value, today)
+fn say_of(purchase: Purchase) -> Say? {
+  claim result?.vote() == fit.vote_of(purchase.pairs)
   claim if result is some(:voted(cast)) {
-    cast.distance == fit.distance_of(@pairs.value, cast.vote)
-      and cast.sold_on == @sold_on
-      and cast.order_id == @order_id
+    cast.distance == fit.distance_of(purchase.pairs, cast.vote) and cast.sold_on == purchase.sold_on
   }
 
   claim (result == :kept_as_ordered)
-    == (fit.vote_of(@pairs.value, today) is none and fit.is_kept_as_ordered(@pairs.value, today))
+    == (fit.vote_of(purchase.pairs) is none and fit.is_kept_as_ordered(purchase.pairs))
 
-  if fit.vote_of(@pairs.value, today) is some(vote) {
-    distance = fit.distance_of(@pairs.value, vote)
-    return :voted(Ballot { vote, distance, sold_on: @sold_on, order_id: @order_id })
+  if fit.vote_of(purchase.pairs) is some(vote) {
+    distance = fit.distance_of(purchase.pairs, vote)
+    return :voted(Ballot { vote, distance, sold_on: purchase.sold_on })
   }
 
-  if fit.is_kept_as_ordered(@pairs.value, today) { :kept_as_ordered } else { none }
-}
-
-fn Ballot.is_after(self, other: Ballot) -> Bool {
-  if @sold_on == other.sold_on { @order_id > other.order_id } else { @sold_on > other.sold_on }
+  if fit.is_kept_as_ordered(purchase.pairs) { :kept_as_ordered } else { none }
 }
 
 // A vote replaces anything but a vote that's at least as late, and nothing else replaces anything.
 fn Say.replaces(self, held: Say) -> Bool {
   :voted(cast) = self else return false
   :voted(earlier) = held else return true
-  cast.is_after(earlier)
+  cast.sold_on > earlier.sold_on
 }
 
 // What the shoppers of one model count as, by shopper.
@@ -71,27 +56,27 @@ pub fn Poll.new() -> Poll {
 // Each shopper ends up with the vote of their latest purchase that has one, or else as having kept
 // what they ordered, if they ever did. That holds in whatever order the purchases are added, and
 // however they're split between calls.
-pub fn Poll.add_purchases(edit self, purchases: [Purchase], today: Date) {
+pub fn Poll.add_purchases(edit self, added: [Purchase]) {
   // Nothing is made up, or given to another shopper.
   claim every shopper, say in @says {
     (old @says).get(shopper) == say
-      or any purchase in purchases { purchase.shopper == shopper and purchase.say(today) == say }
+      or any purchase in added { purchase.shopper == shopper and say_of(purchase) == say }
   }
 
   // No shopper is passed over, and no vote is lost but for a later one.
-  claim every purchase in purchases {
-    if purchase.say(today) is some(say) { holds_as_much(@says, purchase.shopper, say) }
+  claim every purchase in added {
+    if say_of(purchase) is some(say) { holds_as_much(@says, purchase.shopper, say) }
   }
 
   claim every shopper, say in old @says { holds_as_much(@says, shopper, say) }
 
-  for purchase in purchases { @add_purchase(purchase, today) }
+  for purchase in added { @add_purchase(purchase) }
 }
 
-fn Poll.add_purchase(edit self, purchase: Purchase, today: Date) {
+fn Poll.add_purchase(edit self, purchase: Purchase) {
   // It replaces what the shopper counts as just if it says more, and changes nobody else.
   claim @says.get(purchase.shopper)
-    == if purchase.say(today) is some(say) and not holds_as_much(old @says, purchase.shopper, say) {
+    == if say_of(purchase) is some(say) and not holds_as_much(old @says, purchase.shopper, say) {
       some(say)
     } else {
       (old @says).get(purchase.shopper)
@@ -101,7 +86,7 @@ fn Poll.add_purchase(edit self, purchase: Purchase, today: Date) {
     if other != purchase.shopper { @says.get(other) == (old @says).get(other) }
   }
 
-  say = purchase.say(today) else return
+  say = say_of(purchase) else return
   if @says.get(purchase.shopper) is some(held) and not say.replaces(held) { return }
   @says[purchase.shopper] = say
 }
@@ -110,9 +95,7 @@ fn Poll.add_purchase(edit self, purchase: Purchase, today: Date) {
 spec fn holds_as_much(says: Map<Text, Say>, shopper: Str, say: Say) -> Bool {
   match say {
     :kept_as_ordered => says.has(shopper)
-    :voted(cast) => says.get(shopper) is some(:voted(held))
-      and (cast.sold_on < held.sold_on
-        or (cast.sold_on == held.sold_on and cast.order_id <= held.order_id))
+    :voted(cast) => says.get(shopper) is some(:voted(held)) and cast.sold_on <= held.sold_on
   }
 }
 

@@ -1,3 +1,5 @@
+import ./fit { Tried }
+
 fn advice_for(runs_small: Size, true_to_size: Size, runs_large: Size) -> Advice? {
   Votes { runs_small, true_to_size, runs_large }.advice(kept_as_ordered: 0)
 }
@@ -39,20 +41,18 @@ test median {
   [3, 2, 1, 2, 1, 1] => 1
 }
 
-const return_by = Date { year: 2027, month: 2, day: 9 }
-
 fn two_sizes(shopper: Str, day: Int, kept: Size, returned: Size) -> Purchase {
   pairs: List<Tried> = [
-    Tried { position: kept, was_ordered: true, return_by, reason: none },
-    Tried { position: returned, was_ordered: true, return_by, reason: :other },
+    Tried { position: kept, was_ordered: true, reason: none },
+    Tried { position: returned, was_ordered: true, reason: :other },
   ]
 
   sold_on = Date.of(2027, 1, day) else panic("that's a day in January")
-  Purchase { order_id: "{shopper}-{day}", shopper, sold_on, pairs: json.AsText(pairs) }
+  Purchase { shopper, sold_on, pairs }
 }
 
 test "a shopper's vote is that of their latest purchase that has one, whichever batch it's in" {
-  var purchases: List<Purchase> = [
+  var all: List<Purchase> = [
     two_sizes("ann", day: 9, kept: 42, returned: 41),
     two_sizes("bo", day: 9, kept: 42, returned: 41),
     two_sizes("ann", day: 10, kept: 41, returned: 42),
@@ -61,12 +61,10 @@ test "a shopper's vote is that of their latest purchase that has one, whichever 
     two_sizes("cy", day: 10, kept: 41, returned: 41),
   ]
 
-  if each(false, true) { purchases.reverse() }
+  if each(false, true) { all.reverse() }
 
   var poll = Poll()
-  for batch in purchases.chunks(each(1..=6)) {
-    poll.add_purchases(batch, Date { year: 2027, month: 3, day: 1 })
-  }
+  for batch in all.chunks(each(1..=6)) { poll.add_purchases(batch) }
 
   expect poll.count() == (Votes { runs_small: 1, true_to_size: 0, runs_large: 1 }, 1)
 }
