@@ -67,7 +67,7 @@ On the routes of rates and advice, a query parameter that the route doesn't take
 Reports are worked out on each request. With a million orders on four cores, rates took about a second, and advice took 0.1 s for an ordinary model and 2 s for one with 300,000 orders (slow/big_store.py). Replacing a chart took under a second. Moving that best seller to another chart took from 13 to 25 s, of the 30 s that a request may take.
 
 ## Reading the advice
-Each shopper counts at most once on a model, however many orders they placed.
+Each shopper counts at most once on a model, however many orders they placed. A shopper's orders of one day count as one. If everything went back and they ordered a size close to it, no more than 30 days after the last return, that *reorder* counts as an exchange would, as part of the same purchase. An order counts for nothing until all of its windows for that model have closed.
 
 | Field | |
 |-|-|

@@ -169,6 +169,7 @@ pub fn Reader.sold_pairs(self) -> sql.Rows<SoldPair> {
 pub fn Reader.sales(self, model_id: Str) -> sql.Rows<purchases.Sale> {
   """
     select shop_order.shopper, shop_order.sold_on, max(pair.return_by) as last_return_by,
+      max(pair.returned_on) as last_returned_on,
       json_agg(json_build_object(
         'position', chart_size.position_in_halves, 'was_ordered', pair.replaces is null,
         'reason', pair.reason)) as pairs

@@ -296,8 +296,8 @@ test "`by` is the median distance of the votes that agree, or the smaller of two
     send_back([swap_for("C", "10", "9"), swap_for("C", "9", "8.5", "03-15")])
     expect admin().get("/advice/boot").body.ends_with(`"advice":"size_down","by":0.5}`)
 
-    sell([buy("D", "10")])
-    send_back([swap_for("D", "10", "9")])
+    sell([buy("D", "10"), buy("D-2", "9", "03-08")])
+    send_back([back("D", "10")])
     expect admin().get("/advice/boot").body.ends_with(`"advice":"size_down","by":1}`)
 
     // A vote the other way would tip the median back, if it counted.
@@ -316,5 +316,109 @@ test "a shopper's orders of one day count as one, whichever id sorts first" {
     // Now A has kept two sizes. B's third order is left out, since it's still open.
     sell([buy("A-3", "9.5"), Sale { ..buy("B-3", "9.5"), return_days: 3650 }])
     expect votes_on("boot") == (0, 0, 1) and kept_on("boot") == 0
+  })
+}
+
+// ## Reorders
+
+test "a return and a reorder vote, in whatever order they're loaded, until the return is deleted" {
+  is_reorder_first = each(false, true)
+  with_half_sizes(() => {
+    reorders = List.filled_by(12, i => buy("A{i}-again", "9.5", "03-06"))
+    if is_reorder_first { sell(reorders) }
+    sell(List.filled_by(12, i => buy("A{i}", "9")))
+    send_back(List.filled_by(12, i => back("A{i}", "9")))
+    if not is_reorder_first { sell(reorders) }
+
+    expect admin().get("/advice/boot").body
+      == `{"model":"boot","votes":{"runs_small":12,"true_to_size":0,"runs_large":0},"kept_as_ordered":0,"advice":"size_up","by":0.5}`
+    rates = admin().get("/rates/by-model")
+    expect rates.int_at("items.0.sold") == 24 and rates.int_at("items.0.returned") == 12
+
+    expect admin().delete("/returns/A0%209").status() == 204
+    expect votes_on("boot") == (11, 0, 0) and kept_on("boot") == 1
+  })
+}
+
+test "a reorder is sold within 30 days of the return, and is within a whole size" {
+  with_half_sizes(() => {
+    for (shopper, reason, size, on, kept) in [
+      ("A", "changed_mind", "10", "04-07", 0),
+      ("B", "changed_mind", "10", "04-08", 1),
+      ("C", "changed_mind", "10.5", "03-08", 2),
+      ("D", "damaged", "9", "03-08", 3),
+      ("E", "damaged", "10", "03-08", 3),
+    ] {
+      sell([buy(shopper, "9"), buy("{shopper}-2", size, on)])
+      send_back([Slip { ..back(shopper, "9"), reason }])
+      expect votes_on("boot") == (1, 0, 0) and kept_on("boot") == kept
+    }
+  })
+}
+
+test "a reorder may have several sizes, or follow another" {
+  with_half_sizes(() => {
+    sell([buy("A", "9"), buy("A-2", "10 11", "03-10")])
+    send_back([back("A", "9"), back("A-2", "11", "03-15")])
+    expect votes_on("boot") == (1, 0, 0)
+
+    sell([buy("B", "9"), buy("B-2", "10", "03-10"), buy("B-3", "9", "04-10")])
+    send_back([back("B", "9"), back("B-2", "10", "03-15")])
+    expect votes_on("boot") == (1, 1, 0)
+
+    sell([buy("C-1", "9"), buy("C-2", "10")])
+    send_back([back("C-2", "10")])
+    expect votes_on("boot") == (1, 1, 1) and kept_on("boot") == 0
+  })
+}
+
+test "only the sizes ordered make a reorder, but any pair of the purchase can be the one it's near" {
+  with_half_sizes(() => {
+    // A day's two orders have a gap between them, so neither is a reorder.
+    sell([buy("A", "9"), buy("A-2", "9.5", "03-10"), buy("A-3", "11", "03-10")])
+    send_back([back("A", "9"), back("A-3", "11", "03-15")])
+
+    // The 11 is too far, though it's exchanged for a size that isn't.
+    sell([buy("B", "9"), buy("B-2", "11", "03-10")])
+    send_back([back("B", "9"), swap_for("B-2", "11", "10", "03-15")])
+    expect votes_on("boot") == (0, 0, 1)
+
+    // This 11 is near the replacement, and in time for that one's return.
+    sell([buy("C", "9"), buy("C-2", "11", "04-14")])
+    send_back([swap_for("C", "9", "10"), back("C", "10", "03-15")])
+    expect votes_on("boot") == (1, 0, 1)
+
+    // The 11 begins a purchase, so the 9.5 can't join the one before that.
+    sell([buy("D", "9"), buy("D-2", "11", "03-09"), buy("D-3", "9.5", "03-10")])
+    send_back([back("D", "9"), back("D-2", "11", "03-15")])
+    expect votes_on("boot") == (1, 0, 1) and kept_on("boot") == 1
+  })
+}
+
+test "an open order is neither a reorder nor the purchase before one" {
+  with_half_sizes(() => {
+    sell([buy("A", "9"), Sale { ..buy("A-2", "10", "03-10"), return_days: 3650 }])
+    sell([Sale { ..buy("B", "9"), return_days: 3650 }, buy("B-2", "10", "03-10")])
+    send_back([back("A", "9")])
+    expect votes_on("boot") == (0, 0, 0) and kept_on("boot") == 1
+    send_back([back("B", "9")])
+    expect votes_on("boot") == (0, 0, 0) and kept_on("boot") == 1
+
+    // Nor does it come between a purchase and its reorder.
+    sell([buy("A-3", "9.5", "03-11")])
+    expect votes_on("boot") == (1, 0, 0) and kept_on("boot") == 1
+  })
+}
+
+test "a reorder is of the same model, by the same shopper" {
+  with_half_sizes(() => {
+    clog = Sale { ..buy("A-2", "", "03-08"), lines: [Line { model: "clog", size: "10" }] }
+    sell([buy("A", "9"), clog, buy("B", "10", "03-08")])
+    send_back([back("A", "9")])
+    for model in ["boot", "clog"] { expect votes_on(model) == (0, 0, 0) and kept_on(model) == 1 }
+
+    acme = add_account("acme", "supplier")
+    expect acme.get("/advice/boot").body == admin().get("/advice/boot").body
+    expect acme.get("/advice/clog").status() == 404
   })
 }

@@ -7,7 +7,7 @@ pub type Vote = runs_small | true_to_size | runs_large
 // A pair that a shopper was sent.
 pub data Tried is Json {
   position: Size,     // how far up the model's chart its size is, in half sizes
-  was_ordered: Bool,  // false for a replacement
+  was_ordered: Bool,  // false for a replacement, or a reorder's pair
   reason: Reason?,    // none if it was kept
 }
 
@@ -90,6 +90,18 @@ pub fn is_kept_as_ordered(pairs: [Tried]) -> Bool {
 
   kept = kept_size(pairs) else return false
   ordered_range(pairs) == (kept, kept)
+}
+
+// Whether the sizes ordered in `pairs` could be another try for the feet that `earlier` were for.
+pub fn is_another_try(pairs: [Tried], earlier: [Tried]) -> Bool {
+  claim result
+    == (has_no_gap(pairs) and any pair in pairs {
+      pair.was_ordered and any other in earlier { -2 <= pair.position - other.position <= 2 }
+    })
+
+  ordered_range(pairs) is not none and pairs.any(pair => {
+    pair.was_ordered and earlier.any(other => (pair.position - other.position).abs() <= whole_size)
+  })
 }
 
 // Returns none if nothing was kept, or if several sizes were, as for two people.

@@ -23,6 +23,7 @@ data Shoe {
   last_day: Int,
   sent_by: Text? = none,  // the id of the exchange, if it's a replacement
   reason: Text? = none,
+  returned: Int? = none,
 }
 
 fn Shoe.month(self) -> Text { "{date(@sold).year_month()}" }
@@ -68,7 +69,7 @@ fn size_of(label: Str) -> Int {
 fn History.fates(self, order: Str, slips: [Slip]) -> List<Shoe>? {
   var shoes = @shoes
     .filter(shoe => shoe.order == order and shoe.sent_by is none)
-    .map(shoe => Shoe { ..shoe, reason: none })
+    .map(shoe => Shoe { ..shoe, reason: none, returned: none })
   (sold, window) = (shoes[0].sold, shoes[0].last_day - shoes[0].sold)
 
   for now in sold..=0 {
@@ -93,6 +94,7 @@ fn History.fates(self, order: Str, slips: [Slip]) -> List<Shoe>? {
       }
 
       shoes[at].reason = slip.reason
+      shoes[at].returned = now
     }
   }
 
@@ -170,13 +172,55 @@ fn History.add_voter(edit self, edit rng: Rng, model: Str, unwanted: Int) {
 
   for size in [41, 42] {
     shoe = Shoe { order, shopper, sold, model, size, last_day: sold + 14 }
-    @shoes.push(if size == unwanted { Shoe { ..shoe, reason: "other" } } else { shoe })
+    @shoes.push(
+      if size == unwanted { Shoe { ..shoe, reason: "other", returned: sold } } else { shoe }
+    )
+  }
+}
+
+// A new shopper orders one or two boots at a time, and sends most of them back. Some of the orders
+// are on one day, and some about 30 days after a return.
+fn History.add_reorderer(edit self, edit rng: Rng) {
+  shopper = "reorderer {@sales.size}"
+  var sold = -40 - rng.below(60)
+  for left in reverse 0..2 + rng.below(3) {
+    if sold > -3 { break }
+
+    (order, window, first) =
+      ("{@sales.size.zero_pad(3)}", [3, 14, 40][rng.below(3)], 40 + rng.below(3))
+    sizes: List<Int> = if rng.below(4) > 0 { [first] } else { [first, first + 1 + rng.below(2)] }
+    lines = sizes.map(size => Line { size: label(edit rng, size) })
+    @sales.push(Sale { id: order, shopper, sold_on: "{date(sold)}", return_days: window, lines })
+    @shoes.extend(sizes.map(size => Shoe {
+      order,
+      shopper,
+      sold,
+      model: "boot",
+      size,
+      last_day: sold + window,
+    }))
+
+    for line in lines {
+      if rng.below(8) < if left == 0 { 6 } else { 1 } { continue }
+      slip = Slip {
+        id: "R{@slips.size}",
+        order,
+        size: line.size,
+        reason: reasons[rng.below(reasons.size)],
+        returned_on: "{date(sold + rng.below(3))}",
+      }
+
+      expect @set_slips(order, @slips + [slip])
+    }
+
+    sold += [0, 1, 5, 5, 30, 31, 32][rng.below(7)]
   }
 }
 
 fn random_history(edit rng: Rng) -> History {
   var history = History {}
   for _ in 0..100 { history.add_order(edit rng) }
+  for _ in 0..15 { history.add_reorderer(edit rng) }
 
   // Those orders lean neither way, so add enough that do for a model to be near having advice.
   for model in ["boot", "clog"] {
@@ -278,7 +322,30 @@ fn purchases_in(shoes: [Shoe], today: Int) -> List<List<Shoe>> {
   closed =
     shoes.filter(shoe => shoes.all(other => other.order != shoe.order or other.last_day < today))
   days = Set.of(closed.map(shoe => shoe.sold)).keys().sorted()
-  days.map(sold => closed.filter(shoe => shoe.sold == sold))
+
+  var purchases = List<List<Shoe>>()
+  for sold in days {
+    order = closed.filter(shoe => shoe.sold == sold)
+    if purchases.last() is some(last) and is_reorder(order, last) {
+      purchases[purchases.size - 1].extend(order.map(shoe => Shoe { ..shoe, sent_by: "a reorder" }))
+    } else {
+      purchases.push(order)
+    }
+  }
+
+  purchases
+}
+
+fn is_reorder(order: [Shoe], purchase: [Shoe]) -> Bool {
+  ordered = order.filter(shoe => shoe.sent_by is none).map(shoe => shoe.size).sorted()
+  for i in 1..ordered.size {
+    if ordered[i] - ordered[i - 1] > whole_size { return false }
+  }
+
+  returns = purchase.filter_map(shoe => shoe.returned)
+  returns.size == purchase.size
+    and returns.any(returned => order[0].sold <= returned + 30)
+    and purchase.any(shoe => ordered.any(size => (size - shoe.size).abs() <= whole_size))
 }
 
 data Survey { votes: List<Voted> = [], kept_as_ordered: Int = 0 }

@@ -48,7 +48,7 @@ fn two_sizes(shopper: Str, day: Int, kept: Size, returned: Size) -> Purchase {
   ]
 
   sold_on = Date.of(2027, 1, day) else panic("that's a day in January")
-  Purchase { shopper, sold_on, pairs }
+  Purchase { shopper, sold_on, last_returned_on: sold_on, pairs }
 }
 
 test "a shopper's vote is that of their latest purchase that has one, whichever batch it's in" {

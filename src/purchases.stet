@@ -10,14 +10,20 @@ pub data Sale is Row {
   shopper: Text,
   sold_on: Date,
   last_return_by: Date,  // the last day of the window that closes last
+  last_returned_on: Date?,
   pairs: json.AsText<List<Tried>>,
 }
 
-// The pairs of one or more sales, whose windows have all closed.
-pub data Purchase { shopper: Text, sold_on: Date, pairs: List<Tried> }
+// The pairs of one or more sales, whose windows have all closed. `sold_on` is the first one's day.
+pub data Purchase { shopper: Text, sold_on: Date, last_returned_on: Date?, pairs: List<Tried> }
 
 fn Sale.purchase(self) -> Purchase {
-  Purchase { shopper: @shopper, sold_on: @sold_on, pairs: @pairs.value }
+  Purchase {
+    shopper: @shopper,
+    sold_on: @sold_on,
+    last_returned_on: @last_returned_on,
+    pairs: @pairs.value,
+  }
 }
 
 // A pair that's just like one it has would say nothing new. Leaving those out keeps a purchase
@@ -26,16 +32,48 @@ fn Purchase.add(edit self, other: Purchase) {
   claim is_union(self, old self, other)
 
   for pair in other.pairs { @pairs.push_unique(pair) }
+  @last_returned_on = later_of(@last_returned_on, other.last_returned_on)
+}
+
+fn later_of(a: Date?, b: Date?) -> Date? {
+  claim if a is some(day) { result is some(later) and day <= later }
+  claim if b is some(day) { result is some(later) and day <= later }
+  claim result == a or result == b
+
+  if a is some(first) and b is some(second) { max(first, second) } else { a else b }
+}
+
+const days_to_reorder = 30
+
+// Whether a later day's order is a reorder, if this is the purchase just before it.
+fn Purchase.is_reordered_by(self, day: Purchase) -> Bool {
+  claim result
+    == (day.shopper == @shopper
+      and (every pair in @pairs { pair.reason is not none })
+      and @last_returned_on is some(returned_on)
+      and day.sold_on.day_number() <= returned_on.day_number() + 30
+      and fit.is_another_try(day.pairs, @pairs))
+
+  returned_on = @last_returned_on else return false
+  day.shopper == @shopper
+    and not @pairs.any(pair => pair.reason is none)
+    and time.days_between(returned_on, day.sold_on) <= days_to_reorder
+    and fit.is_another_try(day.pairs, @pairs)
+}
+
+fn Purchase.as_replacements(self) -> Purchase {
+  Purchase { ..self, pairs: @pairs.map(pair => Tried { ..pair, was_ordered: false }) }
 }
 
 // Takes sales by shopper and then by day, and gives up each purchase once nothing more can join it.
 // So it holds little, even if one shopper placed all of a best seller's orders.
 pub type Joiner {
-  day: Purchase? = none,  // the sales so far of the latest shopper and day
+  day: Purchase? = none,     // the sales so far of the latest shopper and day
+  before: Purchase? = none,  // the purchase just before those, which they may turn out to join
 }
 
 pub fn Joiner.new() -> Joiner {
-  claim result.day is none
+  claim result.day is none and result.before is none
 
   Joiner {}
 }
@@ -45,12 +83,15 @@ pub fn Joiner.add(edit self, sale: Sale, today: Date) -> Purchase? {
   // A sale that has an open window might as well not be there.
   claim if not (sale.last_return_by < today) { self == old self and result is none }
 
-  // Any other joins the shopper's sales of the same day, or else begins another day.
+  // Any other joins the shopper's sales of the same day, or else ends that day and begins another.
   claim if sale.last_return_by < today {
-    if old @day is some(held) and held.shopper == sale.shopper and held.sold_on == sale.sold_on {
-      result is none and @day is some(day) and is_union(day, held, sale.purchase())
-    } else {
-      result == old @day and @day == sale.purchase()
+    match old @day {
+      none => result is none and @day == sale.purchase() and @before == old @before
+      some(held) if held.shopper == sale.shopper and held.sold_on == sale.sold_on => result is none
+        and @before == old @before
+        and @day is some(day)
+        and is_union(day, held, sale.purchase())
+      some(held) => @day == sale.purchase() and is_next(old @before, held, @before, result)
     }
   }
 
@@ -61,19 +102,47 @@ pub fn Joiner.add(edit self, sale: Sale, today: Date) -> Purchase? {
     return none
   }
 
-  replace(edit @day, sale.purchase())
+  ended = try replace(edit @day, sale.purchase())
+  @end_day(ended)
+}
+
+fn Joiner.end_day(edit self, take day: Purchase) -> Purchase? {
+  claim is_next(old @before, old day, @before, result) and @day == old @day
+
+  if edit @before is some(before) and before.is_reordered_by(day) {
+    before.add(day.as_replacements())
+    return none
+  }
+
+  replace(edit @before, day)
 }
 
 // Returns the purchases that are left once every sale has been added.
-pub fn Joiner.finish(take self) -> List<Purchase> {
-  if @day is some(day) { [day] } else { [] }
+pub fn Joiner.finish(edit self) -> List<Purchase> {
+  var left = List<Purchase>()
+  if @day.take() is some(day) and @end_day(day) is some(complete) { left.push(complete) }
+  if @before.take() is some(last) { left.push(last) }
+  left
 }
 
 // ## What's proved about purchases
 
 // Whether `whole` is `first`, along with the pairs of `other`.
 spec fn is_union(whole: Purchase, first: Purchase, other: Purchase) -> Bool {
-  whole.shopper == first.shopper and whole.sold_on == first.sold_on and every pair: Tried {
-    whole.pairs.has(pair) == (first.pairs.has(pair) or other.pairs.has(pair))
+  whole.shopper == first.shopper
+    and whole.sold_on == first.sold_on
+    and whole.last_returned_on == later_of(first.last_returned_on, other.last_returned_on)
+    and every pair: Tried {
+      whole.pairs.has(pair) == (first.pairs.has(pair) or other.pairs.has(pair))
+    }
+}
+
+// Whether a day's order joined the purchase before it if it's a reorder, and otherwise took its
+// place and left it complete.
+spec fn is_next(before: Purchase?, day: Purchase, after: Purchase?, complete: Purchase?) -> Bool {
+  if before is some(first) and first.is_reordered_by(day) {
+    complete is none and after is some(whole) and is_union(whole, first, day.as_replacements())
+  } else {
+    complete == before and after == day
   }
 }

@@ -9,6 +9,7 @@ fn sale_of(pairs: List<Tried>, sold: Int, last_day: Int = -1) -> Sale {
     shopper: "ann",
     sold_on: day(sold),
     last_return_by: day(last_day),
+    last_returned_on: none,
     pairs: json.AsText(pairs),
   }
 }
