@@ -60,9 +60,9 @@ Records that were saved before the service kept labels count as loaded by their 
 | `GET /rates/by-month` | A row for each month of sale. Narrow it with `model`, or with `model` and `size` |
 | `GET /advice`, `GET /advice/:id` | A model's `votes`, `kept_as_ordered`, `advice` and `by`, which are explained below |
 
-The rates take `from` and `to`, which are months of sale such as 2026-03, and include both. In a row, `sold`, `returned`, `rate` and `reasons` cover the pairs whose windows have closed, and `open` counts the rest. The lists of accounts, models, rates by model and advice come in pages: pass a page's `next` as `after`, and `limit` for a shorter page.
+Rates and advice take `from` and `to`, which are months of sale such as 2026-03, and include both. In a row of rates, `sold`, `returned`, `rate` and `reasons` cover the pairs whose windows have closed, and `open` counts the rest. The lists of accounts, models, rates by model and advice come in pages: pass a page's `next` as `after`, and `limit` for a shorter page.
 
-On the routes of rates and advice, a query parameter that the route doesn't take gets 400, with its name in `field`. So does an empty filter, and a `from` that's after `to`. Advice takes no period.
+On the routes of rates and advice, a query parameter that the route doesn't take gets 400, with its name in `field`. So does an empty filter, and a `from` that's after `to`.
 
 Reports are worked out on each request. With a million orders on four cores, rates took about a second, and advice took 0.1 s for an ordinary model and 2 s for one with 300,000 orders (slow/big_store.py). Replacing a chart took under a second. Moving that best seller to another chart took from 13 to 25 s, of the 30 s that a request may take.
 
@@ -76,7 +76,9 @@ Each shopper counts at most once on a model, however many orders they placed. A 
 | `advice` | `size_up`, `size_down` or null. It takes at least 10 votes that lean clearly one way, and the votes for it, less all the other votes, have to be at least a fifth of `votes` and `kept_as_ordered` together |
 | `by` | How many sizes to go up or down, such as 0.5 or 1, or null if there's no advice. Each vote for the advice is measured from the size that was kept to the nearest one that the shopper ordered and moved away from. This is their median, or the smaller of two middle ones |
 
-**Shoppers who follow published advice count as `kept_as_ordered`.** Once a product page says to size up, they order the larger size and keep it, and the service can't tell them from people whom their usual size fitted. So advice that works can fade to null, though the shoe hasn't changed. Don't take it off the page for that alone.
+Once a supplier has corrected a model's fit, leave the older sales out with `from`, as in `/advice/boot?from=2026-06`. A purchase belongs to the month of its first sale, along with its reorders, though the rates count a reorder in its own month.
+
+**Shoppers who follow published advice count as `kept_as_ordered`.** Once a product page says to size up, they order the larger size and keep it, and the service can't tell them from people whom their usual size fitted. So advice that works can fade to null, though the shoe hasn't changed. Don't take it off the page for that alone. To see the figures without those shoppers, set `to` to the month before it was published.
 
 ## What's proved, and what's tested
 These are proved of the functions that make each decision, for every call that returns. No proof sees what a SQL statement does, so each says where it stops.

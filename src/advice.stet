@@ -7,7 +7,7 @@ import server/http
 import server/owned
 import server/verbs { Verbs }
 import ./access { Reader, User }
-import ./filters { NoMore, Only }
+import ./filters { NoMore, Only, Period }
 import ./models { Model }
 import ./names { Code }
 import ./poll { Advice, Poll, Votes }
@@ -31,27 +31,36 @@ Report is Json { writes_null = true }
 // Each model's sales are read in turn, so a page is short.
 type Paging = owned.Wanted<20>
 
-fn list_advice(reader: Reader, _: Only<Paging, NoMore>, paging: Paging) -> Page<Report> {
+fn list_advice(
+  reader: Reader,
+  _: Only<Period, Paging>,
+  period: Period,
+  paging: Paging,
+) -> Page<Report> {
+  period.check()
   page = db.page<Model>(reader.models(), "id", paging.page())
-  Page { items: page.items.map(model => report_on(reader, model)), next: page.next }
+  Page { items: page.items.map(model => report_on(reader, model, period)), next: page.next }
 }
 
-fn show_advice(reader: Reader, _: Only<NoMore, NoMore>, id: Code) -> Report {
-  report_on(reader, error.found(db.find<Model>(reader.models(), id)))
+fn show_advice(reader: Reader, _: Only<Period, NoMore>, id: Code, period: Period) -> Report {
+  model = error.found(db.find<Model>(reader.models(), id))
+  period.check()
+  report_on(reader, model, period)
 }
 
-fn report_on(reader: Reader, model: Model) -> Report {
+fn report_on(reader: Reader, model: Model, period: Period) -> Report {
   today = time.date(Clock.now())
   var joiner = Joiner(), voters = Poll()
 
-  // A best seller has too many sales to read in one go without holding up other requests.
+  // A best seller has too many sales to read in one go without holding up other requests. They're
+  // all read, whatever the period, since one that's outside it can join a purchase or begin one.
   db.each_batch<purchases.Sale>(
     """
       select * from {reader.sales(model.id)} order by shopper collate "C", sold_on
       """,
-    batch => voters.add_purchases(batch.filter_map(sale => joiner.add(sale, today))),
+    batch => voters.add_purchases(batch.filter_map(sale => joiner.add(sale, today)), period),
   )
-  voters.add_purchases(joiner.finish())
+  voters.add_purchases(joiner.finish(), period)
 
   (votes, kept_as_ordered) = voters.count()
   advice = votes.advice(kept_as_ordered)

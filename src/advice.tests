@@ -418,7 +418,31 @@ test "a reorder is of the same model, by the same shopper" {
     for model in ["boot", "clog"] { expect votes_on(model) == (0, 0, 0) and kept_on(model) == 1 }
 
     acme = add_account("acme", "supplier")
-    expect acme.get("/advice/boot").body == admin().get("/advice/boot").body
-    expect acme.get("/advice/clog").status() == 404
+    for period in ["", "?from=2026-03&to=2026-03", "?from=2026-04"] {
+      expect acme.get("/advice/boot{period}").body == admin().get("/advice/boot{period}").body
+      expect acme.get("/advice/clog{period}").status() == 404
+    }
+  })
+}
+
+// ## Periods
+
+test "a purchase belongs to the month of its first sale, and only those in the period count" {
+  with_half_sizes(() => {
+    sell([buy("A", "9", "03-28"), buy("A-2", "10", "04-03"), buy("A-3", "10", "06-01")])
+    send_back([back("A", "9", "04-03"), swap_for("A-3", "10", "9.5", "06-08")])
+    expect votes_on("boot") == (0, 0, 1)
+    expect votes_on("boot?from=2026-03&to=2026-03") == (1, 0, 0)
+    expect admin().get("/advice?to=2026-05").json_at("items.0.votes")
+      == `{"runs_small":1,"true_to_size":0,"runs_large":0}`
+
+    april = "boot?from=2026-04&to=2026-04"
+    expect votes_on(april) == (0, 0, 0) and kept_on(april) == 0
+    expect admin().get("/rates/by-month?model=boot&from=2026-04&to=2026-04").int_at("items.0.sold")
+      == 1
+
+    // A vote outside the period doesn't keep its shopper out of `kept_as_ordered`.
+    sell([buy("A-4", "9.5", "07-31")])
+    expect kept_on("boot") == 0 and kept_on("boot?from=2026-07&to=2026-07") == 1
   })
 }

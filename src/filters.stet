@@ -1,8 +1,27 @@
-// Keeps a report from ignoring a query parameter, as the library would.
+// The period that every report takes, and an input that keeps a report from ignoring a query
+// parameter, as the library would.
 import error
 import format
+import time { Date, YearMonth }
 import url
 import server/http
+
+type Month = YearMonth where it.year >= 1970, "can't be before 1970"
+
+// Months of sale, including both ends.
+pub data Period { from: Month? = none, to: Month? = none }
+pub Period is http.Query { null_is_none = false }
+
+pub fn Period.check(self) {
+  if @from is some(first) and @to is some(last) and first > last {
+    fail error.with_field(error.bad_request("can't be after `to`"), "from")
+  }
+}
+
+pub fn Period.has(self, day: Date) -> Bool {
+  month = day.year_month()
+  (@from else month) <= month <= (@to else month)
+}
 
 // A handler's input that refuses any parameter that isn't a field of A or B, which are its query
 // records. It goes before those, so that a misspelled parameter is named, and not the missing one.

@@ -1,6 +1,6 @@
 import keys { KeyChecks }
 import server/scenarios
-import ./scenes { Line, Sale, admin, sell, with_catalog }
+import ./scenes { Line, Sale, Slip, admin, sell, with_catalog }
 
 with scenarios, Keys, KeyChecks = scenes.fake_keys()
 
@@ -11,7 +11,11 @@ test "a report refuses a filter that would do nothing, and names it" {
       ("/rates/by-model?model=boot", "model"),
       ("/rates/by-size?model=boot&size=US%208", "size"),
       ("/rates/by-size?modle=boot", "modle"),
-      ("/advice/boot?from=2027-01", "from"),
+      ("/advice/boot?limit=1", "limit"),
+      ("/advice/boot?from=2026-05&to=2026-01", "from"),
+      ("/advice?from=2026-05&to=2026-01", "from"),
+      ("/advice?to=1969-12", "to"),
+      ("/advice/boot?from=2026-05-01", "from"),
       ("/rates/by-month?from=2026-05&to=2026-01", "from"),
       ("/rates/by-model?from=2027-01&to=2026-12", "from"),
       ("/rates/by-size?model=boot&to=2026-01&from=2026-02", "from"),
@@ -29,6 +33,15 @@ test "a report refuses a filter that would do nothing, and names it" {
       "/rates/by-month?m%6Fdel=boot&",
     ] {
       expect admin().get(path).status() == 200
+    }
+  })
+}
+
+test "a period that's backwards is refused even if there are no models" {
+  scenes.with_server(() => {
+    for path in ["/advice", "/rates/by-model"] {
+      reply = admin().get("{path}?from=2026-05&to=2026-01")
+      expect reply.status() == 400 and reply.text_at("field") == "from"
     }
   })
 }
@@ -58,11 +71,9 @@ test "each report either refuses a parameter by its name, or answers differently
       Line { size: "EU 42" },
       Line { model: "clog", size: "EU 42" },
     ]
-    sell(["2026-11-10", "2026-12-10", "2027-01-10"].map(sold_on => Sale {
-      id: sold_on,
-      sold_on,
-      lines,
-    }))
+    days: List<Text> = ["2026-11-10", "2026-12-10", "2027-01-10"]
+    sell(days.map(sold_on => Sale { id: sold_on, shopper: sold_on, sold_on, lines }))
+    scenes.send_back(days.map(day => Slip { ..scenes.slip(day, 41), returned_on: day }))
 
     known: List<(Text, Text)> = [
       ("model", "clog"),

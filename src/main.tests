@@ -354,7 +354,13 @@ fn History.chart_of(self, listing: Listing) -> List<ChartRow> {
   @charts.get(listing.chart) else panic("a model's chart has been loaded")
 }
 
-fn History.survey(self, listing: Listing, today: Int) -> Survey {
+fn History.survey(
+  self,
+  listing: Listing,
+  today: Int,
+  from: Str = "0000",
+  to: Str = "9999",
+) -> Survey {
   // From here on, a shoe's size is how far up it is on the chart as that is now.
   chart = @chart_of(listing)
   shoes = @shoes
@@ -364,6 +370,7 @@ fn History.survey(self, listing: Listing, today: Int) -> Survey {
   var survey = Survey {}
   for shopper in Set.of(shoes.map(shoe => shoe.shopper)) {
     purchases = purchases_in(shoes.filter(shoe => shoe.shopper == shopper), today)
+      .filter(each => from <= each[0].month() <= to)
     if purchases.filter_map(each => vote(each)).last() is some(latest) {
       survey.votes.push(latest)
     } else if purchases.any(each => is_kept_as_ordered(each)) {
@@ -445,6 +452,10 @@ fn History.expect_reports(self, viewer: Viewer, today: Int) {
     advice = reader.get("/advice/{model}")
     expect_advice(advice, @survey(listing, today))
     expect advice_list.json_at("items.{row}") == advice.body
+    expect_advice(
+      reader.get("/advice/{model}?from=2026-12&to=2027-01"),
+      @survey(listing, today, from: "2026-12", to: "2027-01"),
+    )
 
     by_size = reader.get("/rates/by-size?model={model}&from=2027-01&to=2027-01")
     expect by_size.int_at("items.size") == @chart_of(listing).size

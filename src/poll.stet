@@ -1,6 +1,7 @@
 // Counts each shopper at most once, and turns the count into advice.
 import json { Json }
 import time { Date }
+import ./filters { Period }
 import ./fit { Vote }
 import ./purchases { Purchase }
 
@@ -55,22 +56,27 @@ pub fn Poll.new() -> Poll {
 
 // Each shopper ends up with the vote of their latest purchase that has one, or else as having kept
 // what they ordered, if they ever did. That holds in whatever order the purchases are added, and
-// however they're split between calls.
-pub fn Poll.add_purchases(edit self, added: [Purchase]) {
+// however they're split between calls. Only those that began in the period count.
+pub fn Poll.add_purchases(edit self, added: [Purchase], period: Period) {
   // Nothing is made up, or given to another shopper.
   claim every shopper, say in @says {
-    (old @says).get(shopper) == say
-      or any purchase in added { purchase.shopper == shopper and say_of(purchase) == say }
+    (old @says).get(shopper) == say or any purchase in added {
+      is_in(purchase, period) and purchase.shopper == shopper and say_of(purchase) == say
+    }
   }
 
   // No shopper is passed over, and no vote is lost but for a later one.
   claim every purchase in added {
-    if say_of(purchase) is some(say) { holds_as_much(@says, purchase.shopper, say) }
+    if is_in(purchase, period) and say_of(purchase) is some(say) {
+      holds_as_much(@says, purchase.shopper, say)
+    }
   }
 
   claim every shopper, say in old @says { holds_as_much(@says, shopper, say) }
 
-  for purchase in added { @add_purchase(purchase) }
+  for purchase in added {
+    if period.has(purchase.sold_on) { @add_purchase(purchase) }
+  }
 }
 
 fn Poll.add_purchase(edit self, purchase: Purchase) {
@@ -89,6 +95,12 @@ fn Poll.add_purchase(edit self, purchase: Purchase) {
   say = say_of(purchase) else return
   if @says.get(purchase.shopper) is some(held) and not say.replaces(held) { return }
   @says[purchase.shopper] = say
+}
+
+spec fn is_in(purchase: Purchase, period: Period) -> Bool {
+  month = 12 * purchase.sold_on.year + purchase.sold_on.month
+  (period.from is not some(first) or 12 * first.year + first.month <= month)
+    and (period.to is not some(last) or month <= 12 * last.year + last.month)
 }
 
 // Whether the shopper is counted and, if `say` is a vote, has one that's at least as late.

@@ -64,7 +64,7 @@ test "a shopper's vote is that of their latest purchase that has one, whichever 
   if each(false, true) { all.reverse() }
 
   var poll = Poll()
-  for batch in all.chunks(each(1..=6)) { poll.add_purchases(batch) }
+  for batch in all.chunks(each(1..=6)) { poll.add_purchases(batch, Period {}) }
 
   expect poll.count() == (Votes { runs_small: 1, true_to_size: 0, runs_large: 1 }, 1)
 }

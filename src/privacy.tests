@@ -32,6 +32,7 @@ fn set_up_acme(edit worlds: Worlds) -> List<TestClient> {
 
   var paths: List<Text> = [
     "/rates/by-month?from=2026-12&to=2027-02", "/rates/by-month?size=EU%2041",
+    "/advice?from=2027-01&to=2027-01",
   ]
   for list in ["/models", "/advice", "/rates/by-model"] {
     paths.extend(["{list}?limit=1", "{list}?after={acme.get("{list}?limit=1").text_at("next")}"])

@@ -3,13 +3,13 @@ import error
 import format { Flat }
 import json { Json }
 import sql { Row }
-import time { Date, YearMonth }
+import time { Date }
 import server/db { Page, Tx }
 import server/http
 import server/verbs { Verbs }
 import ./access { Reader, SoldPair, User }
 import ./charts
-import ./filters { Only }
+import ./filters { Only, Period }
 import ./models { Paging }
 import ./monthly { MonthRate, Sales }
 import ./names { Code, Name }
@@ -23,16 +23,8 @@ pub fn add_routes(edit router: http.Router<User>) {
 
 // ## Counting
 
-type Month = YearMonth where it.year >= 1970, "can't be before 1970"
-
-// Months of sale, including both ends.
-data Period { from: Month? = none, to: Month? = none }
-Period is http.Query { null_is_none = false }
-
 fn sold_in(reader: Reader, period: Period) -> sql.Rows<SoldPair> {
-  if period.from is some(first) and period.to is some(last) and first > last {
-    fail error.with_field(error.bad_request("can't be after `to`"), "from")
-  }
+  period.check()
 
   var pairs = reader.sold_pairs()
   if period.from is some(month) { pairs = pairs.where("sold_on >= {month.first_day()}") }
