@@ -285,8 +285,18 @@ pub proof fn the_order_of_pairs_is_ignored(pairs: [Tried], shuffled: [Tried]) {
   prove every pair in pairs { shuffled.has(pair) }
   prove every pair in shuffled { pairs.has(pair) }
 
-  if vote_of(pairs) is some(vote) { same_pairs_earn_the_same(pairs, shuffled, vote) }
-  if vote_of(shuffled) is some(vote) { same_pairs_earn_the_same(shuffled, pairs, vote) }
+  same_pairs_say_the_same(pairs, shuffled)
+}
+
+// Nor does it matter how often a pair is repeated, so a purchase can leave the repeats out.
+pub proof fn same_pairs_say_the_same(a: [Tried], b: [Tried]) {
+  require (every pair in a { b.has(pair) }), every pair in b { a.has(pair) }
+
+  claim vote_of(a) == vote_of(b) and is_kept_as_ordered(a) == is_kept_as_ordered(b)
+  claim if vote_of(a) is some(vote) { distance_of(a, vote) == distance_of(b, vote) }
+
+  if vote_of(a) is some(vote) { same_pairs_earn_the_same(a, b, vote) }
+  if vote_of(b) is some(vote) { same_pairs_earn_the_same(b, a, vote) }
 }
 
 proof fn same_pairs_earn_the_same(a: [Tried], b: [Tried], vote: Vote) {

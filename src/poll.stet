@@ -174,7 +174,7 @@ pub fn Votes.advice(self, kept_as_ordered: Size) -> Advice? {
     @runs_large >= 9 and @runs_large > @true_to_size + @runs_small
   }
 
-  // Nor is anyone sent away from a size that fitted more than four shoppers for each who disagrees.
+  // Nor is there advice if the model fitted more than four shoppers for each one who voted for it.
   claim if result == :size_up { kept_as_ordered <= 4 * @runs_small }
   claim if result == :size_down { kept_as_ordered <= 4 * @runs_large }
 

@@ -119,6 +119,13 @@ fn Joiner.end_day(edit self, take day: Purchase) -> Purchase? {
 
 // Returns the purchases that are left once every sale has been added.
 pub fn Joiner.finish(edit self) -> List<Purchase> {
+  // The last day ends as any other does, and nothing is held back.
+  claim match old @day {
+    none => result == if old @before is some(last) { [last] } else { [] }
+    some(day) => 1 <= result.size <= 2
+      and is_next(old @before, day, result.last(), if result.size == 2 { result[0] } else { none })
+  }
+
   var left = List<Purchase>()
   if @day.take() is some(day) and @end_day(day) is some(complete) { left.push(complete) }
   if @before.take() is some(last) { left.push(last) }
@@ -145,4 +152,57 @@ spec fn is_next(before: Purchase?, day: Purchase, after: Purchase?, complete: Pu
   } else {
     complete == before and after == day
   }
+}
+
+// `first` is an order that all came back. It makes no difference whether the shopper then ordered a
+// size near one of its own in time, and kept that, or was sent the size in exchange.
+pub fn a_reorder_says_what_an_exchange_would(
+  first: Sale,
+  again: Sale,
+  size: Size,
+  today: Date,
+) -> ProofOnly<Bool> {
+  require first.last_return_by < today, again.last_return_by < today
+  require again.shopper == first.shopper, first.sold_on < again.sold_on
+  require first.pairs.value.all(pair => pair.reason is not none)
+  require first.last_returned_on is some(day) and time.days_between(day, again.sold_on) <= 30
+  require first.pairs.value.any(pair => -2 <= pair.position - size <= 2)
+  require again.pairs.value == [Tried { position: size, was_ordered: true, reason: none }]
+
+  claim result
+
+  var joiner = Joiner()
+  early = (joiner.add(first, today), joiner.add(again, today))
+  joined = joiner.finish()
+  exchanged = first.pairs.value + [Tried { position: size, was_ordered: false, reason: none }]
+
+  proof fit.same_pairs_say_the_same(exchanged, joined[0].pairs)
+  proof_only(
+    early.0 is none
+      and early.1 is none
+      and joined.size == 1
+      and joined[0].sold_on == first.sold_on
+      and say_the_same(exchanged, joined[0].pairs)
+  )
+}
+
+// The same goes for any reorder, with any number of pairs, of a purchase that may have had others.
+pub proof fn reordered_pairs_are_replacements(
+  first: Purchase,
+  day: Purchase,
+  whole: Purchase,
+  exchanged: [Tried],
+) {
+  require first.is_reordered_by(day), is_next(first, day, whole, none)
+  require exchanged == first.pairs + day.pairs.map(pair => Tried { ..pair, was_ordered: false })
+
+  claim say_the_same(exchanged, whole.pairs)
+
+  fit.same_pairs_say_the_same(exchanged, whole.pairs)
+}
+
+spec fn say_the_same(a: [Tried], b: [Tried]) -> Bool {
+  fit.vote_of(a) == fit.vote_of(b)
+    and fit.is_kept_as_ordered(a) == fit.is_kept_as_ordered(b)
+    and (fit.vote_of(a) is not some(vote) or fit.distance_of(a, vote) == fit.distance_of(b, vote))
 }
