@@ -282,9 +282,6 @@ pub proof fn the_order_of_pairs_is_ignored(pairs: [Tried], shuffled: [Tried]) {
 
   claim vote_of(pairs) == vote_of(shuffled)
 
-  prove every pair in pairs { shuffled.has(pair) }
-  prove every pair in shuffled { pairs.has(pair) }
-
   same_pairs_say_the_same(pairs, shuffled)
 }
 
@@ -312,10 +309,6 @@ proof fn same_pairs_earn_the_same(a: [Tried], b: [Tried], vote: Vote) {
 
   prove every kept in a {
     if is_on_side(a, kept.position, vote) { is_on_side(b, kept.position, vote) }
-  }
-
-  prove every kept in a {
-    if is_borne_out(a, kept.position, vote) { is_borne_out(b, kept.position, vote) }
   }
 }
 
