@@ -1,5 +1,5 @@
 #!/usr/bin/env python3
-"""Loads a million simulated orders, and checks that the reports find the fit that was planted.
+"""Loads a million simulated purchases, and checks that the reports find the fit that was planted.
 
 It takes a few minutes, and needs PROGRAM, PORT, URL and an empty database in DATABASE_URL.
 """
@@ -20,8 +20,8 @@ def label(size):
     return f"US {size - 33}"
 
 
-def simulate_order(id):
-    """Returns an order and its returns."""
+def simulate_purchase(id):
+    """Returns an order, along with any reorder, and its returns."""
     model = MODELS[0] if rng.random() < 0.3 else rng.choice(MODELS)
     usual = rng.uniform(38, 46)
     needed = round(usual + OFFSETS[model] + rng.gauss(0, 0.3))
@@ -34,22 +34,29 @@ def simulate_order(id):
          "returned_on": str(sold_on + datetime.timedelta(10))}
         for size in sizes if size != needed
     ]
+
+    # Some orders are all under one name, as a store's guests might be.
+    shopper = "guest" if rng.random() < 0.1 else f"shopper-{rng.randrange(500_000)}"
+    lines = [{"model": model, "size": label(size)} for size in sizes]
+    orders = [{"id": id, "shopper": shopper, "sold_on": str(sold_on), "lines": lines}]
+
     if needed not in sizes and rng.random() < 0.5:
         returns[0]["exchanged_for"] = label(needed)
-
-    lines = [{"model": model, "size": label(size)} for size in sizes]
-    shopper = f"shopper-{rng.randrange(500_000)}"
-    return {"id": id, "shopper": shopper, "sold_on": str(sold_on), "lines": lines}, returns
+    elif needed not in sizes and rng.random() < 0.5:
+        orders.append({"id": f"{id}-again", "shopper": shopper,
+                       "sold_on": str(sold_on + datetime.timedelta(rng.randrange(40))),
+                       "lines": [{"model": model, "size": label(needed)}]})
+    return orders, returns
 
 
 def load(batch):
     """Returns how many pairs went out, and how many came back."""
-    made = [simulate_order(f"order-{batch}-{n}") for n in range(1000)]
-    orders = [order for order, _ in made]
+    made = [simulate_purchase(f"order-{batch}-{n}") for n in range(1000)]
+    orders = [each for orders, _ in made for each in orders]
     returns = [each for _, returns in made for each in returns]
-    call("POST", "/orders", {"orders": orders})
-    for at in range(0, len(returns), 1000):
-        call("POST", "/returns", {"returns": returns[at:at + 1000]})
+    for name, records in [("orders", orders), ("returns", returns)]:
+        for at in range(0, len(records), 1000):
+            call("POST", f"/{name}", {name: records[at:at + 1000]})
     replacements = sum("exchanged_for" in each for each in returns)
     return sum(len(order["lines"]) for order in orders) + replacements, len(returns)
 
@@ -81,6 +88,7 @@ with running_server():
     call("DELETE", "/orders/order-0-0", status=204)
 
     print(call("GET", f"/advice/{MODELS[0]}"))
+    print(call("GET", f"/advice/{MODELS[0]}?from=2021-01&to=2021-12"))
     for report in all_pages("/advice"):
         expected = {0.7: "size_up", 0: None, -0.7: "size_down"}[OFFSETS[report["model"]]]
-        assert report["advice"] == expected, report
+        assert (report["advice"], report["by"]) == (expected, expected and 1), report
