@@ -32,7 +32,7 @@ None.
 - A pair that came back as `damaged` or `wrong_item` counts in the rates, but isn't evidence about fit. No other reason affects a vote, even if it contradicts the size that was kept.
 - Advice needs at least 10 votes, with at least two thirds of them the same way, and a lead that's unlikely to be luck (9 of 10, 15 of 20, 24 of 36).
 - "True to size" votes count toward the total, and against either kind of advice. A lead is clear if the votes for, less all the others, come to at least twice the square root of the total.
-- Advice also needs that lead to be at least a fifth of the votes and `kept_as_ordered` together.
+- Advice also needs its lead to be at least a fifth of the votes and `kept_as_ordered` together.
 - A shopper's vote is that of their latest purchase that has one. A shopper with no vote is in `kept_as_ordered` if they have a purchase in which they ordered just one size, kept it, and kept no other.
 - A "runs small" vote's distance is from the kept size down to the nearest smaller size ordered, and a "runs large" vote's is up to the nearest larger one. `by` is the median distance of the votes that agree with the advice, and of two middle ones it's the smaller.
 - A purchase belongs to the month of its first sale. Orders are joined without regard to a report's period, and then only the purchases inside it count, for the latest vote and for `kept_as_ordered` alike.

@@ -64,7 +64,7 @@ Rates and advice take `from` and `to`, which are months of sale such as 2026-03,
 
 On the routes of rates and advice, a query parameter that the route doesn't take gets 400, with its name in `field`. So does an empty filter, and a `from` that's after `to`.
 
-Reports are worked out on each request. With a million orders on four cores, rates took about a second, and advice took 0.1 s for an ordinary model and 2 s for one with 300,000 orders (slow/big_store.py). Replacing a chart took under a second. Moving that best seller to another chart took from 13 to 25 s, of the 30 s that a request may take.
+Reports are worked out on each request. With a million orders on four cores, rates took about a second, and advice took 0.1 s for an ordinary model and 2 s for one with 300,000 orders, or 3 s for its page (slow/big_store.py). A period doesn't make advice quicker. Replacing a chart took under a second. Moving that best seller to another chart took from 13 to 27 s, of the 30 s that a request may take.
 
 ## Reading the advice
 Each shopper counts at most once on a model, however many orders they placed. A shopper's orders of one day count as one. If everything went back and they ordered a size close to it, no more than 30 days after the last return, that *reorder* counts as an exchange would, as part of the same purchase. An order counts for nothing until all of its windows for that model have closed.
@@ -74,7 +74,7 @@ Each shopper counts at most once on a model, however many orders they placed. A 
 | `votes` | The shoppers who tried more than one size and kept one, by what that says: `runs_small`, `true_to_size` or `runs_large`. A shopper's latest vote stands |
 | `kept_as_ordered` | The shoppers with no vote who ordered just one size, and kept it and no other. These aren't votes, but they hold advice back when the model fits most people |
 | `advice` | `size_up`, `size_down` or null. It takes at least 10 votes that lean clearly one way, and the votes for it, less all the other votes, have to be at least a fifth of `votes` and `kept_as_ordered` together |
-| `by` | How many sizes to go up or down, such as 0.5 or 1, or null if there's no advice. Each vote for the advice is measured from the size that was kept to the nearest one that the shopper ordered and moved away from. This is their median, or the smaller of two middle ones |
+| `by` | How many sizes to go up or down, such as 0.5 or 1, or null if there's no advice. Each vote for the advice is measured from the size that was kept to the nearest one that the shopper first ordered, below it for `size_up` and above it for `size_down`. This is their median, or the smaller of two middle ones |
 
 Once a supplier has corrected a model's fit, leave the older sales out with `from`, as in `/advice/boot?from=2026-06`. A purchase belongs to the month of its first sale, along with its reorders, though the rates count a reorder in its own month.
 
@@ -88,10 +88,13 @@ These are proved of the functions that make each decision, for every call that r
 - **Exchanges.** An exchange sends one replacement, and a plain return sends none. It's the same model in the size that was asked for, has a whole window from the day of the exchange, and names that exchange. The order's day of sale never moves. Converting a size's label to its name is only tested.
 - **Deleting a return** leaves nothing of it or of its replacement, and keeps the order's other returns, under the rules above. Deleting one that was just loaded is always accepted, and leaves the order exactly as it was, with any number of models, or of exchanges on one day (src/undoing.stet). That takes an order's returns to have different ids, which the database checks. It doesn't cover an order whose returns an early version matched as they were loaded, until its next change matches them afresh. When any other deletion is refused is only tested. No sale, return or deletion leaves a replacement without its exchange. A pair loses nothing by being turned into a row and back, but loading and saving the rows is only tested, as is deleting an order.
 - **Rates.** The database bundles pairs, and reports each bundle's size and its earliest and latest dates. Given those, a pair is in `sold`, `returned`, `reasons` and `rate` just if its last day is over, and is otherwise in `open`. The rate is from 0 to 1, and rounded as NOTES.md says. Each month's row has just the pairs that were sold in that month, and each month with a sale is listed once, in order. The SQL is only tested: that it counts each pair once, gives a replacement its order's day of sale, and picks the right model, size and period.
-- **Votes.** A purchase of any number of pairs gives each vote just when NOTES.md says, in whatever order the pairs are read. So it has none while any of its windows is open, choosing the middle of three evenly spaced neighbors over the other two is "true to size", and whoever keeps a size above all that they ordered can only vote "runs small". Gathering a purchase's pairs, and finding their positions on the chart as it is now, is SQL and only tested.
+- **Purchases.** An order whose last window is still open changes nothing. Any other joins the shopper's orders of the same day, and a day's orders join the purchase before them just when NOTES.md calls that a reorder. That's proved of each step, as the orders are read. The SQL is only tested: that it gathers an order's pairs of the model, finds their last window, their latest return and their positions on the chart as it is now, and sorts the orders by shopper and day.
+- **Reorders.** A reorder gives the same vote and distance as it would if its pairs had been sent as replacements.
+- **Votes.** A purchase of any number of pairs gives each vote, or is kept as ordered, just when NOTES.md says, in whatever order the pairs are read. So choosing the middle of three evenly spaced neighbors over the other two is "true to size", and whoever keeps a size above all that they ordered can only vote "runs small".
 - **Half sizes.** A size's position is half a size above the one before if either is marked, and a whole size otherwise. Adding a marked size anywhere moves no other size's position, and a vote knows the chart only by those. Saving the positions is only tested.
-- **One vote each.** A shopper's vote is that of their latest purchase that has one, however the purchases are ordered or split into batches. The counts add up to the number of shoppers who have a vote. That every batch goes into the same count is only tested.
-- **Advice** appears just when the counts meet the thresholds in NOTES.md, so never with fewer than nine votes for it, or without a majority.
+- **Each shopper once.** Of a shopper's purchases that began in the period, the latest that has a vote gives theirs. If none has, they're in `kept_as_ordered` just if one was kept as ordered. That holds however the purchases are ordered or split into batches, and the four counts add up to the number of those shoppers. That every batch goes into the same count is only tested.
+- **Advice** appears just when the counts meet the thresholds in NOTES.md, so never with fewer than nine votes for it, without a majority, or with more than four in `kept_as_ordered` for each vote for it.
+- **By how much.** Each "runs small" or "runs large" vote has the distance that NOTES.md gives it, which is at least half a size. The advice's distance is the median of the votes that agree, or the smaller of two middle ones. Writing that in sizes as `by`, and that it's null just when the advice is, are only tested.
 - **Only staff** can call a route that writes. Who is signed in as staff is only tested, as is looking their token up again when the write begins.
 
 These are checked at run time:
@@ -100,7 +103,7 @@ These are checked at run time:
 
 The rest is only tested, by running the server on Postgres:
 - **Privacy.** Scenes are played in two worlds, and a supplier's replies have to be the same, byte for byte, whatever another supplier lists, sells or gets back, and whatever the shoppers and orders are called (src/privacy.tests). Timing isn't compared. The counts do depend on which of a model's orders are one shopper's, and there's no minimum below which they're hidden. Each route is also called as each kind of caller.
-- **The reports** are compared with a plain model on random histories, as staff, a merchandiser and each supplier, including `rate` and `advice`. Along the way windows close, orders and returns are deleted, charts are replaced, and models change chart or supplier (src/main.tests).
+- **The reports** are compared with a plain model on random histories, as staff, a merchandiser and each supplier, including `rate`, `advice` and `by`, with reorders, and with and without a period. Along the way windows close, orders and returns are deleted, charts are replaced, and models change chart or supplier (src/main.tests).
 - **Filters.** Every route of rates or advice is sent each filter, along with empty and misspelled ones, and has to refuse it or answer differently (src/filters.tests).
 - **Used labels.** On random histories of records, deletions, chart corrections and moves, a change has to be accepted just if every saved record's labels keep their sizes (src/used_labels.tests).
 - **Loading:** one order's returns, loaded and deleted in random order, are compared with a search through every way to match them to pairs (src/load_order.tests). That file also loads and deletes returns on crowded orders, and compares the order's reply byte for byte. Also tested are converting sizes, sending a batch again, the largest batches, and races and crashes during a load.
