@@ -14,11 +14,15 @@ None.
 8. Adding half sizes to a chart, marked as such, changes no vote.
 9. A report never silently ignores a parameter.
 10. Once its windows have closed, a reorder gives the same vote and distance as an exchange for that size would.
+11. Every saved return is inside its pair's window, however often the window has been changed.
+12. Changing a window loses no return, and changes no other order.
 
 ## Other rules
-- A return window is 30 days from the sale, unless the order gives its own `return_days`. A pair can still come back on the last day. Days are in UTC.
-- A return that's dated after the window is refused, so its pair counts as kept, in the rates and in the votes. If the store accepted one, delete the order, and load it with a longer window, along with its returns. A return that's dated inside the window but loaded late is accepted, and corrects the figures.
+- A return window is 30 days from the sale, unless the order gives its own `return_days`, or staff change it. A pair can still come back on the last day. Days are in UTC.
+- A return that's dated after the window is refused, so its pair counts as kept, in the rates and in the votes. If the store accepted one, lengthen the order's window, and send the return again. A return that's dated inside the window but loaded late is accepted, and corrects the figures.
 - The replacement in an exchange counts as one more pair, in its own size and in the month of the original sale. It has a window of the same length, from the day of the exchange.
+- Changing an order's window gives each of its pairs that many days from the day on which it went out, including replacements and pairs that have come back. Its returns are then matched as if it had always had that window, so one may move to another pair of its size. The change is refused if that leaves one without a pair. Setting the window that it already has changes nothing.
+- An order that's sent again is skipped if it has the window that it was loaded with, or the one that it has now, and its window stays as it is. Any other window gets 409 `id_taken`.
 - Purchases are made from one shopper's orders of one model. An order is left out while one of its pairs of that model, or a replacement for one, is inside its window. Of the rest, those sold on one day count as a single order, and they're taken by day of sale. Each begins a new purchase, unless it's a reorder.
 - An order is a reorder, and joins the purchase just before it, if all of these hold:
   - Every pair of that purchase came back, including its replacements and earlier reorders.
