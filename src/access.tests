@@ -23,6 +23,7 @@ test "only staff reach orders, charts and accounts, or change anything" {
       "PUT /models/boot",
       "GET /orders/A",
       "POST /orders",
+      "PUT /orders/A/window",
       "DELETE /orders/A",
       "POST /returns",
       "DELETE /returns/A-41",
@@ -42,6 +43,7 @@ const writes: List<(Text, Text, Text)> = [
   ("PUT", "/charts/new", `{"sizes":[{"name":"S"}]}`),
   ("PUT", "/models/boot", `{"name":"Boot","supplier":"zenith","chart":"men"}`),
   ("POST", "/orders", `{"orders":[]}`),
+  ("PUT", "/orders/A/window", `{"return_days":45}`),
   ("DELETE", "/orders/A", `{}`),
   ("POST", "/returns", `{"returns":[]}`),
   ("DELETE", "/returns/A-41", `{}`),

@@ -363,6 +363,22 @@ pub fn Order.cancel_return(edit self, id: Str) {
   }
 }
 
+// ## Changing the window
+
+pub data WindowTooShort {}
+
+// Gives each pair this many days from when it went out. The returns are matched afresh, since other
+// pairs may now have been out on their days. That's refused if one would be left without a pair.
+pub fn Order.change_window(edit self, days: ReturnDays) {
+  // Even matching afresh could change an order that an early version saved.
+  if days == @return_days { return }
+
+  var changed = Order { ..self, return_days: days }
+  changed.pairs =
+    @pairs.map(pair => Pair { ..pair, return_by: changed.last_day_to_return(pair.sent_on) })
+  self = changed.with_only(@parcels()) catch _ { fail WindowTooShort {} }
+}
+
 // ## What's proved about matching
 
 // Whether the day, the shopper, the length of window and the pairs that were ordered are the same.

@@ -102,6 +102,14 @@ pub fn add(edit tx: Tx, staff: Staff, orders: [Order]) {
   add_pairs(edit tx, staff, orders)
 }
 
+// Saves the window of an order that was loaded in this transaction, along with its pairs.
+pub fn save_window(edit tx: Tx, staff: Staff, changed: Order) {
+  tx.must_change(
+    "update {access.orders(staff)} set return_days = {changed.return_days} where id = {changed.id}"
+  )
+  save_pairs(edit tx, staff, [changed])
+}
+
 // Saves the pairs of orders that were loaded in this transaction.
 pub fn save_pairs(edit tx: Tx, staff: Staff, orders: [Order]) {
   ids = orders.map(each => each.id)

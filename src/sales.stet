@@ -1,4 +1,4 @@
-// The routes by which staff load orders, look them up and delete them.
+// The routes by which staff load orders, look them up, change their windows and delete them.
 import error
 import json { Json }
 import time { Date }
@@ -16,6 +16,7 @@ import ./used_labels { UsedLabel }
 pub fn add_routes(edit router: http.Router<User>) {
   router.with(batches.options, group => group.change("POST /orders", load_orders))
   router.query("GET /orders/:id", show_order)
+  router.change("PUT /orders/:id/window", change_window)
   router.change("DELETE /orders/:id", delete_order)
 }
 
@@ -81,6 +82,18 @@ fn NewOrder.to_order(self, catalog: Catalog, today: Date) -> (Order, List<UsedLa
 
 fn show_order(staff: Staff, edit tx: Tx, id: Code) -> Order {
   error.found(order_rows.load(edit tx, staff, [id]).swap_remove(id))
+}
+
+data NewWindow is Json { return_days: ReturnDays }
+
+fn change_window(staff: Staff, edit tx: Tx, id: Code, window: NewWindow) -> Order {
+  var sale = show_order(staff, edit tx, id)
+  sale.change_window(window.return_days) catch order.WindowTooShort(_) {
+    fail error.conflict("a saved return would be outside that window", code: "outside_window")
+  }
+
+  order_rows.save_window(edit tx, staff, sale)
+  sale
 }
 
 // Its pairs, returns, exchanges and used labels go with it.

@@ -87,6 +87,10 @@ pub fn post_orders(sales: [Sale]) -> Reply {
 
 pub fn sell(sales: [Sale]) { expect post_orders(sales).int_at("added") == sales.size }
 
+pub fn put_window(order: Str, days: Int) -> Reply {
+  admin().put("/orders/{order}/window", json.object().put("return_days", days).finish())
+}
+
 pub data Slip is Json {
   id: Text,
   order: Text,
