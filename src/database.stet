@@ -114,6 +114,8 @@ pub Migrations is db.Schema {
         alter table chart_size alter position_in_halves set not null
         """,
     ),
+    // It's null until the order's window is changed.
+    db.step("add_loaded_return_days", "alter table shop_order add loaded_return_days int"),
   ]
 }
 

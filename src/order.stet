@@ -23,13 +23,18 @@ pub data Pair is Json {
   returned: Return? = none,
 }
 
-pub data Order is Json {
+pub data Order {
   id: Text,
   shopper: Text,
   sold_on: Date,
   return_days: ReturnDays,
+  loaded_return_days: ReturnDays? = none,  // the window that it came with, once that has changed
   pairs: List<Pair> = [],
 }
+
+pub Order is Json { skip loaded_return_days }
+
+fn Order.window_as_loaded(self) -> ReturnDays { @loaded_return_days else @return_days }
 
 fn Order.last_day_to_return(self, sent_on: Date) -> Date {
   claim result.day_number() == sent_on.day_number() + @return_days
@@ -59,12 +64,13 @@ pub fn Order.sell(edit self, model: Str, size: Str) {
   @pairs.push(Pair { model, size, sent_on: @sold_on, return_by: @last_day_to_return(@sold_on) })
 }
 
-// Whether the two record the same sale, however its lines were ordered or split.
-pub fn Order.is_same_sale(self, other: Order) -> Bool {
-  @shopper == other.shopper
-    and @sold_on == other.sold_on
-    and @return_days == other.return_days
-    and @pairs_ordered() == other.pairs_ordered()
+// Whether an order that's sent again records this sale, however its lines were ordered or split.
+// The store's own records may or may not have followed a change to the window.
+pub fn Order.is_same_sale(self, sent: Order) -> Bool {
+  @shopper == sent.shopper
+    and @sold_on == sent.sold_on
+    and (@window_as_loaded() == sent.return_days or @return_days == sent.return_days)
+    and @pairs_ordered() == sent.pairs_ordered()
 }
 
 fn Order.pairs_ordered(self) -> List<(Text, Text)> {
@@ -373,7 +379,7 @@ pub fn Order.change_window(edit self, days: ReturnDays) {
   // Even matching afresh could change an order that an early version saved.
   if days == @return_days { return }
 
-  var changed = Order { ..self, return_days: days }
+  var changed = Order { ..self, return_days: days, loaded_return_days: @window_as_loaded() }
   changed.pairs =
     @pairs.map(pair => Pair { ..pair, return_by: changed.last_day_to_return(pair.sent_on) })
   self = changed.with_only(@parcels()) catch _ { fail WindowTooShort {} }

@@ -6,7 +6,13 @@ import ./access { Staff }
 import ./models
 import ./order { Order, Pair, Reason, Return, ReturnDays }
 
-data OrderRow is Row { id: Text, shopper: Text, sold_on: Date, return_days: ReturnDays }
+data OrderRow is Row {
+  id: Text,
+  shopper: Text,
+  sold_on: Date,
+  return_days: ReturnDays,
+  loaded_return_days: ReturnDays?,
+}
 
 data PairRow is Row {
   order_id: Text,
@@ -68,8 +74,8 @@ fn pair_row(order_id: Str, number: Int, chart_id: Str, pair: Pair) -> PairRow {
 pub fn load(edit tx: Tx, staff: Staff, ids: [Text]) -> Map<Text, Order> {
   var orders = Map<Text, Order>()
   for row in tx.all<OrderRow>("select * from {access.orders(staff)} where id = any({ids})") {
-    OrderRow { id, shopper, sold_on, return_days } = row
-    orders[id] = Order { id, shopper, sold_on, return_days }
+    OrderRow { id, shopper, sold_on, return_days, loaded_return_days } = row
+    orders[id] = Order { id, shopper, sold_on, return_days, loaded_return_days }
   }
 
   pairs = tx.all<PairRow>(
@@ -96,6 +102,7 @@ pub fn add(edit tx: Tx, staff: Staff, orders: [Order]) {
     shopper: new.shopper,
     sold_on: new.sold_on,
     return_days: new.return_days,
+    loaded_return_days: new.loaded_return_days,
   })
 
   _ = tx.insert_all(access.orders(staff), rows)
@@ -104,9 +111,11 @@ pub fn add(edit tx: Tx, staff: Staff, orders: [Order]) {
 
 // Saves the window of an order that was loaded in this transaction, along with its pairs.
 pub fn save_window(edit tx: Tx, staff: Staff, changed: Order) {
-  tx.must_change(
-    "update {access.orders(staff)} set return_days = {changed.return_days} where id = {changed.id}"
-  )
+  tx.must_change("""
+    update {access.orders(staff)}
+    set return_days = {changed.return_days}, loaded_return_days = {changed.loaded_return_days}
+    where id = {changed.id}
+    """)
   save_pairs(edit tx, staff, [changed])
 }
 

@@ -201,6 +201,32 @@ test "a window that opens again takes its order out of the final rates and the v
   })
 }
 
+test "an order that's sent again with its first or its latest window is skipped, and keeps the latest" {
+  with_order(() => {
+    first = sale("1001", [9])
+    for days in [45, 60] { _ = set_window("1001", days) }
+    send_back([back(9, "04-20")])
+    before = shown("1001")
+
+    expect scenes.post_orders([first, Sale { ..first, return_days: 60 }, sale("1002", [9])]).body
+      == `{"added":1,"unchanged":2}`
+    for other in [Sale { ..first, return_days: 45 }, Sale { ..first, shopper: "bo" }] {
+      expect refusal(scenes.post_orders([other])) == "409 id_taken orders[0].id"
+    }
+
+    expect shown("1001") == before
+  })
+}
+
+test "an order that an older version saved can have its window changed, and be sent again" {
+  scenes.with_old_database(() => {
+    expect_too_short("A", 9)
+    expect set_window("A", 10) == ["2027-01-20", "2027-01-20"]
+    expect scenes.post_orders([scenes.boots("A", [41, 42])]).int_at("unchanged") == 1
+    expect post_returns([scenes.slip("A", 41)]).int_at("unchanged") == 1
+  })
+}
+
 test "when a window is shortened as a return arrives that needs it, only one of those happens" {
   with_order(() => {
     statuses = simulate(only: [], () => tasks.map_index(2, i => {
