@@ -1,6 +1,6 @@
-// Loads and deletes one order's returns in a random order, and compares each answer with a search
-// through every way to match the returns to pairs. The search only sees which returns are on
-// record, so it can't depend on how they got there.
+// Loads and deletes one order's returns in a random order, changes its window, and compares each
+// answer with a search through every way to match the returns to pairs. The search only sees the
+// window and the returns that are on record, so it can't depend on how they got there.
 import json { Json }
 import keys { KeyChecks }
 import random { Rng }
@@ -10,9 +10,9 @@ import ./scenes { Line, Sale, Slip, admin, boots, post_returns, sell, with_catal
 
 with scenarios, Keys, KeyChecks = scenes.fake_keys()
 
-// Days are counted from the sale.
-const window = 6
+const first_window = 6
 
+// Days are counted from the sale.
 fn date(day: Int) -> Text {
   "{Date { year: 2027, month: 1, day: 1 }.plus_days(day) else panic("that's a date")}"
 }
@@ -32,7 +32,7 @@ fn Event.slip(self, order: Str) -> Slip {
 data Shoe { size: Int, sent: Int, sent_by: Text? = none, back_on: Int? = none }
 
 // Gives each event a shoe. The oldest shoe is tried first, and the others if that leads nowhere.
-fn search(shoes: [Shoe], events: [Event]) -> List<Shoe>? {
+fn search(shoes: [Shoe], events: [Event], window: Int) -> List<Shoe>? {
   event = events.first() else return copy shoes
   for at, shoe in shoes {
     if shoe.size != event.size or shoe.back_on is not none or shoe.sent_by == event.id { continue }
@@ -40,20 +40,20 @@ fn search(shoes: [Shoe], events: [Event]) -> List<Shoe>? {
 
     var tried = copy shoes
     tried[at].back_on = event.day
-    if search(tried, events[1..]) is some(found) { return found }
+    if search(tried, events[1..], window) is some(found) { return found }
   }
 
   none
 }
 
 // Returns what became of each shoe, or none if these events can't all have happened.
-fn explain(ordered: [Int], events: [Event]) -> List<Shoe>? {
+fn explain(ordered: [Int], events: [Event], window: Int) -> List<Shoe>? {
   by_day = events.sorted_by(event => event.day)
   replacements = by_day.filter_map(event => {
     event.new_size.map(size => Shoe { size, sent: event.day, sent_by: event.id })
   })
 
-  search(ordered.map(size => Shoe { size, sent: 0 }) + replacements, by_day)
+  search(ordered.map(size => Shoe { size, sent: 0 }) + replacements, by_day, window)
 }
 
 // Most pairs are in one size, so that there's often a choice between them.
@@ -65,7 +65,7 @@ fn random_size(edit rng: Rng) -> Int {
 fn random_events(edit rng: Rng, order: Str) -> List<Event> {
   var events = List<Event>()
   for number in 0..9 {
-    day = rng.below(window + 4)
+    day = rng.below(first_window + 4)
     is_free = not events.any(other => other.day == day and other.new_size is not none)
     new_size = if is_free and rng.below(3) > 0 { some(random_size(edit rng)) } else { none }
     events.push(Event { id: "{order}-{number}", size: random_size(edit rng), day, new_size })
@@ -77,7 +77,8 @@ fn random_events(edit rng: Rng, order: Str) -> List<Event> {
 data ShownReturn is Json { id: Text, returned_on: Text }
 data ShownPair is Json { size: Text, return_by: Text, returned: ShownReturn? = none }
 
-fn expect_order(order: Str, shoes: [Shoe], loaded: [Event]) {
+fn expect_order(order: Str, ordered: [Int], loaded: [Event], window: Int) {
+  shoes = explain(ordered, loaded, window) else panic("only what's possible is loaded")
   shown = json.decode<List<ShownPair>>(admin().get("/orders/{order}").json_at("pairs"))
   expect shown.filter_map(pair => pair.returned?.id).sorted()
     == loaded.map(event => event.id).sorted()
@@ -93,16 +94,24 @@ fn expect_order(order: Str, shoes: [Shoe], loaded: [Event]) {
 
 fn load_and_delete(edit rng: Rng, order: Str) {
   ordered = List.filled_by(1 + rng.below(3), _ => random_size(edit rng))
-  sell([Sale { ..boots(order, ordered), sold_on: date(0), return_days: window }])
+  sell([Sale { ..boots(order, ordered), sold_on: date(0), return_days: first_window }])
 
-  var events = random_events(edit rng, order), loaded = List<Event>()
+  var events = random_events(edit rng, order), loaded = List<Event>(), window = first_window
   for _ in 0..25 {
+    if rng.below(4) == 0 {
+      days = 1 + rng.below(first_window + 3)
+      is_long_enough = explain(ordered, loaded, days) is not none
+      expect scenes.put_window(order, days).status() == if is_long_enough { 200 } else { 409 }
+      if is_long_enough { window = days }
+      expect_order(order, ordered, loaded, window)
+    }
+
     rng.shuffle(edit events)
     first = events[0]
     is_deletion = loaded.has(first)
     batch = events.filter(event => not loaded.has(event)).first_items(1 + rng.below(2))
     wanted = if is_deletion { loaded.filter(event => event != first) } else { loaded + batch }
-    is_possible = explain(ordered, wanted) is not none
+    is_possible = explain(ordered, wanted, window) is not none
 
     if is_deletion {
       expect admin().delete("/returns/{first.id}").status() == if is_possible { 204 } else { 409 }
@@ -112,7 +121,7 @@ fn load_and_delete(edit rng: Rng, order: Str) {
     }
 
     if is_possible { loaded = wanted }
-    expect_order(order, explain(ordered, loaded) else panic("that was possible"), loaded)
+    expect_order(order, ordered, loaded, window)
   }
 }
 
@@ -126,10 +135,19 @@ test "returns are accepted just if they can all have happened, and only their da
   })
 }
 
-// ## Undoing a load
+// ## Undoing a load, or a change of window
 
 fn random_model(edit rng: Rng) -> Text {
   if rng.below(3) == 0 { "clog" } else { "boot" }
+}
+
+fn sell_crowded_order(edit rng: Rng) {
+  lines = List.filled_by(2 + rng.below(6), _ => Line {
+    model: random_model(edit rng),
+    size: "EU {random_size(edit rng)}",
+  })
+
+  sell([Sale { id: "A", sold_on: date(0), return_days: first_window, lines }])
 }
 
 // These share a few days, so that several exchanges and returns often tie. Their ids are in no
@@ -140,7 +158,7 @@ fn crowded_slip(edit rng: Rng, number: Int) -> Slip {
     order: "A",
     model: random_model(edit rng),
     size: "EU {random_size(edit rng)}",
-    returned_on: date([0, 2, 2, window, window + 2][rng.below(5)]),
+    returned_on: date([0, 2, 2, first_window, first_window + 2][rng.below(5)]),
     exchanged_for: if rng.below(2) == 0 { some("EU {random_size(edit rng)}") } else { none },
   }
 }
@@ -151,13 +169,7 @@ test "deleting a return that was just loaded is accepted, and leaves the order e
   set_time_limit(120s)
   var rng = random.new(seed)
   with_catalog(() => {
-    lines = List.filled_by(2 + rng.below(6), _ => Line {
-      model: random_model(edit rng),
-      size: "EU {random_size(edit rng)}",
-    })
-
-    sell([Sale { id: "A", sold_on: date(0), return_days: window, lines }])
-
+    sell_crowded_order(edit rng)
     for number in 0..30 {
       before = admin().get("/orders/A").body
       new = crowded_slip(edit rng, number)
@@ -167,6 +179,25 @@ test "deleting a return that was just loaded is accepted, and leaves the order e
       expect admin().get("/orders/A").body == before
 
       if status == 200 and rng.below(3) > 0 { scenes.send_back([new]) }
+    }
+  })
+}
+
+test "a longer window is always accepted, and setting it back leaves the order exactly as it was" (
+  seed: u64,
+) {
+  set_time_limit(120s)
+  var rng = random.new(seed)
+  with_catalog(() => {
+    sell_crowded_order(edit rng)
+    for number in 0..30 {
+      status = post_returns([crowded_slip(edit rng, number)]).status()
+      if status == 422 { continue }
+      expect status == 200
+
+      before = admin().get("/orders/A").body
+      expect scenes.put_window("A", first_window + 1 + rng.below(3)).status() == 200
+      expect scenes.put_window("A", first_window).body == before
     }
   })
 }

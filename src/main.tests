@@ -537,6 +537,19 @@ fn History.delete_one_of(edit self, edit rng: Rng, ids: [Text]) {
   expect admin().delete("/returns/{id}").status() == if is_allowed { 204 } else { 409 }
 }
 
+// The sale stays as it was loaded, since the store may send it again.
+fn History.change_window(edit self, edit rng: Rng) {
+  (order, window) = (@slips[rng.below(@slips.size)].order, 1 + rng.below(30))
+  var changed = copy self
+  for edit shoe in changed.shoes {
+    if shoe.order == order and shoe.sent_by is none { shoe.last_day = shoe.sold + window }
+  }
+
+  is_allowed = changed.set_slips(order, @slips)
+  expect scenes.put_window(order, window).status() == if is_allowed { 200 } else { 409 }
+  if is_allowed { self = changed }
+}
+
 fn History.fits(self, model: Str, chart: [ChartRow]) -> Bool {
   @shoes.all(shoe => shoe.model != model or chart.any(row => row.halves == 2 * shoe.size))
 }
@@ -600,6 +613,7 @@ type Correction =
   | reload_order
   | delete_return
   | delete_exchange
+  | change_window
   | replace_chart
   | add_half_sizes
   | change_chart
@@ -613,6 +627,7 @@ fn History.correct(edit self, edit rng: Rng, correction: Correction) {
     :reload_order => @reload_order(edit rng)
     :delete_return => @delete_one_of(edit rng, @slips.map(slip => slip.id))
     :delete_exchange => @delete_one_of(edit rng, @shoes.filter_map(shoe => shoe.sent_by))
+    :change_window => @change_window(edit rng)
     :replace_chart => @put_chart(listing.chart, random_chart(edit rng))
     :add_half_sizes => @add_half_sizes(edit rng, listing)
     :change_chart => @put_model(at, Listing {

@@ -27,6 +27,21 @@ def largest_batches():
         assert call("POST", path, batch) == {"added": 0, "unchanged": 1000}
 
 
+def longest_history():
+    """Changes the window of the largest order, once each of its pairs has been exchanged 50 times."""
+    call("POST", "/orders", {"orders": [order("busy", [8] * 100)]})
+    for batch in range(5):
+        returns = [{**exchange("busy", 8, 8), "id": f"busy-{batch}-{n}"} for n in range(1000)]
+        call("POST", "/returns", {"returns": returns})
+
+    before = call("GET", "/orders/busy")
+    longest = call("PUT", "/orders/busy/window", {"return_days": 3650})
+    assert sum("returned" in pair for pair in longest["pairs"]) == 5000
+    call("PUT", "/orders/busy/window", {"return_days": 9}, status=409)
+    assert call("PUT", "/orders/busy/window", {"return_days": 30}) == before
+    call("DELETE", "/orders/busy", status=204)
+
+
 def load_part(part):
     ids = [f"{n}-{part}" for n in range(1000)]
     orders = call("POST", "/orders", {"orders": [order(id, [8]) for id in ids]})
@@ -57,5 +72,6 @@ with running_server():
     call("PUT", "/charts/men", {"sizes": sizes})
     call("PUT", "/models/boot", {"name": "Boot", "supplier": "acme", "chart": "men"})
     largest_batches()
+    longest_history()
     batches_at_once()
     check_reports()
