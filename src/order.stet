@@ -60,6 +60,7 @@ pub fn Order.sell(edit self, model: Str, size: Str) {
     and sold.replaces is none
   claim if replacements_are_explained(old @pairs) { replacements_are_explained(@pairs) }
   claim if has_one_window(old self) { has_one_window(self) }
+  claim if have_window(old @pairs, @return_days) { have_window(@pairs, @return_days) }
 
   @pairs.push(Pair { model, size, sent_on: @sold_on, return_by: @last_day_to_return(@sold_on) })
 }
@@ -286,6 +287,10 @@ fn Order.with_only(self, parcels: [Parcel]) -> Order {
     keeps_sale(self, result) and is_matched(result.pairs, parcels)
   }
 
+  claim if succeeds and have_window(@pairs, @return_days) {
+    have_window(result.pairs, @return_days)
+  }
+
   claim if has_one_window(self) {
     after_all(@return_days, ordered(@pairs), in_turn(parcels))
       == if succeeds { some(result.pairs) } else { none }
@@ -295,6 +300,7 @@ fn Order.with_only(self, parcels: [Parcel]) -> Order {
   queue = in_turn(parcels)
   for at, parcel in queue {
     invariant keeps_sale(self, matched) and is_matched(matched.pairs, queue[..at])
+    invariant if have_window(@pairs, @return_days) { have_window(matched.pairs, @return_days) }
 
     // The loop applies the returns just as `after_all` does.
     invariant if has_one_window(self) {
@@ -315,6 +321,7 @@ pub fn Order.add_returns(edit self, new: [Parcel]) {
   claim if fails { self == old self }
   claim if succeeds { is_matched(@pairs, (old self).parcels() + new) }
   claim keeps_sale(old self, self)
+  claim if have_window(old @pairs, @return_days) { have_window(@pairs, @return_days) }
   claim if succeeds and has_one_window(old self) {
     after_all(@return_days, ordered(@pairs), in_turn((old self).parcels() + new)) == @pairs
   }
@@ -350,6 +357,7 @@ pub fn Order.cancel_return(edit self, id: Str) {
   }
 
   claim keeps_sale(old self, self)
+  claim if have_window(old @pairs, @return_days) { have_window(@pairs, @return_days) }
 
   claim if has_one_window(old self) {
     after_all(
@@ -376,13 +384,54 @@ pub data WindowTooShort {}
 // Gives each pair this many days from when it went out. The returns are matched afresh, since other
 // pairs may now have been out on their days. That's refused if one would be left without a pair.
 pub fn Order.change_window(edit self, days: ReturnDays) {
+  claim if fails { self == old self }
+  claim if days == old @return_days { succeeds and self == old self }
+
+  // Every pair has the new window, including replacements and those that have come back.
+  claim if succeeds { @return_days == days }
+  claim if succeeds and days != old @return_days {
+    have_window(@pairs, days) and is_matched(@pairs, (old self).parcels())
+  }
+
+  // Whatever happens, no return is lost, made up or left outside its window.
+  claim if (old self).parcels() returns saved { records_just(@pairs, saved) }
+  claim if are_back_in_time(old @pairs) { are_back_in_time(@pairs) }
+
+  // It's the same sale, with the window that it was loaded with still known.
+  claim @id == old @id and @shopper == old @shopper and @sold_on == old @sold_on
+  claim differ_only_in_window(ordered(old @pairs), ordered(@pairs))
+  claim @window_as_loaded() == (old self).window_as_loaded()
+  claim if has_one_window(old self) { has_one_window(self) }
+
   // Even matching afresh could change an order that an early version saved.
   if days == @return_days { return }
 
   var changed = Order { ..self, return_days: days, loaded_return_days: @window_as_loaded() }
   changed.pairs =
     @pairs.map(pair => Pair { ..pair, return_by: changed.last_day_to_return(pair.sent_on) })
+  proof same_pairs_were_ordered(@pairs, changed.pairs)
   self = changed.with_only(@parcels()) catch _ { fail WindowTooShort {} }
+}
+
+spec fn have_window(pairs: [Pair], days: Int) -> Bool {
+  every pair in pairs {
+    pair.return_by.day_number() == pair.sent_on.day_number() + days
+  }
+}
+
+spec fn differ_only_in_window(before: [Pair], after: [Pair]) -> Bool {
+  after.size == before.size and every at in 0..before.size {
+    after[at] == Pair { ..before[at], return_by: after[at].return_by }
+  }
+}
+
+proof fn same_pairs_were_ordered(before: [Pair], after: [Pair]) {
+  require differ_only_in_window(before, after)
+  claim differ_only_in_window(ordered(before), ordered(after))
+
+  if before.size > 0 {
+    same_pairs_were_ordered(before[..before.size - 1], after[..after.size - 1])
+  }
 }
 
 // ## What's proved about matching
