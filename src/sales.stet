@@ -16,8 +16,13 @@ import ./used_labels { UsedLabel }
 pub fn add_routes(edit router: http.Router<User>) {
   router.with(batches.options, group => group.change("POST /orders", load_orders))
   router.query("GET /orders/:id", show_order)
-  router.change("PUT /orders/:id/window", change_window)
   router.change("DELETE /orders/:id", delete_order)
+
+  // This matches all of an order's returns afresh, which takes as long as it did to load the last.
+  router.with(
+    http.Options { cpu: batches.options.cpu },
+    group => group.change("PUT /orders/:id/window", change_window),
+  )
 }
 
 const max_pairs_in_order = 100

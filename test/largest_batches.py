@@ -28,15 +28,15 @@ def largest_batches():
 
 
 def longest_history():
-    """Changes the window of the largest order, once each of its pairs has been exchanged 50 times."""
+    """Changes the window of the largest order, once each pair has been exchanged 150 times."""
     call("POST", "/orders", {"orders": [order("busy", [8] * 100)]})
-    for batch in range(5):
+    for batch in range(15):
         returns = [{**exchange("busy", 8, 8), "id": f"busy-{batch}-{n}"} for n in range(1000)]
         call("POST", "/returns", {"returns": returns})
 
     before = call("GET", "/orders/busy")
     longest = call("PUT", "/orders/busy/window", {"return_days": 3650})
-    assert sum("returned" in pair for pair in longest["pairs"]) == 5000
+    assert sum("returned" in pair for pair in longest["pairs"]) == 15_000
     call("PUT", "/orders/busy/window", {"return_days": 9}, status=409)
     assert call("PUT", "/orders/busy/window", {"return_days": 30}) == before
     call("DELETE", "/orders/busy", status=204)
