@@ -85,6 +85,7 @@ with running_server():
     call("PUT", "/charts/eu", {"sizes": [{"name": size["name"]} for size in chart["sizes"]]}, 409)
     call("PUT", "/charts/copy", chart)
     call("PUT", f"/models/{MODELS[0]}", {"name": "Best seller", "supplier": "acme", "chart": "copy"})
+    call("PUT", "/orders/order-0-0/window", {"return_days": 45})
     call("DELETE", "/orders/order-0-0", status=204)
 
     print(call("GET", f"/advice/{MODELS[0]}"))
