@@ -40,9 +40,16 @@ Every route but `GET /healthz` needs a bearer token. ADMIN_TOKEN has the role of
 | `POST /orders` | `{orders: [{id, shopper, sold_on, return_days?, lines: [{model, size, quantity?}]}]}` |
 | `POST /returns` | `{returns: [{id, order, model, size, reason, returned_on, exchanged_for?}]}`, one for each pair. An exchange gives the new size in `exchanged_for`. The reason is `too_small`, `too_large`, `changed_mind`, `damaged`, `wrong_item` or `other` |
 | `GET /orders/:id` | The order's pairs, with their windows and returns |
+| `PUT /orders/:id/window` | `{return_days}`, from 1 to 3,650. Changes the order's return window, and replies with the order |
 | `DELETE /orders/:id`, `DELETE /returns/:id` | Removes a mistake, so that it can be loaded afresh |
 
 A batch has up to 1,000 records and 8 MiB, and an order up to 100 pairs. It's saved whole or not at all. Records that are already there are skipped, and the reply is `{added, unchanged}`. An id that was loaded with other details gets 409, and a record that can't be right gets 400 or 422, with a `field` such as `returns[3].size`.
+
+**To load a late return, lengthen its order's window.** A return that's dated after the window gets 422 `outside_window`, and nothing of its batch is saved or remembered. Change the window, and then send the batch again:
+
+    api /orders/1001/window -X PUT --json '{"return_days": 45}'
+
+Each of the order's pairs then has that many days from the day on which it went out, including replacements and pairs that have already come back. If that opens a window again, the pair leaves the final rates, and the order leaves that model's advice, until it closes. A window can be shortened too, unless one of the order's saved returns could then not have happened. That gets 409 `outside_window`, and nothing changes. It's still safe to send the order again, with the window that it was loaded with or the one that it has now. It's skipped, and keeps its new window.
 
 **Mark a chart's half sizes,** as in `{"name": "EU 41.5", "half": true}`, including on charts that are already loaded. Unmarked sizes are a whole size apart, whatever their names, and a marked one is half a size from those beside it. So with an unmarked EU 41.5 between them, EU 41 and EU 42 aren't neighbors, and orders of those two give no vote. Two marked sizes in a row get 400.
 
@@ -84,7 +91,8 @@ Once a supplier has corrected a model's fit, leave the older sales out with `fro
 These are proved of the functions that make each decision, for every call that returns. No proof sees what a SQL statement does, so each says where it stops.
 
 - **Windows.** A pair that's sold goes out on the day of the sale, and its last day is exactly `return_days` later.
-- **Returns.** Each return that's accepted is on one pair of its own model and size, inside that pair's window, and no other return is lost or made up. Of the pairs that were out that day, it has one whose window closes first, whenever it was loaded. The sale itself never changes. A return whose id is already known changes nothing, and is refused if its details differ. That every return which could have happened is accepted is only tested, as are finding the known ids, handing each new return to its order, and the reason that a refusal gives.
+- **Changing a window** gives every pair of the order exactly that many days from when it went out, and loading or deleting a return keeps that so. No return is lost or made up, each is inside its pair's window, and they're matched to pairs under the rules below. The shopper, the day of sale and the pairs that were ordered stay the same. A change that's refused changes nothing, and setting the window that the order has is accepted and changes nothing. When any other change is accepted is only tested, as is saving it, and that no other order changes.
+- **Returns.** Each return that's accepted is on one pair of its own model and size, inside that pair's window, and no other return is lost or made up. Of the pairs that were out that day, it has one whose window closes first, whenever it was loaded. A return never changes the sale itself. A return whose id is already known changes nothing, and is refused if its details differ. That every return which could have happened is accepted is only tested, as are finding the known ids, handing each new return to its order, and the reason that a refusal gives.
 - **Exchanges.** An exchange sends one replacement, and a plain return sends none. It's the same model in the size that was asked for, has a whole window from the day of the exchange, and names that exchange. The order's day of sale never moves. Converting a size's label to its name is only tested.
 - **Deleting a return** leaves nothing of it or of its replacement, and keeps the order's other returns, under the rules above. Deleting one that was just loaded is always accepted, and leaves the order exactly as it was, with any number of models, or of exchanges on one day (src/undoing.stet). That takes an order's returns to have different ids, which the database checks. It doesn't cover an order whose returns an early version matched as they were loaded, until its next change matches them afresh. When any other deletion is refused is only tested. No sale, return or deletion leaves a replacement without its exchange. A pair loses nothing by being turned into a row and back, but loading and saving the rows is only tested, as is deleting an order.
 - **Rates.** The database bundles pairs, and reports each bundle's size and its earliest and latest dates. Given those, a pair is in `sold`, `returned`, `reasons` and `rate` just if its last day is over, and is otherwise in `open`. The rate is from 0 to 1, and rounded as NOTES.md says. Each month's row has just the pairs that were sold in that month, and each month with a sale is listed once, in order. The SQL is only tested: that it counts each pair once, gives a replacement its order's day of sale, and picks the right model, size and period.
@@ -103,8 +111,8 @@ These are checked at run time:
 
 The rest is only tested, by running the server on Postgres:
 - **Privacy.** Scenes are played in two worlds, and a supplier's replies have to be the same, byte for byte, whatever another supplier lists, sells or gets back, and whatever the shoppers and orders are called (src/privacy.tests). Timing isn't compared. The counts do depend on which of a model's orders are one shopper's, and there's no minimum below which they're hidden. Each route is also called as each kind of caller.
-- **The reports** are compared with a plain model on random histories, as staff, a merchandiser and each supplier, including `rate`, `advice` and `by`, with reorders, and with and without a period. Along the way windows close, orders and returns are deleted, charts are replaced, and models change chart or supplier (src/main.tests).
+- **The reports** are compared with a plain model on random histories, as staff, a merchandiser and each supplier, including `rate`, `advice` and `by`, with reorders, and with and without a period. Along the way windows close or are changed, orders and returns are deleted, charts are replaced, and models change chart or supplier (src/main.tests).
 - **Filters.** Every route of rates or advice is sent each filter, along with empty and misspelled ones, and has to refuse it or answer differently (src/filters.tests).
 - **Used labels.** On random histories of records, deletions, chart corrections and moves, a change has to be accepted just if every saved record's labels keep their sizes (src/used_labels.tests).
-- **Loading:** one order's returns, loaded and deleted in random order, are compared with a search through every way to match them to pairs (src/load_order.tests). That file also loads and deletes returns on crowded orders, and compares the order's reply byte for byte. Also tested are converting sizes, sending a batch again, the largest batches, and races and crashes during a load.
+- **Loading:** one order's returns, loaded and deleted in random order as its window changes, are compared with a search through every way to match them to pairs (src/load_order.tests). That file also loads and deletes returns on crowded orders, lengthens their windows and sets them back, and compares the order's reply byte for byte. Also tested are converting sizes, sending a batch again, the largest batches, races and crashes during a load, and a change of window that races a return.
 - **The health check,** as the database goes down, falls silent and comes back (src/database.tests).
