@@ -88,22 +88,23 @@ Once a supplier has corrected a model's fit, leave the older sales out with `fro
 **Shoppers who follow published advice count as `kept_as_ordered`.** Once a product page says to size up, they order the larger size and keep it, and the service can't tell them from people whom their usual size fitted. So advice that works can fade to null, though the shoe hasn't changed. Don't take it off the page for that alone. To see the figures without those shoppers, set `to` to the month before it was published.
 
 ## What's proved, and what's tested
-These are proved of the functions that make each decision, for every call that returns. No proof sees what a SQL statement does, so each says where it stops.
+The rules below are proved of the functions that make each decision, for every call that returns. What surrounds those functions is only tested: reading a request and today's date, converting a label to its size, every SQL statement, passing one function's answer to the next, and writing the reply. A very large request can also run out of time or memory (REVIEWS.md has examples).
 
 - **Windows.** A pair that's sold goes out on the day of the sale, and its last day is exactly `return_days` later.
-- **Changing a window** gives every pair of the order exactly that many days from when it went out, and loading or deleting a return keeps that so. No return is lost or made up, each is inside its pair's window, and they're matched to pairs under the rules below. The shopper, the day of sale and the pairs that were ordered stay the same. A change that's refused changes nothing, and setting the window that the order has is accepted and changes nothing. When any other change is accepted is only tested, as is saving it, and that no other order changes.
-- **Returns.** Each return that's accepted is on one pair of its own model and size, inside that pair's window, and no other return is lost or made up. Of the pairs that were out that day, it has one whose window closes first, whenever it was loaded. A return never changes the sale itself. A return whose id is already known changes nothing, and is refused if its details differ. That every return which could have happened is accepted is only tested, as are finding the known ids, handing each new return to its order, and the reason that a refusal gives.
-- **Exchanges.** An exchange sends one replacement, and a plain return sends none. It's the same model in the size that was asked for, has a whole window from the day of the exchange, and names that exchange. The order's day of sale never moves. Converting a size's label to its name is only tested.
-- **Deleting a return** leaves nothing of it or of its replacement, and keeps the order's other returns, under the rules above. Deleting one that was just loaded is always accepted, and leaves the order exactly as it was, with any number of models, or of exchanges on one day (src/undoing.stet). That takes an order's returns to have different ids, which the database checks. It doesn't cover an order whose returns an early version matched as they were loaded, until its next change matches them afresh. When any other deletion is refused is only tested. No sale, return or deletion leaves a replacement without its exchange. A pair loses nothing by being turned into a row and back, but loading and saving the rows is only tested, as is deleting an order.
-- **Rates.** The database bundles pairs, and reports each bundle's size and its earliest and latest dates. Given those, a pair is in `sold`, `returned`, `reasons` and `rate` just if its last day is over, and is otherwise in `open`. The rate is from 0 to 1, and rounded as NOTES.md says. Each month's row has just the pairs that were sold in that month, and each month with a sale is listed once, in order. The SQL is only tested: that it counts each pair once, gives a replacement its order's day of sale, and picks the right model, size and period.
-- **Purchases.** An order whose last window is still open changes nothing. Any other joins the shopper's orders of the same day, and a day's orders join the purchase before them just when NOTES.md calls that a reorder. That's proved of each step, as the orders are read. The SQL is only tested: that it gathers an order's pairs of the model, finds their last window, their latest return and their positions on the chart as it is now, and sorts the orders by shopper and day.
+- **Returns.** Each return that's accepted is on one pair of its own model and size, inside that pair's window, and no other return is lost or made up. If several such pairs were out that day, it's on one whose window closes first, whenever it was loaded. A return never changes the sale itself. A return whose id is already known changes nothing, and is refused if its details differ. It's only tested that the right returns are accepted, and that a refusal gives the right reason.
+- **Exchanges.** An exchange sends one replacement, and a plain return sends none. The replacement is the same model in the size that was asked for, has a whole window from the day of the exchange, and names that exchange. No sale, return or deletion leaves a replacement without its exchange.
+- **Changing a window** gives every pair of the order exactly that many days from when it went out, and that stays true as returns are loaded and deleted. No return is lost or made up, and each is still on a pair as described above. The shopper, the day of sale and the pairs that were ordered stay the same. A refused change does nothing. Setting the window that the order already has is accepted, and does nothing. It's only tested that the right changes are accepted, and that no other order changes.
+- **Deleting a return** leaves nothing of it or of its replacement, and keeps the order's other returns. Deleting one that was just loaded is never refused, and leaves the order exactly as it was (src/undoing.stet). That relies on returns having different ids, which the database checks, and doesn't cover an order whose returns were last matched by an early version of the service. It's only tested that the right deletions are refused otherwise, and that deleting a whole order works.
+- **Saving a pair.** Turning a pair into a database row and back loses nothing.
+- **Rates.** A pair counts in `sold`, `returned`, `reasons` and `rate` once its last day is over, and in `open` until then. The rate is from 0 to 1, and rounded as NOTES.md says. Each month's row has just the pairs that were sold in that month, and each month with a sale is listed once, in order. These start from the database's counts of pairs. So it's only tested that each pair is counted once, under the right model, size and period, and that a replacement has its order's day of sale.
+- **Purchases.** An order is left out while one of its windows for the model is open. Otherwise it joins the shopper's other orders of that day, and together they join the purchase before them exactly when NOTES.md calls that a reorder. That's proved for each order as it's read. Gathering each order's pairs and dates, and reading the orders by shopper and day, are only tested.
 - **Reorders.** A reorder gives the same vote and distance as it would if its pairs had been sent as replacements.
-- **Votes.** A purchase of any number of pairs gives each vote, or is kept as ordered, just when NOTES.md says, in whatever order the pairs are read. So choosing the middle of three evenly spaced neighbors over the other two is "true to size", and whoever keeps a size above all that they ordered can only vote "runs small".
-- **Half sizes.** A size's position is half a size above the one before if either is marked, and a whole size otherwise. Adding a marked size anywhere moves no other size's position, and a vote knows the chart only by those. Saving the positions is only tested.
-- **Each shopper once.** Of a shopper's purchases that began in the period, the latest that has a vote gives theirs. If none has, they're in `kept_as_ordered` just if one was kept as ordered. That holds however the purchases are ordered or split into batches, and the four counts add up to the number of those shoppers. That every batch goes into the same count is only tested.
-- **Advice** appears just when the counts meet the thresholds in NOTES.md, so never with fewer than nine votes for it, without a majority, or with more than four in `kept_as_ordered` for each vote for it.
-- **By how much.** Each "runs small" or "runs large" vote has the distance that NOTES.md gives it, which is at least half a size. The advice's distance is the median of the votes that agree, or the smaller of two middle ones. Writing that in sizes as `by`, and that it's null just when the advice is, are only tested.
-- **Only staff** can call a route that writes. Who is signed in as staff is only tested, as is looking their token up again when the write begins.
+- **Votes.** A purchase gives a vote, or counts as kept as ordered, exactly as NOTES.md says, however many pairs it has and in whatever order they're read. So choosing the middle of three evenly spaced neighbors over the other two is "true to size", and whoever keeps a size above all that they ordered can only vote "runs small".
+- **Half sizes.** A size is half a size above the one before it if either is marked, and a whole size otherwise. Adding a marked size anywhere changes no distance between the others, and votes use nothing else from the chart.
+- **Each shopper once.** Of a shopper's purchases that began in the period, the latest that has a vote gives theirs. If none has a vote, the shopper is in `kept_as_ordered` exactly when one was kept as ordered. That holds in whatever order the purchases are read, and nobody is in more than one of the four counts.
+- **Advice** appears exactly when the counts meet the thresholds in NOTES.md. So it never appears with fewer than nine votes for it, without a majority, or with more than four in `kept_as_ordered` for each vote for it.
+- **By how much.** Each "runs small" or "runs large" vote has the distance that NOTES.md gives it, which is at least half a size. Of the distances that are picked for `by`, the median is taken, or the smaller of two middle ones. It isn't proved that those are the distances of the votes that agree with the advice, and leaving out a vote the other way has a test of its own only for `size_down`. It's only tested that `by` is written in sizes, and is null just when the advice is.
+- **Only staff** can call a route that writes. It's only tested that a token gets the right role, and that it's looked up again when the write begins.
 
 These are checked at run time:
 - On every report of rates, that no bundle mixes open and closed pairs, and in a report by month, that none mixes months. A request fails if one does.
