@@ -425,6 +425,68 @@ test "a reorder is of the same model, by the same shopper" {
   })
 }
 
+// ## Second tries
+
+fn back_as(reason: Str, order: Str, size: Str, on: Str = "03-08") -> Slip {
+  Slip { ..back(order, size, on), reason }
+}
+
+// Returns the advice and `by`, as in "size_up 0.5", or "none".
+fn advice_on(model: Str) -> Text {
+  reply = admin().get("/advice/{model}")
+  if reply.body.ends_with(`"advice":null,"by":null}`) { return "none" }
+  "{reply.text_at("advice")} {reply.json_at("by")}"
+}
+
+// The boot is on a chart that has just one half size.
+fn with_mens_chart(scene: fn()) {
+  with_catalog(() => {
+    expect put_marked_chart("men", "8, 9, 9.5*, 10, 11").status() == 200
+    scene()
+  })
+}
+
+test "shoppers who try a second size and prefer their first are heard" {
+  (on, votes, advice) = each(("03-02", (20, 80, 0), "none"), ("03-01", (20, 0, 80), "size_down 1"))
+  with_mens_chart(() => {
+    sell(List.filled_by(100, i => buy("A{i}", "9")))
+    sell(List.filled_by(100, i => buy("A{i}-2", "10", on)))
+    send_back(List.filled_by(100, i => {
+      if i < 20 { back_as("too_small", "A{i}", "9") } else { back_as("too_large", "A{i}-2", "10") }
+    }))
+
+    expect votes_on("boot") == votes and advice_on("boot") == advice
+  })
+}
+
+test "a second try is within 30 days and a whole size, is turned down, and has closed" {
+  with_mens_chart(() => {
+    for kept, (on, size, reason, return_days) in [
+      ("03-31", "10", "too_large", 30),
+      ("04-01", "10", "too_large", 30),
+      ("03-31", "11", "too_large", 30),
+      ("03-31", "10", "damaged", 30),
+      ("03-31", "10", "kept", 30),
+      ("03-31", "10", "too_large", 3650),
+    ] {
+      sell([buy("A{kept}", "9"), Sale { ..buy("A{kept}-2", size, on), return_days }])
+      if reason != "kept" { send_back([back_as(reason, "A{kept}-2", size, "04-05")]) }
+      expect votes_on("boot") == (0, 1, 0) and kept_on("boot") == kept
+    }
+  })
+}
+
+test "a purchase whose reorder or replacement was kept isn't a second try" {
+  is_exchange = each(false, true)
+  with_mens_chart(() => {
+    sell([buy("A", "9"), buy("A-2", "10", "03-05")])
+    var returned = back_as("too_small", "A-2", "10", "03-10")
+    if is_exchange { returned.exchanged_for = "11" } else { sell([buy("A-3", "11", "03-12")]) }
+    send_back([returned])
+    expect votes_on("boot") == (1, 0, 0)
+  })
+}
+
 // ## Periods
 
 test "a purchase belongs to the month of its first sale, and only those in the period count" {
