@@ -178,12 +178,14 @@ fn History.add_voter(edit self, edit rng: Rng, model: Str, unwanted: Int) {
   }
 }
 
-// A new shopper orders one or two boots at a time, and sends most of them back. Some of the orders
-// are on one day, and some about 30 days after a return.
+// A new shopper orders one or two boots at a time, and sends back most of all but one order. Some
+// of the orders are on one day, and some about 30 days after a sale or a return.
 fn History.add_reorderer(edit self, edit rng: Rng) {
   shopper = "reorderer {@sales.size}"
   var sold = -40 - rng.below(60)
-  for left in reverse 0..2 + rng.below(3) {
+  orders = 2 + rng.below(3)
+  favorite = rng.below(orders)
+  for nth in 0..orders {
     if sold > -3 { break }
 
     (order, window, first) =
@@ -201,7 +203,7 @@ fn History.add_reorderer(edit self, edit rng: Rng) {
     }))
 
     for line in lines {
-      if rng.below(8) < if left == 0 { 6 } else { 1 } { continue }
+      if rng.below(8) < if nth == favorite { 6 } else { 1 } { continue }
       slip = Slip {
         id: "R{@slips.size}",
         order,
@@ -220,7 +222,7 @@ fn History.add_reorderer(edit self, edit rng: Rng) {
 fn random_history(edit rng: Rng) -> History {
   var history = History {}
   for _ in 0..100 { history.add_order(edit rng) }
-  for _ in 0..15 { history.add_reorderer(edit rng) }
+  for _ in 0..25 { history.add_reorderer(edit rng) }
 
   // Those orders lean neither way, so add enough that do for a model to be near having advice.
   for model in ["boot", "clog"] {
@@ -323,29 +325,45 @@ fn purchases_in(shoes: [Shoe], today: Int) -> List<List<Shoe>> {
     shoes.filter(shoe => shoes.all(other => other.order != shoe.order or other.last_day < today))
   days = Set.of(closed.map(shoe => shoe.sold)).keys().sorted()
 
+  orders = days.map(sold => closed.filter(shoe => shoe.sold == sold))
+  joined(joined(orders, is_reorder), is_second_try)
+}
+
+// Joins each group to the one just before it, if `joins` says to.
+fn joined(groups: [List<Shoe>], joins: fn([Shoe], [Shoe]) -> Bool) -> List<List<Shoe>> {
   var purchases = List<List<Shoe>>()
-  for sold in days {
-    order = closed.filter(shoe => shoe.sold == sold)
-    if purchases.last() is some(last) and is_reorder(order, last) {
-      purchases[purchases.size - 1].extend(order.map(shoe => Shoe { ..shoe, sent_by: "a reorder" }))
+  for group in groups {
+    if purchases.last() is some(last) and joins(group, last) {
+      purchases[purchases.size - 1].extend(group.map(shoe => Shoe { ..shoe, sent_by: "joining" }))
     } else {
-      purchases.push(order)
+      purchases.push(group)
     }
   }
 
   purchases
 }
 
-fn is_reorder(order: [Shoe], purchase: [Shoe]) -> Bool {
-  ordered = order.filter(shoe => shoe.sent_by is none).map(shoe => shoe.size).sorted()
+fn is_near(later: [Shoe], purchase: [Shoe]) -> Bool {
+  ordered = later.filter(shoe => shoe.sent_by is none).map(shoe => shoe.size).sorted()
   for i in 1..ordered.size {
     if ordered[i] - ordered[i - 1] > whole_size { return false }
   }
 
+  purchase.any(shoe => ordered.any(size => (size - shoe.size).abs() <= whole_size))
+}
+
+fn is_reorder(order: [Shoe], purchase: [Shoe]) -> Bool {
   returns = purchase.filter_map(shoe => shoe.returned)
   returns.size == purchase.size
     and returns.any(returned => order[0].sold <= returned + 30)
-    and purchase.any(shoe => ordered.any(size => (size - shoe.size).abs() <= whole_size))
+    and is_near(order, purchase)
+}
+
+fn is_second_try(later: [Shoe], purchase: [Shoe]) -> Bool {
+  later.all(shoe => shoe.returned is not none)
+    and purchase.any(shoe => shoe.returned is none)
+    and later[0].sold <= purchase[0].sold + 30
+    and is_near(later, purchase)
 }
 
 data Survey { votes: List<Voted> = [], kept_as_ordered: Int = 0 }

@@ -201,6 +201,38 @@ pub proof fn reordered_pairs_are_replacements(
   fit.same_pairs_say_the_same(exchanged, whole.pairs)
 }
 
+// A shopper orders a size, and a neighbor of it within 30 days, and sends one of them back for its
+// fit. They have a vote whichever they kept, so neither choice can drown the other out.
+pub fn either_choice_is_heard(
+  first: Sale,
+  again: Sale,
+  kept: Tried,
+  other: Tried,
+  today: Date,
+) -> ProofOnly<Bool> {
+  require first.last_return_by < today, again.last_return_by < today
+  require again.shopper == first.shopper, 1 <= time.days_between(first.sold_on, again.sold_on) <= 30
+  require kept.was_ordered, other.was_ordered, 1 <= (kept.position - other.position).abs() <= 2
+  require kept.reason is none, other.reason is some(:too_small | :too_large)
+  require if first.last_returned_on is some(day) {
+    first.sold_on <= day and first.pairs.value == [other] and again.pairs.value == [kept]
+  } else {
+    first.pairs.value == [kept] and again.pairs.value == [other]
+  }
+
+  claim result
+
+  var joiner = Joiner()
+  early = (joiner.add(first, today), joiner.add(again, today))
+  joined = joiner.finish()
+  proof_only(
+    early.0 is none
+      and early.1 is none
+      and joined.size == 1
+      and fit.vote_of(joined[0].pairs) is not none
+  )
+}
+
 spec fn say_the_same(a: [Tried], b: [Tried]) -> Bool {
   fit.vote_of(a) == fit.vote_of(b)
     and fit.is_kept_as_ordered(a) == fit.is_kept_as_ordered(b)
