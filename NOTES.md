@@ -28,7 +28,11 @@ None.
   - Every pair of that purchase came back, including its replacements and earlier reorders.
   - It was sold no more than 30 days after that purchase's latest return. It may be sold before the return.
   - Each size ordered in it is a neighbor of the next, and one of them is at most a whole size from some pair of that purchase.
-- In a purchase, a reorder's pairs count as replacements do, so the sizes ordered are those of its first day. In the rates, a reorder is a sale in its own month.
+- Once reorders are joined, a purchase is a second try, and joins the one just before it, if all of these hold. Several can join one purchase in turn.
+  - Every pair of it came back, including its replacements and reorders, and the earlier purchase kept a pair.
+  - It began no more than 30 days after the earlier one began.
+  - Its sizes ordered meet the same condition as a reorder's.
+- In a purchase, the pairs of a reorder or a second try count as replacements do, so the sizes ordered are those of its first day. In the rates, each order is a sale in its own month.
 - Two sizes are neighbors if they're at most a whole size apart on the chart, so 9.5 and 10.5 are, and 9 and 10.5 aren't. The middle of those ordered is halfway between the smallest and the largest, measured in sizes.
 - A chart may begin or end with a half size. Only a chart's own replies show the mark, and rates by size don't.
 - A purchase votes only if each size ordered is a neighbor of the next, and just one size was kept. A plain return has no vote, whatever its reason.

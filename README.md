@@ -76,6 +76,8 @@ Reports are worked out on each request. With a million orders on four cores, rat
 ## Reading the advice
 Each shopper counts at most once on a model, however many orders they placed. A shopper's orders of one day count as one. If everything went back and they ordered a size close to it, no more than 30 days after the last return, that *reorder* counts as an exchange would, as part of the same purchase. An order counts for nothing until all of its windows for that model have closed.
 
+If they kept a pair, ordered a size close to it no more than 30 days after that purchase began, and sent all of that back, this *second try* is part of the same purchase too. So whoever keeps a 9 and turns down a 10 that they ordered the next week votes `true_to_size`. The service can't tell whom a pair was for, so one that was ordered for someone else counts as the shopper's own.
+
 | Field | |
 |-|-|
 | `votes` | The shoppers who tried more than one size and kept one, by what that says: `runs_small`, `true_to_size` or `runs_large`. A shopper's latest vote stands |
@@ -83,7 +85,7 @@ Each shopper counts at most once on a model, however many orders they placed. A 
 | `advice` | `size_up`, `size_down` or null. It takes at least 10 votes that lean clearly one way, and the votes for it, less all the other votes, have to be at least a fifth of `votes` and `kept_as_ordered` together |
 | `by` | How many sizes to go up or down, such as 0.5 or 1, or null if there's no advice. Each vote for the advice is measured from the size that was kept to the nearest one that the shopper first ordered, below it for `size_up` and above it for `size_down`. This is their median, or the smaller of two middle ones |
 
-Once a supplier has corrected a model's fit, leave the older sales out with `from`, as in `/advice/boot?from=2026-06`. A purchase belongs to the month of its first sale, along with its reorders, though the rates count a reorder in its own month.
+Once a supplier has corrected a model's fit, leave the older sales out with `from`, as in `/advice/boot?from=2026-06`. A purchase belongs to the month of its first sale, along with its reorders and second tries, though the rates count those in their own months.
 
 **Shoppers who follow published advice count as `kept_as_ordered`.** Once a product page says to size up, they order the larger size and keep it, and the service can't tell them from people whom their usual size fitted. So advice that works can fade to null, though the shoe hasn't changed. Don't take it off the page for that alone. To see the figures without those shoppers, set `to` to the month before it was published.
 
@@ -99,6 +101,7 @@ The rules below are proved of the functions that make each decision, for every c
 - **Rates.** A pair counts in `sold`, `returned`, `reasons` and `rate` once its last day is over, and in `open` until then. The rate is from 0 to 1, and rounded as NOTES.md says. Each month's row has just the pairs that were sold in that month, and each month with a sale is listed once, in order. These start from the database's counts of pairs. So it's only tested that each pair is counted once, under the right model, size and period, and that a replacement has its order's day of sale.
 - **Purchases.** An order is left out while one of its windows for the model is open. Otherwise it joins the shopper's other orders of that day, and together they join the purchase before them exactly when NOTES.md calls that a reorder. That's proved for each order as it's read. Gathering each order's pairs and dates, and reading the orders by shopper and day, are only tested.
 - **Reorders.** A reorder gives the same vote and distance as it would if its pairs had been sent as replacements.
+- **Second tries.** A purchase joins the one before it exactly when NOTES.md calls it a second try. A shopper whose only orders are a pair, and a neighboring size from 1 to 30 days later, and who sends one back as too small or too large, has a vote whichever they keep. It's only tested that reorders are joined first.
 - **Votes.** A purchase gives a vote, or counts as kept as ordered, exactly as NOTES.md says, however many pairs it has and in whatever order they're read. So choosing the middle of three evenly spaced neighbors over the other two is "true to size", and whoever keeps a size above all that they ordered can only vote "runs small".
 - **Half sizes.** A size is half a size above the one before it if either is marked, and a whole size otherwise. Adding a marked size anywhere changes no distance between the others, and votes use nothing else from the chart.
 - **Each shopper once.** Of a shopper's purchases that began in the period, the latest that has a vote gives theirs. If none has a vote, the shopper is in `kept_as_ordered` exactly when one was kept as ordered. That holds in whatever order the purchases are read, and nobody is in more than one of the four counts.
@@ -112,7 +115,7 @@ These are checked at run time:
 
 The rest is only tested, by running the server on Postgres:
 - **Privacy.** Scenes are played in two worlds, and a supplier's replies have to be the same, byte for byte, whatever another supplier lists, sells or gets back, and whatever the shoppers and orders are called (src/privacy.tests). Timing isn't compared. The counts do depend on which of a model's orders are one shopper's, and there's no minimum below which they're hidden. Each route is also called as each kind of caller.
-- **The reports** are compared with a plain model on random histories, as staff, a merchandiser and each supplier, including `rate`, `advice` and `by`, with reorders, and with and without a period. Along the way windows close or are changed, orders and returns are deleted, charts are replaced, and models change chart or supplier (src/main.tests).
+- **The reports** are compared with a plain model on random histories, as staff, a merchandiser and each supplier, including `rate`, `advice` and `by`, with reorders and second tries, and with and without a period. Along the way windows close or are changed, orders and returns are deleted, charts are replaced, and models change chart or supplier (src/main.tests).
 - **Filters.** Every route of rates or advice is sent each filter, along with empty and misspelled ones, and has to refuse it or answer differently (src/filters.tests).
 - **Used labels.** On random histories of records, deletions, chart corrections and moves, a change has to be accepted just if every saved record's labels keep their sizes (src/used_labels.tests).
 - **Loading:** one order's returns, loaded and deleted in random order as its window changes, are compared with a search through every way to match them to pairs (src/load_order.tests). That file also loads and deletes returns on crowded orders, lengthens their windows and sets them back, and compares the order's reply byte for byte. Also tested are converting sizes, sending a batch again, the largest batches, races and crashes during a load, and a change of window that races a return.

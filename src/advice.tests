@@ -487,6 +487,20 @@ test "a purchase whose reorder or replacement was kept isn't a second try" {
   })
 }
 
+test "several second tries join in turn, while they're within 30 days of the first sale" {
+  with_mens_chart(() => {
+    // The damaged 10 gives no vote, and the 8 is too far from it to be its reorder.
+    for (shopper, on, kept) in [("A", "04-19", 0), ("B", "04-20", 1)] {
+      (second, third) = ("{shopper}-2", "{shopper}-3")
+      sell([buy(shopper, "9", "03-20"), buy(second, "10", "04-01"), buy(third, "8", on)])
+      send_back([back_as("damaged", second, "10", "04-02"), back(third, "8", "04-21")])
+      expect votes_on("boot") == (0, 1, 0) and kept_on("boot") == kept
+    }
+
+    expect votes_on("boot?to=2026-03") == (0, 1, 0) and votes_on("boot?from=2026-04") == (0, 0, 0)
+  })
+}
+
 // ## Periods
 
 test "a purchase belongs to the month of its first sale, and only those in the period count" {

@@ -61,6 +61,25 @@ fn Purchase.is_reordered_by(self, day: Purchase) -> Bool {
     and fit.is_another_try(day.pairs, @pairs)
 }
 
+const days_to_try_again = 30
+
+// Whether a later purchase, with all of its reorders, is a second try that the shopper turned down,
+// if this is the purchase just before it.
+fn Purchase.is_preferred_to(self, later: Purchase) -> Bool {
+  claim result
+    == (later.shopper == @shopper
+      and (every pair in later.pairs { pair.reason is not none })
+      and (any pair in @pairs { pair.reason is none })
+      and later.sold_on.day_number() <= @sold_on.day_number() + 30
+      and fit.is_another_try(later.pairs, @pairs))
+
+  later.shopper == @shopper
+    and not later.pairs.any(pair => pair.reason is none)
+    and @pairs.any(pair => pair.reason is none)
+    and time.days_between(@sold_on, later.sold_on) <= days_to_try_again
+    and fit.is_another_try(later.pairs, @pairs)
+}
+
 fn Purchase.as_replacements(self) -> Purchase {
   Purchase { ..self, pairs: @pairs.map(pair => Tried { ..pair, was_ordered: false }) }
 }
@@ -68,18 +87,65 @@ fn Purchase.as_replacements(self) -> Purchase {
 // Takes sales by shopper and then by day, and gives up each purchase once nothing more can join it.
 // So it holds little, even if one shopper placed all of a best seller's orders.
 pub type Joiner {
-  day: Purchase? = none,     // the sales so far of the latest shopper and day
-  before: Purchase? = none,  // the purchase just before those, which they may turn out to join
+  reorders: Reorders = Reorders {},
+  earlier: Purchase? = none,  // the latest that has all of its reorders. Second tries may join it
 }
 
 pub fn Joiner.new() -> Joiner {
-  claim result.day is none and result.before is none
+  claim result.reorders.day is none and result.reorders.before is none and result.earlier is none
 
   Joiner {}
 }
 
 // Returns the purchase that this sale shows to be complete, if there's one.
 pub fn Joiner.add(edit self, sale: Sale, today: Date) -> Purchase? {
+  // A sale that has an open window might as well not be there.
+  claim if not (sale.last_return_by < today) { self == old self and result is none }
+
+  @add_purchase(try @reorders.add(sale, today))
+}
+
+fn Joiner.add_purchase(edit self, take later: Purchase) -> Purchase? {
+  // A second try joins the purchase before it. Any other takes its place, and leaves it complete.
+  claim if old @earlier is some(first) and first.is_preferred_to(old later) {
+    result is none
+      and @earlier is some(whole)
+      and is_union(whole, first, (old later).as_replacements())
+  } else {
+    result == old @earlier and @earlier == old later
+  }
+
+  if edit @earlier is some(earlier) and earlier.is_preferred_to(later) {
+    earlier.add(later.as_replacements())
+    return none
+  }
+
+  replace(edit @earlier, later)
+}
+
+// Returns the purchases that are left once every sale has been added.
+pub fn Joiner.finish(edit self) -> List<Purchase> {
+  // Nothing is held back.
+  claim is_among(old @earlier, result)
+  claim is_among(old @reorders.before, result) and is_among(old @reorders.day, result)
+
+  (next_to_last, last) = @reorders.finish()
+  var left = List<Purchase>()
+  if next_to_last is some(later) and @add_purchase(later) is some(complete) { left.push(complete) }
+  if last is some(later) and @add_purchase(later) is some(complete) { left.push(complete) }
+  if @earlier.take() is some(complete) { left.push(complete) }
+  left
+}
+
+// The joiner's first stage, which joins each day's sales and then reorders. Only after that is it
+// known whether all of a purchase came back.
+type Reorders {
+  day: Purchase? = none,     // the sales so far of the latest shopper and day
+  before: Purchase? = none,  // the purchase just before those, which they may turn out to join
+}
+
+// Returns the purchase that this sale shows to have no more reorders, if there's one.
+fn Reorders.add(edit self, sale: Sale, today: Date) -> Purchase? {
   // A sale that has an open window might as well not be there.
   claim if not (sale.last_return_by < today) { self == old self and result is none }
 
@@ -106,7 +172,7 @@ pub fn Joiner.add(edit self, sale: Sale, today: Date) -> Purchase? {
   @end_day(ended)
 }
 
-fn Joiner.end_day(edit self, take day: Purchase) -> Purchase? {
+fn Reorders.end_day(edit self, take day: Purchase) -> Purchase? {
   claim is_next(old @before, old day, @before, result) and @day == old @day
 
   if edit @before is some(before) and before.is_reordered_by(day) {
@@ -117,19 +183,16 @@ fn Joiner.end_day(edit self, take day: Purchase) -> Purchase? {
   replace(edit @before, day)
 }
 
-// Returns the purchases that are left once every sale has been added.
-pub fn Joiner.finish(edit self) -> List<Purchase> {
+// Returns the two purchases that may be left, in order.
+fn Reorders.finish(edit self) -> (Purchase?, Purchase?) {
   // The last day ends as any other does, and nothing is held back.
   claim match old @day {
-    none => result == if old @before is some(last) { [last] } else { [] }
-    some(day) => 1 <= result.size <= 2
-      and is_next(old @before, day, result.last(), if result.size == 2 { result[0] } else { none })
+    none => result.0 is none and result.1 == old @before
+    some(day) => is_next(old @before, day, result.1, result.0)
   }
 
-  var left = List<Purchase>()
-  if @day.take() is some(day) and @end_day(day) is some(complete) { left.push(complete) }
-  if @before.take() is some(last) { left.push(last) }
-  left
+  complete = if @day.take() is some(day) { @end_day(day) } else { none }
+  (complete, @before.take())
 }
 
 // ## What's proved about purchases
@@ -142,6 +205,16 @@ spec fn is_union(whole: Purchase, first: Purchase, other: Purchase) -> Bool {
     and every pair: Tried {
       whole.pairs.has(pair) == (first.pairs.has(pair) or other.pairs.has(pair))
     }
+}
+
+// Whether each of the part's pairs is in one of its shopper's purchases.
+spec fn is_among(part: Purchase?, purchases: [Purchase]) -> Bool {
+  part is not some(held) or every pair in held.pairs {
+    any whole in purchases {
+      whole.shopper == held.shopper
+        and (whole.pairs.has(pair) or whole.pairs.has(Tried { ..pair, was_ordered: false }))
+    }
+  }
 }
 
 // Whether a day's order joined the purchase before it if it's a reorder, and otherwise took its
@@ -225,6 +298,12 @@ pub fn either_choice_is_heard(
   var joiner = Joiner()
   early = (joiner.add(first, today), joiner.add(again, today))
   joined = joiner.finish()
+
+  spec (ordered, added) = (first.pairs.value[0], again.pairs.value[0])
+  proof fit.same_pairs_say_the_same(
+    [ordered, Tried { ..added, was_ordered: false }],
+    joined[0].pairs,
+  )
   proof_only(
     early.0 is none
       and early.1 is none
