@@ -501,6 +501,70 @@ test "several second tries join in turn, while they're within 30 days of the fir
   })
 }
 
+// ## Shoppers who send everything back
+
+// Returns how many did so as too small, and as too large.
+fn sent_back_on(model: Str) -> (Int, Int) {
+  reply = admin().get("/advice/{model}")
+  (reply.int_at("sent_back.too_small"), reply.int_at("sent_back.too_large"))
+}
+
+test "advice doesn't go against nearly every return" {
+  with_mens_chart(() => {
+    sell(List.filled_by(110, i => buy("A{i}", "9")))
+    send_back(List.filled_by(110, i => {
+      if i >= 10 { return back_as("too_large", "A{i}", "9") }
+      Slip { ..back_as("too_small", "A{i}", "9"), exchanged_for: "10" }
+    }))
+
+    expect advice_on("boot") == "none"
+    report = `{"model":"boot","votes":{"runs_small":10,"true_to_size":0,"runs_large":0},"kept_as_ordered":0,"sent_back":{"too_small":0,"too_large":100},"advice":null,"by":null}`
+    expect admin().get("/advice/boot").body == report
+    expect admin().get("/advice").json_at("items.0") == report
+  })
+}
+
+test "advice needs two shoppers on its side for each one against, by votes and returns" {
+  with_mens_chart(() => {
+    sell(List.filled_by(11, i => buy("A{i}", "9")))
+    send_back(List.filled_by(11, i => swap_for("A{i}", "9", ["9.5", "10", "8"][i / 5])))
+
+    for i, (reason, advice) in List.filled(4, ("too_large", "size_up 0.5"))
+        + [("too_large", "none"), ("too_small", "none"), ("too_small", "size_up 0.5")] {
+      sell([buy("B{i}", "9", "04-01")])
+      send_back([back_as(reason, "B{i}", "9", "04-08")])
+      expect votes_on("boot") == (10, 0, 1) and advice_on("boot") == advice
+
+      march = "boot?to=2026-03"
+      expect advice_on(march) == "size_up 0.5" and sent_back_on(march) == (0, 0)
+    }
+  })
+}
+
+test "a shopper who kept nothing counts by their latest purchase that all came back for one reason" {
+  with_mens_chart(() => {
+    sell([buy("A", "9")])
+    send_back([back_as("too_small", "A", "9")])
+    expect sent_back_on("boot") == (1, 0)
+
+    sell([buy("A-2", "11", "06-01")])
+    send_back([back_as("too_large", "A-2", "11", "06-08")])
+    expect sent_back_on("boot") == (0, 1)
+
+    sell([buy("A-3", "10", "09-01")])
+    expect sent_back_on("boot") == (0, 0) and kept_on("boot") == 1
+
+    // B gave both reasons, and C's window is still open.
+    sell([buy("B", "9"), buy("B-2", "10", "03-09"), Sale { ..buy("C", "9"), return_days: 3650 }])
+    send_back([
+      back_as("too_small", "B", "9"),
+      back_as("too_large", "B-2", "10", "03-15"),
+      back_as("too_small", "C", "9"),
+    ])
+    expect votes_on("boot") == (0, 0, 0) and sent_back_on("boot") == (0, 0) and kept_on("boot") == 1
+  })
+}
+
 // ## Periods
 
 test "a purchase belongs to the month of its first sale, and only those in the period count" {
