@@ -178,6 +178,23 @@ fn History.add_voter(edit self, edit rng: Rng, model: Str, unwanted: Int) {
   }
 }
 
+// A new shopper orders a 41, sends it back, and buys nothing else.
+fn History.add_returner(edit self, edit rng: Rng, model: Str, reason: Str) {
+  (order, sold) = ("{@sales.size.zero_pad(3)}", -rng.below(75))
+  (shopper, size) = ("returner {order}", label(edit rng, 41))
+  (id, on) = ("R{@slips.size}", "{date(sold)}")
+  @sales.push(Sale {
+    id: order,
+    shopper,
+    sold_on: on,
+    return_days: 14,
+    lines: [Line { model, size }],
+  })
+
+  @shoes.push(Shoe { order, shopper, sold, model, size: 41, last_day: sold + 14 })
+  expect @set_slips(order, @slips + [Slip { id, order, model, size, reason, returned_on: on }])
+}
+
 // A new shopper orders one or two boots at a time, and sends back most of all but one order. Some
 // of the orders are on one day, and some about 30 days after a sale or a return.
 fn History.add_reorderer(edit self, edit rng: Rng) {
@@ -225,9 +242,13 @@ fn random_history(edit rng: Rng) -> History {
   for _ in 0..25 { history.add_reorderer(edit rng) }
 
   // Those orders lean neither way, so add enough that do for a model to be near having advice.
+  // Then add returns that may back it up, or hold it back.
   for model in ["boot", "clog"] {
     unwanted = 41 + rng.below(2)
     for _ in 0..rng.below(30) { history.add_voter(edit rng, model, unwanted) }
+
+    reason = reasons[rng.below(2)]
+    for _ in 0..rng.below(20) { history.add_returner(edit rng, model, reason) }
   }
 
   rng.shuffle(edit history.sales)
@@ -319,6 +340,10 @@ fn is_kept_as_ordered(shoes: [Shoe]) -> Bool {
   ordered.size == 1 and kept == ordered
 }
 
+fn sent_back_as(shoes: [Shoe]) -> Text? {
+  reasons[..2].first_where(reason => shoes.all(shoe => shoe.reason == reason))
+}
+
 // Returns one shopper's purchases of one model, from the earliest on.
 fn purchases_in(shoes: [Shoe], today: Int) -> List<List<Shoe>> {
   closed =
@@ -366,7 +391,7 @@ fn is_second_try(later: [Shoe], purchase: [Shoe]) -> Bool {
     and is_near(later, purchase)
 }
 
-data Survey { votes: List<Voted> = [], kept_as_ordered: Int = 0 }
+data Survey { votes: List<Voted> = [], kept_as_ordered: Int = 0, sent_back: List<Text> = [] }
 
 fn History.chart_of(self, listing: Listing) -> List<ChartRow> {
   @charts.get(listing.chart) else panic("a model's chart has been loaded")
@@ -393,6 +418,8 @@ fn History.survey(
       survey.votes.push(latest)
     } else if purchases.any(each => is_kept_as_ordered(each)) {
       survey.kept_as_ordered += 1
+    } else if purchases.filter_map(each => sent_back_as(each)).last() is some(latest) {
+      survey.sent_back.push(latest)
     }
   }
 
@@ -401,7 +428,13 @@ fn History.survey(
 
 fn advice_from(survey: Survey) -> Text? {
   votes = survey.votes
-  for (kind, advice) in [("runs_small", "size_up"), ("runs_large", "size_down")] {
+  said = votes.map(each => each.kind) + survey.sent_back
+  for (side, other, advice) in [("small", "large", "size_up"), ("large", "small", "size_down")] {
+    if said.count(each => each.ends_with(side)) < 2 * said.count(each => each.ends_with(other)) {
+      continue
+    }
+
+    kind = "runs_{side}"
     (agreeing, total) = (F64(votes.count(each => each.kind == kind)), F64(votes.size))
     lead = agreeing - (total - agreeing)
     if lead < (total + F64(survey.kept_as_ordered)) / 5.0 { continue }
@@ -436,6 +469,9 @@ fn expect_advice(reply: Reply, survey: Survey) {
   expect reply.int_at("kept_as_ordered") == survey.kept_as_ordered
   expect json.decode<Text?>(reply.json_at("advice")) == advice_from(survey)
   expect reply.json_at("by") == by_from(survey)
+  for reason in reasons[..2] {
+    expect reply.int_at("sent_back.{reason}") == survey.sent_back.count(each => each == reason)
+  }
 }
 
 // Someone who reads reports. Staff and merchandisers have no `supplier`.
@@ -510,17 +546,19 @@ test "the reports agree with a plain model, as windows close" (seed: u64) {
 }
 
 // Otherwise the comparison could pass by only ever expecting null.
-test "even a few random histories have each kind of advice, and none" {
+test "even a few random histories have each kind of advice, none, and some that returns hold back" {
   var given = Set<Text>()
   for seed in 0..8 {
     var rng = random.new(u64(seed))
     history = random_history(edit rng)
     for listing in history.listings {
-      given.add(advice_from(history.survey(listing, 0)) else "none")
+      survey = history.survey(listing, 0)
+      by_votes_alone = advice_from(Survey { ..survey, sent_back: [] })
+      given.add(advice_from(survey) else if by_votes_alone is none { "none" } else { "held back" })
     }
   }
 
-  expect given.keys().sorted() == ["none", "size_down", "size_up"]
+  expect given.keys().sorted() == ["held back", "none", "size_down", "size_up"]
 }
 
 // ## Corrections
