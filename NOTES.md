@@ -4,11 +4,11 @@
 None.
 
 ## What must always hold
-1. A pair that's still inside its return window never moves a final rate, a vote, `kept_as_ordered` or `by`, even if it has already come back.
+1. A pair that's still inside its return window never moves a final rate, a vote, `kept_as_ordered`, `sent_back` or `by`, even if it has already come back.
 2. A return counts against the month in which the pair was sold, and not the month in which it came back.
 3. Only a pair that went out can come back, and only once. Loading the same data again changes nothing. A return that's loaded late counts as if it had been on time, and one that's deleted leaves no trace.
-4. A shopper is counted at most once on a model, as a vote or in `kept_as_ordered`, however many orders they placed. A vote follows the size that they kept.
-5. Nobody is told to size up or down unless enough votes lean clearly that way.
+4. A shopper is counted at most once on a model, across `votes`, `kept_as_ordered` and `sent_back`, however many orders they placed. A vote follows the size that they kept.
+5. Nobody is told to size up or down unless enough votes lean clearly that way. `sent_back` never gives advice that the other thresholds wouldn't.
 6. A supplier sees only its own models, and never a shopper or an order. Only staff change anything.
 7. No change to a chart, or move of a model, alters which size a saved record's label means.
 8. Adding half sizes to a chart, marked as such, changes no vote.
@@ -41,9 +41,11 @@ None.
 - Advice needs at least 10 votes, with at least two thirds of them the same way, and a lead that's unlikely to be luck (9 of 10, 15 of 20, 24 of 36).
 - "True to size" votes count toward the total, and against either kind of advice. A lead is clear if the votes for, less all the others, come to at least twice the square root of the total.
 - Advice also needs its lead to be at least a fifth of the votes and `kept_as_ordered` together.
+- `size_up` also needs `runs_small` plus `too_small` to be at least twice `runs_large` plus `too_large`, and `size_down` needs the reverse. `sent_back` has no part in the other thresholds, or in `by`.
 - A shopper's vote is that of their latest purchase that has one. A shopper with no vote is in `kept_as_ordered` if they have a purchase in which they ordered just one size, kept it, and kept no other.
+- Any other shopper is in `sent_back`, under `too_small` or `too_large`, if they have a purchase whose every pair came back for that same reason. Of several such purchases, the latest decides.
 - A "runs small" vote's distance is from the kept size down to the nearest smaller size ordered, and a "runs large" vote's is up to the nearest larger one. `by` is the median distance of the votes that agree with the advice, and of two middle ones it's the smaller.
-- A purchase belongs to the month of its first sale. Orders are joined without regard to a report's period, and then only the purchases inside it count, for the latest vote and for `kept_as_ordered` alike.
+- A purchase belongs to the month of its first sale. Orders are joined without regard to a report's period, and then only the purchases inside it count, for the latest vote, `kept_as_ordered` and `sent_back` alike.
 - A filter that's sent empty, such as `?model=` or `?from=`, gets 400, so a form has to leave its blank fields out. An empty `after` still asks for the first page.
 - Shoppers, ids and size labels are compared exactly, including case. So `shopper` should be the store's customer id, and not an address that people type.
 - Every pair that comes back counts as a return, including one that's exchanged, and the spare from an order of several sizes. A rate is rounded to four places, with halves going up.

@@ -26,7 +26,7 @@ For a development database, run `kit/bin/with-database tmp/main` in place of the
 The last two reply:
 
     {"items":[{"month":"2026-03","sold":2,"returned":1,"rate":0.5000,"reasons":{"too_small":1},"open":0}]}
-    {"model":"boot","votes":{"runs_small":1,"true_to_size":0,"runs_large":0},"kept_as_ordered":0,"advice":null,"by":null}
+    {"model":"boot","votes":{"runs_small":1,"true_to_size":0,"runs_large":0},"kept_as_ordered":0,"sent_back":{"too_small":0,"too_large":0},"advice":null,"by":null}
 
 ## The API
 Every route but `GET /healthz` needs a bearer token. ADMIN_TOKEN has the role of staff. `/healthz` gives 200, or 503 while the database can't be reached or doesn't answer within 5 s. A `?` marks what's optional.
@@ -65,7 +65,7 @@ Records that were saved before the service kept labels count as loaded by their 
 | `GET /rates/by-model` | A row for each model |
 | `GET /rates/by-size?model=boot` | A row for each size on the model's chart |
 | `GET /rates/by-month` | A row for each month of sale. Narrow it with `model`, or with `model` and `size` |
-| `GET /advice`, `GET /advice/:id` | A model's `votes`, `kept_as_ordered`, `advice` and `by`, which are explained below |
+| `GET /advice`, `GET /advice/:id` | A model's `votes`, `kept_as_ordered`, `sent_back`, `advice` and `by`, which are explained below |
 
 Rates and advice take `from` and `to`, which are months of sale such as 2026-03, and include both. In a row of rates, `sold`, `returned`, `rate` and `reasons` cover the pairs whose windows have closed, and `open` counts the rest. The lists of accounts, models, rates by model and advice come in pages: pass a page's `next` as `after`, and `limit` for a shorter page.
 
@@ -82,7 +82,8 @@ If they kept a pair, ordered a size close to it no more than 30 days after that 
 |-|-|
 | `votes` | The shoppers who tried more than one size and kept one, by what that says: `runs_small`, `true_to_size` or `runs_large`. A shopper's latest vote stands |
 | `kept_as_ordered` | The shoppers with no vote who ordered just one size, and kept it and no other. These aren't votes, but they hold advice back when the model fits most people |
-| `advice` | `size_up`, `size_down` or null. It takes at least 10 votes that lean clearly one way, and the votes for it, less all the other votes, have to be at least a fifth of `votes` and `kept_as_ordered` together |
+| `sent_back` | The other shoppers who sent a whole purchase back, with every pair `too_small` or every pair `too_large`. A shopper's latest such purchase stands. These aren't votes either, and can only hold advice back |
+| `advice` | `size_up`, `size_down` or null. It takes at least 10 votes that lean clearly one way, and the votes for it, less all the other votes, have to be at least a fifth of `votes` and `kept_as_ordered` together. For `size_up`, `runs_small` plus `too_small` also has to be at least twice `runs_large` plus `too_large`, and `size_down` needs the reverse |
 | `by` | How many sizes to go up or down, such as 0.5 or 1, or null if there's no advice. Each vote for the advice is measured from the size that was kept to the nearest one that the shopper first ordered, below it for `size_up` and above it for `size_down`. This is their median, or the smaller of two middle ones |
 
 Once a supplier has corrected a model's fit, leave the older sales out with `from`, as in `/advice/boot?from=2026-06`. A purchase belongs to the month of its first sale, along with its reorders and second tries, though the rates count those in their own months.
@@ -102,10 +103,10 @@ The rules below are proved of the functions that make each decision, for every c
 - **Purchases.** An order is left out while one of its windows for the model is open. Otherwise it joins the shopper's other orders of that day, and together they join the purchase before them exactly when NOTES.md calls that a reorder. That's proved for each order as it's read. Gathering each order's pairs and dates, and reading the orders by shopper and day, are only tested.
 - **Reorders.** A reorder gives the same vote and distance as it would if its pairs had been sent as replacements.
 - **Second tries.** A purchase joins the one before it exactly when NOTES.md calls it a second try. A shopper whose only orders are a pair, and a neighboring size from 1 to 30 days later, and who sends one back as too small or too large, has a vote whichever they keep. It's only tested that reorders are joined first.
-- **Votes.** A purchase gives a vote, or counts as kept as ordered, exactly as NOTES.md says, however many pairs it has and in whatever order they're read. So choosing the middle of three evenly spaced neighbors over the other two is "true to size", and whoever keeps a size above all that they ordered can only vote "runs small".
+- **Votes.** A purchase gives a vote, or counts as kept as ordered or as sent back, exactly as NOTES.md says, however many pairs it has and in whatever order they're read. So choosing the middle of three evenly spaced neighbors over the other two is "true to size", and whoever keeps a size above all that they ordered can only vote "runs small".
 - **Half sizes.** A size is half a size above the one before it if either is marked, and a whole size otherwise. Adding a marked size anywhere changes no distance between the others, and votes use nothing else from the chart.
-- **Each shopper once.** Of a shopper's purchases that began in the period, the latest that has a vote gives theirs. If none has a vote, the shopper is in `kept_as_ordered` exactly when one was kept as ordered. That holds in whatever order the purchases are read, and nobody is in more than one of the four counts.
-- **Advice** appears exactly when the counts meet the thresholds in NOTES.md. So it never appears with fewer than nine votes for it, without a majority, or with more than four in `kept_as_ordered` for each vote for it.
+- **Each shopper once.** Of a shopper's purchases that began in the period, the latest that has a vote gives theirs. If none has a vote, the shopper is in `kept_as_ordered` exactly when one was kept as ordered. Failing that, the latest that was sent back as too small or too large puts them in `sent_back`. That holds in whatever order the purchases are read, and nobody is in more than one of the six counts.
+- **Advice** appears exactly when the counts meet the thresholds in NOTES.md. So it never appears with fewer than nine votes for it, without a majority, or with more than four in `kept_as_ordered` for each vote for it. `sent_back` never gives advice that the votes wouldn't.
 - **By how much.** Each "runs small" or "runs large" vote has the distance that NOTES.md gives it, which is at least half a size. Of the distances that are picked for `by`, the median is taken, or the smaller of two middle ones. It isn't proved that those are the distances of the votes that agree with the advice, and leaving out a vote the other way has a test of its own only for `size_down`. It's only tested that `by` is written in sizes, and is null just when the advice is.
 - **Only staff** can call a route that writes. It's only tested that a token gets the right role, and that it's looked up again when the write begins.
 

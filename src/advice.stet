@@ -10,7 +10,7 @@ import ./access { Reader, User }
 import ./filters { NoMore, Only, Period }
 import ./models { Model }
 import ./names { Code }
-import ./poll { Advice, Poll, Votes }
+import ./poll { Advice, Poll, SentBack, Votes }
 import ./purchases { Joiner }
 
 pub fn add_routes(edit router: http.Router<User>) {
@@ -22,6 +22,7 @@ data Report {
   model: Text,
   votes: Votes,
   kept_as_ordered: Size,
+  sent_back: SentBack,
   advice: Advice?,
   by: F64?,  // in sizes. A half is exact, and a whole number is written without a point
 }
@@ -62,11 +63,11 @@ fn report_on(reader: Reader, model: Model, period: Period) -> Report {
   )
   voters.add_purchases(joiner.finish(), period)
 
-  (votes, kept_as_ordered) = voters.count()
-  advice = votes.advice(kept_as_ordered)
+  (votes, kept_as_ordered, sent_back) = voters.count()
+  advice = votes.advice(kept_as_ordered, sent_back)
   by = advice.map(given => {
     F64(voters.distance(given) else panic("advice has votes, and each has a distance")) / 2.0
   })
 
-  Report { model: model.id, votes, kept_as_ordered, advice, by }
+  Report { model: model.id, votes, kept_as_ordered, sent_back, advice, by }
 }

@@ -24,7 +24,7 @@ test "advice appears once the tenth shopper's replacement can no longer come bac
     send_back([Slip { ..exchange("A", 42, 43), returned_on: "2027-01-30" }])
 
     expect admin().get("/advice/boot").body
-      == `{"model":"boot","votes":{"runs_small":9,"true_to_size":0,"runs_large":0},"kept_as_ordered":0,"advice":null,"by":null}`
+      == `{"model":"boot","votes":{"runs_small":9,"true_to_size":0,"runs_large":0},"kept_as_ordered":0,"sent_back":{"too_small":0,"too_large":0},"advice":null,"by":null}`
     scenes.skip(day)
     expect votes_on("boot") == (10, 0, 0)
     expect admin().get("/advice/boot").text_at("advice") == "size_up"
@@ -139,7 +139,7 @@ test "adding a half size to a chart leaves a model's votes and advice alone" {
   with_catalog(() => {
     sell(List.filled_by(12, i => Sale { ..boots("A{i}", [41, 42]), shopper: "shopper {i}" }))
     send_back(List.filled_by(12, i => slip("A{i}", 41)))
-    report = `{"model":"boot","votes":{"runs_small":12,"true_to_size":0,"runs_large":0},"kept_as_ordered":0,"advice":"size_up","by":1}`
+    report = `{"model":"boot","votes":{"runs_small":12,"true_to_size":0,"runs_large":0},"kept_as_ordered":0,"sent_back":{"too_small":0,"too_large":0},"advice":"size_up","by":1}`
     expect admin().get("/advice/boot").body == report
 
     expect put_marked_chart("men", "EU 41, EU 41.5*, EU 42, EU 43").status() == 200
@@ -263,7 +263,7 @@ test "advice needs a lead of a fifth of the shoppers, and each counts once" {
   with_half_sizes(() => {
     sell(List.filled_by(60, i => buy("A{i}", "9")))
     send_back(List.filled_by(12, i => swap_for("A{i}", "9", "9.5")))
-    report = `{"model":"boot","votes":{"runs_small":12,"true_to_size":0,"runs_large":0},"kept_as_ordered":48,"advice":"size_up","by":0.5}`
+    report = `{"model":"boot","votes":{"runs_small":12,"true_to_size":0,"runs_large":0},"kept_as_ordered":48,"sent_back":{"too_small":0,"too_large":0},"advice":"size_up","by":0.5}`
     expect admin().get("/advice/boot").body == report
 
     sell([buy("A0-again", "9.5", "06-01"), buy("A59-again", "9.5", "06-01")])
@@ -271,7 +271,7 @@ test "advice needs a lead of a fifth of the shoppers, and each counts once" {
 
     sell([buy("B", "9")])
     expect admin().get("/advice/boot").body
-      == `{"model":"boot","votes":{"runs_small":12,"true_to_size":0,"runs_large":0},"kept_as_ordered":49,"advice":null,"by":null}`
+      == `{"model":"boot","votes":{"runs_small":12,"true_to_size":0,"runs_large":0},"kept_as_ordered":49,"sent_back":{"too_small":0,"too_large":0},"advice":null,"by":null}`
   })
 }
 
@@ -331,7 +331,7 @@ test "a return and a reorder vote, in whatever order they're loaded, until the r
     if not is_reorder_first { sell(reorders) }
 
     expect admin().get("/advice/boot").body
-      == `{"model":"boot","votes":{"runs_small":12,"true_to_size":0,"runs_large":0},"kept_as_ordered":0,"advice":"size_up","by":0.5}`
+      == `{"model":"boot","votes":{"runs_small":12,"true_to_size":0,"runs_large":0},"kept_as_ordered":0,"sent_back":{"too_small":0,"too_large":0},"advice":"size_up","by":0.5}`
     rates = admin().get("/rates/by-model")
     expect rates.int_at("items.0.sold") == 24 and rates.int_at("items.0.returned") == 12
 

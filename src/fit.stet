@@ -7,7 +7,7 @@ pub type Vote = runs_small | true_to_size | runs_large
 // A pair that a shopper was sent.
 pub data Tried is Json {
   position: Size,     // how far up the model's chart its size is, in half sizes
-  was_ordered: Bool,  // false for a replacement, or a reorder's pair
+  was_ordered: Bool,  // false for a replacement, or the pair of a reorder or a second try
   reason: Reason?,    // none if it was kept
 }
 
@@ -92,6 +92,22 @@ pub fn is_kept_as_ordered(pairs: [Tried]) -> Bool {
   ordered_range(pairs) == (kept, kept)
 }
 
+pub type Misfit = too_small | too_large
+
+// Returns how the model didn't fit, if every pair came back for that same reason.
+pub fn misfit_of(pairs: [Tried]) -> Misfit? {
+  claim (result == :too_small) == is_all_back_as(pairs, :too_small)
+  claim (result == :too_large) == is_all_back_as(pairs, :too_large)
+
+  reason = try (try pairs.first()).reason
+  if pairs.any(pair => pair.reason != reason) { return none }
+  match reason {
+    :too_small => :too_small
+    :too_large => :too_large
+    else => none
+  }
+}
+
 // Whether the sizes ordered in `pairs` could be another try for the feet that `earlier` were for.
 pub fn is_another_try(pairs: [Tried], earlier: [Tried]) -> Bool {
   claim result
@@ -143,6 +159,10 @@ spec fn keeps_only(pairs: [Tried], position: Int) -> Bool {
   (any pair in pairs { pair.reason is none }) and every pair in pairs {
     if pair.reason is none { pair.position == position }
   }
+}
+
+spec fn is_all_back_as(pairs: [Tried], reason: Reason) -> Bool {
+  not pairs.is_empty() and every pair in pairs { pair.reason == reason }
 }
 
 spec fn orders_only(pairs: [Tried], position: Int) -> Bool {
@@ -290,6 +310,7 @@ pub proof fn same_pairs_say_the_same(a: [Tried], b: [Tried]) {
   require (every pair in a { b.has(pair) }), every pair in b { a.has(pair) }
 
   claim vote_of(a) == vote_of(b) and is_kept_as_ordered(a) == is_kept_as_ordered(b)
+  claim misfit_of(a) == misfit_of(b)
   claim if vote_of(a) is some(vote) { distance_of(a, vote) == distance_of(b, vote) }
 
   if vote_of(a) is some(vote) { same_pairs_earn_the_same(a, b, vote) }

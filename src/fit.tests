@@ -93,3 +93,16 @@ test is_kept_in {
   "42:damaged +43"             => false
   "42 42:too_small +43"        => false
 }
+
+fn misfit_in(story: Str) -> Misfit? { misfit_of(pairs_in(story)) }
+
+test misfit_in {
+  "42:too_small"               => :too_small
+  "40:too_large 44:too_large"  => :too_large
+  "42:too_small +43:too_small" => :too_small
+  ""                           => none
+  "42:other"                   => none
+  "42:too_small 42"            => none
+  "42:too_small +43:too_large" => none
+  "42:damaged +42:too_large"   => none
+}

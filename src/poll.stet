@@ -2,19 +2,24 @@
 import json { Json }
 import time { Date }
 import ./filters { Period }
-import ./fit { Vote }
+import ./fit { Misfit, Vote }
 import ./purchases { Purchase }
 
 pub data Votes is Json { runs_small: Size, true_to_size: Size, runs_large: Size }
+pub data SentBack is Json { too_small: Size, too_large: Size }
 
 // A vote, its distance in half sizes, and the first day of the purchase that gave it.
 data Ballot { vote: Vote, distance: Int?, sold_on: Date }
 
 // What a purchase, or a shopper, counts as.
-type Say = voted(Ballot) | kept_as_ordered
+type Say = voted(Ballot) | kept_as_ordered | sent_back(misfit: Misfit, sold_on: Date)
 
 fn Say.vote(self) -> Vote? {
   if self is :voted(ballot) { ballot.vote } else { none }
+}
+
+fn Say.misfit(self) -> Misfit? {
+  if self is :sent_back(misfit, _) { misfit } else { none }
 }
 
 fn Say.distance_for(self, vote: Vote) -> Int? {
@@ -29,20 +34,26 @@ fn say_of(purchase: Purchase) -> Say? {
 
   claim (result == :kept_as_ordered)
     == (fit.vote_of(purchase.pairs) is none and fit.is_kept_as_ordered(purchase.pairs))
+  claim result?.misfit() == fit.misfit_of(purchase.pairs)
+  claim if result is some(:sent_back(_, sold_on)) { sold_on == purchase.sold_on }
 
   if fit.vote_of(purchase.pairs) is some(vote) {
     distance = fit.distance_of(purchase.pairs, vote)
     return :voted(Ballot { vote, distance, sold_on: purchase.sold_on })
   }
 
-  if fit.is_kept_as_ordered(purchase.pairs) { :kept_as_ordered } else { none }
+  if fit.is_kept_as_ordered(purchase.pairs) { return :kept_as_ordered }
+  :sent_back(try fit.misfit_of(purchase.pairs), purchase.sold_on)
 }
 
-// A vote replaces anything but a vote that's at least as late, and nothing else replaces anything.
+// A vote says most, and a purchase that was sent back least. Of two of a kind, the later stands.
 fn Say.replaces(self, held: Say) -> Bool {
-  :voted(cast) = self else return false
-  :voted(earlier) = held else return true
-  cast.sold_on > earlier.sold_on
+  match (self, held) {
+    (:voted(cast), :voted(earlier)) => cast.sold_on > earlier.sold_on
+    (:sent_back(_, sold_on), :sent_back(_, earlier)) => sold_on > earlier
+    (:voted(_), _) | (_, :sent_back(_, _)) => true
+    else => false
+  }
 }
 
 // What the shoppers of one model count as, by shopper.
@@ -55,8 +66,9 @@ pub fn Poll.new() -> Poll {
 }
 
 // Each shopper ends up with the vote of their latest purchase that has one, or else as having kept
-// what they ordered, if they ever did. That holds in whatever order the purchases are added, and
-// however they're split between calls. Only those that began in the period count.
+// what they ordered, if they ever did, or else with their latest misfit. That holds in whatever
+// order the purchases are added, and however they're split between calls. Only those that began in
+// the period count.
 pub fn Poll.add_purchases(edit self, added: [Purchase], period: Period) {
   // Nothing is made up, or given to another shopper.
   claim every shopper, say in @says {
@@ -65,7 +77,7 @@ pub fn Poll.add_purchases(edit self, added: [Purchase], period: Period) {
     }
   }
 
-  // No shopper is passed over, and no vote is lost but for a later one.
+  // No shopper is passed over, and nothing is lost but for something that says more.
   claim every purchase in added {
     if is_in(purchase, period) and say_of(purchase) is some(say) {
       holds_as_much(@says, purchase.shopper, say)
@@ -103,21 +115,31 @@ spec fn is_in(purchase: Purchase, period: Period) -> Bool {
     and (period.to is not some(last) or month <= 12 * last.year + last.month)
 }
 
-// Whether the shopper is counted and, if `say` is a vote, has one that's at least as late.
+// Whether the shopper counts as something that outranks `say`, or as its kind and at least as late.
 spec fn holds_as_much(says: Map<Text, Say>, shopper: Str, say: Say) -> Bool {
   match say {
-    :kept_as_ordered => says.has(shopper)
+    :sent_back(_, sold_on) => says.has(shopper)
+      and (says.get(shopper) is not some(:sent_back(_, held_on)) or sold_on <= held_on)
+    :kept_as_ordered => says.get(shopper) is some(:kept_as_ordered | :voted(_))
     :voted(cast) => says.get(shopper) is some(:voted(held)) and cast.sold_on <= held.sold_on
   }
 }
 
-// Returns the votes, and how many other shoppers kept what they ordered.
-pub fn Poll.count(self) -> (Votes, Size) {
+// Returns the votes, how many other shoppers kept what they ordered, and how many sent it all back.
+pub fn Poll.count(self) -> (Votes, Size, SentBack) {
   // Each shopper in the poll is counted once, and as what they said.
-  claim result.0.runs_small + result.0.true_to_size + result.0.runs_large + result.1 == @says.size
+  claim result.0.runs_small
+      + result.0.true_to_size
+      + result.0.runs_large
+      + result.1
+      + result.2.too_small
+      + result.2.too_large
+    == @says.size
   claim result.0.runs_small == @says.values().count(say => say.vote() == :runs_small)
   claim result.0.runs_large == @says.values().count(say => say.vote() == :runs_large)
   claim result.1 == @says.values().count(say => say is :kept_as_ordered)
+  claim result.2.too_small == @says.values().count(say => say is :sent_back(:too_small, _))
+  claim result.2.too_large == @says.values().count(say => say is :sent_back(:too_large, _))
 
   votes = Votes {
     runs_small: @says.count((_, say) => say.vote() == :runs_small),
@@ -125,7 +147,12 @@ pub fn Poll.count(self) -> (Votes, Size) {
     runs_large: @says.count((_, say) => say.vote() == :runs_large),
   }
 
-  (votes, @says.count((_, say) => say is :kept_as_ordered))
+  sent_back = SentBack {
+    too_small: @says.count((_, say) => say.misfit() == :too_small),
+    too_large: @says.count((_, say) => say.misfit() == :too_large),
+  }
+
+  (votes, @says.count((_, say) => say is :kept_as_ordered), sent_back)
 }
 
 // Returns the median distance of the votes that agree with the advice, in half sizes.
@@ -159,11 +186,23 @@ fn median(numbers: [Int]) -> Int? {
 pub type Advice = size_up | size_down
 pub Advice is Json
 
-pub fn Votes.advice(self, kept_as_ordered: Size) -> Advice? {
+pub fn Votes.advice(self, kept_as_ordered: Size, sent_back: SentBack) -> Advice? {
+  // What was sent back can hold advice back, but only the votes can give it.
   claim (result == :size_up)
-    == leans_clearly(@runs_small, @true_to_size + @runs_large, kept_as_ordered)
+    == (leans_clearly(@runs_small, @true_to_size + @runs_large, kept_as_ordered)
+      and @runs_small + sent_back.too_small >= 2 * (@runs_large + sent_back.too_large))
   claim (result == :size_down)
-    == leans_clearly(@runs_large, @true_to_size + @runs_small, kept_as_ordered)
+    == (leans_clearly(@runs_large, @true_to_size + @runs_small, kept_as_ordered)
+      and @runs_large + sent_back.too_large >= 2 * (@runs_small + sent_back.too_small))
+
+  // If the returns lean against the advice, it's by no more than half of the votes for it.
+  claim if result == :size_up {
+    2 * (sent_back.too_large - sent_back.too_small) <= @runs_small
+  }
+
+  claim if result == :size_down {
+    2 * (sent_back.too_small - sent_back.too_large) <= @runs_large
+  }
 
   // Nobody is sent to another size by a handful of shoppers, or against the majority.
   claim if result == :size_up {
@@ -179,8 +218,9 @@ pub fn Votes.advice(self, kept_as_ordered: Size) -> Advice? {
   claim if result == :size_down { kept_as_ordered <= 4 * @runs_large }
 
   total = @runs_small + @true_to_size + @runs_large
-  if is_clear_lean(@runs_small, total, kept_as_ordered) { return :size_up }
-  if is_clear_lean(@runs_large, total, kept_as_ordered) { return :size_down }
+  (small, large) = (@runs_small + sent_back.too_small, @runs_large + sent_back.too_large)
+  if is_clear_lean(@runs_small, total, kept_as_ordered) and small >= 2 * large { return :size_up }
+  if is_clear_lean(@runs_large, total, kept_as_ordered) and large >= 2 * small { return :size_down }
   none
 }
 

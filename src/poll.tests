@@ -1,7 +1,9 @@
 import ./fit { Tried }
 
+const nobody = SentBack { too_small: 0, too_large: 0 }
+
 fn advice_for(runs_small: Size, true_to_size: Size, runs_large: Size) -> Advice? {
-  Votes { runs_small, true_to_size, runs_large }.advice(kept_as_ordered: 0)
+  Votes { runs_small, true_to_size, runs_large }.advice(kept_as_ordered: 0, sent_back: nobody)
 }
 
 test advice_for {
@@ -22,7 +24,7 @@ test advice_for {
 }
 
 fn advice_among(runs_small: Size, true_to_size: Size, runs_large: Size, kept: Size) -> Advice? {
-  Votes { runs_small, true_to_size, runs_large }.advice(kept)
+  Votes { runs_small, true_to_size, runs_large }.advice(kept, nobody)
 }
 
 test advice_among {
@@ -31,6 +33,20 @@ test advice_among {
   2, 3, 30, 90    => :size_down
   2, 3, 30, 91    => none
   218, 0, 0, 1742 => none
+}
+
+fn advice_after(runs_small: Size, runs_large: Size, too_small: Size, too_large: Size) -> Advice? {
+  Votes { runs_small, true_to_size: 0, runs_large }.advice(0, SentBack { too_small, too_large })
+}
+
+test advice_after {
+  10, 0, 0, 5     => :size_up
+  10, 0, 0, 6     => none
+  10, 0, 990, 500 => :size_up
+  1, 10, 4, 0     => :size_down
+  1, 10, 5, 1     => none
+  1, 10, 5, 2     => :size_down
+  9, 0, 100, 0    => none
 }
 
 test median {
@@ -66,5 +82,5 @@ test "a shopper's vote is that of their latest purchase that has one, whichever 
   var poll = Poll()
   for batch in all.chunks(each(1..=6)) { poll.add_purchases(batch, Period {}) }
 
-  expect poll.count() == (Votes { runs_small: 1, true_to_size: 0, runs_large: 1 }, 1)
+  expect poll.count() == (Votes { runs_small: 1, true_to_size: 0, runs_large: 1 }, 1, nobody)
 }

@@ -315,5 +315,6 @@ pub fn either_choice_is_heard(
 spec fn say_the_same(a: [Tried], b: [Tried]) -> Bool {
   fit.vote_of(a) == fit.vote_of(b)
     and fit.is_kept_as_ordered(a) == fit.is_kept_as_ordered(b)
+    and fit.misfit_of(a) == fit.misfit_of(b)
     and (fit.vote_of(a) is not some(vote) or fit.distance_of(a, vote) == fit.distance_of(b, vote))
 }
