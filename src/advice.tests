@@ -1,7 +1,8 @@
 import keys { KeyChecks }
 import server/scenarios { Reply, day }
 import ./scenes {
-  Line, Sale, Slip, add_account, admin, boots, exchange, sell, send_back, slip, with_catalog,
+  Line, Sale, Slip, add_account, admin, boots, exchange, outcome, sell, send_back, slip,
+  with_catalog,
 }
 
 with scenarios, Keys, KeyChecks = scenes.fake_keys()
@@ -126,13 +127,13 @@ test "votes follow a model to another chart, and no longer depend on the one tha
 // ## Half sizes
 
 // Loads a chart that's written as "9, 9.5*, 10", where a star marks a half size.
-fn put_marked_chart(id: Str, chart: Str) -> Reply {
+fn put_marked_chart(id: Str, chart: Str, rearrange: Bool = false) -> Reply {
   sizes = chart.split_text(", ").map(size => {
     name = size.trim_suffix("*")
     "\{\"name\":\"{name}\"{if name == size { "" } else { `,"half":true` }}}"
   })
 
-  admin().put("/charts/{id}", "\{\"sizes\":[{sizes.join(",")}]}")
+  scenes.put_sizes(id, sizes, rearrange)
 }
 
 test "adding a half size to a chart leaves a model's votes and advice alone" {
@@ -562,6 +563,38 @@ test "a shopper who kept nothing counts by their latest purchase that all came b
       back_as("too_small", "C", "9"),
     ])
     expect votes_on("boot") == (0, 0, 0) and sent_back_on("boot") == (0, 0) and kept_on("boot") == 1
+  })
+}
+
+// ## Charts that are out of order
+
+test "a chart that's out of order only reverses the advice if staff ask for that" {
+  with_mens_chart(() => {
+    sell(List.filled_by(10, i => buy("A{i}", "9")))
+    send_back(List.filled_by(10, i => Slip { ..swap_for("A{i}", "9", "10"), reason: "too_small" }))
+
+    (as_text, before) = ("10, 11, 8, 9, 9.5*", admin().get("/charts/men").body)
+    expect outcome(put_marked_chart("men", as_text)) == "409 sizes_rearranged"
+    expect admin().get("/charts/men").body == before and advice_on("boot") == "size_up 1"
+
+    expect outcome(put_marked_chart("new", as_text)) == "ok"
+    expect outcome(scenes.put_model("boot", "acme", "new")) == "409 sizes_rearranged"
+    expect advice_on("boot") == "size_up 1"
+
+    expect outcome(put_marked_chart("men", "11, 9, 9.5*, 10, 8")) == "ok"
+    expect advice_on("boot") == "size_up 1"
+
+    expect put_marked_chart("men", as_text, rearrange: true).body == admin().get("/charts/new").body
+    expect advice_on("boot") == "size_down 3"
+    expect outcome(admin().put("/charts/men", before)) == "409 sizes_rearranged"
+    for rearrange in [false, true] {
+      expect outcome(put_marked_chart("men", "11, 9, 8", rearrange)) == "409 size_sold"
+    }
+
+    expect outcome(put_marked_chart("men", "8, 9, 9.5*, 10, 11", rearrange: true)) == "ok"
+    expect scenes.put_model("boot", "acme", "new", rearrange: true).body
+      == `{"id":"boot","name":"The boot","supplier":"acme","chart":"new"}`
+    expect advice_on("boot") == "size_down 3"
   })
 }
 

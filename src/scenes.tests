@@ -52,8 +52,15 @@ pub fn add_account(name: Str, role: Str) -> TestClient {
   with_token(name, admin().post("/accounts", body.finish()).text_at("token"))
 }
 
-pub fn put_model(id: Str, supplier: Str, chart: Str = "men") -> Reply {
-  body = json.object().put("name", "The {id}").put("supplier", supplier).put("chart", chart)
+// Each of the sizes is in JSON.
+pub fn put_sizes(chart: Str, sizes: [Text], rearrange: Bool) -> Reply {
+  flag = if rearrange { `,"rearrange":true` } else { "" }
+  admin().put("/charts/{chart}", "\{\"sizes\":[{sizes.join(",")}]{flag}}")
+}
+
+pub fn put_model(id: Str, supplier: Str, chart: Str = "men", rearrange: Bool = false) -> Reply {
+  var body = json.object().put("name", "The {id}").put("supplier", supplier).put("chart", chart)
+  if rearrange { body = body.put("rearrange", true) }
   admin().put("/models/{id}", body.finish())
 }
 
@@ -119,6 +126,10 @@ pub fn send_back(slips: [Slip]) { expect post_returns(slips).int_at("added") == 
 // Returns the parts of a refusal that a client acts on, as in "422 unknown_size returns[0].size".
 pub fn refusal(reply: Reply) -> Text {
   "{reply.status()} {reply.text_at("code")} {reply.text_at("field")}"
+}
+
+pub fn outcome(reply: Reply) -> Text {
+  if reply.status() == 200 { "ok" } else { "{reply.status()} {reply.text_at("code")}" }
 }
 
 // Time passes quickest while the server is off.

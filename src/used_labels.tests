@@ -4,7 +4,9 @@ import keys { KeyChecks }
 import random { Rng }
 import tasks
 import server/scenarios { Reply }
-import ./scenes { Line, Sale, Slip, admin, boots, put_model, sell, send_back, with_catalog }
+import ./scenes {
+  Line, Sale, Slip, admin, boots, outcome, put_model, sell, send_back, with_catalog,
+}
 
 with scenarios, Keys, KeyChecks = scenes.fake_keys()
 
@@ -16,10 +18,6 @@ fn put_chart(id: Str, chart: Str) -> Reply {
   })
 
   admin().put("/charts/{id}", "\{\"sizes\":[{sizes.join(",")}]}")
-}
-
-fn outcome(reply: Reply) -> Text {
-  if reply.status() == 200 { "ok" } else { "{reply.status()} {reply.text_at("code")}" }
 }
 
 fn with_three_sizes(scene: fn()) {
