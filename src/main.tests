@@ -610,6 +610,17 @@ fn History.fits(self, model: Str, chart: [ChartRow]) -> Bool {
   @shoes.all(shoe => shoe.model != model or chart.any(row => row.halves == 2 * shoe.size))
 }
 
+// Whether the sizes sold of these models, which share a chart, are in the same order on another.
+fn History.keeps_order(self, listings: [Listing], after: [ChartRow]) -> Bool {
+  sold =
+    @shoes.filter(shoe => listings.any(each => each.model == shoe.model)).map(shoe => 2 * shoe.size)
+  listings.all(each => in_order(sold, @chart_of(each)) == in_order(sold, after))
+}
+
+fn in_order(sizes: [Int], chart: [ChartRow]) -> List<Int> {
+  chart.map(row => row.halves).filter(halves => sizes.has(halves))
+}
+
 // The new chart has some sizes between the usual ones, and some marks. Now and then it lacks one of
 // the largest sizes, which may have been sold, or has two sizes the other way around.
 fn random_chart(edit rng: Rng) -> List<ChartRow> {
@@ -628,15 +639,17 @@ fn random_chart(edit rng: Rng) -> List<ChartRow> {
   chart
 }
 
-fn History.put_chart(edit self, id: Str, chart: List<ChartRow>) {
+fn History.put_chart(edit self, id: Str, chart: List<ChartRow>, rearrange: Bool = false) {
   sizes = chart.map(row => {
     also: List<Text> = if row.halves % 2 == 0 { ["US {row.halves / 2 - 33}"] } else { [] }
     size = json.object().put("name", size_name(row.halves)).put("also", also)
     size.put("half", row.is_marked).finish()
   })
 
-  is_allowed = @listings.all(each => each.chart != id or @fits(each.model, chart))
-  status = admin().put("/charts/{id}", "\{\"sizes\":[{sizes.join(",")}]}").status()
+  on_it = @listings.filter(each => each.chart == id)
+  is_allowed =
+    on_it.all(each => @fits(each.model, chart)) and (rearrange or @keeps_order(on_it, chart))
+  status = scenes.put_sizes(id, sizes, rearrange).status()
   expect status == if is_allowed { 200 } else { 409 }
   if is_allowed { @charts[id] = chart }
 }
@@ -657,9 +670,10 @@ fn History.add_half_sizes(edit self, edit rng: Rng, listing: Listing) {
   expect admin().get("/advice").body == before
 }
 
-fn History.put_model(edit self, at: Size, moved: Listing) {
-  is_allowed = @fits(moved.model, @chart_of(moved))
-  status = scenes.put_model(moved.model, moved.supplier, moved.chart).status()
+fn History.put_model(edit self, at: Size, moved: Listing, rearrange: Bool = false) {
+  chart = @chart_of(moved)
+  is_allowed = @fits(moved.model, chart) and (rearrange or @keeps_order([@listings[at]], chart))
+  status = scenes.put_model(moved.model, moved.supplier, moved.chart, rearrange).status()
   expect status == if is_allowed { 200 } else { 409 }
   if is_allowed { @listings[at] = moved }
 }
@@ -677,19 +691,20 @@ type Correction =
 
 fn History.correct(edit self, edit rng: Rng, correction: Correction) {
   at = rng.below(@listings.size)
-  listing = @listings[at]
+  (listing, rearrange) = (@listings[at], rng.below(2) == 0)
   match correction {
     :delete_order => @delete_order(edit rng)
     :reload_order => @reload_order(edit rng)
     :delete_return => @delete_one_of(edit rng, @slips.map(slip => slip.id))
     :delete_exchange => @delete_one_of(edit rng, @shoes.filter_map(shoe => shoe.sent_by))
     :change_window => @change_window(edit rng)
-    :replace_chart => @put_chart(listing.chart, random_chart(edit rng))
+    :replace_chart => @put_chart(listing.chart, random_chart(edit rng), rearrange)
     :add_half_sizes => @add_half_sizes(edit rng, listing)
-    :change_chart => @put_model(at, Listing {
-      ..listing,
-      chart: if listing.chart == "men" { "wide" } else { "men" },
-    })
+    :change_chart => @put_model(
+      at,
+      Listing { ..listing, chart: if listing.chart == "men" { "wide" } else { "men" } },
+      rearrange,
+    )
     :change_supplier => @put_model(at, Listing {
       ..listing,
       supplier: if listing.supplier == "acme" { "zenith" } else { "acme" },

@@ -1,4 +1,4 @@
-// A label that a saved record was loaded by has to keep its size.
+// A label that a saved record was loaded by has to keep its size, and sold sizes their order.
 import json
 import keys { KeyChecks }
 import random { Rng }
@@ -11,13 +11,13 @@ import ./scenes {
 with scenarios, Keys, KeyChecks = scenes.fake_keys()
 
 // Loads a chart that's written as "EU 41=US 8=UK 7, EU 42", where each size's name comes first.
-fn put_chart(id: Str, chart: Str) -> Reply {
+fn put_chart(id: Str, chart: Str, rearrange: Bool = false) -> Reply {
   sizes = chart.split_text(", ").map(size => {
     labels: List<Text> = size.split('=').map(label => label)
     json.object().put("name", labels[0]).put("also", labels[1..]).finish()
   })
 
-  admin().put("/charts/{id}", "\{\"sizes\":[{sizes.join(",")}]}")
+  scenes.put_sizes(id, sizes, rearrange)
 }
 
 fn with_three_sizes(scene: fn()) {
@@ -107,6 +107,9 @@ test "when a label is used and moved at once, the order means what the chart the
 
 // Each of a chart's labels, with the name of its size. A name is a label too.
 type Meanings = Map<Text, Text>
+
+// A chart lists its sizes in the order of their first labels.
+fn sizes_in(meanings: Meanings) -> List<Text> { Set.of(meanings.values()).keys() }
 
 // What a label meant when a record was saved. A return's uses name both it and its order.
 data Use { order: Text, slip: Text? = none, model: Text, label: Text, size: Text }
@@ -205,30 +208,46 @@ fn Store.delete_return(edit self, edit rng: Rng) {
   @uses.retain(use => use.slip != id)
 }
 
+fn Store.is_below(self, a: Use, b: Use) -> Bool {
+  sizes_in(@meanings(a.model)).first_where(size => size == a.size or size == b.size) != b.size
+}
+
 // Takes on the changed catalog just if every saved record means the same under it, and expects the
-// server to have done likewise.
-fn Store.expect_answer(edit self, reply: Reply, changed: Store) {
+// server to have done likewise. The sizes sold of the `guarded` models have to keep their order.
+fn Store.expect_answer(edit self, reply: Reply, changed: Store, guarded: [Text]) {
+  sold = @uses.filter(use => guarded.has(use.model))
   broken = @uses.filter(use => changed.meanings(use.model).get(use.label) != use.size)
   if @uses.any(use => changed.meanings(use.model).get(use.size) != use.size) {
     expect outcome(reply) == "409 size_sold"
   } else if not broken.is_empty() {
     expect outcome(reply) == "409 label_used"
     expect broken.any(use => use.label == reply.text_at("field"))
+  } else if sold.any(a => sold.any(b => @is_below(a, b) and changed.is_below(b, a))) {
+    expect outcome(reply) == "409 sizes_rearranged"
   } else {
     expect outcome(reply) == "ok"
     self = changed
   }
 }
 
-fn Store.put_chart(edit self, id: Str, meanings: Meanings) {
-  sizes = Set.of(meanings.values()).keys().map(size => {
+fn Store.put_chart(edit self, id: Str, meanings: Meanings, rearrange: Bool = false) {
+  sizes = sizes_in(meanings).map(size => {
     also = meanings.keys().filter(label => label != size and meanings.get(label) == size)
     ([size] + also).join("=")
   })
 
   var changed = copy self
   changed.charts[id] = meanings
-  @expect_answer(put_chart(id, sizes.join(", ")), changed)
+  guarded = models.filter(model => not rearrange and @chart_ids.get(model) == id)
+  @expect_answer(put_chart(id, sizes.join(", "), rearrange), changed, guarded)
+}
+
+fn Store.shuffle_chart(edit self, edit rng: Rng) {
+  id = pick(edit rng, chart_ids)
+  meanings = @charts.get(id) else panic("both charts have been loaded")
+  var shuffled: List<(Text, Text)> = meanings.map((label, size) => (label, size))
+  rng.shuffle(edit shuffled)
+  @put_chart(id, Map.of_pairs(shuffled), rearrange: rng.below(3) == 0)
 }
 
 // One label is added, moved, dropped or made the name of a size. A size goes with its name.
@@ -242,17 +261,19 @@ fn Store.correct_chart(edit self, edit rng: Rng) {
     meanings[label] = pick(edit rng, meanings.values())
   }
 
-  @put_chart(id, meanings)
+  @put_chart(id, meanings, rearrange: rng.below(3) == 0)
 }
 
 fn Store.move_model(edit self, edit rng: Rng) {
   (model, id) = (pick(edit rng, models), pick(edit rng, chart_ids))
   var changed = copy self
   changed.chart_ids[model] = id
-  @expect_answer(put_model(model, "acme", chart: id), changed)
+  rearrange = rng.below(3) == 0
+  guarded = models.filter(each => not rearrange and each == model)
+  @expect_answer(put_model(model, "acme", id, rearrange), changed, guarded)
 }
 
-test "a chart or a move is accepted just if every saved record's labels keep their sizes" (
+test "a chart or a move is accepted just if used labels keep their sizes, and sold sizes their order" (
   seed: u64,
 ) {
   set_time_limit(120s)
@@ -261,13 +282,14 @@ test "a chart or a move is accepted just if every saved record's labels keep the
     var store = Store {}
     for id in chart_ids { store.put_chart(id, Map.of_pairs(first_meanings)) }
 
-    for step in 0..60 {
-      match rng.below(10) {
+    for step in 0..72 {
+      match rng.below(12) {
         0 => store.add_order(edit rng, "O{step}")
         1 | 2 => store.add_return(edit rng, "R{step}")
         3 => if rng.below(2) == 0 { store.delete_order(edit rng) }
         4 => store.delete_return(edit rng)
         5 | 6 => store.move_model(edit rng)
+        7 | 8 => store.shuffle_chart(edit rng)
         else => store.correct_chart(edit rng)
       }
 
