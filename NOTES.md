@@ -16,6 +16,7 @@ None.
 10. Once its windows have closed, a reorder gives the same vote and distance as an exchange for that size would.
 11. Every saved return is inside its pair's window, however often the window has been changed.
 12. Changing a window loses no return, and changes no other order.
+13. Sold sizes never change places unless staff ask for that.
 
 ## Other rules
 - A return window is 30 days from the sale, unless the order gives its own `return_days`, or staff change it. A pair can still come back on the last day. Days are in UTC.
@@ -53,7 +54,7 @@ None.
 - If several pairs of one size could be the one that came back, it's the one whose window closes first. That goes by the returns' dates, so loading a late return, or deleting one, can move a later return to another pair.
 - An order's returns are applied in order of date. On one day, exchanges go first, in the order in which they were loaded. An exchange has to be loaded with or before its replacement's return, and can't be deleted while a return needs that replacement.
 - A date can't be in the future, or before 1970. A window is from 1 to 3,650 days.
-- A chart can be replaced, and a model moved to another chart, as long as each size that was sold keeps its name, and each used label keeps its size (README.md). If several labels wouldn't, the refusal names one of them. Votes follow the chart as it is now, so adding an unmarked size between two others means that they're no longer neighbors, even in old orders.
+- A chart can be replaced, and a model moved to another chart, as long as each size that was sold keeps its name, each used label keeps its size, and the sold sizes keep their order or the body has `rearrange` (README.md). If several labels wouldn't, the refusal names one of them. Votes follow the chart as it is now, so adding an unmarked size between two others means that they're no longer neighbors, even in old orders.
 - A supplier sees counts however small they are. If a size has one sale in a month, its row shows that pair's return and reason, though not who bought it.
 - A model that moves to another supplier takes its history with it.
 - A token that's replaced, or whose account is removed, stops working at once, even for a request that's still arriving. A write that's already being saved may finish.

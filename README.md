@@ -35,8 +35,8 @@ Every route but `GET /healthz` needs a bearer token. ADMIN_TOKEN has the role of
 |-|-|
 | `POST /accounts` | `{name, role, supplier?}`, where the role is `staff`, `merchandiser` or `supplier`. A supplier's account names the `supplier` of its models. The reply has the token, which is only shown once |
 | `GET /accounts`, `POST /accounts/:id/token`, `DELETE /accounts/:id` | Lists accounts, replaces a token, or removes an account |
-| `PUT /charts/:id`, `GET /charts/:id` | `{sizes: [{name, also?, half?}]}`, from the smallest up. A size can be given by any of its labels, and is reported by its `name` |
-| `PUT /models/:id` | `{name, supplier, chart}` |
+| `PUT /charts/:id`, `GET /charts/:id` | `{sizes: [{name, also?, half?}], rearrange?}`, from the smallest up. A size can be given by any of its labels, and is reported by its `name` |
+| `PUT /models/:id` | `{name, supplier, chart, rearrange?}` |
 | `POST /orders` | `{orders: [{id, shopper, sold_on, return_days?, lines: [{model, size, quantity?}]}]}` |
 | `POST /returns` | `{returns: [{id, order, model, size, reason, returned_on, exchanged_for?}]}`, one for each pair. An exchange gives the new size in `exchanged_for`. The reason is `too_small`, `too_large`, `changed_mind`, `damaged`, `wrong_item` or `other` |
 | `GET /orders/:id` | The order's pairs, with their windows and returns |
@@ -58,6 +58,8 @@ Each of the order's pairs then has that many days from the day on which it went 
 To correct a used label, delete the orders and returns that were loaded by it, replace the chart, and load them again. Deleting an order deletes its returns, so load those again too. The service doesn't list the records that use a label, so find them in what you loaded.
 
 Records that were saved before the service kept labels count as loaded by their sizes' names, even if they're sent again. So nothing stops their labels from moving, which can match a later return to the wrong pair. To protect them, delete them and load them afresh.
+
+**Sold sizes keep their order,** since that's what tells up from down. Replacing a chart or moving a model gets 409 `sizes_rearranged`, and changes nothing, if any two sold sizes would then be the other way round. For a chart, those are the sizes sold of all its models together, and for a move, those of that model. A replacement counts as sold. `size_sold` and `label_used` come first. To correct the order on purpose, add `"rearrange": true` to either body. It lifts only this refusal, and isn't saved or shown.
 
 | For every role | |
 |-|-|
@@ -105,6 +107,7 @@ The rules below are proved of the functions that make each decision, for every c
 - **Second tries.** A purchase joins the one before it exactly when NOTES.md calls it a second try. A shopper whose only orders are a pair, and a neighboring size from 1 to 30 days later, and who sends one back as too small or too large, has a vote whichever they keep. It's only tested that reorders are joined first.
 - **Votes.** A purchase gives a vote, or counts as kept as ordered or as sent back, exactly as NOTES.md says, however many pairs it has and in whatever order they're read. So choosing the middle of three evenly spaced neighbors over the other two is "true to size", and whoever keeps a size above all that they ordered can only vote "runs small".
 - **Half sizes.** A size is half a size above the one before it if either is marked, and a whole size otherwise. Adding a marked size anywhere changes no distance between the others, and votes use nothing else from the chart.
+- **The order of sizes.** A new chart is found to rearrange the sold sizes exactly when two of them are the other way round on it. It's only tested which sizes count as sold, and that the change is then refused unless it has `rearrange`.
 - **Each shopper once.** Of a shopper's purchases that began in the period, the latest that has a vote gives theirs. If none has a vote, the shopper is in `kept_as_ordered` exactly when one was kept as ordered. Failing that, the latest that was sent back as too small or too large puts them in `sent_back`. That holds in whatever order the purchases are read, and nobody is in more than one of the six counts.
 - **Advice** appears exactly when the counts meet the thresholds in NOTES.md. So it never appears with fewer than nine votes for it, without a majority, or with more than four in `kept_as_ordered` for each vote for it. `sent_back` never gives advice that the votes wouldn't.
 - **By how much.** Each "runs small" or "runs large" vote has the distance that NOTES.md gives it, which is at least half a size. Of the distances that are picked for `by`, the median is taken, or the smaller of two middle ones. It isn't proved that those are the distances of the votes that agree with the advice, and leaving out a vote the other way has a test of its own only for `size_down`. It's only tested that `by` is written in sizes, and is null just when the advice is.
@@ -118,6 +121,6 @@ The rest is only tested, by running the server on Postgres:
 - **Privacy.** Scenes are played in two worlds, and a supplier's replies have to be the same, byte for byte, whatever another supplier lists, sells or gets back, and whatever the shoppers and orders are called (src/privacy.tests). Timing isn't compared. The counts do depend on which of a model's orders are one shopper's, and there's no minimum below which they're hidden. Each route is also called as each kind of caller.
 - **The reports** are compared with a plain model on random histories, as staff, a merchandiser and each supplier, including `rate`, `advice` and `by`, with reorders and second tries, and with and without a period. Along the way windows close or are changed, orders and returns are deleted, charts are replaced, and models change chart or supplier (src/main.tests).
 - **Filters.** Every route of rates or advice is sent each filter, along with empty and misspelled ones, and has to refuse it or answer differently (src/filters.tests).
-- **Used labels.** On random histories of records, deletions, chart corrections and moves, a change has to be accepted just if every saved record's labels keep their sizes (src/used_labels.tests).
+- **Used labels and sold sizes.** On random histories of records, deletions, chart corrections and moves, a change has to be accepted just if every saved record's labels keep their sizes, and the sold sizes keep their order or it has `rearrange` (src/used_labels.tests).
 - **Loading:** one order's returns, loaded and deleted in random order as its window changes, are compared with a search through every way to match them to pairs (src/load_order.tests). That file also loads and deletes returns on crowded orders, lengthens their windows and sets them back, and compares the order's reply byte for byte. Also tested are converting sizes, sending a batch again, the largest batches, races and crashes during a load, and a change of window that races a return.
 - **The health check,** as the database goes down, falls silent and comes back (src/database.tests).

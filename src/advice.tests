@@ -76,9 +76,9 @@ test "the chart's order decides which size is larger, and not the sizes' names" 
 
 // ## Charts that change after the sale
 
-fn put_chart(id: Str, sizes: [Str]) {
-  listed = sizes.map(size => "\{\"name\":\"EU {size}\"}").join(",")
-  expect admin().put("/charts/{id}", "\{\"sizes\":[{listed}]}").status() == 200
+fn put_chart(id: Str, sizes: [Str], rearrange: Bool = false) {
+  listed = sizes.map(size => "\{\"name\":\"EU {size}\"}")
+  expect scenes.put_sizes(id, listed, rearrange).status() == 200
 }
 
 // Ann keeps the larger of two neighbors, Bo the smaller of 42 and 44, and Cy exchanges for a
@@ -103,10 +103,10 @@ test "votes follow a chart that's replaced after the sale" {
     // Ann's no longer are, but an exchange still votes.
     put_chart("men", ["41", "41.5", "42", "44"])
     expect votes_on("boot") == (1, 0, 1)
-    put_chart("men", ["44", "42", "41"])
+    put_chart("men", ["44", "42", "41"], rearrange: true)
     expect votes_on("boot") == (1, 0, 2)
 
-    expect admin().put("/charts/men", scenes.standard_chart()).status() == 200
+    put_chart("men", ["40", "41", "42", "43", "44", "45"], rearrange: true)
     expect votes_on("boot") == (2, 0, 0)
   })
 }

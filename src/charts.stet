@@ -42,6 +42,48 @@ fn Chart.has_halves_in_a_row(self) -> Bool {
   false
 }
 
+fn Chart.place_of(self, name: Str) -> Int? { @sizes.find_where(size => size.name == name) }
+
+// Whether any two of the sold sizes are the other way round on `after`.
+fn Chart.is_rearranged_by(self, after: Chart, sold: [Text]) -> Bool {
+  claim result == any high in 0..@sizes.size {
+    any low in 0..high {
+      is_sold_above(after, sold, @sizes[low].name, @sizes[high].name)
+    }
+  }
+
+  var highest = 0
+  for at, size in @sizes {
+    invariant every low in 0..at {
+      if sold.has(@sizes[low].name) and after.place_of(@sizes[low].name) is some(place) {
+        place <= highest
+      }
+    }
+
+    invariant every high in 0..at {
+      every low in 0..high {
+        not is_sold_above(after, sold, @sizes[low].name, @sizes[high].name)
+      }
+    }
+
+    if sold.has(size.name) and after.place_of(size.name) is some(place) {
+      if place < highest { return true }
+      highest = place
+    }
+  }
+
+  false
+}
+
+// Whether both sizes were sold, and the first is further up the chart.
+spec fn is_sold_above(chart: Chart, sold: [Text], name: Text, other: Text) -> Bool {
+  sold.has(name)
+    and sold.has(other)
+    and chart.place_of(name) is some(above)
+    and chart.place_of(other) is some(below)
+    and above > below
+}
+
 // Returns how far up the chart a size is, in half sizes. Whole sizes are at 1, 3, 5 and so on,
 // which leaves room for a half size before, between and after them.
 fn Chart.position_in_halves(self, at: Size) -> Int {
@@ -86,7 +128,7 @@ pub fn add_routes(edit router: http.Router<User>) {
 
 // Labels are checked as they come in, so a stricter rule can't make a saved chart unreadable.
 data NewSize is Json { name: Name, also: List<Name> = [], half: Bool = false }
-data NewChart is Json { sizes: List<NewSize> }
+data NewChart is Json { sizes: List<NewSize>, rearrange: Bool = false }
 
 fn put_chart(staff: Staff, edit tx: Tx, id: Code, new: NewChart) -> Chart {
   chart = Chart {
@@ -97,12 +139,12 @@ fn put_chart(staff: Staff, edit tx: Tx, id: Code, new: NewChart) -> Chart {
   error.check(not chart.repeats_a_label(), "a label can only be on a chart once")
   error.check(not chart.has_halves_in_a_row(), "two sizes in a row can't both be half sizes")
 
-  models = access.models(staff).where("chart_id = {id}").read_only()
-  pairs = access.pairs(staff).where("chart_id = {id}").read_only()
-  used = access.used_labels(staff).where("model_id in (select model.id from {models})").read_only()
-  check_keeps_records(edit tx, pairs, used, chart)
-
   sizes = access.chart_sizes(staff)
+  if find(edit tx, sizes.read_only(), id) is some(before) {
+    models = access.models(staff).where("chart_id = {id}").read_only()
+    Change { before, after: chart, may_rearrange: new.rearrange }.check(edit tx, staff, models)
+  }
+
   tx.execute("insert into {access.charts(staff)} (id) values ({id}) on conflict do nothing")
   tx.execute("delete from {sizes} where chart_id = {id}")
   for position, size in chart.sizes {
@@ -116,24 +158,38 @@ fn put_chart(staff: Staff, edit tx: Tx, id: Code, new: NewChart) -> Chart {
   chart
 }
 
-// Refuses a chart that lacks the size of one of these pairs, or that moves or drops one of these
-// labels. A foreign key would refuse the first too, but it couldn't say why.
-pub fn check_keeps_records(
-  edit tx: Tx,
-  pairs: sql.Rows<access.Pairs>,
-  used: sql.Rows<access.UsedLabels>,
-  chart: Chart,
-) {
-  kept: List<Text> = chart.sizes.map(size => size.name)
-  if tx.one<Text>("select size from {pairs} where size <> all({kept}) limit 1") is not none {
+// What replacing a chart does to its models, or a move to the one model.
+pub data Change { before: Chart, after: Chart, may_rearrange: Bool }
+
+// Refuses a change that would alter what these models' saved records mean.
+pub fn Change.check(self, edit tx: Tx, staff: Staff, models: sql.Rows<access.Models>) {
+  sold = tx.all<Text>("""
+    select distinct size from {access.pairs(staff)}
+    where model_id in (select model.id from {models})
+    """)
+
+  // A foreign key would refuse this too, but it couldn't say why.
+  if sold.any(name => @after.place_of(name) is none) {
     fail error.conflict("a size that has been sold has to keep its name", code: "size_sold")
   }
 
-  labels: List<Text> = chart.sizes.flat_map(size => size.also)
-  their_sizes: List<Text> = chart.sizes.flat_map(size => size.also.map(_ => size.name))
+  @check_labels(edit tx, staff, models)
+
+  if not @may_rearrange and @before.is_rearranged_by(@after, sold) {
+    fail error.conflict(
+      "sizes that have been sold have to keep their order, unless `rearrange` is true",
+      code: "sizes_rearranged",
+    )
+  }
+}
+
+fn Change.check_labels(self, edit tx: Tx, staff: Staff, models: sql.Rows<access.Models>) {
+  labels: List<Text> = @after.sizes.flat_map(size => size.also)
+  their_sizes: List<Text> = @after.sizes.flat_map(size => size.also.map(_ => size.name))
   label = tx.one<Text>("""
-    select label from {used}
-    where (label, size) not in (select * from unnest({labels}::text[], {their_sizes}::text[]))
+    select label from {access.used_labels(staff)}
+    where model_id in (select model.id from {models})
+      and (label, size) not in (select * from unnest({labels}::text[], {their_sizes}::text[]))
     order by label limit 1
     """)
     else return

@@ -8,7 +8,7 @@ import server/owned
 import server/row
 import server/verbs { Verbs }
 import ./access { Reader, Staff, User }
-import ./charts { Chart }
+import ./charts { Change, Chart }
 import ./names { Code, Name }
 
 pub data Model is Json { id: Text, name: Text, supplier: Text, chart: Text }
@@ -20,7 +20,7 @@ pub fn add_routes(edit router: http.Router<User>) {
   router.query("GET /models/:id", show_model)
 }
 
-data Details is Json { name: Name, supplier: Code, chart: Code }
+data Details is Json { name: Name, supplier: Code, chart: Code, rearrange: Bool = false }
 
 fn put_model(staff: Staff, edit tx: Tx, id: Code, details: Details) -> Model {
   chart = charts.find(edit tx, access.chart_sizes(staff).read_only(), details.chart)
@@ -28,9 +28,13 @@ fn put_model(staff: Staff, edit tx: Tx, id: Code, details: Details) -> Model {
       error.new(422, "isn't a known chart", code: "unknown_chart"),
       "chart",
     )
-  pairs = access.pairs(staff).where("model_id = {id}").read_only()
-  used = access.used_labels(staff).where("model_id = {id}").read_only()
-  charts.check_keeps_records(edit tx, pairs, used, chart)
+
+  this_model = access.models(staff).where("id = {id}").read_only()
+  if tx.one<Text>("select chart_id from {this_model}") is some(chart_id) {
+    before = saved_chart(edit tx, staff, chart_id)
+    change = Change { before, after: chart, may_rearrange: details.rearrange }
+    change.check(edit tx, staff, this_model)
+  }
 
   row.required(tx.execute_one<Model>("""
     insert into {access.models(staff)} (id, name, supplier, chart_id)
@@ -39,6 +43,11 @@ fn put_model(staff: Staff, edit tx: Tx, id: Code, details: Details) -> Model {
     set name = excluded.name, supplier = excluded.supplier, chart_id = excluded.chart_id
     returning *
     """))
+}
+
+fn saved_chart(edit tx: Tx, staff: Staff, id: Str) -> Chart {
+  charts.find(edit tx, access.chart_sizes(staff).read_only(), id)
+    else panic("a model's chart has sizes")
 }
 
 pub type Paging = owned.Wanted<100>
@@ -70,10 +79,7 @@ pub type Catalog { chart_ids: Map<Text, Text>, charts: Map<Text, Chart> }
 
 pub fn catalog(edit tx: Tx, staff: Staff, model_ids: [Text]) -> Catalog {
   var found = Catalog { chart_ids: chart_ids(edit tx, staff, model_ids), charts: Map() }
-  for id in Set.of(found.chart_ids.values()) {
-    found.charts[id] = charts.find(edit tx, access.chart_sizes(staff).read_only(), id)
-      else panic("a model's chart has sizes")
-  }
+  for id in Set.of(found.chart_ids.values()) { found.charts[id] = saved_chart(edit tx, staff, id) }
 
   found
 }

@@ -103,6 +103,24 @@ test "when a label is used and moved at once, the order means what the chart the
   })
 }
 
+test "a chart keeps the order of all its models' sold sizes, and a move just that of its own" {
+  with_three_sizes(() => {
+    sell([sale_of("A", ["US 8"]), Sale { id: "B", lines: [Line { model: "clog", size: "EU 42" }] }])
+    reversed = "EU 43, EU 42, EU 41=US 8"
+    expect outcome(put_chart("men", reversed)) == "409 sizes_rearranged"
+    expect outcome(put_chart("men", "EU 43, EU 42, EU 41", each(false, true))) == "409 label_used"
+
+    expect outcome(put_chart("brand", reversed)) == "ok"
+    expect outcome(put_model("boot", "acme", "brand")) == "ok"
+
+    // A replacement counts as sold, until its exchange is deleted.
+    send_back([scenes.exchange("A", 41, 43)])
+    expect outcome(put_model("boot", "acme", "men")) == "409 sizes_rearranged"
+    expect admin().delete("/returns/A-41").status() == 204
+    expect outcome(put_model("boot", "acme", "men")) == "ok"
+  })
+}
+
 // ## Any history of records and charts
 
 // Each of a chart's labels, with the name of its size. A name is a label too.
