@@ -17,6 +17,7 @@ None.
 11. Every saved return is inside its pair's window, however often the window has been changed.
 12. Changing a window loses no return, and changes no other order.
 13. Sold sizes never change places unless staff ask for that.
+14. Every sold size stays on its model's chart, and every used label keeps its size, whatever is being loaded during a change.
 
 ## Other rules
 - A return window is 30 days from the sale, unless the order gives its own `return_days`, or staff change it. A pair can still come back on the last day. Days are in UTC.

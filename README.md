@@ -8,7 +8,7 @@ Build it with `stet build`, and give it a Postgres database (14 or later). It cr
     export ADMIN_TOKEN=$(openssl rand -hex 16)
     DATABASE_URL=postgres://user:secret@localhost/shoes tmp/main
 
-To upgrade, stop the older copies first. One that's still serving doesn't keep labels, and can't save a chart.
+To upgrade, stop the older copies first. One that's still serving can't read or save orders, or give advice, and an older build won't start on the upgraded database.
 
 For a development database, run `kit/bin/with-database tmp/main` in place of the second line. Then, with the same ADMIN_TOKEN:
 

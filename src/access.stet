@@ -137,6 +137,11 @@ Pairs is tables.Shared { name = "pair" }
 
 pub fn pairs(_: Staff) -> sql.Writable<Pairs, sql.Everyone> { Pairs.rows() }
 
+pub type SoldSizes {}
+SoldSizes is tables.Shared { name = "sold_size" }
+
+pub fn sold_sizes(_: Staff) -> sql.Writable<SoldSizes, sql.Everyone> { SoldSizes.rows() }
+
 pub type UsedLabels {}
 UsedLabels is tables.Shared { name = "used_label" }
 
@@ -175,8 +180,8 @@ pub fn Reader.sales(self, model_id: Str) -> sql.Rows<purchases.Sale> {
         'reason', pair.reason)) as pairs
     from {Pairs.rows()}
     join {Orders.rows()} on shop_order.id = pair.order_id
-    join {ChartSizes.rows()} on chart_size.chart_id = pair.chart_id and chart_size.name = pair.size
     join {@models()} on model.id = pair.model_id
+    join {ChartSizes.rows()} on chart_size.chart_id = model.chart_id and chart_size.name = pair.size
     where pair.model_id = {model_id}
     group by shop_order.id, shop_order.shopper, shop_order.sold_on
     """

@@ -164,7 +164,7 @@ pub data Change { before: Chart, after: Chart, may_rearrange: Bool }
 // Refuses a change that would alter what these models' saved records mean.
 pub fn Change.check(self, edit tx: Tx, staff: Staff, models: sql.Rows<access.Models>) {
   sold = tx.all<Text>("""
-    select distinct size from {access.pairs(staff)}
+    select distinct size from {access.sold_sizes(staff)}
     where model_id in (select model.id from {models})
     """)
 

@@ -92,3 +92,48 @@ test "when a size is sold and dropped at once, only one of those happens" {
     expect statuses == [200, 409] or statuses == [422, 200]
   })
 }
+
+test "a size can be dropped once its last pair has been deleted" {
+  with_catalog(() => {
+    sell([boots("A", [42]), boots("B", [41])])
+    scenes.send_back([scenes.exchange("B", 41, 42)])
+
+    (first, last) = each(("/orders/A", "/returns/B-41"), ("/returns/B-41", "/orders/A"))
+    expect admin().delete(first).status() == 204
+    expect admin().put("/charts/men", without_42).text_at("code") == "size_sold"
+    expect admin().delete(last).status() == 204
+    expect admin().put("/charts/men", without_42).status() == 200
+  })
+}
+
+test "when a size's orders are deleted and loaded at once, it's sold just if one is left" {
+  set_time_limit(120s)
+  is_sold_again = each(false, true)
+  with_catalog(() => {
+    sell([boots("0", [42]), boots("1", [42])])
+    simulate(only: [], () => {
+      _ = tasks.map_index(3, i => {
+        if i < 2 {
+          expect admin().delete("/orders/{i}").status() == 204
+        } else if is_sold_again {
+          sell([boots("2", [42])])
+        }
+      })
+    })
+
+    expect admin().put("/charts/men", without_42).status() == if is_sold_again { 409 } else { 200 }
+  })
+}
+
+test "when a size is sold as its model moves to a chart without it, only one of those happens" {
+  set_time_limit(120s)
+  with_catalog(() => {
+    expect admin().put("/charts/new", with_42).status() == 200
+    statuses = simulate(only: [], () => tasks.map_index(2, i => {
+      if i == 0 { return scenes.post_orders([boots("A", [45])]).status() }
+      scenes.put_model("boot", "acme", chart: "new").status()
+    }))
+
+    expect statuses == [200, 409] or statuses == [422, 200]
+  })
+}

@@ -116,6 +116,29 @@ pub Migrations is db.Schema {
     ),
     // It's null until the order's window is changed.
     db.step("add_loaded_return_days", "alter table shop_order add loaded_return_days int"),
+    // An older build couldn't read or save a pair.
+    db.step(
+      "create_sold_size",
+      """
+        alter table pair drop chart_id;
+        create index pair_by_model_and_size on pair (model_id, size);
+        drop index pair_by_model;
+        create table sold_size (
+          model_id text not null,
+          size text not null,
+          chart_id text not null,
+          primary key (model_id, size));
+        create index sold_size_by_chart on sold_size (chart_id, size);
+        insert into sold_size
+          select distinct model_id, size, chart_id from pair join model on model.id = pair.model_id;
+        alter table sold_size
+          add foreign key (model_id, chart_id) references model (id, chart_id) on update cascade,
+          add constraint size_is_on_chart foreign key (chart_id, size) references chart_size
+            deferrable initially deferred;
+        alter table pair
+          add constraint size_is_sold foreign key (model_id, size) references sold_size
+        """,
+    ).block_rollback(),
   ]
 }
 

@@ -30,6 +30,11 @@ test "the database refuses rows that would spoil the reports" {
         cause: :foreign_key("size_is_on_chart"),
         ..,
       }
+
+      expect db.execute("update pair set size = 'EU 50' where number = 0") fails error.Error {
+        cause: :foreign_key("size_is_sold"),
+        ..,
+      }
     }
   })
 }

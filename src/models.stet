@@ -68,7 +68,7 @@ pub fn chart_of(reader: Reader, edit tx: Tx, model: Model) -> Chart {
 // ## Converting the sizes in a batch
 
 // Returns the id of each known model's chart.
-pub fn chart_ids(edit tx: Tx, staff: Staff, model_ids: [Text]) -> Map<Text, Text> {
+fn chart_ids(edit tx: Tx, staff: Staff, model_ids: [Text]) -> Map<Text, Text> {
   ids = Set.of(model_ids).keys()
   found = tx.all<Model>("select * from {access.models(staff)} where id = any({ids})")
   Map.of(found, model => (model.id, model.chart))

@@ -3,8 +3,8 @@ import sql { Row }
 import time { Date }
 import server/db { Tx }
 import ./access { Staff }
-import ./models
 import ./order { Order, Pair, Reason, Return, ReturnDays }
+import ./sold_sizes { SoldSize }
 
 data OrderRow is Row {
   id: Text,
@@ -18,7 +18,6 @@ data PairRow is Row {
   order_id: Text,
   number: Int,
   model_id: Text,
-  chart_id: Text,
   size: Text,
   sent_on: Date,
   return_by: Date,
@@ -49,16 +48,15 @@ fn PairRow.returned(self) -> Return? {
   }
 }
 
-fn pair_row(order_id: Str, number: Int, chart_id: Str, pair: Pair) -> PairRow {
+fn pair_row(order_id: Str, number: Int, pair: Pair) -> PairRow {
   // An order's rows are written afresh for each return, so nothing may be lost on the way.
   claim result.pair() == pair
-  claim result.order_id == order_id and result.number == number and result.chart_id == chart_id
+  claim result.order_id == order_id and result.number == number
 
   PairRow {
     order_id,
     number,
     model_id: pair.model,
-    chart_id,
     size: pair.size,
     sent_on: pair.sent_on,
     return_by: pair.return_by,
@@ -127,16 +125,14 @@ pub fn save_pairs(edit tx: Tx, staff: Staff, orders: [Order]) {
 }
 
 fn add_pairs(edit tx: Tx, staff: Staff, orders: [Order]) {
-  model_ids = orders.flat_map(each => each.pairs.map(pair => pair.model))
-  chart_ids = models.chart_ids(edit tx, staff, model_ids)
-
-  var rows = List<PairRow>()
+  var rows = List<PairRow>(), sold = Set<SoldSize>()
   for each in orders {
     for number, pair in each.pairs {
-      chart_id = chart_ids.get(pair.model) else panic("only a known model is sold")
-      rows.push(pair_row(each.id, number, chart_id, pair))
+      rows.push(pair_row(each.id, number, pair))
+      sold.add(SoldSize { model_id: pair.model, size: pair.size })
     }
   }
 
+  sold_sizes.add(edit tx, staff, sold.keys())
   _ = tx.insert_all(access.pairs(staff), rows)
 }

@@ -11,6 +11,7 @@ import ./models { Catalog }
 import ./names { Code, Name }
 import ./order { Order, Parcel, Reason, Return }
 import ./order_rows
+import ./sold_sizes
 import ./used_labels { UsedLabel }
 
 pub fn add_routes(edit router: http.Router<User>) {
@@ -151,6 +152,8 @@ fn cancel_return(staff: Staff, edit tx: Tx, id: Code) {
     fail error.conflict("delete its replacement's return first", code: "replacement_returned")
   }
 
+  sold = sold_sizes.of_order(edit tx, staff, owner.id)
   order_rows.save_pairs(edit tx, staff, [owner])
+  sold_sizes.free(edit tx, staff, sold)
   used_labels.free_return(edit tx, staff, id)
 }

@@ -11,6 +11,7 @@ import ./models { Catalog }
 import ./names { Code, Name }
 import ./order { Order, ReturnDays }
 import ./order_rows
+import ./sold_sizes
 import ./used_labels { UsedLabel }
 
 pub fn add_routes(edit router: http.Router<User>) {
@@ -103,5 +104,7 @@ fn change_window(staff: Staff, edit tx: Tx, id: Code, window: NewWindow) -> Orde
 
 // Its pairs, returns, exchanges and used labels go with it.
 fn delete_order(staff: Staff, edit tx: Tx, id: Code) {
+  sold = sold_sizes.of_order(edit tx, staff, id)
   tx.must_change("delete from {access.orders(staff)} where id = {id}")
+  sold_sizes.free(edit tx, staff, sold)
 }

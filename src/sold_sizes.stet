@@ -1,0 +1,41 @@
+// The sizes that each model has been sold in, including as a replacement. Each has one row, however
+// many pairs were sold, and it's these rows that are tied to a chart. So a chart can be replaced,
+// or a model moved, without going through the pairs.
+import sql { Row }
+import server/db { Tx }
+import ./access { Staff }
+
+pub data SoldSize is Row { model_id: Text, size: Text }
+
+// Call this before saving pairs, since a foreign key refuses one whose size isn't here.
+pub fn add(edit tx: Tx, staff: Staff, sold: [SoldSize]) {
+  (model_ids, sizes) = (sold.map(each => each.model_id), sold.map(each => each.size))
+
+  // They're in order so that two batches can't deadlock.
+  tx.execute("""
+    insert into {access.sold_sizes(staff)} (model_id, size, chart_id)
+    select sold.model_id, sold.size, model.chart_id
+    from unnest({model_ids}::text[], {sizes}::text[]) as sold (model_id, size)
+    join {access.models(staff)} on model.id = sold.model_id
+    order by sold.model_id, sold.size
+    on conflict do nothing
+    """)
+}
+
+pub fn of_order(edit tx: Tx, staff: Staff, order_id: Str) -> List<SoldSize> {
+  tx.all<SoldSize>(
+    "select distinct model_id, size from {access.pairs(staff)} where order_id = {order_id}"
+  )
+}
+
+// Call this after deleting pairs. It removes those of the sizes that have none left.
+pub fn free(edit tx: Tx, staff: Staff, sold: [SoldSize]) {
+  for each in sold {
+    tx.execute("""
+      delete from {access.sold_sizes(staff)}
+      where model_id = {each.model_id} and size = {each.size} and not exists (
+        select 1 from {access.pairs(staff)}
+        where pair.model_id = {each.model_id} and pair.size = {each.size})
+      """)
+  }
+}
