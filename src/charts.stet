@@ -183,16 +183,19 @@ pub fn Change.check(self, edit tx: Tx, staff: Staff, models: sql.Rows<access.Mod
   }
 }
 
+// Every label that's in use has its size on the chart as it was, so only these need looking for.
+fn Change.moved_or_dropped_labels(self) -> List<Text> {
+  kept = Set.of(@after.sizes.flat_map(size => size.also.map(label => (label, size.name))))
+  @before.sizes.flat_map(size => size.also.filter(label => not kept.has((label, size.name))))
+}
+
 fn Change.check_labels(self, edit tx: Tx, staff: Staff, models: sql.Rows<access.Models>) {
-  labels: List<Text> = @after.sizes.flat_map(size => size.also)
-  their_sizes: List<Text> = @after.sizes.flat_map(size => size.also.map(_ => size.name))
-  label = tx.one<Text>("""
-    select label from {access.used_labels(staff)}
-    where model_id in (select model.id from {models})
-      and (label, size) not in (select * from unnest({labels}::text[], {their_sizes}::text[]))
-    order by label limit 1
+  used = tx.all<Text>("""
+    select distinct label from {access.used_labels(staff)}
+    where label = any({@moved_or_dropped_labels()}) and model_id in (select model.id from {models})
+    order by label
     """)
-    else return
+  label = used.first() else return
 
   fail error.with_field(
     error.conflict(

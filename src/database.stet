@@ -139,6 +139,13 @@ pub Migrations is db.Schema {
           add constraint size_is_sold foreign key (model_id, size) references sold_size
         """,
     ).block_rollback(),
+    db.step(
+      "index_used_label_by_label",
+      """
+        create index used_label_by_label on used_label (label, model_id);
+        drop index used_label_by_model
+        """,
+    ),
   ]
 }
 
