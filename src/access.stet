@@ -172,16 +172,20 @@ pub fn Reader.sold_pairs(self) -> sql.Rows<SoldPair> {
 }
 
 pub fn Reader.sales(self, model_id: Str) -> sql.Rows<purchases.Sale> {
+  // The chart is read once, as an object. If it's joined, Postgres expects too few pairs, and takes
+  // up to twice as long over a best seller.
   """
     select shop_order.shopper, shop_order.sold_on, max(pair.return_by) as last_return_by,
       max(pair.returned_on) as last_returned_on,
       json_agg(json_build_object(
-        'position', chart_size.position_in_halves, 'was_ordered', pair.replaces is null,
-        'reason', pair.reason)) as pairs
+        'position', (
+          select jsonb_object_agg(chart_size.name, chart_size.position_in_halves)
+          from {ChartSizes.rows()} join {@models()} on model.chart_id = chart_size.chart_id
+          where model.id = {model_id}) -> pair.size,
+        'was_ordered', pair.replaces is null, 'reason', pair.reason)) as pairs
     from {Pairs.rows()}
     join {Orders.rows()} on shop_order.id = pair.order_id
     join {@models()} on model.id = pair.model_id
-    join {ChartSizes.rows()} on chart_size.chart_id = model.chart_id and chart_size.name = pair.size
     where pair.model_id = {model_id}
     group by shop_order.id, shop_order.shopper, shop_order.sold_on
     """
