@@ -49,9 +49,10 @@ def load():
         call("POST", "/returns", {"returns": returns})
 
 
-def sell_until(done):
-    while not done.wait(1):
+def sell_until(done, pause):
+    while not done.is_set():
         call("POST", "/orders", {"orders": [order(str(uuid.uuid4()), ORDINARY[0], [42])]})
+        done.wait(pause)
 
 
 def reports_on(model):
@@ -59,19 +60,16 @@ def reports_on(model):
     return [call("GET", path + model) for path in paths]
 
 
-# Each has to get 200 within its number of seconds.
-CHANGES = [
-    (10, "/models/popular", on_chart("copy")),
-    (10, "/models/best-seller", on_chart("copy")),
-    (3, "/charts/new", {"sizes": [{"name": f"{size}"} for size in range(30, 50)]}),
-    (3, "/charts/new", {"sizes": [{"name": f"EU {size}"} for size in range(30, 50)]}),
-    (3, "/charts/eu", chart(range(34, 70))),
-    (3, "/charts/eu", chart(range(34, 50))),
-]
-
-
-def failed_changes():
-    for seconds, path, body in CHANGES:
+def failed_changes(move_to):
+    """Each has to get 200 within its number of seconds."""
+    for seconds, path, body in [
+        (10, "/models/popular", on_chart(move_to)),
+        (10, "/models/best-seller", on_chart(move_to)),
+        (3, "/charts/new", {"sizes": [{"name": f"{size}"} for size in range(30, 50)]}),
+        (3, "/charts/new", {"sizes": [{"name": f"EU {size}"} for size in range(30, 50)]}),
+        (3, "/charts/eu", chart(range(34, 70))),
+        (3, "/charts/eu", chart(range(34, 50))),
+    ]:
         started = time.monotonic()
         try:
             call("PUT", path, body)
@@ -80,13 +78,13 @@ def failed_changes():
             yield path, why
 
 
-def change_while_selling():
+def change_while_selling(move_to, pause):
     before = [reports_on(model) for model in ["popular", "best-seller"]]
     done = threading.Event()
     with ThreadPoolExecutor() as pool:
-        selling = pool.submit(sell_until, done)
+        selling = pool.submit(sell_until, done, pause)
         try:
-            failed = list(failed_changes())
+            failed = list(failed_changes(move_to))
         finally:
             done.set()
         selling.result()
@@ -97,4 +95,5 @@ def change_while_selling():
 
 with running_server():
     load()
-    change_while_selling()
+    change_while_selling(move_to="copy", pause=1)
+    change_while_selling(move_to="eu", pause=0)
