@@ -73,7 +73,7 @@ Rates and advice take `from` and `to`, which are months of sale such as 2026-03,
 
 On the routes of rates and advice, a query parameter that the route doesn't take gets 400, with its name in `field`. So does an empty filter, and a `from` that's after `to`.
 
-Reports are worked out on each request. With a million orders on four cores, rates took about a second, and advice took 0.1 s for an ordinary model and 2 s for one with 300,000 orders, or 3 s for its page (slow/big_store.py). A period doesn't make advice quicker. Replacing a chart took under a second. Moving that best seller to another chart took from 13 to 27 s, of the 30 s that a request may take.
+Reports are worked out on each request. With a million orders on four cores, rates took about a second, and advice took 0.1 s for an ordinary model and 2 s for one with 300,000 orders, or 3 s for its page (slow/big_store.py). A period doesn't make advice quicker. Replacing a chart, or moving that best seller to another, took under 0.1 s, even with orders arriving (slow/busy_store.py). Refusing one for a used label took 0.3 s.
 
 ## Reading the advice
 Each shopper counts at most once on a model, however many orders they placed. A shopper's orders of one day count as one. If everything went back and they ordered a size close to it, no more than 30 days after the last return, that *reorder* counts as an exchange would, as part of the same purchase. An order counts for nothing until all of its windows for that model have closed.
@@ -122,5 +122,6 @@ The rest is only tested, by running the server on Postgres:
 - **The reports** are compared with a plain model on random histories, as staff, a merchandiser and each supplier, including `rate`, `advice` and `by`, with reorders and second tries, and with and without a period. Along the way windows close or are changed, orders and returns are deleted, charts are replaced, and models change chart or supplier (src/main.tests).
 - **Filters.** Every route of rates or advice is sent each filter, along with empty and misspelled ones, and has to refuse it or answer differently (src/filters.tests).
 - **Used labels and sold sizes.** On random histories of records, deletions, chart corrections and moves, a change has to be accepted just if every saved record's labels keep their sizes, and the sold sizes keep their order or it has `rearrange` (src/used_labels.tests).
+- **Changes in a busy store.** An accepted change to a chart or a model doesn't go through the saved records (test/catalog_work.py, which needs `psql`). Such changes also race with orders for the size or label that they drop, and a size's last order is deleted as another is loaded.
 - **Loading:** one order's returns, loaded and deleted in random order as its window changes, are compared with a search through every way to match them to pairs (src/load_order.tests). That file also loads and deletes returns on crowded orders, lengthens their windows and sets them back, and compares the order's reply byte for byte. Also tested are converting sizes, sending a batch again, the largest batches, races and crashes during a load, and a change of window that races a return.
 - **The health check,** as the database goes down, falls silent and comes back (src/database.tests).
