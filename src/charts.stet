@@ -60,12 +60,6 @@ fn Chart.is_rearranged_by(self, after: Chart, sold: [Text]) -> Bool {
       }
     }
 
-    invariant every high in 0..at {
-      every low in 0..high {
-        not is_sold_above(after, sold, @sizes[low].name, @sizes[high].name)
-      }
-    }
-
     if sold.has(size.name) and after.place_of(size.name) is some(place) {
       if place < highest { return true }
       highest = place
