@@ -108,8 +108,9 @@ pub fn misfit_of(pairs: [Tried]) -> Misfit? {
   }
 }
 
-// Whether the sizes ordered in `pairs` could be another try for the feet that `earlier` were for.
-pub fn is_another_try(pairs: [Tried], earlier: [Tried]) -> Bool {
+// Whether the sizes ordered in `pairs` could be for the same feet as `earlier`: they have no gap,
+// and one is within a whole size of an earlier pair. Both a reorder and a second try need this.
+pub fn is_close_in_size(pairs: [Tried], earlier: [Tried]) -> Bool {
   claim result
     == (has_no_gap(pairs) and any pair in pairs {
       pair.was_ordered and any other in earlier { -2 <= pair.position - other.position <= 2 }

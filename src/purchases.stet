@@ -52,13 +52,13 @@ fn Purchase.is_reordered_by(self, day: Purchase) -> Bool {
       and (every pair in @pairs { pair.reason is not none })
       and @last_returned_on is some(returned_on)
       and day.sold_on.day_number() <= returned_on.day_number() + 30
-      and fit.is_another_try(day.pairs, @pairs))
+      and fit.is_close_in_size(day.pairs, @pairs))
 
   returned_on = @last_returned_on else return false
   day.shopper == @shopper
     and not @pairs.any(pair => pair.reason is none)
     and time.days_between(returned_on, day.sold_on) <= days_to_reorder
-    and fit.is_another_try(day.pairs, @pairs)
+    and fit.is_close_in_size(day.pairs, @pairs)
 }
 
 const days_to_try_again = 30
@@ -71,13 +71,13 @@ fn Purchase.is_preferred_to(self, later: Purchase) -> Bool {
       and (every pair in later.pairs { pair.reason is not none })
       and (any pair in @pairs { pair.reason is none })
       and later.sold_on.day_number() <= @sold_on.day_number() + 30
-      and fit.is_another_try(later.pairs, @pairs))
+      and fit.is_close_in_size(later.pairs, @pairs))
 
   later.shopper == @shopper
     and not later.pairs.any(pair => pair.reason is none)
     and @pairs.any(pair => pair.reason is none)
     and time.days_between(@sold_on, later.sold_on) <= days_to_try_again
-    and fit.is_another_try(later.pairs, @pairs)
+    and fit.is_close_in_size(later.pairs, @pairs)
 }
 
 fn Purchase.as_replacements(self) -> Purchase {
