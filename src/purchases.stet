@@ -84,115 +84,112 @@ fn Purchase.as_replacements(self) -> Purchase {
   Purchase { ..self, pairs: @pairs.map(pair => Tried { ..pair, was_ordered: false }) }
 }
 
+// ## Joining
+
+// A sale goes through these in order, and each joins one kind of purchase to the one before it.
+// Second tries come last, since it takes all of a purchase's reorders to tell if it all came back.
+type Stage = same_day | reorder | second_try
+
+fn Stage.joins(self, earlier: Purchase, later: Purchase) -> Bool {
+  claim result == should_join(self, earlier, later)
+
+  match self {
+    :same_day => later.shopper == earlier.shopper and later.sold_on == earlier.sold_on
+    :reorder => earlier.is_reordered_by(later)
+    :second_try => earlier.is_preferred_to(later)
+  }
+}
+
+// Joins `later` to the purchase that this stage holds, if it belongs there. Otherwise it takes that
+// one's place, and that one is returned, since the stage is done with it.
+fn Stage.add(self, edit held: Purchase?, take later: Purchase) -> Purchase? {
+  claim result == released(self, old held, old later)
+  claim is_left_holding(self, old held, old later, held)
+
+  if edit held is some(earlier) and @joins(earlier, later) {
+    if self is :same_day { earlier.add(later) } else { earlier.add(later.as_replacements()) }
+    return none
+  }
+
+  replace(edit held, later)
+}
+
 // Takes sales by shopper and then by day, and gives up each purchase once nothing more can join it.
-// So it holds little, even if one shopper placed all of a best seller's orders.
+// So it holds just one for each stage, even if one shopper placed all of a best seller's orders.
 pub type Joiner {
-  reorders: Reorders = Reorders {},
-  earlier: Purchase? = none,  // the latest that has all of its reorders. Second tries may join it
+  day: Purchase? = none,       // the sales so far of the latest shopper and day
+  previous: Purchase? = none,  // the purchase before that day, which reorders may still join
+  oldest: Purchase? = none,    // the one before that, which only second tries may still join
 }
 
 pub fn Joiner.new() -> Joiner {
-  claim result.reorders.day is none and result.reorders.before is none and result.earlier is none
+  claim result.day is none and result.previous is none and result.oldest is none
 
   Joiner {}
 }
 
 // Returns the purchase that this sale shows to be complete, if there's one.
 pub fn Joiner.add(edit self, sale: Sale, today: Date) -> Purchase? {
+  spec whole_day = released(:same_day, old @day, sale.purchase())
+  spec with_reorders = released(:reorder, old @previous, whole_day)
+
   // A sale that has an open window might as well not be there.
   claim if not (sale.last_return_by < today) { self == old self and result is none }
 
-  @add_purchase(try @reorders.add(sale, today))
-}
-
-fn Joiner.add_purchase(edit self, take later: Purchase) -> Purchase? {
-  // A second try joins the purchase before it. Any other takes its place, and leaves it complete.
-  claim if old @earlier is some(first) and first.is_preferred_to(old later) {
-    result is none
-      and @earlier is some(whole)
-      and is_union(whole, first, (old later).as_replacements())
-  } else {
-    result == old @earlier and @earlier == old later
-  }
-
-  if edit @earlier is some(earlier) and earlier.is_preferred_to(later) {
-    earlier.add(later.as_replacements())
-    return none
-  }
-
-  replace(edit @earlier, later)
-}
-
-// Returns the purchases that are left once every sale has been added.
-pub fn Joiner.finish(edit self) -> List<Purchase> {
-  // Nothing is held back.
-  claim is_among(old @earlier, result)
-  claim is_among(old @reorders.before, result) and is_among(old @reorders.day, result)
-
-  (next_to_last, last) = @reorders.finish()
-  var left = List<Purchase>()
-  if next_to_last is some(later) and @add_purchase(later) is some(complete) { left.push(complete) }
-  if last is some(later) and @add_purchase(later) is some(complete) { left.push(complete) }
-  if @earlier.take() is some(complete) { left.push(complete) }
-  left
-}
-
-// The joiner's first stage, which joins each day's sales and then reorders. Only after that is it
-// known whether all of a purchase came back.
-type Reorders {
-  day: Purchase? = none,     // the sales so far of the latest shopper and day
-  before: Purchase? = none,  // the purchase just before those, which they may turn out to join
-}
-
-// Returns the purchase that this sale shows to have no more reorders, if there's one.
-fn Reorders.add(edit self, sale: Sale, today: Date) -> Purchase? {
-  // A sale that has an open window might as well not be there.
-  claim if not (sale.last_return_by < today) { self == old self and result is none }
-
-  // Any other joins the shopper's sales of the same day, or else ends that day and begins another.
+  // Any other goes to the first stage. Each of the others gets what the one before it releases, and
+  // what the last releases comes out.
   claim if sale.last_return_by < today {
-    match old @day {
-      none => result is none and @day == sale.purchase() and @before == old @before
-      some(held) if held.shopper == sale.shopper and held.sold_on == sale.sold_on => result is none
-        and @before == old @before
-        and @day is some(day)
-        and is_union(day, held, sale.purchase())
-      some(held) => @day == sale.purchase() and is_next(old @before, held, @before, result)
-    }
+    is_left_holding(:same_day, old @day, sale.purchase(), @day)
+      and is_left_holding(:reorder, old @previous, whole_day, @previous)
+      and is_left_holding(:second_try, old @oldest, with_reorders, @oldest)
+      and result == released(:second_try, old @oldest, with_reorders)
   }
 
   if today <= sale.last_return_by { return none }
 
-  if edit @day is some(day) and day.shopper == sale.shopper and day.sold_on == sale.sold_on {
-    day.add(sale.purchase())
-    return none
-  }
-
-  ended = try replace(edit @day, sale.purchase())
-  @end_day(ended)
+  day = try Stage.same_day.add(edit @day, sale.purchase())
+  @end_day(day)
 }
 
-fn Reorders.end_day(edit self, take day: Purchase) -> Purchase? {
-  claim is_next(old @before, old day, @before, result) and @day == old @day
-
-  if edit @before is some(before) and before.is_reordered_by(day) {
-    before.add(day.as_replacements())
-    return none
-  }
-
-  replace(edit @before, day)
+// Takes a whole day's sales through the other two stages.
+fn Joiner.end_day(edit self, take day: Purchase) -> Purchase? {
+  with_reorders = try Stage.reorder.add(edit @previous, day)
+  Stage.second_try.add(edit @oldest, with_reorders)
 }
 
-// Returns the two purchases that may be left, in order.
-fn Reorders.finish(edit self) -> (Purchase?, Purchase?) {
-  // The last day ends as any other does, and nothing is held back.
-  claim match old @day {
-    none => result.0 is none and result.1 == old @before
-    some(day) => is_next(old @before, day, result.1, result.0)
+// Returns the purchases that are left once every sale has been added.
+pub fn Joiner.finish(edit self) -> List<Purchase> {
+  spec with_reorders = released(:reorder, old @previous, old @day)
+
+  // The last day ends as any other does, which leaves the joiner with `previous` and `oldest`. Then
+  // `previous` goes to the last stage, and the `last` that this holds comes out too.
+  claim any previous: Purchase? {
+    any oldest: Purchase? {
+      any last: Purchase? {
+        is_left_holding(:reorder, old @previous, old @day, previous)
+          and is_left_holding(:second_try, old @oldest, with_reorders, oldest)
+          and is_left_holding(:second_try, oldest, previous, last)
+          and result
+            == as_list(released(:second_try, old @oldest, with_reorders))
+              + as_list(released(:second_try, oldest, previous))
+              + as_list(last)
+      }
+    }
   }
 
-  complete = if @day.take() is some(day) { @end_day(day) } else { none }
-  (complete, @before.take())
+  // So nothing is held back.
+  claim is_among(old @oldest, result)
+  claim is_among(old @previous, result) and is_among(old @day, result)
+
+  var left = List<Purchase>()
+  if @day.take() is some(day) and @end_day(day) is some(complete) { left.push(complete) }
+  if @previous.take() is some(later)
+      and Stage.second_try.add(edit @oldest, later) is some(complete) {
+    left.push(complete)
+  }
+
+  if @oldest.take() is some(complete) { left.push(complete) }
+  left
 }
 
 // ## What's proved about purchases
@@ -217,14 +214,36 @@ spec fn is_among(part: Purchase?, purchases: [Purchase]) -> Bool {
   }
 }
 
-// Whether a day's order joined the purchase before it if it's a reorder, and otherwise took its
-// place and left it complete.
-spec fn is_next(before: Purchase?, day: Purchase, after: Purchase?, complete: Purchase?) -> Bool {
-  if before is some(first) and first.is_reordered_by(day) {
-    complete is none and after is some(whole) and is_union(whole, first, day.as_replacements())
+spec fn should_join(stage: Stage, earlier: Purchase, later: Purchase) -> Bool {
+  (stage == :same_day and earlier.shopper == later.shopper and earlier.sold_on == later.sold_on)
+    or (stage == :reorder and earlier.is_reordered_by(later))
+    or (stage == :second_try and earlier.is_preferred_to(later))
+}
+
+// A stage releases the purchase that it held just when another arrives that doesn't join it.
+spec fn released(stage: Stage, held: Purchase?, arrived: Purchase?) -> Purchase? {
+  if should_join(stage, try held, try arrived) { none } else { held }
+}
+
+// Whether `after` is what a stage should hold next. Only the pairs of a purchase's first day count
+// as ordered.
+spec fn is_left_holding(
+  stage: Stage,
+  held: Purchase?,
+  arrived: Purchase?,
+  after: Purchase?,
+) -> Bool {
+  later = arrived else return after == held
+  if held is some(earlier) and should_join(stage, earlier, later) {
+    after is some(whole)
+      and is_union(whole, earlier, if stage == :same_day { later } else { later.as_replacements() })
   } else {
-    complete == before and after == day
+    after == later
   }
+}
+
+spec fn as_list(purchase: Purchase?) -> [Purchase] {
+  if purchase is some(one) { [one] } else { [] }
 }
 
 // `first` is an order that all came back. It makes no difference whether the shopper then ordered a
@@ -266,7 +285,7 @@ pub proof fn reordered_pairs_are_replacements(
   whole: Purchase,
   exchanged: [Tried],
 ) {
-  require first.is_reordered_by(day), is_next(first, day, whole, none)
+  require first.is_reordered_by(day), is_left_holding(:reorder, first, day, whole)
   require exchanged == first.pairs + day.pairs.map(pair => Tried { ..pair, was_ordered: false })
 
   claim say_the_same(exchanged, whole.pairs)
