@@ -1,21 +1,11 @@
 import keys { KeyChecks }
-import server/scenarios { Reply, day }
+import server/scenarios { day }
 import ./scenes {
-  Line, Sale, Slip, add_account, admin, boots, exchange, outcome, sell, send_back, slip,
-  with_catalog,
+  Line, Sale, Slip, add_account, admin, advice_on, boots, exchange, kept_on, outcome, put_chart,
+  sell, send_back, sent_back_on, slip, votes_on, with_catalog, with_chart,
 }
 
 with scenarios, Keys, KeyChecks = scenes.fake_keys()
-
-// Returns the votes that it runs small, true to size and large.
-fn votes_on(model: Str) -> (Int, Int, Int) {
-  reply = admin().get("/advice/{model}")
-  (
-    reply.int_at("votes.runs_small"),
-    reply.int_at("votes.true_to_size"),
-    reply.int_at("votes.runs_large"),
-  )
-}
 
 test "advice appears once the tenth shopper's replacement can no longer come back" {
   with_catalog(() => {
@@ -65,9 +55,7 @@ test "each model in an order gets its own vote, which only its supplier sees" {
 }
 
 test "the chart's order decides which size is larger, and not the sizes' names" {
-  with_catalog(() => {
-    chart = `{"sizes":[{"name":"9"},{"name":"10"}]}`
-    expect admin().put("/charts/men", chart).status() == 200
+  with_chart("9, 10", () => {
     sell([Sale { id: "A", lines: [Line { size: "9" }, Line { size: "10" }] }])
     send_back([Slip { id: "R", order: "A", size: "9" }])
     expect votes_on("boot") == (1, 0, 0)
@@ -75,11 +63,6 @@ test "the chart's order decides which size is larger, and not the sizes' names" 
 }
 
 // ## Charts that change after the sale
-
-fn put_chart(id: Str, sizes: [Str], rearrange: Bool = false) {
-  listed = sizes.map(size => "\{\"name\":\"EU {size}\"}")
-  expect scenes.put_sizes(id, listed, rearrange).status() == 200
-}
 
 // Ann keeps the larger of two neighbors, Bo the smaller of 42 and 44, and Cy exchanges for a
 // larger.
@@ -97,16 +80,17 @@ test "votes follow a chart that's replaced after the sale" {
   with_catalog(() => {
     sell_to_three_shoppers()
 
-    put_chart("men", ["41", "42", "44"])  // Now Bo's sizes are neighbors.
+    expect put_chart("men", "EU 41, EU 42, EU 44").status() == 200  // Now Bo's sizes are neighbors.
     expect votes_on("boot") == (2, 0, 1)
 
     // Ann's no longer are, but an exchange still votes.
-    put_chart("men", ["41", "41.5", "42", "44"])
+    expect put_chart("men", "EU 41, EU 41.5, EU 42, EU 44").status() == 200
     expect votes_on("boot") == (1, 0, 1)
-    put_chart("men", ["44", "42", "41"], rearrange: true)
+    expect put_chart("men", "EU 44, EU 42, EU 41", rearrange: true).status() == 200
     expect votes_on("boot") == (1, 0, 2)
 
-    put_chart("men", ["40", "41", "42", "43", "44", "45"], rearrange: true)
+    expect put_chart("men", "EU 40, EU 41, EU 42, EU 43, EU 44, EU 45", rearrange: true).status()
+      == 200
     expect votes_on("boot") == (2, 0, 0)
   })
 }
@@ -115,26 +99,16 @@ test "votes follow a model to another chart, and no longer depend on the one tha
   with_catalog(() => {
     sell_to_three_shoppers()
 
-    put_chart("wide", ["41", "41.5", "42", "44"])
+    expect put_chart("wide", "EU 41, EU 41.5, EU 42, EU 44").status() == 200
     expect votes_on("boot") == (2, 0, 0)
     expect scenes.put_model("boot", "acme", chart: "wide").status() == 200
     expect votes_on("boot") == (1, 0, 1)
-    put_chart("men", ["44", "42", "41"])
+    expect put_chart("men", "EU 44, EU 42, EU 41").status() == 200
     expect votes_on("boot") == (1, 0, 1)
   })
 }
 
 // ## Half sizes
-
-// Loads a chart that's written as "9, 9.5*, 10", where a star marks a half size.
-fn put_marked_chart(id: Str, chart: Str, rearrange: Bool = false) -> Reply {
-  sizes = chart.split_text(", ").map(size => {
-    name = size.trim_suffix("*")
-    "\{\"name\":\"{name}\"{if name == size { "" } else { `,"half":true` }}}"
-  })
-
-  scenes.put_sizes(id, sizes, rearrange)
-}
 
 test "adding a half size to a chart leaves a model's votes and advice alone" {
   with_catalog(() => {
@@ -143,9 +117,9 @@ test "adding a half size to a chart leaves a model's votes and advice alone" {
     report = `{"model":"boot","votes":{"runs_small":12,"true_to_size":0,"runs_large":0},"kept_as_ordered":0,"sent_back":{"too_small":0,"too_large":0},"advice":"size_up","by":1}`
     expect admin().get("/advice/boot").body == report
 
-    expect put_marked_chart("men", "EU 41, EU 41.5*, EU 42, EU 43").status() == 200
+    expect put_chart("men", "EU 41, EU 41.5*, EU 42, EU 43").status() == 200
     expect admin().get("/advice/boot").body == report
-    expect put_marked_chart("men", "EU 41, EU 41.5*, EU 42*, EU 43").status() == 400
+    expect put_chart("men", "EU 41, EU 41.5*, EU 42*, EU 43").status() == 400
   })
 }
 
@@ -160,7 +134,7 @@ test "a chart from before half sizes were marked has its sizes a whole size apar
 
 test "neighbors are at most a whole size apart, and the middle is measured in sizes" {
   with_catalog(() => {
-    expect put_marked_chart("us", "9, 9.5*, 10, 10.5*, 11, 12, 13").status() == 200
+    expect put_chart("us", "9, 9.5*, 10, 10.5*, 11, 12, 13").status() == 200
     expect scenes.put_model("clog", "zenith", chart: "us").status() == 200
 
     for (ordered, kept, votes) in [
@@ -229,16 +203,9 @@ test "a shopper keeps one vote, the latest, across the batches of a best seller'
 }
 
 // ## Stories
-// These are in 2026, on a chart from 8 to 11 with its half sizes marked.
 
-fn with_half_sizes(scene: fn()) {
-  scenes.with_server(() => {
-    expect put_marked_chart("us", "8, 8.5*, 9, 9.5*, 10, 10.5*, 11").status() == 200
-    expect scenes.put_model("boot", "acme", chart: "us").status() == 200
-    expect scenes.put_model("clog", "zen", chart: "us").status() == 200
-    scene()
-  })
-}
+const half_sizes: Str = "8, 8.5*, 9, 9.5*, 10, 10.5*, 11"
+const one_half_size: Str = "8, 9, 9.5*, 10, 11"
 
 // An order of boots in sizes such as "9 10". Its shopper is its id, up to any dash.
 fn buy(id: Str, sizes: Str, on: Str = "03-01") -> Sale {
@@ -258,10 +225,8 @@ fn swap_for(order: Str, size: Str, new_size: Str, on: Str = "03-08") -> Slip {
   Slip { ..back(order, size, on), exchanged_for: new_size }
 }
 
-fn kept_on(model: Str) -> Int { admin().get("/advice/{model}").int_at("kept_as_ordered") }
-
 test "advice needs a lead of a fifth of the shoppers, and each counts once" {
-  with_half_sizes(() => {
+  with_chart(half_sizes, () => {
     sell(List.filled_by(60, i => buy("A{i}", "9")))
     send_back(List.filled_by(12, i => swap_for("A{i}", "9", "9.5")))
     report = `{"model":"boot","votes":{"runs_small":12,"true_to_size":0,"runs_large":0},"kept_as_ordered":48,"sent_back":{"too_small":0,"too_large":0},"advice":"size_up","by":0.5}`
@@ -286,7 +251,7 @@ test "a shopper hasn't kept a pair until its last day is over" {
 }
 
 test "`by` is the median distance of the votes that agree, or the smaller of two middle ones" {
-  with_half_sizes(() => {
+  with_chart(half_sizes, () => {
     sell(List.filled_by(6, i => buy("A{i}", "9 9.5 10")))
     send_back(
       List.filled_by(6, i => back("A{i}", "9.5")) + List.filled_by(6, i => back("A{i}", "10"))
@@ -309,7 +274,7 @@ test "`by` is the median distance of the votes that agree, or the smaller of two
 }
 
 test "a shopper's orders of one day count as one, whichever id sorts first" {
-  with_half_sizes(() => {
+  with_chart(half_sizes, () => {
     sell([buy("A-1", "9"), buy("A-2", "10"), buy("B-1", "10"), buy("B-2", "9")])
     send_back([back("A-2", "10"), back("B-1", "10")])
     expect votes_on("boot") == (0, 0, 2) and kept_on("boot") == 0
@@ -324,7 +289,7 @@ test "a shopper's orders of one day count as one, whichever id sorts first" {
 
 test "a return and a reorder vote, in whatever order they're loaded, until the return is deleted" {
   is_reorder_first = each(false, true)
-  with_half_sizes(() => {
+  with_chart(half_sizes, () => {
     reorders = List.filled_by(12, i => buy("A{i}-again", "9.5", "03-06"))
     if is_reorder_first { sell(reorders) }
     sell(List.filled_by(12, i => buy("A{i}", "9")))
@@ -342,7 +307,7 @@ test "a return and a reorder vote, in whatever order they're loaded, until the r
 }
 
 test "a reorder is sold within 30 days of the return, and is within a whole size" {
-  with_half_sizes(() => {
+  with_chart(half_sizes, () => {
     for (shopper, reason, size, on, kept) in [
       ("A", "changed_mind", "10", "04-07", 0),
       ("B", "changed_mind", "10", "04-08", 1),
@@ -358,7 +323,7 @@ test "a reorder is sold within 30 days of the return, and is within a whole size
 }
 
 test "a reorder may have several sizes, or follow another" {
-  with_half_sizes(() => {
+  with_chart(half_sizes, () => {
     sell([buy("A", "9"), buy("A-2", "10 11", "03-10")])
     send_back([back("A", "9"), back("A-2", "11", "03-15")])
     expect votes_on("boot") == (1, 0, 0)
@@ -374,7 +339,7 @@ test "a reorder may have several sizes, or follow another" {
 }
 
 test "only the sizes ordered make a reorder, but any pair of the purchase can be the one it's near" {
-  with_half_sizes(() => {
+  with_chart(half_sizes, () => {
     // A day's two orders have a gap between them, so neither is a reorder.
     sell([buy("A", "9"), buy("A-2", "9.5", "03-10"), buy("A-3", "11", "03-10")])
     send_back([back("A", "9"), back("A-3", "11", "03-15")])
@@ -397,7 +362,7 @@ test "only the sizes ordered make a reorder, but any pair of the purchase can be
 }
 
 test "an open order is neither a reorder nor the purchase before one" {
-  with_half_sizes(() => {
+  with_chart(half_sizes, () => {
     sell([buy("A", "9"), Sale { ..buy("A-2", "10", "03-10"), return_days: 3650 }])
     sell([Sale { ..buy("B", "9"), return_days: 3650 }, buy("B-2", "10", "03-10")])
     send_back([back("A", "9")])
@@ -412,7 +377,7 @@ test "an open order is neither a reorder nor the purchase before one" {
 }
 
 test "a reorder is of the same model, by the same shopper" {
-  with_half_sizes(() => {
+  with_chart(half_sizes, () => {
     clog = Sale { ..buy("A-2", "", "03-08"), lines: [Line { model: "clog", size: "10" }] }
     sell([buy("A", "9"), clog, buy("B", "10", "03-08")])
     send_back([back("A", "9")])
@@ -432,24 +397,9 @@ fn back_as(reason: Str, order: Str, size: Str, on: Str = "03-08") -> Slip {
   Slip { ..back(order, size, on), reason }
 }
 
-// Returns the advice and `by`, as in "size_up 0.5", or "none".
-fn advice_on(model: Str) -> Text {
-  reply = admin().get("/advice/{model}")
-  if reply.body.ends_with(`"advice":null,"by":null}`) { return "none" }
-  "{reply.text_at("advice")} {reply.json_at("by")}"
-}
-
-// The boot is on a chart that has just one half size.
-fn with_mens_chart(scene: fn()) {
-  with_catalog(() => {
-    expect put_marked_chart("men", "8, 9, 9.5*, 10, 11").status() == 200
-    scene()
-  })
-}
-
 test "shoppers who try a second size and prefer their first are heard" {
   (on, votes, advice) = each(("03-02", (20, 80, 0), "none"), ("03-01", (20, 0, 80), "size_down 1"))
-  with_mens_chart(() => {
+  with_chart(one_half_size, () => {
     sell(List.filled_by(100, i => buy("A{i}", "9")))
     sell(List.filled_by(100, i => buy("A{i}-2", "10", on)))
     send_back(List.filled_by(100, i => {
@@ -461,7 +411,7 @@ test "shoppers who try a second size and prefer their first are heard" {
 }
 
 test "a second try is within 30 days and a whole size, is turned down, and has closed" {
-  with_mens_chart(() => {
+  with_chart(one_half_size, () => {
     for kept, (on, size, reason, return_days) in [
       ("03-31", "10", "too_large", 30),
       ("04-01", "10", "too_large", 30),
@@ -479,7 +429,7 @@ test "a second try is within 30 days and a whole size, is turned down, and has c
 
 test "a purchase whose reorder or replacement was kept isn't a second try" {
   is_exchange = each(false, true)
-  with_mens_chart(() => {
+  with_chart(one_half_size, () => {
     sell([buy("A", "9"), buy("A-2", "10", "03-05")])
     var returned = back_as("too_small", "A-2", "10", "03-10")
     if is_exchange { returned.exchanged_for = "11" } else { sell([buy("A-3", "11", "03-12")]) }
@@ -489,7 +439,7 @@ test "a purchase whose reorder or replacement was kept isn't a second try" {
 }
 
 test "several second tries join in turn, while they're within 30 days of the first sale" {
-  with_mens_chart(() => {
+  with_chart(one_half_size, () => {
     // The damaged 10 gives no vote, and the 8 is too far from it to be its reorder.
     for (shopper, on, kept) in [("A", "04-19", 0), ("B", "04-20", 1)] {
       (second, third) = ("{shopper}-2", "{shopper}-3")
@@ -498,20 +448,15 @@ test "several second tries join in turn, while they're within 30 days of the fir
       expect votes_on("boot") == (0, 1, 0) and kept_on("boot") == kept
     }
 
-    expect votes_on("boot?to=2026-03") == (0, 1, 0) and votes_on("boot?from=2026-04") == (0, 0, 0)
+    expect votes_on("boot", "to=2026-03") == (0, 1, 0)
+      and votes_on("boot", "from=2026-04") == (0, 0, 0)
   })
 }
 
 // ## Shoppers who send everything back
 
-// Returns how many did so as too small, and as too large.
-fn sent_back_on(model: Str) -> (Int, Int) {
-  reply = admin().get("/advice/{model}")
-  (reply.int_at("sent_back.too_small"), reply.int_at("sent_back.too_large"))
-}
-
 test "advice doesn't go against nearly every return" {
-  with_mens_chart(() => {
+  with_chart(one_half_size, () => {
     sell(List.filled_by(110, i => buy("A{i}", "9")))
     send_back(List.filled_by(110, i => {
       if i >= 10 { return back_as("too_large", "A{i}", "9") }
@@ -526,7 +471,7 @@ test "advice doesn't go against nearly every return" {
 }
 
 test "advice needs two shoppers on its side for each one against, by votes and returns" {
-  with_mens_chart(() => {
+  with_chart(one_half_size, () => {
     sell(List.filled_by(11, i => buy("A{i}", "9")))
     send_back(List.filled_by(11, i => swap_for("A{i}", "9", ["9.5", "10", "8"][i / 5])))
 
@@ -536,14 +481,14 @@ test "advice needs two shoppers on its side for each one against, by votes and r
       send_back([back_as(reason, "B{i}", "9", "04-08")])
       expect votes_on("boot") == (10, 0, 1) and advice_on("boot") == advice
 
-      march = "boot?to=2026-03"
-      expect advice_on(march) == "size_up 0.5" and sent_back_on(march) == (0, 0)
+      march = "to=2026-03"
+      expect advice_on("boot", march) == "size_up 0.5" and sent_back_on("boot", march) == (0, 0)
     }
   })
 }
 
 test "a shopper who kept nothing counts by their latest purchase that all came back for one reason" {
-  with_mens_chart(() => {
+  with_chart(one_half_size, () => {
     sell([buy("A", "9")])
     send_back([back_as("too_small", "A", "9")])
     expect sent_back_on("boot") == (1, 0)
@@ -569,29 +514,29 @@ test "a shopper who kept nothing counts by their latest purchase that all came b
 // ## Charts that are out of order
 
 test "a chart that's out of order only reverses the advice if staff ask for that" {
-  with_mens_chart(() => {
+  with_chart(one_half_size, () => {
     sell(List.filled_by(10, i => buy("A{i}", "9")))
     send_back(List.filled_by(10, i => Slip { ..swap_for("A{i}", "9", "10"), reason: "too_small" }))
 
     (as_text, before) = ("10, 11, 8, 9, 9.5*", admin().get("/charts/men").body)
-    expect outcome(put_marked_chart("men", as_text)) == "409 sizes_rearranged"
+    expect outcome(put_chart("men", as_text)) == "409 sizes_rearranged"
     expect admin().get("/charts/men").body == before and advice_on("boot") == "size_up 1"
 
-    expect outcome(put_marked_chart("new", as_text)) == "ok"
+    expect outcome(put_chart("new", as_text)) == "ok"
     expect outcome(scenes.put_model("boot", "acme", "new")) == "409 sizes_rearranged"
     expect advice_on("boot") == "size_up 1"
 
-    expect outcome(put_marked_chart("men", "11, 9, 9.5*, 10, 8")) == "ok"
+    expect outcome(put_chart("men", "11, 9, 9.5*, 10, 8")) == "ok"
     expect advice_on("boot") == "size_up 1"
 
-    expect put_marked_chart("men", as_text, rearrange: true).body == admin().get("/charts/new").body
+    expect put_chart("men", as_text, rearrange: true).body == admin().get("/charts/new").body
     expect advice_on("boot") == "size_down 3"
     expect outcome(admin().put("/charts/men", before)) == "409 sizes_rearranged"
     for rearrange in [false, true] {
-      expect outcome(put_marked_chart("men", "11, 9, 8", rearrange)) == "409 size_sold"
+      expect outcome(put_chart("men", "11, 9, 8", rearrange)) == "409 size_sold"
     }
 
-    expect outcome(put_marked_chart("men", "8, 9, 9.5*, 10, 11", rearrange: true)) == "ok"
+    expect outcome(put_chart("men", "8, 9, 9.5*, 10, 11", rearrange: true)) == "ok"
     expect scenes.put_model("boot", "acme", "new", rearrange: true).body
       == `{"id":"boot","name":"The boot","supplier":"acme","chart":"new"}`
     expect advice_on("boot") == "size_down 3"
@@ -601,21 +546,21 @@ test "a chart that's out of order only reverses the advice if staff ask for that
 // ## Periods
 
 test "a purchase belongs to the month of its first sale, and only those in the period count" {
-  with_half_sizes(() => {
+  with_chart(half_sizes, () => {
     sell([buy("A", "9", "03-28"), buy("A-2", "10", "04-03"), buy("A-3", "10", "06-01")])
     send_back([back("A", "9", "04-03"), swap_for("A-3", "10", "9.5", "06-08")])
     expect votes_on("boot") == (0, 0, 1)
-    expect votes_on("boot?from=2026-03&to=2026-03") == (1, 0, 0)
+    expect votes_on("boot", "from=2026-03&to=2026-03") == (1, 0, 0)
     expect admin().get("/advice?to=2026-05").json_at("items.0.votes")
       == `{"runs_small":1,"true_to_size":0,"runs_large":0}`
 
-    april = "boot?from=2026-04&to=2026-04"
-    expect votes_on(april) == (0, 0, 0) and kept_on(april) == 0
+    april = "from=2026-04&to=2026-04"
+    expect votes_on("boot", april) == (0, 0, 0) and kept_on("boot", april) == 0
     expect admin().get("/rates/by-month?model=boot&from=2026-04&to=2026-04").int_at("items.0.sold")
       == 1
 
     // A vote outside the period doesn't keep its shopper out of `kept_as_ordered`.
     sell([buy("A-4", "9.5", "07-31")])
-    expect kept_on("boot") == 0 and kept_on("boot?from=2026-07&to=2026-07") == 1
+    expect kept_on("boot") == 0 and kept_on("boot", "from=2026-07&to=2026-07") == 1
   })
 }

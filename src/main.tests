@@ -641,15 +641,14 @@ fn random_chart(edit rng: Rng) -> List<ChartRow> {
 
 fn History.put_chart(edit self, id: Str, chart: List<ChartRow>, rearrange: Bool = false) {
   sizes = chart.map(row => {
-    also: List<Text> = if row.halves % 2 == 0 { ["US {row.halves / 2 - 33}"] } else { [] }
-    size = json.object().put("name", size_name(row.halves)).put("also", also)
-    size.put("half", row.is_marked).finish()
+    also = if row.halves % 2 == 0 { "=US {row.halves / 2 - 33}" } else { "" }
+    "{size_name(row.halves)}{also}{if row.is_marked { "*" } else { "" }}"
   })
 
   on_it = @listings.filter(each => each.chart == id)
   is_allowed =
     on_it.all(each => @fits(each.model, chart)) and (rearrange or @keeps_order(on_it, chart))
-  status = scenes.put_sizes(id, sizes, rearrange).status()
+  status = scenes.put_chart(id, sizes.join(", "), rearrange).status()
   expect status == if is_allowed { 200 } else { 409 }
   if is_allowed { @charts[id] = chart }
 }

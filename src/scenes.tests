@@ -34,17 +34,18 @@ pub fn with_old_database(scene: fn()) {
   test_db.run(main.main, database.Migrations.steps[..7], inserts: [rows], scene)
 }
 
+// Time passes quickest while the server is off.
+pub fn skip(time: Duration) {
+  kill()
+  wait(time)
+  start([])
+}
+
 pub fn with_token(name: Str, token: Str) -> TestClient {
   as_user(name).with_header("authorization", "Bearer {token}")
 }
 
 pub fn admin() -> TestClient { with_token("admin", admin_token) }
-
-// EU 40 to EU 45, which are also US 7 to US 12.
-pub fn standard_chart() -> Text {
-  sizes = List.filled_by(6, i => "\{\"name\":\"EU {40 + i}\",\"also\":[\"US {7 + i}\"]}")
-  "\{\"sizes\":[{sizes.join(",")}]}"
-}
 
 pub fn add_account(name: Str, role: Str) -> TestClient {
   var body = json.object().put("name", name).put("role", role)
@@ -52,10 +53,25 @@ pub fn add_account(name: Str, role: Str) -> TestClient {
   with_token(name, admin().post("/accounts", body.finish()).text_at("token"))
 }
 
-// Each of the sizes is in JSON.
-pub fn put_sizes(chart: Str, sizes: [Text], rearrange: Bool) -> Reply {
+// ## Charts and models
+
+// EU 40 to EU 45, which are also US 7 to US 12.
+pub fn standard_chart() -> Text {
+  sizes = List.filled_by(6, i => "\{\"name\":\"EU {40 + i}\",\"also\":[\"US {7 + i}\"]}")
+  "\{\"sizes\":[{sizes.join(",")}]}"
+}
+
+// Loads a chart that's written as "EU 41=US 8=UK 7, EU 41.5*, EU 42". Each size's name comes before
+// its other labels, and a star at the end marks a half size.
+pub fn put_chart(id: Str, chart: Str, rearrange: Bool = false) -> Reply {
+  sizes = chart.split_text(", ").map(size => {
+    labels: List<Text> = size.trim_suffix("*").split('=').map(label => label)
+    named = json.object().put("name", labels[0]).put("also", labels[1..])
+    named.put("half", size.ends_with("*")).finish()
+  })
+
   flag = if rearrange { `,"rearrange":true` } else { "" }
-  admin().put("/charts/{chart}", "\{\"sizes\":[{sizes.join(",")}]{flag}}")
+  admin().put("/charts/{id}", "\{\"sizes\":[{sizes.join(",")}]{flag}}")
 }
 
 pub fn put_model(id: Str, supplier: Str, chart: Str = "men", rearrange: Bool = false) -> Reply {
@@ -72,6 +88,16 @@ pub fn with_catalog(scene: fn()) {
     scene()
   })
 }
+
+// The same, but on this chart, which is written as for `put_chart`.
+pub fn with_chart(chart: Str, scene: fn()) {
+  with_catalog(() => {
+    expect put_chart("men", chart).status() == 200
+    scene()
+  })
+}
+
+// ## Orders and returns
 
 pub data Line is Json { model: Text = "boot", size: Text, quantity: Int = 1 }
 
@@ -123,6 +149,8 @@ pub fn post_returns(slips: [Slip]) -> Reply {
 
 pub fn send_back(slips: [Slip]) { expect post_returns(slips).int_at("added") == slips.size }
 
+// ## Reading replies
+
 // Returns the parts of a refusal that a client acts on, as in "422 unknown_size returns[0].size".
 pub fn refusal(reply: Reply) -> Text {
   "{reply.status()} {reply.text_at("code")} {reply.text_at("field")}"
@@ -132,9 +160,34 @@ pub fn outcome(reply: Reply) -> Text {
   if reply.status() == 200 { "ok" } else { "{reply.status()} {reply.text_at("code")}" }
 }
 
-// Time passes quickest while the server is off.
-pub fn skip(time: Duration) {
-  kill()
-  wait(time)
-  start([])
+// Here and below, a period is a query such as "from=2026-03&to=2026-05".
+fn report_on(model: Str, period: Str) -> Reply {
+  admin().get(if period.is_empty() { "/advice/{model}" } else { "/advice/{model}?{period}" })
+}
+
+// Returns the votes that it runs small, true to size and large.
+pub fn votes_on(model: Str, period: Str = "") -> (Int, Int, Int) {
+  reply = report_on(model, period)
+  (
+    reply.int_at("votes.runs_small"),
+    reply.int_at("votes.true_to_size"),
+    reply.int_at("votes.runs_large"),
+  )
+}
+
+pub fn kept_on(model: Str, period: Str = "") -> Int {
+  report_on(model, period).int_at("kept_as_ordered")
+}
+
+// Returns how many shoppers sent everything back as too small, and as too large.
+pub fn sent_back_on(model: Str, period: Str = "") -> (Int, Int) {
+  reply = report_on(model, period)
+  (reply.int_at("sent_back.too_small"), reply.int_at("sent_back.too_large"))
+}
+
+// Returns the advice and `by`, as in "size_up 0.5", or "none".
+pub fn advice_on(model: Str, period: Str = "") -> Text {
+  reply = report_on(model, period)
+  if reply.body.ends_with(`"advice":null,"by":null}`) { return "none" }
+  "{reply.text_at("advice")} {reply.json_at("by")}"
 }

@@ -1,38 +1,22 @@
 // A label that a saved record was loaded by has to keep its size, and sold sizes their order.
-import json
 import keys { KeyChecks }
 import random { Rng }
 import tasks
 import server/scenarios { Reply }
 import ./scenes {
-  Line, Sale, Slip, admin, boots, outcome, put_model, sell, send_back, with_catalog,
+  Line, Sale, Slip, admin, boots, outcome, put_chart, put_model, sell, send_back, votes_on,
+  with_catalog, with_chart,
 }
 
 with scenarios, Keys, KeyChecks = scenes.fake_keys()
 
-// Loads a chart that's written as "EU 41=US 8=UK 7, EU 42", where each size's name comes first.
-fn put_chart(id: Str, chart: Str, rearrange: Bool = false) -> Reply {
-  sizes = chart.split_text(", ").map(size => {
-    labels: List<Text> = size.split('=').map(label => label)
-    json.object().put("name", labels[0]).put("also", labels[1..]).finish()
-  })
-
-  scenes.put_sizes(id, sizes, rearrange)
-}
-
-fn with_three_sizes(scene: fn()) {
-  with_catalog(() => {
-    expect outcome(put_chart("men", "EU 41=US 8, EU 42=US 9, EU 43=US 10")) == "ok"
-    scene()
-  })
-}
-
 fn sale_of(id: Str, labels: [Str]) -> Sale { Sale { id, lines: labels.map(size => Line { size }) } }
 
+const three_sizes: Str = "EU 41=US 8, EU 42=US 9, EU 43=US 10"
 const shifted: Str = "EU 41, EU 42=US 8, EU 43=US 9"
 
 test "neither a new chart nor a move to another can reverse a vote" {
-  with_three_sizes(() => {
+  with_chart(three_sizes, () => {
     sale = sale_of("A", ["US 8", "US 9"])
     sell([sale])
     before = admin().get("/charts/men").body
@@ -49,13 +33,12 @@ test "neither a new chart nor a move to another can reverse a vote" {
 
     expect scenes.post_orders([sale]).body == `{"added":0,"unchanged":1}`
     send_back([Slip { id: "R", order: "A", size: "US 8" }])
-    expect admin().get("/advice/boot").json_at("votes")
-      == `{"runs_small":1,"true_to_size":0,"runs_large":0}`
+    expect votes_on("boot") == (1, 0, 0)
   })
 }
 
 test "a label can be corrected if no saved order was loaded by it" {
-  with_three_sizes(() => {
+  with_chart(three_sizes, () => {
     sell([sale_of("A", ["US 8"]), boots("B", [42])])
     expect scenes.post_orders([sale_of("B", ["US 9"])]).int_at("unchanged") == 1
     expect outcome(put_chart("men", "EU 41=US 8=UK 7, EU 42, EU 43=US 9")) == "ok"
@@ -67,7 +50,7 @@ test "a label can be corrected if no saved order was loaded by it" {
 }
 
 test "an exchange holds the label of its new size, until it's deleted" {
-  with_three_sizes(() => {
+  with_chart(three_sizes, () => {
     sell([boots("A", [41])])
     send_back([Slip { id: "R", order: "A", size: "EU 41", exchanged_for: "US 9" }])
     without_us_9 = "EU 41=US 8, EU 42, EU 43=US 10"
@@ -88,7 +71,7 @@ test "a record from before labels were kept counts as loaded by its sizes' names
 
 test "when a label is used and moved at once, the order means what the chart then says" {
   set_time_limit(120s)
-  with_three_sizes(() => {
+  with_chart(three_sizes, () => {
     sale = sale_of("A", ["US 8"])
     is_move = each(false, true)
     expect outcome(put_chart("brand", shifted)) == "ok"
@@ -104,7 +87,7 @@ test "when a label is used and moved at once, the order means what the chart the
 }
 
 test "a chart keeps the order of all its models' sold sizes, and a move just that of its own" {
-  with_three_sizes(() => {
+  with_chart(three_sizes, () => {
     sell([sale_of("A", ["US 8"]), Sale { id: "B", lines: [Line { model: "clog", size: "EU 42" }] }])
     reversed = "EU 43, EU 42, EU 41=US 8"
     expect outcome(put_chart("men", reversed)) == "409 sizes_rearranged"

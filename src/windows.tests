@@ -5,7 +5,7 @@ import server/db
 import server/scenarios
 import server/test_db
 import ./scenes {
-  Line, Sale, Slip, admin, post_returns, put_window, refusal, sell, send_back, with_catalog,
+  Line, Sale, Slip, admin, post_returns, put_window, refusal, sell, send_back, votes_on, with_chart,
 }
 
 with scenarios, Keys, KeyChecks = scenes.fake_keys()
@@ -21,9 +21,7 @@ fn sale(id: Str, sizes: [Int]) -> Sale {
 
 // Order 1001 is for one boot in 9, and was sold on 03-01 with the usual 30 days.
 fn with_order(scene: fn()) {
-  with_catalog(() => {
-    chart = `{"sizes":[{"name":"9"},{"name":"10"},{"name":"11"}]}`
-    expect admin().put("/charts/men", chart).status() == 200
+  with_chart("9, 10, 11", () => {
     sell([sale("1001", [9])])
     scene()
   })
@@ -59,11 +57,6 @@ fn expect_too_short(order: Str, days: Int) {
 
 const too_late: Str = "422 outside_window returns[0].returned_on"
 
-fn votes() -> Text { admin().get("/advice/boot").json_at("votes") }
-
-const no_votes: Str = `{"runs_small":0,"true_to_size":0,"runs_large":0}`
-const one_runs_small: Str = `{"runs_small":1,"true_to_size":0,"runs_large":0}`
-
 test "a late return is accepted once the window reaches its day" {
   with_order(() => {
     late = back(9, "04-05")
@@ -88,11 +81,11 @@ test "a new window covers a pair that has come back, and its replacement" {
   with_order(() => {
     send_back([back(9, "03-08", new_size: 10)])
     expect set_window("1001", 45) == ["2026-04-15", "2026-04-22"]
-    expect votes() == one_runs_small
+    expect votes_on("boot") == (1, 0, 0)
 
     expect refusal(post_returns([back(10, "04-23")])) == too_late
     send_back([back(10, "04-22")])
-    expect votes() == no_votes
+    expect votes_on("boot") == (0, 0, 0)
   })
 }
 
@@ -193,11 +186,11 @@ test "a window that opens again takes its order out of the final rates and the v
     expect set_window("1001", 365) == ["2027-03-01", "2027-03-08"]  // The first of those is today.
     row = admin().get("/rates/by-month")
     expect row.int_at("items.0.sold") == 0 and row.int_at("items.0.open") == 2
-    expect votes() == no_votes
+    expect votes_on("boot") == (0, 0, 0)
 
     expect put_window("1001", 30).status() == 200
     expect admin().get("/rates/by-month").body == before
-    expect votes() == one_runs_small
+    expect votes_on("boot") == (1, 0, 0)
   })
 }
 
