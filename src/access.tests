@@ -10,8 +10,8 @@ with scenarios, Keys, KeyChecks = scenes.fake_keys()
 test "only staff reach orders, charts and accounts, or change anything" {
   with_catalog(() => {
     (acme, mia) = (add_account("acme", "supplier"), add_account("mia", "merchandiser"))
-    sell([boots("A", [41, 42])])
-    send_back([slip("A", 41)])
+    sell([boots("A", ["EU 41", "EU 42"])])
+    send_back([slip("A", "EU 41")])
 
     for route in [
       "GET /accounts",
@@ -52,8 +52,8 @@ const writes: List<(Text, Text, Text)> = [
 test "no write that's still on its way is let in once its token has stopped working" {
   with_catalog(() => {
     _ = add_account("mia", "merchandiser")
-    sell([boots("A", [41, 42])])
-    send_back([slip("A", 41)])
+    sell([boots("A", ["EU 41", "EU 42"])])
+    send_back([slip("A", "EU 41")])
 
     for (method, path, body) in writes {
       for (revoke, suffix) in [("DELETE", ""), ("POST", "/token")] {

@@ -9,10 +9,14 @@ with scenarios, Keys, KeyChecks = scenes.fake_keys()
 
 test "advice appears once the tenth shopper's replacement can no longer come back" {
   with_catalog(() => {
-    sell(List.filled_by(9, i => Sale { ..boots("B{i}", [41, 42]), shopper: "shopper {i}" }))
-    send_back(List.filled_by(9, i => slip("B{i}", 41)))
-    sell([boots("A", [42])])
-    send_back([Slip { ..exchange("A", 42, 43), returned_on: "2027-01-30" }])
+    sell(List.filled_by(9, i => Sale {
+      ..boots("B{i}", ["EU 41", "EU 42"]),
+      shopper: "shopper {i}",
+    }))
+
+    send_back(List.filled_by(9, i => slip("B{i}", "EU 41")))
+    sell([boots("A", ["EU 42"])])
+    send_back([exchange("A", "EU 42", "EU 43", "2027-01-30")])
 
     expect admin().get("/advice/boot").body
       == `{"model":"boot","votes":{"runs_small":9,"true_to_size":0,"runs_large":0},"kept_as_ordered":0,"sent_back":{"too_small":0,"too_large":0},"advice":null,"by":null}`
@@ -24,12 +28,12 @@ test "advice appears once the tenth shopper's replacement can no longer come bac
 
 test "a shopper who buys a model again and again has one vote, from the latest sale" {
   with_catalog(() => {
-    sell([Sale { ..boots("A", [41, 42]), sold_on: "2027-01-11" }])
-    sell(List.filled_by(12, i => boots("B{i}", [41, 42])))
-    send_back(List.filled_by(12, i => slip("B{i}", 41)))
+    sell([boots("A", ["EU 41", "EU 42"], "2027-01-11")])
+    sell(List.filled_by(12, i => boots("B{i}", ["EU 41", "EU 42"])))
+    send_back(List.filled_by(12, i => slip("B{i}", "EU 41")))
     expect votes_on("boot") == (1, 0, 0)
 
-    send_back([slip("A", 42)])
+    send_back([slip("A", "EU 42")])
     expect votes_on("boot") == (0, 0, 1)
   })
 }
@@ -44,7 +48,7 @@ test "each model in an order gets its own vote, which only its supplier sees" {
     ]
 
     sell([Sale { id: "A", lines }])
-    send_back([slip("A", 41), Slip { ..slip("A", 44), model: "clog" }])
+    send_back([slip("A", "EU 41"), Slip { ..slip("A", "EU 44"), model: "clog" }])
     expect votes_on("boot") == (1, 0, 0) and votes_on("clog") == (0, 0, 1)
     expect add_account("mia", "merchandiser").get("/advice").int_at("items.size") == 2
 
@@ -68,11 +72,11 @@ test "the chart's order decides which size is larger, and not the sizes' names" 
 // larger.
 fn sell_to_three_shoppers() {
   sell([
-    boots("A", [41, 42]),
-    Sale { ..boots("B", [42, 44]), shopper: "bo" },
-    Sale { ..boots("C", [41]), shopper: "cy" },
+    boots("A", ["EU 41", "EU 42"]),
+    Sale { ..boots("B", ["EU 42", "EU 44"]), shopper: "bo" },
+    Sale { ..boots("C", ["EU 41"]), shopper: "cy" },
   ])
-  send_back([slip("A", 41), slip("B", 44), exchange("C", 41, 42)])
+  send_back([slip("A", "EU 41"), slip("B", "EU 44"), exchange("C", "EU 41", "EU 42")])
   expect votes_on("boot") == (2, 0, 0)
 }
 
@@ -112,8 +116,12 @@ test "votes follow a model to another chart, and no longer depend on the one tha
 
 test "adding a half size to a chart leaves a model's votes and advice alone" {
   with_catalog(() => {
-    sell(List.filled_by(12, i => Sale { ..boots("A{i}", [41, 42]), shopper: "shopper {i}" }))
-    send_back(List.filled_by(12, i => slip("A{i}", 41)))
+    sell(List.filled_by(12, i => Sale {
+      ..boots("A{i}", ["EU 41", "EU 42"]),
+      shopper: "shopper {i}",
+    }))
+
+    send_back(List.filled_by(12, i => slip("A{i}", "EU 41")))
     report = `{"model":"boot","votes":{"runs_small":12,"true_to_size":0,"runs_large":0},"kept_as_ordered":0,"sent_back":{"too_small":0,"too_large":0},"advice":"size_up","by":1}`
     expect admin().get("/advice/boot").body == report
 
@@ -125,8 +133,8 @@ test "adding a half size to a chart leaves a model's votes and advice alone" {
 
 test "a chart from before half sizes were marked has its sizes a whole size apart" {
   scenes.with_old_database(() => {
-    sell([Sale { ..boots("B", [41, 43]), shopper: "bo" }])
-    send_back([slip("B", 43)])
+    sell([Sale { ..boots("B", ["EU 41", "EU 43"]), shopper: "bo" }])
+    send_back([slip("B", "EU 43")])
     expect votes_on("boot") == (1, 0, 0)
     expect not admin().get("/charts/men").body.contains("half")
   })
@@ -166,11 +174,11 @@ test "neighbors are at most a whole size apart, and the middle is measured in si
 test "a later purchase that's still open, or that says nothing, leaves the shopper's vote alone" {
   with_catalog(() => {
     sell([
-      boots("voted", [41, 42]),
-      Sale { ..boots("kept both", [41, 42]), sold_on: "2027-01-15" },
-      Sale { ..boots("open", [41, 42]), sold_on: "2027-01-30" },
+      boots("voted", ["EU 41", "EU 42"]),
+      boots("kept both", ["EU 41", "EU 42"], "2027-01-15"),
+      boots("open", ["EU 41", "EU 42"], "2027-01-30"),
     ])
-    send_back([slip("voted", 41), Slip { ..slip("open", 42), returned_on: "2027-02-01" }])
+    send_back([slip("voted", "EU 41"), slip("open", "EU 42", "2027-02-01")])
     expect votes_on("boot") == (1, 0, 0)
     scenes.skip(day)
     expect votes_on("boot") == (0, 0, 1)
@@ -187,17 +195,19 @@ test "a shopper keeps one vote, the latest, across the batches of a best seller'
     for (name, latest) in [("ann", 0), ("bo", 150), ("cy", 299)] {
       ids = List.filled_by(300, i => "{i.zero_pad(90)}-{name}")
       sell(List.filled_by(300, i => Sale {
-        ..boots(ids[i], [41, 42]),
+        ..boots(ids[i], ["EU 41", "EU 42"]),
         shopper: name + "é".repeat(97),
         sold_on: if i == latest { "2027-01-19" } else { "2027-01-{(1 + i % 18).zero_pad(2)}" },
       }))
 
-      send_back(List.filled_by(300, i => slip(ids[i], if i == latest { 42 } else { 41 })))
+      send_back(List.filled_by(300, i => slip(ids[i], if i == latest { "EU 42" } else { "EU 41" })))
     }
 
     // This shopper's only vote is the first of all, by date and by id.
-    sell([Sale { ..boots("#1", [41, 42, 43]), shopper: "di", sold_on: "2026-12-31" }])
-    send_back([slip("#1", 41), slip("#1", 43)])
+    sell([
+      Sale { ..boots("#1", ["EU 41", "EU 42", "EU 43"]), shopper: "di", sold_on: "2026-12-31" },
+    ])
+    send_back([slip("#1", "EU 41"), slip("#1", "EU 43")])
     expect votes_on("boot") == (0, 1, 3)
   })
 }
@@ -243,7 +253,7 @@ test "advice needs a lead of a fifth of the shoppers, and each counts once" {
 
 test "a shopper hasn't kept a pair until its last day is over" {
   with_catalog(() => {
-    sell([Sale { ..boots("A", [42]), sold_on: "2027-01-30" }])
+    sell([boots("A", ["EU 42"], "2027-01-30")])
     expect kept_on("boot") == 0
     scenes.skip(day)
     expect kept_on("boot") == 1

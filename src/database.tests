@@ -9,8 +9,8 @@ with scenarios, Keys, KeyChecks = scenes.fake_keys()
 // No route sends these. The constraints are there for the routes that are added later.
 test "the database refuses rows that would spoil the reports" {
   with_catalog(() => {
-    sell([boots("A", [41, 42])])
-    send_back([exchange("A", 42, 43)])
+    sell([boots("A", ["EU 41", "EU 42"])])
+    send_back([exchange("A", "EU 42", "EU 43")])
 
     with db.Pool = db.new_pool(), db.Db = test_db.of_scene() {
       expect db.execute(

@@ -73,7 +73,7 @@ test "each report either refuses a parameter by its name, or answers differently
     ]
     days: List<Text> = ["2026-11-10", "2026-12-10", "2027-01-10"]
     sell(days.map(sold_on => Sale { id: sold_on, shopper: sold_on, sold_on, lines }))
-    scenes.send_back(days.map(day => Slip { ..scenes.slip(day, 41), returned_on: day }))
+    scenes.send_back(days.map(day => scenes.slip(day, "EU 41", day)))
 
     known: List<(Text, Text)> = [
       ("model", "clog"),

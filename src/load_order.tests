@@ -94,7 +94,8 @@ fn expect_order(order: Str, ordered: [Int], loaded: [Event], window: Int) {
 
 fn load_and_delete(edit rng: Rng, order: Str) {
   ordered = List.filled_by(1 + rng.below(3), _ => random_size(edit rng))
-  sell([Sale { ..boots(order, ordered), sold_on: date(0), return_days: first_window }])
+  labels = ordered.map(size => "EU {size}")
+  sell([Sale { ..boots(order, labels, date(0)), return_days: first_window }])
 
   var events = random_events(edit rng, order), loaded = List<Event>(), window = first_window
   for _ in 0..25 {

@@ -11,8 +11,8 @@ import ./scenes {
 with scenarios, Keys, KeyChecks = scenes.fake_keys()
 
 // Acme sells the boot, and zenith the clog, which is on the same chart.
-fn clogs(id: Str, sizes: [Int]) -> Sale {
-  Sale { id, lines: sizes.map(size => Line { model: "clog", size: "EU {size}" }) }
+fn clogs(id: Str, sizes: [Text]) -> Sale {
+  Sale { id, lines: sizes.map(size => Line { model: "clog", size }) }
 }
 
 fn of_clog(take slip: Slip) -> Slip { Slip { ..slip, model: "clog" } }
@@ -27,8 +27,8 @@ fn accepted(take reply: Reply) -> Reply {
 fn set_up_acme(edit worlds: Worlds) -> List<TestClient> {
   acme = add_account("acme", "supplier")
   expect scenes.put_model("mule", "acme").status() == 200
-  sell([boots("A", [41, 42]), Sale { ..boots("open", [43]), sold_on: "2027-02-20" }])
-  send_back([slip("A", 41)])
+  sell([boots("A", ["EU 41", "EU 42"]), boots("open", ["EU 43"], "2027-02-20")])
+  send_back([slip("A", "EU 41")])
 
   var paths: List<Text> = [
     "/rates/by-month?from=2026-12&to=2027-02", "/rates/by-month?size=EU%2041",
@@ -57,13 +57,20 @@ test "a supplier can't tell what another has sold, or had back" {
       // These are a later vote by acme's shopper, a month in which acme sold nothing, an open sale,
       // and enough votes for advice.
       sell([
-        Sale { ..clogs("B", [41, 42]), sold_on: "2027-01-15" },
-        Sale { ..clogs("C", [44]), sold_on: "2026-12-30" },
-        Sale { ..clogs("D", [41]), sold_on: "2027-02-25" },
+        Sale { ..clogs("B", ["EU 41", "EU 42"]), sold_on: "2027-01-15" },
+        Sale { ..clogs("C", ["EU 44"]), sold_on: "2026-12-30" },
+        Sale { ..clogs("D", ["EU 41"]), sold_on: "2027-02-25" },
       ])
-      sell(List.filled_by(10, i => Sale { ..clogs("E{i}", [41, 42]), shopper: "shopper {i}" }))
-      send_back(List.filled_by(10, i => of_clog(slip("E{i}", 42))))
-      accepted(post_returns([of_clog(slip("B", 42)), of_clog(exchange("C", 44, 45))]))
+      sell(List.filled_by(10, i => Sale {
+        ..clogs("E{i}", ["EU 41", "EU 42"]),
+        shopper: "shopper {i}",
+      }))
+
+      send_back(List.filled_by(10, i => of_clog(slip("E{i}", "EU 42"))))
+      accepted(post_returns([
+        of_clog(slip("B", "EU 42")),
+        of_clog(exchange("C", "EU 44", "EU 45")),
+      ]))
     })
   })
 }
@@ -72,20 +79,20 @@ test "a supplier can't tell that an order also had another's pairs, even if one 
   set_time_limit(5m)
   two_worlds.run(with_catalog, worlds => {
     outsiders = set_up_acme(edit worlds)
-    own = Sale { ..boots("B", [42, 43]), shopper: "bo" }
+    own = Sale { ..boots("B", ["EU 42", "EU 43"]), shopper: "bo" }
     _ = worlds.secretly_either(
       owner: add_account("zenith", "supplier"),
       outsiders,
       () => accepted(post_orders([own])),
       () => {
-        sell([Sale { ..own, lines: clogs("B", [40, 45]).lines + own.lines }])
+        sell([Sale { ..own, lines: clogs("B", ["EU 40", "EU 45"]).lines + own.lines }])
         accepted(post_returns([
-          Slip { ..of_clog(exchange("B", 40, 41)), returned_on: "2027-02-09" },
+          Slip { ..of_clog(exchange("B", "EU 40", "EU 41")), returned_on: "2027-02-09" },
         ]))
       },
     )
 
-    send_back([slip("B", 43)])
+    send_back([slip("B", "EU 43")])
   })
 }
 
@@ -103,15 +110,15 @@ test "a supplier can't tell that another has a model" {
 // Two shoppers buy boots. The first buys twice, and so has one vote for two orders.
 fn sell_to(first: Str, second: Str, id: Str) -> Reply {
   sell([
-    Sale { ..boots("{id}1", [41, 42]), shopper: first, sold_on: "2027-01-05" },
-    Sale { ..boots("{id}2", [42]), shopper: first },
-    Sale { ..boots("{id}3", [41, 42, 43]), shopper: second },
+    Sale { ..boots("{id}1", ["EU 41", "EU 42"]), shopper: first, sold_on: "2027-01-05" },
+    Sale { ..boots("{id}2", ["EU 42"]), shopper: first },
+    Sale { ..boots("{id}3", ["EU 41", "EU 42", "EU 43"]), shopper: second },
   ])
   accepted(post_returns([
-    slip("{id}1", 41),
-    exchange("{id}2", 42, 41),
-    slip("{id}3", 41),
-    slip("{id}3", 43),
+    slip("{id}1", "EU 41"),
+    exchange("{id}2", "EU 42", "EU 41"),
+    slip("{id}3", "EU 41"),
+    slip("{id}3", "EU 43"),
   ]))
 }
 
@@ -121,8 +128,8 @@ test "neither a supplier nor a merchandiser can tell who the shoppers are, or th
     outsiders = set_up_acme(edit worlds) + [add_account("mia", "merchandiser")]
 
     // In one world, a shopper also buys from zenith.
-    sell([Sale { ..clogs("B", [41, 42]), shopper: "bo", sold_on: "2027-01-15" }])
-    send_back([of_clog(slip("B", 41))])
+    sell([Sale { ..clogs("B", ["EU 41", "EU 42"]), shopper: "bo", sold_on: "2027-01-15" }])
+    send_back([of_clog(slip("B", "EU 41"))])
     _ = worlds.secretly_either(
       owner: admin(),
       outsiders,

@@ -19,8 +19,8 @@ fn months(query: Str = "") -> List<Text> { rows(admin().get("/rates/by-month?{qu
 
 test "a model's rate has its reasons, and is null until a sale has closed" {
   with_catalog(() => {
-    sell([boots("A", [41, 42, 43])])
-    send_back([Slip { ..slip("A", 43), reason: "damaged" }, slip("A", 41)])
+    sell([boots("A", ["EU 41", "EU 42", "EU 43"])])
+    send_back([slip("A", "EU 43", reason: "damaged"), slip("A", "EU 41")])
 
     report = admin().get("/rates/by-model")
     expect report.json_at("items.0")
@@ -35,11 +35,8 @@ test "a model's rate has its reasons, and is null until a sale has closed" {
 
 test "a return and its replacement count in the month of the sale" {
   with_catalog(() => {
-    sell([
-      Sale { ..boots("A", [42]), sold_on: "2026-12-31" },
-      Sale { ..boots("B", [42]), sold_on: "2027-01-01" },
-    ])
-    send_back([exchange("A", 42, 43), Slip { ..slip("A", 43), returned_on: "2027-02-02" }])
+    sell([boots("A", ["EU 42"], "2026-12-31"), boots("B", ["EU 42"], "2027-01-01")])
+    send_back([exchange("A", "EU 42", "EU 43"), slip("A", "EU 43", "2027-02-02")])
     expect months() == ["2026-12 2/2 +0", "2027-01 0/1 +0"]
     expect months("to=2026-12") == ["2026-12 2/2 +0"]
     expect months("from=2027-01&to=9999-12") == ["2027-01 0/1 +0"]
@@ -49,10 +46,10 @@ test "a return and its replacement count in the month of the sale" {
 test "a pair stays out of the rate until its last day is over, even if it's already back" {
   with_catalog(() => {
     sell([
-      Sale { ..boots("closed yesterday", [42]), sold_on: "2027-01-29" },
-      Sale { ..boots("closes tonight", [41, 42]), sold_on: "2027-01-30" },
+      boots("closed yesterday", ["EU 42"], "2027-01-29"),
+      boots("closes tonight", ["EU 41", "EU 42"], "2027-01-30"),
     ])
-    send_back([Slip { ..slip("closes tonight", 41), returned_on: "2027-02-01" }])
+    send_back([slip("closes tonight", "EU 41", "2027-02-01")])
 
     scenes.skip(14h + 50m)
     expect months() == ["2027-01 0/1 +2"]
@@ -65,10 +62,10 @@ test "a pair stays out of the rate until its last day is over, even if it's alre
 test "rates by size follow the chart, and a size's months can be asked for by any label" {
   with_catalog(() => {
     sell([
-      boots("A", [42, 42, 40]),
+      boots("A", ["EU 42", "EU 42", "EU 40"]),
       Sale { id: "B", lines: [Line { model: "clog", size: "EU 42" }] },
     ])
-    send_back([Slip { ..exchange("A", 42, 43), returned_on: "2027-02-05" }])
+    send_back([exchange("A", "EU 42", "EU 43", "2027-02-05")])
 
     expect rows(admin().get("/rates/by-size?model=boot"), "size") == [
       "EU 40 0/1 +0", "EU 41 0/0 +0", "EU 42 1/2 +0", "EU 43 0/0 +1", "EU 44 0/0 +0",
@@ -84,7 +81,7 @@ test "rates by size follow the chart, and a size's months can be asked for by an
 test "a supplier's rates cover only its own models" {
   with_catalog(() => {
     sell([Sale { id: "A", lines: [Line { size: "EU 42" }, Line { model: "clog", size: "EU 42" }] }])
-    send_back([slip("A", 42)])
+    send_back([slip("A", "EU 42")])
 
     zenith = add_account("zenith", "supplier")
     expect rows(zenith.get("/rates/by-model"), "model") == ["clog 0/1 +0"]

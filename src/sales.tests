@@ -11,7 +11,7 @@ test "an order has a pair for each one sold, in the chart's sizes, with 30 days 
     pair = `{"model":"boot","size":"EU 42","sent_on":"2027-01-10","return_by":"2027-02-09"}`
     expect admin().get("/orders/A").json_at("pairs") == "[{pair},{pair}]"
 
-    sell([Sale { ..boots("B", [42]), return_days: 60 }])
+    sell([Sale { ..boots("B", ["EU 42"]), return_days: 60 }])
     expect admin().get("/orders/B").text_at("pairs.0.return_by") == "2027-03-11"
     expect admin().get("/orders/C").status() == 404
   })
@@ -19,12 +19,13 @@ test "an order has a pair for each one sold, in the chart's sizes, with 30 days 
 
 test "an order that's sent again is skipped, unless its details differ" {
   with_catalog(() => {
-    first = boots("A", [41, 42])
+    first = boots("A", ["EU 41", "EU 42"])
     expect post_orders([first, first]).body == `{"added":1,"unchanged":1}`
-    expect post_orders([boots("A", [42, 41]), boots("B", [40])]).body == `{"added":1,"unchanged":1}`
+    expect post_orders([boots("A", ["EU 42", "EU 41"]), boots("B", ["EU 40"])]).body
+      == `{"added":1,"unchanged":1}`
 
     for changed in [
-      boots("A", [41, 42, 42]),
+      boots("A", ["EU 41", "EU 42", "EU 42"]),
       Sale { ..first, shopper: "bo" },
       Sale { ..first, sold_on: "2027-01-11" },
       Sale { ..first, return_days: 31 },
@@ -38,20 +39,20 @@ test "an order that's sent again is skipped, unless its details differ" {
 
 test "one bad order refuses its whole batch, and is named" {
   with_catalog(() => {
-    good = Sale { ..boots("A", [42]), sold_on: "2027-03-01" }
+    good = boots("A", ["EU 42"], "2027-03-01")
     mule = Sale { id: "B", lines: [scenes.Line { model: "mule", size: "EU 42" }] }
     expect refusal(post_orders([good, mule])) == "422 unknown_model orders[1].lines[0].model"
-    expect refusal(post_orders([good, boots("B", [42, 50])]))
+    expect refusal(post_orders([good, boots("B", ["EU 42", "EU 50"])]))
       == "422 unknown_size orders[1].lines[1].size"
-    expect refusal(post_orders([good, Sale { ..boots("B", [42]), sold_on: "2027-03-02" }]))
+    expect refusal(post_orders([good, boots("B", ["EU 42"], "2027-03-02")]))
       == "422 future_date orders[1].sold_on"
 
     for bad in [
       boots("B", []),
-      boots("B", List.filled(101, 42)),
-      boots("B/1", [42]),
-      Sale { ..boots("B", [42]), sold_on: "0000-01-01" },
-      Sale { ..boots("B", [42]), return_days: 0 },
+      boots("B", List.filled(101, "EU 42")),
+      boots("B/1", ["EU 42"]),
+      boots("B", ["EU 42"], "0000-01-01"),
+      Sale { ..boots("B", ["EU 42"]), return_days: 0 },
     ] {
       expect post_orders([good, bad]).status() == 400
     }
@@ -63,14 +64,14 @@ test "one bad order refuses its whole batch, and is named" {
 
 test "when a batch is sent twice at once, its orders are added once" {
   with_catalog(() => {
-    replies = tasks.map_index(2, _ => post_orders([boots("A", [42]), boots("B", [42])]))
+    replies = tasks.map_index(2, _ => post_orders([boots("A", ["EU 42"]), boots("B", ["EU 42"])]))
     expect replies.map(reply => reply.int_at("added")).sorted() == [0, 2]
   })
 }
 
 test "a stray space from a spreadsheet doesn't make a second order, or a second shopper" {
   with_catalog(() => {
-    first = boots("A", [42])
+    first = boots("A", ["EU 42"])
     sell([first])
     for space in ["\u{a0}", "\u{202f}", "\u{3000}"] {
       expect post_orders([Sale { ..first, id: "A{space}" }]).status() == 400
@@ -83,7 +84,7 @@ test "an id that the server would refuse in a path is refused when it's loaded" 
   with_catalog(() => {
     for id in ["1001;.", `..\1001`] {
       expect admin().get("/orders/{id.percent_encode()}").status() == 400
-      expect post_orders([boots(id, [42])]).status() == 400
+      expect post_orders([boots(id, ["EU 42"])]).status() == 400
     }
   })
 }
@@ -96,7 +97,7 @@ test "whatever id an order is loaded under, it can be deleted by that id" {
     for first in marks.chars {
       for second in marks.chars {
         for id in ["{first}{second}", "{first}{second}.", "..{first}{second}"] {
-          if post_orders([boots(id, [42])]).status() == 400 { continue }
+          if post_orders([boots(id, ["EU 42"])]).status() == 400 { continue }
           expect admin().delete("/orders/{id.percent_encode()}").status() == 204
         }
       }

@@ -99,19 +99,25 @@ pub fn with_chart(chart: Str, scene: fn()) {
 
 // ## Orders and returns
 
+// These are for tests in which dates don't matter. The usual windows from them have closed.
+const usual_sale_day: Str = "2027-01-10"
+const usual_return_day: Str = "2027-01-20"
+
 pub data Line is Json { model: Text = "boot", size: Text, quantity: Int = 1 }
 
 pub data Sale is Json {
   id: Text,
   shopper: Text = "ann",
-  sold_on: Text = "2027-01-10",
+  sold_on: Text = usual_sale_day,
   return_days: Int? = none,
   lines: List<Line>,
 }
 
-// An order for one boot in each of these EU sizes.
-pub fn boots(id: Str, sizes: [Int]) -> Sale {
-  Sale { id, lines: sizes.map(size => Line { size: "EU {size}" }) }
+// An order for one boot by each of these labels. It's Ann's, unless its id names a shopper before a
+// dash, as "bo-2" does.
+pub fn boots(id: Str, sizes: [Text], on: Str = usual_sale_day) -> Sale {
+  shopper = if id.cut('-') is (name, some(_)) { name } else { "ann" }
+  Sale { id, shopper, sold_on: on, lines: sizes.map(size => Line { size }) }
 }
 
 pub fn post_orders(sales: [Sale]) -> Reply {
@@ -130,17 +136,23 @@ pub data Slip is Json {
   model: Text = "boot",
   size: Text,
   reason: Text = "too_small",
-  returned_on: Text = "2027-01-20",
+  returned_on: Text = usual_return_day,
   exchanged_for: Text? = none,
 }
 
-// A return of the order's boot in this EU size.
-pub fn slip(order: Str, size: Int) -> Slip {
-  Slip { id: "{order}-{size}", order, size: "EU {size}" }
+// A return of the order's boot. Its id ends in the size's number, as in "A-42" for an "EU 42".
+pub fn slip(order: Str, size: Str, on: Str = usual_return_day, reason: Str = "too_small") -> Slip {
+  Slip { id: "{order}-{size.cut_last(' ').1 else size}", order, size, reason, returned_on: on }
 }
 
-pub fn exchange(order: Str, size: Int, new_size: Int) -> Slip {
-  Slip { ..slip(order, size), exchanged_for: "EU {new_size}" }
+pub fn exchange(
+  order: Str,
+  size: Str,
+  new_size: Str,
+  on: Str = usual_return_day,
+  reason: Str = "too_small",
+) -> Slip {
+  Slip { ..slip(order, size, on, reason), exchanged_for: new_size }
 }
 
 pub fn post_returns(slips: [Slip]) -> Reply {

@@ -4,20 +4,18 @@ import random { Rng }
 import tasks
 import server/scenarios { Reply }
 import ./scenes {
-  Line, Sale, Slip, admin, boots, outcome, put_chart, put_model, sell, send_back, votes_on,
-  with_catalog, with_chart,
+  Line, Sale, Slip, admin, boots, exchange, outcome, put_chart, put_model, sell, send_back, slip,
+  votes_on, with_catalog, with_chart,
 }
 
 with scenarios, Keys, KeyChecks = scenes.fake_keys()
-
-fn sale_of(id: Str, labels: [Str]) -> Sale { Sale { id, lines: labels.map(size => Line { size }) } }
 
 const three_sizes: Str = "EU 41=US 8, EU 42=US 9, EU 43=US 10"
 const shifted: Str = "EU 41, EU 42=US 8, EU 43=US 9"
 
 test "neither a new chart nor a move to another can reverse a vote" {
   with_chart(three_sizes, () => {
-    sale = sale_of("A", ["US 8", "US 9"])
+    sale = boots("A", ["US 8", "US 9"])
     sell([sale])
     before = admin().get("/charts/men").body
 
@@ -32,15 +30,15 @@ test "neither a new chart nor a move to another can reverse a vote" {
       == `{"id":"boot","name":"The boot","supplier":"acme","chart":"men"}`
 
     expect scenes.post_orders([sale]).body == `{"added":0,"unchanged":1}`
-    send_back([Slip { id: "R", order: "A", size: "US 8" }])
+    send_back([slip("A", "US 8")])
     expect votes_on("boot") == (1, 0, 0)
   })
 }
 
 test "a label can be corrected if no saved order was loaded by it" {
   with_chart(three_sizes, () => {
-    sell([sale_of("A", ["US 8"]), boots("B", [42])])
-    expect scenes.post_orders([sale_of("B", ["US 9"])]).int_at("unchanged") == 1
+    sell([boots("A", ["US 8"]), boots("B", ["EU 42"])])
+    expect scenes.post_orders([boots("B", ["US 9"])]).int_at("unchanged") == 1
     expect outcome(put_chart("men", "EU 41=US 8=UK 7, EU 42, EU 43=US 9")) == "ok"
     expect outcome(put_chart("men", "EU 42, EU 43")) == "409 size_sold"
 
@@ -51,19 +49,19 @@ test "a label can be corrected if no saved order was loaded by it" {
 
 test "an exchange holds the label of its new size, until it's deleted" {
   with_chart(three_sizes, () => {
-    sell([boots("A", [41])])
-    send_back([Slip { id: "R", order: "A", size: "EU 41", exchanged_for: "US 9" }])
+    sell([boots("A", ["EU 41"])])
+    send_back([exchange("A", "EU 41", "US 9")])
     without_us_9 = "EU 41=US 8, EU 42, EU 43=US 10"
     expect outcome(put_chart("men", without_us_9)) == "409 label_used"
 
-    expect admin().delete("/returns/R").status() == 204
+    expect admin().delete("/returns/A-41").status() == 204
     expect outcome(put_chart("men", without_us_9)) == "ok"
   })
 }
 
 test "a record from before labels were kept counts as loaded by its sizes' names" {
   scenes.with_old_database(() => {
-    expect scenes.post_orders([sale_of("A", ["US 8", "US 9"])]).int_at("unchanged") == 1
+    expect scenes.post_orders([boots("A", ["US 8", "US 9"])]).int_at("unchanged") == 1
     expect outcome(put_chart("men", shifted)) == "ok"
     expect outcome(put_chart("men", "EU 42, EU 43")) == "409 size_sold"
   })
@@ -72,7 +70,7 @@ test "a record from before labels were kept counts as loaded by its sizes' names
 test "when a label is used and moved at once, the order means what the chart then says" {
   set_time_limit(120s)
   with_chart(three_sizes, () => {
-    sale = sale_of("A", ["US 8"])
+    sale = boots("A", ["US 8"])
     is_move = each(false, true)
     expect outcome(put_chart("brand", shifted)) == "ok"
     outcomes = simulate(only: [], () => tasks.map_index(2, i => {
@@ -88,7 +86,7 @@ test "when a label is used and moved at once, the order means what the chart the
 
 test "a chart keeps the order of all its models' sold sizes, and a move just that of its own" {
   with_chart(three_sizes, () => {
-    sell([sale_of("A", ["US 8"]), Sale { id: "B", lines: [Line { model: "clog", size: "EU 42" }] }])
+    sell([boots("A", ["US 8"]), Sale { id: "B", lines: [Line { model: "clog", size: "EU 42" }] }])
     reversed = "EU 43, EU 42, EU 41=US 8"
     expect outcome(put_chart("men", reversed)) == "409 sizes_rearranged"
     expect outcome(put_chart("men", "EU 43, EU 42, EU 41", each(false, true))) == "409 label_used"
@@ -97,7 +95,7 @@ test "a chart keeps the order of all its models' sold sizes, and a move just tha
     expect outcome(put_model("boot", "acme", "brand")) == "ok"
 
     // A replacement counts as sold, until its exchange is deleted.
-    send_back([scenes.exchange("A", 41, 43)])
+    send_back([exchange("A", "EU 41", "EU 43")])
     expect outcome(put_model("boot", "acme", "men")) == "409 sizes_rearranged"
     expect admin().delete("/returns/A-41").status() == 204
     expect outcome(put_model("boot", "acme", "men")) == "ok"

@@ -215,8 +215,8 @@ test "an order that an older version saved can have its window changed, and be s
   scenes.with_old_database(() => {
     expect_too_short("A", 9)
     expect set_window("A", 10) == ["2027-01-20", "2027-01-20"]
-    expect scenes.post_orders([scenes.boots("A", [41, 42])]).int_at("unchanged") == 1
-    expect post_returns([scenes.slip("A", 41)]).int_at("unchanged") == 1
+    expect scenes.post_orders([scenes.boots("A", ["EU 41", "EU 42"])]).int_at("unchanged") == 1
+    expect post_returns([scenes.slip("A", "EU 41")]).int_at("unchanged") == 1
   })
 }
 
