@@ -1,3 +1,4 @@
+// Votes and advice, through the server. An order such as "A-2" is shopper A's second.
 import keys { KeyChecks }
 import server/scenarios { day }
 import ./scenes {
@@ -6,6 +7,9 @@ import ./scenes {
 }
 
 with scenarios, Keys, KeyChecks = scenes.fake_keys()
+
+const half_sizes: Str = "8, 8.5*, 9, 9.5*, 10, 10.5*, 11"
+const one_half_size: Str = "8, 9, 9.5*, 10, 11"
 
 test "advice appears once the tenth shopper's replacement can no longer come back" {
   with_catalog(() => {
@@ -60,8 +64,8 @@ test "each model in an order gets its own vote, which only its supplier sees" {
 
 test "the chart's order decides which size is larger, and not the sizes' names" {
   with_chart("9, 10", () => {
-    sell([Sale { id: "A", lines: [Line { size: "9" }, Line { size: "10" }] }])
-    send_back([Slip { id: "R", order: "A", size: "9" }])
+    sell([boots("A", ["9", "10"])])
+    send_back([slip("A", "9")])
     expect votes_on("boot") == (1, 0, 0)
   })
 }
@@ -212,40 +216,19 @@ test "a shopper keeps one vote, the latest, across the batches of a best seller'
   })
 }
 
-// ## Stories
-
-const half_sizes: Str = "8, 8.5*, 9, 9.5*, 10, 10.5*, 11"
-const one_half_size: Str = "8, 9, 9.5*, 10, 11"
-
-// An order of boots in sizes such as "9 10". Its shopper is its id, up to any dash.
-fn buy(id: Str, sizes: Str, on: Str = "03-01") -> Sale {
-  Sale {
-    id,
-    shopper: id.cut('-').0,
-    sold_on: "2026-{on}",
-    lines: sizes.words().map(size => Line { size }),
-  }
-}
-
-fn back(order: Str, size: Str, on: Str = "03-08") -> Slip {
-  Slip { id: "{order} {size}", order, size, reason: "changed_mind", returned_on: "2026-{on}" }
-}
-
-fn swap_for(order: Str, size: Str, new_size: Str, on: Str = "03-08") -> Slip {
-  Slip { ..back(order, size, on), exchanged_for: new_size }
-}
+// ## Counting shoppers
 
 test "advice needs a lead of a fifth of the shoppers, and each counts once" {
   with_chart(half_sizes, () => {
-    sell(List.filled_by(60, i => buy("A{i}", "9")))
-    send_back(List.filled_by(12, i => swap_for("A{i}", "9", "9.5")))
+    sell(List.filled_by(60, i => boots("A{i}-1", ["9"], "2026-03-01")))
+    send_back(List.filled_by(12, i => exchange("A{i}-1", "9", "9.5", "2026-03-08", "changed_mind")))
     report = `{"model":"boot","votes":{"runs_small":12,"true_to_size":0,"runs_large":0},"kept_as_ordered":48,"sent_back":{"too_small":0,"too_large":0},"advice":"size_up","by":0.5}`
     expect admin().get("/advice/boot").body == report
 
-    sell([buy("A0-again", "9.5", "06-01"), buy("A59-again", "9.5", "06-01")])
+    sell([boots("A0-2", ["9.5"], "2026-06-01"), boots("A59-2", ["9.5"], "2026-06-01")])
     expect admin().get("/advice/boot").body == report
 
-    sell([buy("B", "9")])
+    sell([boots("B-1", ["9"], "2026-03-01")])
     expect admin().get("/advice/boot").body
       == `{"model":"boot","votes":{"runs_small":12,"true_to_size":0,"runs_large":0},"kept_as_ordered":49,"sent_back":{"too_small":0,"too_large":0},"advice":null,"by":null}`
   })
@@ -262,35 +245,39 @@ test "a shopper hasn't kept a pair until its last day is over" {
 
 test "`by` is the median distance of the votes that agree, or the smaller of two middle ones" {
   with_chart(half_sizes, () => {
-    sell(List.filled_by(6, i => buy("A{i}", "9 9.5 10")))
+    sell(List.filled_by(6, i => boots("A{i}-1", ["9", "9.5", "10"], "2026-03-01")))
     send_back(
-      List.filled_by(6, i => back("A{i}", "9.5")) + List.filled_by(6, i => back("A{i}", "10"))
+      List.filled_by(6, i => slip("A{i}-1", "9.5", "2026-03-08"))
+        + List.filled_by(6, i => slip("A{i}-1", "10", "2026-03-08"))
     )
-    sell(List.filled_by(5, i => buy("B{i}", "9 10")))
-    send_back(List.filled_by(5, i => back("B{i}", "10")))
-    sell([buy("C", "10")])
-    send_back([swap_for("C", "10", "9"), swap_for("C", "9", "8.5", "03-15")])
-    expect admin().get("/advice/boot").body.ends_with(`"advice":"size_down","by":0.5}`)
+    sell(List.filled_by(5, i => boots("B{i}-1", ["9", "10"], "2026-03-01")))
+    send_back(List.filled_by(5, i => slip("B{i}-1", "10", "2026-03-08")))
+    sell([boots("C-1", ["10"], "2026-03-01")])
+    send_back([exchange("C-1", "10", "9", "2026-03-08"), exchange("C-1", "9", "8.5", "2026-03-15")])
+    expect advice_on("boot") == "size_down 0.5"
 
-    sell([buy("D", "10"), buy("D-2", "9", "03-08")])
-    send_back([back("D", "10")])
-    expect admin().get("/advice/boot").body.ends_with(`"advice":"size_down","by":1}`)
+    sell([boots("D-1", ["10"], "2026-03-01"), boots("D-2", ["9"], "2026-03-08")])
+    send_back([slip("D-1", "10", "2026-03-08")])
+    expect advice_on("boot") == "size_down 1"
 
     // A vote the other way would tip the median back, if it counted.
-    sell([buy("E", "9")])
-    send_back([swap_for("E", "9", "9.5")])
-    expect admin().get("/advice/boot").body.ends_with(`"advice":"size_down","by":1}`)
+    sell([boots("E-1", ["9"], "2026-03-01")])
+    send_back([exchange("E-1", "9", "9.5", "2026-03-08")])
+    expect advice_on("boot") == "size_down 1"
   })
 }
 
 test "a shopper's orders of one day count as one, whichever id sorts first" {
   with_chart(half_sizes, () => {
-    sell([buy("A-1", "9"), buy("A-2", "10"), buy("B-1", "10"), buy("B-2", "9")])
-    send_back([back("A-2", "10"), back("B-1", "10")])
+    sell([boots("A-1", ["9"]), boots("A-2", ["10"]), boots("B-1", ["10"]), boots("B-2", ["9"])])
+    send_back([
+      slip("A-2", "10", reason: "changed_mind"),
+      slip("B-1", "10", reason: "changed_mind"),
+    ])
     expect votes_on("boot") == (0, 0, 2) and kept_on("boot") == 0
 
     // Now A has kept two sizes. B's third order is left out, since it's still open.
-    sell([buy("A-3", "9.5"), Sale { ..buy("B-3", "9.5"), return_days: 3650 }])
+    sell([boots("A-3", ["9.5"]), Sale { ..boots("B-3", ["9.5"]), return_days: 3650 }])
     expect votes_on("boot") == (0, 0, 1) and kept_on("boot") == 0
   })
 }
@@ -300,10 +287,10 @@ test "a shopper's orders of one day count as one, whichever id sorts first" {
 test "a return and a reorder vote, in whatever order they're loaded, until the return is deleted" {
   is_reorder_first = each(false, true)
   with_chart(half_sizes, () => {
-    reorders = List.filled_by(12, i => buy("A{i}-again", "9.5", "03-06"))
+    reorders = List.filled_by(12, i => boots("A{i}-2", ["9.5"], "2026-03-06"))
     if is_reorder_first { sell(reorders) }
-    sell(List.filled_by(12, i => buy("A{i}", "9")))
-    send_back(List.filled_by(12, i => back("A{i}", "9")))
+    sell(List.filled_by(12, i => boots("A{i}-1", ["9"], "2026-03-01")))
+    send_back(List.filled_by(12, i => slip("A{i}-1", "9", "2026-03-08", "changed_mind")))
     if not is_reorder_first { sell(reorders) }
 
     expect admin().get("/advice/boot").body
@@ -311,7 +298,7 @@ test "a return and a reorder vote, in whatever order they're loaded, until the r
     rates = admin().get("/rates/by-model")
     expect rates.int_at("items.0.sold") == 24 and rates.int_at("items.0.returned") == 12
 
-    expect admin().delete("/returns/A0%209").status() == 204
+    expect admin().delete("/returns/A0-1-9").status() == 204
     expect votes_on("boot") == (11, 0, 0) and kept_on("boot") == 1
   })
 }
@@ -319,14 +306,14 @@ test "a return and a reorder vote, in whatever order they're loaded, until the r
 test "a reorder is sold within 30 days of the return, and is within a whole size" {
   with_chart(half_sizes, () => {
     for (shopper, reason, size, on, kept) in [
-      ("A", "changed_mind", "10", "04-07", 0),
-      ("B", "changed_mind", "10", "04-08", 1),
-      ("C", "changed_mind", "10.5", "03-08", 2),
-      ("D", "damaged", "9", "03-08", 3),
-      ("E", "damaged", "10", "03-08", 3),
+      ("A", "changed_mind", "10", "2026-04-07", 0),
+      ("B", "changed_mind", "10", "2026-04-08", 1),
+      ("C", "changed_mind", "10.5", "2026-03-08", 2),
+      ("D", "damaged", "9", "2026-03-08", 3),
+      ("E", "damaged", "10", "2026-03-08", 3),
     ] {
-      sell([buy(shopper, "9"), buy("{shopper}-2", size, on)])
-      send_back([Slip { ..back(shopper, "9"), reason }])
+      sell([boots("{shopper}-1", ["9"], "2026-03-01"), boots("{shopper}-2", [size], on)])
+      send_back([slip("{shopper}-1", "9", "2026-03-08", reason)])
       expect votes_on("boot") == (1, 0, 0) and kept_on("boot") == kept
     }
   })
@@ -334,16 +321,20 @@ test "a reorder is sold within 30 days of the return, and is within a whole size
 
 test "a reorder may have several sizes, or follow another" {
   with_chart(half_sizes, () => {
-    sell([buy("A", "9"), buy("A-2", "10 11", "03-10")])
-    send_back([back("A", "9"), back("A-2", "11", "03-15")])
+    sell([boots("A-1", ["9"], "2026-03-01"), boots("A-2", ["10", "11"], "2026-03-10")])
+    send_back([slip("A-1", "9", "2026-03-08"), slip("A-2", "11", "2026-03-15")])
     expect votes_on("boot") == (1, 0, 0)
 
-    sell([buy("B", "9"), buy("B-2", "10", "03-10"), buy("B-3", "9", "04-10")])
-    send_back([back("B", "9"), back("B-2", "10", "03-15")])
+    sell([
+      boots("B-1", ["9"], "2026-03-01"),
+      boots("B-2", ["10"], "2026-03-10"),
+      boots("B-3", ["9"], "2026-04-10"),
+    ])
+    send_back([slip("B-1", "9", "2026-03-08"), slip("B-2", "10", "2026-03-15")])
     expect votes_on("boot") == (1, 1, 0)
 
-    sell([buy("C-1", "9"), buy("C-2", "10")])
-    send_back([back("C-2", "10")])
+    sell([boots("C-1", ["9"], "2026-03-01"), boots("C-2", ["10"], "2026-03-01")])
+    send_back([slip("C-2", "10", "2026-03-08")])
     expect votes_on("boot") == (1, 1, 1) and kept_on("boot") == 0
   })
 }
@@ -351,46 +342,66 @@ test "a reorder may have several sizes, or follow another" {
 test "only the sizes ordered make a reorder, but any pair of the purchase can be the one it's near" {
   with_chart(half_sizes, () => {
     // A day's two orders have a gap between them, so neither is a reorder.
-    sell([buy("A", "9"), buy("A-2", "9.5", "03-10"), buy("A-3", "11", "03-10")])
-    send_back([back("A", "9"), back("A-3", "11", "03-15")])
+    sell([
+      boots("A-1", ["9"], "2026-03-01"),
+      boots("A-2", ["9.5"], "2026-03-10"),
+      boots("A-3", ["11"], "2026-03-10"),
+    ])
+    send_back([slip("A-1", "9", "2026-03-08"), slip("A-3", "11", "2026-03-15")])
 
     // The 11 is too far, though it's exchanged for a size that isn't.
-    sell([buy("B", "9"), buy("B-2", "11", "03-10")])
-    send_back([back("B", "9"), swap_for("B-2", "11", "10", "03-15")])
+    sell([boots("B-1", ["9"], "2026-03-01"), boots("B-2", ["11"], "2026-03-10")])
+    send_back([slip("B-1", "9", "2026-03-08"), exchange("B-2", "11", "10", "2026-03-15")])
     expect votes_on("boot") == (0, 0, 1)
 
     // This 11 is near the replacement, and in time for that one's return.
-    sell([buy("C", "9"), buy("C-2", "11", "04-14")])
-    send_back([swap_for("C", "9", "10"), back("C", "10", "03-15")])
+    sell([boots("C-1", ["9"], "2026-03-01"), boots("C-2", ["11"], "2026-04-14")])
+    send_back([exchange("C-1", "9", "10", "2026-03-08"), slip("C-1", "10", "2026-03-15")])
     expect votes_on("boot") == (1, 0, 1)
 
     // The 11 begins a purchase, so the 9.5 can't join the one before that.
-    sell([buy("D", "9"), buy("D-2", "11", "03-09"), buy("D-3", "9.5", "03-10")])
-    send_back([back("D", "9"), back("D-2", "11", "03-15")])
+    sell([
+      boots("D-1", ["9"], "2026-03-01"),
+      boots("D-2", ["11"], "2026-03-09"),
+      boots("D-3", ["9.5"], "2026-03-10"),
+    ])
+    send_back([slip("D-1", "9", "2026-03-08"), slip("D-2", "11", "2026-03-15")])
     expect votes_on("boot") == (1, 0, 1) and kept_on("boot") == 1
   })
 }
 
 test "an open order is neither a reorder nor the purchase before one" {
   with_chart(half_sizes, () => {
-    sell([buy("A", "9"), Sale { ..buy("A-2", "10", "03-10"), return_days: 3650 }])
-    sell([Sale { ..buy("B", "9"), return_days: 3650 }, buy("B-2", "10", "03-10")])
-    send_back([back("A", "9")])
+    sell([
+      boots("A-1", ["9"], "2026-03-01"),
+      Sale { ..boots("A-2", ["10"], "2026-03-10"), return_days: 3650 },
+    ])
+    sell([
+      Sale { ..boots("B-1", ["9"], "2026-03-01"), return_days: 3650 },
+      boots("B-2", ["10"], "2026-03-10"),
+    ])
+    send_back([slip("A-1", "9", "2026-03-08")])
     expect votes_on("boot") == (0, 0, 0) and kept_on("boot") == 1
-    send_back([back("B", "9")])
+    send_back([slip("B-1", "9", "2026-03-08")])
     expect votes_on("boot") == (0, 0, 0) and kept_on("boot") == 1
 
     // Nor does it come between a purchase and its reorder.
-    sell([buy("A-3", "9.5", "03-11")])
+    sell([boots("A-3", ["9.5"], "2026-03-11")])
     expect votes_on("boot") == (1, 0, 0) and kept_on("boot") == 1
   })
 }
 
 test "a reorder is of the same model, by the same shopper" {
   with_chart(half_sizes, () => {
-    clog = Sale { ..buy("A-2", "", "03-08"), lines: [Line { model: "clog", size: "10" }] }
-    sell([buy("A", "9"), clog, buy("B", "10", "03-08")])
-    send_back([back("A", "9")])
+    clog = Sale {
+      id: "A-2",
+      shopper: "A",
+      sold_on: "2026-03-08",
+      lines: [Line { model: "clog", size: "10" }],
+    }
+
+    sell([boots("A-1", ["9"], "2026-03-01"), clog, boots("B-1", ["10"], "2026-03-08")])
+    send_back([slip("A-1", "9", "2026-03-08")])
     for model in ["boot", "clog"] { expect votes_on(model) == (0, 0, 0) and kept_on(model) == 1 }
 
     acme = add_account("acme", "supplier")
@@ -403,17 +414,18 @@ test "a reorder is of the same model, by the same shopper" {
 
 // ## Second tries
 
-fn back_as(reason: Str, order: Str, size: Str, on: Str = "03-08") -> Slip {
-  Slip { ..back(order, size, on), reason }
-}
-
 test "shoppers who try a second size and prefer their first are heard" {
-  (on, votes, advice) = each(("03-02", (20, 80, 0), "none"), ("03-01", (20, 0, 80), "size_down 1"))
+  (on, votes, advice) =
+    each(("2026-03-02", (20, 80, 0), "none"), ("2026-03-01", (20, 0, 80), "size_down 1"))
   with_chart(one_half_size, () => {
-    sell(List.filled_by(100, i => buy("A{i}", "9")))
-    sell(List.filled_by(100, i => buy("A{i}-2", "10", on)))
+    sell(List.filled_by(100, i => boots("A{i}-1", ["9"], "2026-03-01")))
+    sell(List.filled_by(100, i => boots("A{i}-2", ["10"], on)))
     send_back(List.filled_by(100, i => {
-      if i < 20 { back_as("too_small", "A{i}", "9") } else { back_as("too_large", "A{i}-2", "10") }
+      if i < 20 {
+        slip("A{i}-1", "9", "2026-03-08", "too_small")
+      } else {
+        slip("A{i}-2", "10", "2026-03-08", "too_large")
+      }
     }))
 
     expect votes_on("boot") == votes and advice_on("boot") == advice
@@ -423,15 +435,18 @@ test "shoppers who try a second size and prefer their first are heard" {
 test "a second try is within 30 days and a whole size, is turned down, and has closed" {
   with_chart(one_half_size, () => {
     for kept, (on, size, reason, return_days) in [
-      ("03-31", "10", "too_large", 30),
-      ("04-01", "10", "too_large", 30),
-      ("03-31", "11", "too_large", 30),
-      ("03-31", "10", "damaged", 30),
-      ("03-31", "10", "kept", 30),
-      ("03-31", "10", "too_large", 3650),
+      ("2026-03-31", "10", "too_large", 30),
+      ("2026-04-01", "10", "too_large", 30),
+      ("2026-03-31", "11", "too_large", 30),
+      ("2026-03-31", "10", "damaged", 30),
+      ("2026-03-31", "10", "kept", 30),
+      ("2026-03-31", "10", "too_large", 3650),
     ] {
-      sell([buy("A{kept}", "9"), Sale { ..buy("A{kept}-2", size, on), return_days }])
-      if reason != "kept" { send_back([back_as(reason, "A{kept}-2", size, "04-05")]) }
+      sell([
+        boots("A{kept}-1", ["9"], "2026-03-01"),
+        Sale { ..boots("A{kept}-2", [size], on), return_days },
+      ])
+      if reason != "kept" { send_back([slip("A{kept}-2", size, "2026-04-05", reason)]) }
       expect votes_on("boot") == (0, 1, 0) and kept_on("boot") == kept
     }
   })
@@ -440,9 +455,14 @@ test "a second try is within 30 days and a whole size, is turned down, and has c
 test "a purchase whose reorder or replacement was kept isn't a second try" {
   is_exchange = each(false, true)
   with_chart(one_half_size, () => {
-    sell([buy("A", "9"), buy("A-2", "10", "03-05")])
-    var returned = back_as("too_small", "A-2", "10", "03-10")
-    if is_exchange { returned.exchanged_for = "11" } else { sell([buy("A-3", "11", "03-12")]) }
+    sell([boots("A-1", ["9"], "2026-03-01"), boots("A-2", ["10"], "2026-03-05")])
+    var returned = slip("A-2", "10", "2026-03-10", "too_small")
+    if is_exchange {
+      returned.exchanged_for = "11"
+    } else {
+      sell([boots("A-3", ["11"], "2026-03-12")])
+    }
+
     send_back([returned])
     expect votes_on("boot") == (1, 0, 0)
   })
@@ -451,10 +471,17 @@ test "a purchase whose reorder or replacement was kept isn't a second try" {
 test "several second tries join in turn, while they're within 30 days of the first sale" {
   with_chart(one_half_size, () => {
     // The damaged 10 gives no vote, and the 8 is too far from it to be its reorder.
-    for (shopper, on, kept) in [("A", "04-19", 0), ("B", "04-20", 1)] {
+    for (shopper, on, kept) in [("A", "2026-04-19", 0), ("B", "2026-04-20", 1)] {
       (second, third) = ("{shopper}-2", "{shopper}-3")
-      sell([buy(shopper, "9", "03-20"), buy(second, "10", "04-01"), buy(third, "8", on)])
-      send_back([back_as("damaged", second, "10", "04-02"), back(third, "8", "04-21")])
+      sell([
+        boots("{shopper}-1", ["9"], "2026-03-20"),
+        boots(second, ["10"], "2026-04-01"),
+        boots(third, ["8"], on),
+      ])
+      send_back([
+        slip(second, "10", "2026-04-02", "damaged"),
+        slip(third, "8", "2026-04-21", "changed_mind"),
+      ])
       expect votes_on("boot") == (0, 1, 0) and kept_on("boot") == kept
     }
 
@@ -467,10 +494,10 @@ test "several second tries join in turn, while they're within 30 days of the fir
 
 test "advice doesn't go against nearly every return" {
   with_chart(one_half_size, () => {
-    sell(List.filled_by(110, i => buy("A{i}", "9")))
+    sell(List.filled_by(110, i => boots("A{i}-1", ["9"])))
     send_back(List.filled_by(110, i => {
-      if i >= 10 { return back_as("too_large", "A{i}", "9") }
-      Slip { ..back_as("too_small", "A{i}", "9"), exchanged_for: "10" }
+      if i >= 10 { return slip("A{i}-1", "9", reason: "too_large") }
+      exchange("A{i}-1", "9", "10")
     }))
 
     expect advice_on("boot") == "none"
@@ -482,13 +509,17 @@ test "advice doesn't go against nearly every return" {
 
 test "advice needs two shoppers on its side for each one against, by votes and returns" {
   with_chart(one_half_size, () => {
-    sell(List.filled_by(11, i => buy("A{i}", "9")))
-    send_back(List.filled_by(11, i => swap_for("A{i}", "9", ["9.5", "10", "8"][i / 5])))
+    sell(List.filled_by(11, i => boots("A{i}-1", ["9"], "2026-03-01")))
+
+    // The one vote for an 8 would tip `by` to a whole size, if it counted.
+    send_back(List.filled_by(11, i => {
+      exchange("A{i}-1", "9", ["9.5", "10", "8"][i / 5], "2026-03-08", "changed_mind")
+    }))
 
     for i, (reason, advice) in List.filled(4, ("too_large", "size_up 0.5"))
         + [("too_large", "none"), ("too_small", "none"), ("too_small", "size_up 0.5")] {
-      sell([buy("B{i}", "9", "04-01")])
-      send_back([back_as(reason, "B{i}", "9", "04-08")])
+      sell([boots("B{i}-1", ["9"], "2026-04-01")])
+      send_back([slip("B{i}-1", "9", "2026-04-08", reason)])
       expect votes_on("boot") == (10, 0, 1) and advice_on("boot") == advice
 
       march = "to=2026-03"
@@ -499,23 +530,27 @@ test "advice needs two shoppers on its side for each one against, by votes and r
 
 test "a shopper who kept nothing counts by their latest purchase that all came back for one reason" {
   with_chart(one_half_size, () => {
-    sell([buy("A", "9")])
-    send_back([back_as("too_small", "A", "9")])
+    sell([boots("A-1", ["9"], "2026-03-01")])
+    send_back([slip("A-1", "9", "2026-03-08", "too_small")])
     expect sent_back_on("boot") == (1, 0)
 
-    sell([buy("A-2", "11", "06-01")])
-    send_back([back_as("too_large", "A-2", "11", "06-08")])
+    sell([boots("A-2", ["11"], "2026-06-01")])
+    send_back([slip("A-2", "11", "2026-06-08", "too_large")])
     expect sent_back_on("boot") == (0, 1)
 
-    sell([buy("A-3", "10", "09-01")])
+    sell([boots("A-3", ["10"], "2026-09-01")])
     expect sent_back_on("boot") == (0, 0) and kept_on("boot") == 1
 
     // B gave both reasons, and C's window is still open.
-    sell([buy("B", "9"), buy("B-2", "10", "03-09"), Sale { ..buy("C", "9"), return_days: 3650 }])
+    sell([
+      boots("B-1", ["9"], "2026-03-01"),
+      boots("B-2", ["10"], "2026-03-09"),
+      Sale { ..boots("C-1", ["9"], "2026-03-01"), return_days: 3650 },
+    ])
     send_back([
-      back_as("too_small", "B", "9"),
-      back_as("too_large", "B-2", "10", "03-15"),
-      back_as("too_small", "C", "9"),
+      slip("B-1", "9", "2026-03-08", "too_small"),
+      slip("B-2", "10", "2026-03-15", "too_large"),
+      slip("C-1", "9", "2026-03-08", "too_small"),
     ])
     expect votes_on("boot") == (0, 0, 0) and sent_back_on("boot") == (0, 0) and kept_on("boot") == 1
   })
@@ -525,8 +560,8 @@ test "a shopper who kept nothing counts by their latest purchase that all came b
 
 test "a chart that's out of order only reverses the advice if staff ask for that" {
   with_chart(one_half_size, () => {
-    sell(List.filled_by(10, i => buy("A{i}", "9")))
-    send_back(List.filled_by(10, i => Slip { ..swap_for("A{i}", "9", "10"), reason: "too_small" }))
+    sell(List.filled_by(10, i => boots("A{i}-1", ["9"])))
+    send_back(List.filled_by(10, i => exchange("A{i}-1", "9", "10")))
 
     (as_text, before) = ("10, 11, 8, 9, 9.5*", admin().get("/charts/men").body)
     expect outcome(put_chart("men", as_text)) == "409 sizes_rearranged"
@@ -557,8 +592,12 @@ test "a chart that's out of order only reverses the advice if staff ask for that
 
 test "a purchase belongs to the month of its first sale, and only those in the period count" {
   with_chart(half_sizes, () => {
-    sell([buy("A", "9", "03-28"), buy("A-2", "10", "04-03"), buy("A-3", "10", "06-01")])
-    send_back([back("A", "9", "04-03"), swap_for("A-3", "10", "9.5", "06-08")])
+    sell([
+      boots("A-1", ["9"], "2026-03-28"),
+      boots("A-2", ["10"], "2026-04-03"),
+      boots("A-3", ["10"], "2026-06-01"),
+    ])
+    send_back([slip("A-1", "9", "2026-04-03"), exchange("A-3", "10", "9.5", "2026-06-08")])
     expect votes_on("boot") == (0, 0, 1)
     expect votes_on("boot", "from=2026-03&to=2026-03") == (1, 0, 0)
     expect admin().get("/advice?to=2026-05").json_at("items.0.votes")
@@ -570,7 +609,7 @@ test "a purchase belongs to the month of its first sale, and only those in the p
       == 1
 
     // A vote outside the period doesn't keep its shopper out of `kept_as_ordered`.
-    sell([buy("A-4", "9.5", "07-31")])
+    sell([boots("A-4", ["9.5"], "2026-07-31")])
     expect kept_on("boot") == 0 and kept_on("boot", "from=2026-07&to=2026-07") == 1
   })
 }

@@ -5,37 +5,18 @@ import server/db
 import server/scenarios
 import server/test_db
 import ./scenes {
-  Line, Sale, Slip, admin, post_returns, put_window, refusal, sell, send_back, votes_on, with_chart,
+  Sale, admin, boots, exchange, post_returns, put_window, refusal, sell, send_back, slip, votes_on,
+  with_chart,
 }
 
 with scenarios, Keys, KeyChecks = scenes.fake_keys()
 
-fn sale(id: Str, sizes: [Int]) -> Sale {
-  Sale {
-    id,
-    shopper: "c-17",
-    sold_on: "2026-03-01",
-    lines: sizes.map(size => Line { size: "{size}" }),
-  }
-}
-
 // Order 1001 is for one boot in 9, and was sold on 03-01 with the usual 30 days.
 fn with_order(scene: fn()) {
   with_chart("9, 10, 11", () => {
-    sell([sale("1001", [9])])
+    sell([boots("1001", ["9"], "2026-03-01")])
     scene()
   })
-}
-
-fn back(size: Int, day: Str, new_size: Int? = none, order: Str = "1001") -> Slip {
-  Slip {
-    id: "{order}-{size}",
-    order,
-    size: "{size}",
-    reason: "changed_mind",
-    returned_on: "2026-{day}",
-    exchanged_for: new_size.map(new => "{new}"),
-  }
 }
 
 fn shown(order: Str) -> Text { admin().get("/orders/{order}").body }
@@ -59,7 +40,7 @@ const too_late: Str = "422 outside_window returns[0].returned_on"
 
 test "a late return is accepted once the window reaches its day" {
   with_order(() => {
-    late = back(9, "04-05")
+    late = slip("1001", "9", "2026-04-05", "changed_mind")
     expect refusal(post_returns([late])) == too_late
     expect set_window("1001", 34) == ["2026-04-04"]
     expect refusal(post_returns([late])) == too_late
@@ -68,7 +49,7 @@ test "a late return is accepted once the window reaches its day" {
       reply = put_window("1001", 35)
       expect reply.status() == 200
       expect reply.body
-        == `{"id":"1001","shopper":"c-17","sold_on":"2026-03-01","return_days":35,"pairs":[{"model":"boot","size":"9","sent_on":"2026-03-01","return_by":"2026-04-05"}]}`
+        == `{"id":"1001","shopper":"ann","sold_on":"2026-03-01","return_days":35,"pairs":[{"model":"boot","size":"9","sent_on":"2026-03-01","return_by":"2026-04-05"}]}`
     }
 
     send_back([late])
@@ -79,21 +60,21 @@ test "a late return is accepted once the window reaches its day" {
 
 test "a new window covers a pair that has come back, and its replacement" {
   with_order(() => {
-    send_back([back(9, "03-08", new_size: 10)])
+    send_back([exchange("1001", "9", "10", "2026-03-08")])
     expect set_window("1001", 45) == ["2026-04-15", "2026-04-22"]
     expect votes_on("boot") == (1, 0, 0)
 
-    expect refusal(post_returns([back(10, "04-23")])) == too_late
-    send_back([back(10, "04-22")])
+    expect refusal(post_returns([slip("1001", "10", "2026-04-23")])) == too_late
+    send_back([slip("1001", "10", "2026-04-22")])
     expect votes_on("boot") == (0, 0, 0)
   })
 }
 
 test "a later exchange gets the new window, and the shopper's other order keeps its own" {
   with_order(() => {
-    sell([Sale { ..sale("1002", [11]), sold_on: "2026-07-01" }])
+    sell([boots("1002", ["11"], "2026-07-01")])
     expect set_window("1001", 60) == ["2026-04-30"]
-    send_back([back(9, "04-20", new_size: 10)])
+    send_back([exchange("1001", "9", "10", "2026-04-20")])
     expect admin().get("/orders/1001").text_at("pairs.1.return_by") == "2026-06-19"
 
     other = admin().get("/orders/1002")
@@ -103,7 +84,7 @@ test "a later exchange gets the new window, and the shopper's other order keeps 
 
 test "a window can be shortened as far as a saved return, and no further" {
   with_order(() => {
-    send_back([back(9, "03-20")])
+    send_back([slip("1001", "9", "2026-03-20")])
     expect set_window("1001", 19) == ["2026-03-20"]
     expect_too_short("1001", 18)
 
@@ -114,7 +95,7 @@ test "a window can be shortened as far as a saved return, and no further" {
 
 test "a replacement's return limits how short the window can be" {
   with_order(() => {
-    send_back([back(9, "03-08", new_size: 10), back(10, "03-30")])
+    send_back([exchange("1001", "9", "10", "2026-03-08"), slip("1001", "10", "2026-03-30")])
     expect_too_short("1001", 21)
     expect set_window("1001", 22) == ["2026-03-23", "2026-03-30"]
   })
@@ -147,8 +128,8 @@ test "only staff can set a window, of 1 to 3,650 whole days, on a known order" {
 
 test "a return moves to the pair that it would have had under the new window" {
   with_order(() => {
-    sell([sale("A", [9, 10])])
-    send_back([back(9, "03-20", new_size: 10, order: "A"), back(10, "04-05", order: "A")])
+    sell([boots("A", ["9", "10"], "2026-03-01")])
+    send_back([exchange("A", "9", "10", "2026-03-20"), slip("A", "10", "2026-04-05")])
     before = admin().get("/orders/A")
     expect before.text_at("pairs.2.returned.id") == "A-10"
 
@@ -162,8 +143,8 @@ test "a return moves to the pair that it would have had under the new window" {
 
 test "setting the window that an order has leaves its returns as an early version matched them" {
   with_order(() => {
-    sell([sale("A", [9, 10])])
-    send_back([back(9, "03-08", new_size: 10, order: "A")])
+    sell([boots("A", ["9", "10"], "2026-03-01")])
+    send_back([exchange("A", "9", "10", "2026-03-08")])
 
     // Matching afresh would move this from the replacement to the 10 that was ordered.
     with db.Pool = db.new_pool(), db.Db = test_db.of_scene() {
@@ -180,7 +161,7 @@ test "setting the window that an order has leaves its returns as an early versio
 
 test "a window that opens again takes its order out of the final rates and the votes" {
   with_order(() => {
-    send_back([back(9, "03-08", new_size: 10)])
+    send_back([exchange("1001", "9", "10", "2026-03-08")])
     before = admin().get("/rates/by-month").body
 
     expect set_window("1001", 365) == ["2027-03-01", "2027-03-08"]  // The first of those is today.
@@ -196,13 +177,16 @@ test "a window that opens again takes its order out of the final rates and the v
 
 test "an order that's sent again with its first or its latest window is skipped, and keeps the latest" {
   with_order(() => {
-    first = sale("1001", [9])
+    first = boots("1001", ["9"], "2026-03-01")
     for days in [45, 60] { _ = set_window("1001", days) }
-    send_back([back(9, "04-20")])
+    send_back([slip("1001", "9", "2026-04-20")])
     before = shown("1001")
 
-    expect scenes.post_orders([first, Sale { ..first, return_days: 60 }, sale("1002", [9])]).body
-      == `{"added":1,"unchanged":2}`
+    expect scenes.post_orders([
+      first,
+      Sale { ..first, return_days: 60 },
+      boots("1002", ["9"], "2026-03-01"),
+    ]).body == `{"added":1,"unchanged":2}`
     for other in [Sale { ..first, return_days: 45 }, Sale { ..first, shopper: "bo" }] {
       expect refusal(scenes.post_orders([other])) == "409 id_taken orders[0].id"
     }
@@ -215,8 +199,8 @@ test "an order that an older version saved can have its window changed, and be s
   scenes.with_old_database(() => {
     expect_too_short("A", 9)
     expect set_window("A", 10) == ["2027-01-20", "2027-01-20"]
-    expect scenes.post_orders([scenes.boots("A", ["EU 41", "EU 42"])]).int_at("unchanged") == 1
-    expect post_returns([scenes.slip("A", "EU 41")]).int_at("unchanged") == 1
+    expect scenes.post_orders([boots("A", ["EU 41", "EU 42"])]).int_at("unchanged") == 1
+    expect post_returns([slip("A", "EU 41")]).int_at("unchanged") == 1
   })
 }
 
@@ -226,7 +210,7 @@ test "when a window is shortened as a return arrives that needs it, only one of 
       if i == 0 {
         put_window("1001", 10).status()
       } else {
-        post_returns([back(9, "03-20")]).status()
+        post_returns([slip("1001", "9", "2026-03-20")]).status()
       }
     }))
 
@@ -241,7 +225,7 @@ test "an exchange that arrives as the window is lengthened is kept, and gets the
   with_order(() => {
     statuses = simulate(only: [], () => tasks.map_index(2, i => {
       if i == 0 { return put_window("1001", 45).status() }
-      post_returns([back(9, "03-08", new_size: 10)]).status()
+      post_returns([exchange("1001", "9", "10", "2026-03-08")]).status()
     }))
 
     expect statuses == [200, 200]
