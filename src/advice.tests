@@ -2,7 +2,7 @@
 import keys { KeyChecks }
 import server/scenarios { day }
 import ./scenes {
-  Line, Sale, Slip, add_account, admin, advice_on, boots, exchange, kept_on, outcome, put_chart,
+  Line, Sale, Slip, add_account, admin, advice_on, boots, exchange, kept_on, put_chart, put_window,
   sell, send_back, sent_back_on, slip, votes_on, with_catalog, with_chart,
 }
 
@@ -282,6 +282,17 @@ test "a shopper's orders of one day count as one, whichever id sorts first" {
   })
 }
 
+test "a shopper counts as having kept their order while another of that day is open" {
+  with_chart("9, 10, 11", () => {
+    sell([boots("A-1", ["9"], "2026-03-01"), boots("A-2", ["10"], "2026-03-01")])
+    send_back([slip("A-1", "9", "2026-03-08")])
+    expect votes_on("boot") == (1, 0, 0)
+
+    expect put_window("A-1", 3650).status() == 200
+    expect votes_on("boot") == (0, 0, 0) and kept_on("boot") == 1
+  })
+}
+
 // ## Reorders
 
 test "a return and a reorder vote, in whatever order they're loaded, until the return is deleted" {
@@ -468,6 +479,21 @@ test "a purchase whose reorder or replacement was kept isn't a second try" {
   })
 }
 
+test "a size that came back is a second try for as long as its reorder is open" {
+  with_chart("9, 10, 11", () => {
+    sell([
+      boots("A-1", ["9"], "2026-03-01"),
+      boots("A-2", ["10"], "2026-03-05"),
+      Sale { ..boots("A-3", ["11"], "2026-03-12"), return_days: 3650 },
+    ])
+    send_back([slip("A-2", "10", "2026-03-10")])
+    expect votes_on("boot") == (0, 1, 0)
+
+    expect put_window("A-3", 30).status() == 200
+    expect votes_on("boot") == (1, 0, 0)
+  })
+}
+
 test "several second tries join in turn, while they're within 30 days of the first sale" {
   with_chart(one_half_size, () => {
     // The damaged 10 gives no vote, and the 8 is too far from it to be its reorder.
@@ -553,38 +579,6 @@ test "a shopper who kept nothing counts by their latest purchase that all came b
       slip("C-1", "9", "2026-03-08", "too_small"),
     ])
     expect votes_on("boot") == (0, 0, 0) and sent_back_on("boot") == (0, 0) and kept_on("boot") == 1
-  })
-}
-
-// ## Charts that are out of order
-
-test "a chart that's out of order only reverses the advice if staff ask for that" {
-  with_chart(one_half_size, () => {
-    sell(List.filled_by(10, i => boots("A{i}-1", ["9"])))
-    send_back(List.filled_by(10, i => exchange("A{i}-1", "9", "10")))
-
-    (as_text, before) = ("10, 11, 8, 9, 9.5*", admin().get("/charts/men").body)
-    expect outcome(put_chart("men", as_text)) == "409 sizes_rearranged"
-    expect admin().get("/charts/men").body == before and advice_on("boot") == "size_up 1"
-
-    expect outcome(put_chart("new", as_text)) == "ok"
-    expect outcome(scenes.put_model("boot", "acme", "new")) == "409 sizes_rearranged"
-    expect advice_on("boot") == "size_up 1"
-
-    expect outcome(put_chart("men", "11, 9, 9.5*, 10, 8")) == "ok"
-    expect advice_on("boot") == "size_up 1"
-
-    expect put_chart("men", as_text, rearrange: true).body == admin().get("/charts/new").body
-    expect advice_on("boot") == "size_down 3"
-    expect outcome(admin().put("/charts/men", before)) == "409 sizes_rearranged"
-    for rearrange in [false, true] {
-      expect outcome(put_chart("men", "11, 9, 8", rearrange)) == "409 size_sold"
-    }
-
-    expect outcome(put_chart("men", "8, 9, 9.5*, 10, 11", rearrange: true)) == "ok"
-    expect scenes.put_model("boot", "acme", "new", rearrange: true).body
-      == `{"id":"boot","name":"The boot","supplier":"acme","chart":"new"}`
-    expect advice_on("boot") == "size_down 3"
   })
 }
 

@@ -1,5 +1,4 @@
 import keys { KeyChecks }
-import tasks
 import server/scenarios
 import server/test_db
 import ./scenes { admin, boots, sell, standard_chart, with_catalog, with_server }
@@ -59,81 +58,5 @@ test "a saved chart can still be read if it has a label that would now be refuse
 
     expect admin().get("/charts/men").text_at("sizes.2.also.0") == "US 9\u{a0}"
     sell([boots("A", ["EU 42"])])
-  })
-}
-
-const without_42: Str = `{"sizes":[{"name":"EU 41"},{"name":"US 9","also":["EU 42"]}]}`
-const with_42: Str = `{"sizes":[{"name":"EU 42","also":["UK 8"]}]}`
-
-test "a size that has been sold stays on its model's chart" {
-  with_catalog(() => {
-    sell([boots("A", ["EU 42"])])
-    expect admin().put("/charts/men", without_42).text_at("code") == "size_sold"
-    expect admin().put("/charts/men", with_42).status() == 200
-
-    expect admin().put("/charts/new", without_42).status() == 200
-    expect scenes.put_model("boot", "acme", chart: "new").text_at("code") == "size_sold"
-    expect admin().put("/charts/new", with_42).status() == 200
-    expect scenes.put_model("boot", "acme", chart: "new").status() == 200
-
-    // The sale has moved to the new chart, along with its model.
-    expect admin().put("/charts/new", without_42).text_at("code") == "size_sold"
-    expect admin().put("/charts/men", without_42).status() == 200
-  })
-}
-
-test "when a size is sold and dropped at once, only one of those happens" {
-  with_catalog(() => {
-    statuses = tasks.map_index(2, i => {
-      if i == 0 { return scenes.post_orders([boots("A", ["EU 45"])]).status() }
-      admin().put("/charts/men", with_42).status()
-    })
-
-    expect statuses == [200, 409] or statuses == [422, 200]
-  })
-}
-
-test "a size can be dropped once its last pair has been deleted" {
-  with_catalog(() => {
-    sell([boots("A", ["EU 42"]), boots("B", ["EU 41"])])
-    scenes.send_back([scenes.exchange("B", "EU 41", "EU 42")])
-
-    (first, last) = each(("/orders/A", "/returns/B-41"), ("/returns/B-41", "/orders/A"))
-    expect admin().delete(first).status() == 204
-    expect admin().put("/charts/men", without_42).text_at("code") == "size_sold"
-    expect admin().delete(last).status() == 204
-    expect admin().put("/charts/men", without_42).status() == 200
-  })
-}
-
-test "when a size's orders are deleted and loaded at once, it's sold just if one is left" {
-  set_time_limit(120s)
-  is_sold_again = each(false, true)
-  with_catalog(() => {
-    sell([boots("0", ["EU 42"]), boots("1", ["EU 42"])])
-    simulate(only: [], () => {
-      _ = tasks.map_index(3, i => {
-        if i < 2 {
-          expect admin().delete("/orders/{i}").status() == 204
-        } else if is_sold_again {
-          sell([boots("2", ["EU 42"])])
-        }
-      })
-    })
-
-    expect admin().put("/charts/men", without_42).status() == if is_sold_again { 409 } else { 200 }
-  })
-}
-
-test "when a size is sold as its model moves to a chart without it, only one of those happens" {
-  set_time_limit(120s)
-  with_catalog(() => {
-    expect admin().put("/charts/new", with_42).status() == 200
-    statuses = simulate(only: [], () => tasks.map_index(2, i => {
-      if i == 0 { return scenes.post_orders([boots("A", ["EU 45"])]).status() }
-      scenes.put_model("boot", "acme", chart: "new").status()
-    }))
-
-    expect statuses == [200, 409] or statuses == [422, 200]
   })
 }

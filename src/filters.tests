@@ -46,6 +46,17 @@ test "a period that's backwards is refused even if there are no models" {
   })
 }
 
+test "an unknown model gets 404, even if the period is backwards" {
+  with_catalog(() => {
+    for request in ["/advice/boot?", "/rates/by-size?model=boot&"] {
+      path = "{request}from=2026-05&to=2026-01"
+      reply = admin().get(path)
+      expect reply.status() == 400 and reply.text_at("field") == "from"
+      expect admin().get(path.replace("boot", "mule")).status() == 404
+    }
+  })
+}
+
 // Returns a request for each route of rates or advice, including any that are added later. Each
 // ends where another parameter can go.
 fn report_requests() -> List<Text> {

@@ -2,7 +2,8 @@ import keys { KeyChecks }
 import tasks
 import server/scenarios
 import ./scenes {
-  Sale, Slip, admin, boots, exchange, post_returns, refusal, sell, send_back, slip, with_catalog,
+  Slip, admin, boots, exchange, post_returns, refusal, sell, send_back, slip, votes_on,
+  with_catalog, with_chart,
 }
 
 with scenarios, Keys, KeyChecks = scenes.fake_keys()
@@ -135,6 +136,18 @@ test "exchanges on one day keep the order in which they were loaded" {
     send_back([Slip { ..slip("A", "EU 42"), id: "earlier", returned_on: "2027-01-15" }])
     expect admin().delete("/returns/earlier").status() == 204
     expect admin().get("/orders/A").body == before
+  })
+}
+
+test "a pair and its replacement that are exchanged on one day have to be listed in that order" {
+  with_chart("9, 10, 11", () => {
+    sell([boots("A", ["9"], "2026-03-01")])
+    first = exchange("A", "9", "10", "2026-03-08")
+    second = exchange("A", "10", "11", "2026-03-08")
+    expect refusal(post_returns([second, first])) == "422 not_in_order returns[0].size"
+
+    send_back([first, second])
+    expect votes_on("boot") == (1, 0, 0)
   })
 }
 

@@ -1,13 +1,16 @@
 import keys { KeyChecks }
 import tasks
 import server/scenarios
-import ./scenes { Sale, admin, boots, post_orders, refusal, sell, with_catalog }
+import ./scenes {
+  Line, Sale, admin, boots, post_orders, post_returns, refusal, sell, send_back, slip, with_catalog,
+  with_chart,
+}
 
 with scenarios, Keys, KeyChecks = scenes.fake_keys()
 
 test "an order has a pair for each one sold, in the chart's sizes, with 30 days to return it" {
   with_catalog(() => {
-    sell([Sale { id: "A", lines: [scenes.Line { size: "US 9", quantity: 2 }] }])
+    sell([Sale { id: "A", lines: [Line { size: "US 9", quantity: 2 }] }])
     pair = `{"model":"boot","size":"EU 42","sent_on":"2027-01-10","return_by":"2027-02-09"}`
     expect admin().get("/orders/A").json_at("pairs") == "[{pair},{pair}]"
 
@@ -37,10 +40,29 @@ test "an order that's sent again is skipped, unless its details differ" {
   })
 }
 
+test "an order is the same however its lines are split, and each of its pairs is in the rate" {
+  with_chart("9=US 9, 10=US 10, 11=US 11", () => {
+    first = Sale { id: "A", sold_on: "2026-03-01", lines: [Line { size: "9", quantity: 32 }] }
+    sell([first])
+    send_back([slip("A", "9", "2026-03-08")])
+    expect admin().get("/rates/by-model").json_at("items.0.rate") == "0.0313"
+
+    split = Sale { ..first, lines: [Line { size: "9", quantity: 31 }, Line { size: "US 9" }] }
+    expect post_orders([split]).body == `{"added":0,"unchanged":1}`
+  })
+}
+
+test "an empty batch is accepted" {
+  with_catalog(() => {
+    expect post_orders([]).body == `{"added":0,"unchanged":0}`
+    expect post_returns([]).body == `{"added":0,"unchanged":0}`
+  })
+}
+
 test "one bad order refuses its whole batch, and is named" {
   with_catalog(() => {
     good = boots("A", ["EU 42"], "2027-03-01")
-    mule = Sale { id: "B", lines: [scenes.Line { model: "mule", size: "EU 42" }] }
+    mule = Sale { id: "B", lines: [Line { model: "mule", size: "EU 42" }] }
     expect refusal(post_orders([good, mule])) == "422 unknown_model orders[1].lines[0].model"
     expect refusal(post_orders([good, boots("B", ["EU 42", "EU 50"])]))
       == "422 unknown_size orders[1].lines[1].size"

@@ -195,6 +195,22 @@ test "an order that's sent again with its first or its latest window is skipped,
   })
 }
 
+test "an order that's deleted and loaded again loses its changed window, until that's set again" {
+  with_order(() => {
+    late = slip("1001", "9", "2026-04-05")
+    expect set_window("1001", 45) == ["2026-04-15"]
+    send_back([late])
+
+    expect admin().delete("/orders/1001").status() == 204
+    sell([boots("1001", ["9"], "2026-03-01")])
+    expect admin().get("/orders/1001").int_at("return_days") == 30
+    expect refusal(post_returns([late])) == too_late
+
+    expect set_window("1001", 45) == ["2026-04-15"]
+    send_back([late])
+  })
+}
+
 test "an order that an older version saved can have its window changed, and be sent again" {
   scenes.with_old_database(() => {
     expect_too_short("A", 9)

@@ -1,14 +1,95 @@
-// A label that a saved record was loaded by has to keep its size, and sold sizes their order.
+// Which changes of a chart, and moves of a model, are refused because of the saved records.
 import keys { KeyChecks }
 import random { Rng }
 import tasks
 import server/scenarios { Reply }
 import ./scenes {
-  Line, Sale, Slip, admin, boots, exchange, outcome, put_chart, put_model, sell, send_back, slip,
-  votes_on, with_catalog, with_chart,
+  Line, Sale, Slip, admin, advice_on, boots, exchange, outcome, post_orders, post_returns,
+  put_chart, put_model, put_window, refusal, sell, send_back, slip, votes_on, with_catalog,
+  with_chart,
 }
 
 with scenarios, Keys, KeyChecks = scenes.fake_keys()
+
+// ## A sold size keeps its name
+
+const without_42: Str = "EU 41, US 9=EU 42"
+const with_42: Str = "EU 42=UK 8"
+
+test "a size that has been sold stays on its model's chart" {
+  with_catalog(() => {
+    sell([boots("A", ["EU 42"])])
+    expect put_chart("men", without_42).text_at("code") == "size_sold"
+    expect put_chart("men", with_42).status() == 200
+
+    expect put_chart("new", without_42).status() == 200
+    expect put_model("boot", "acme", chart: "new").text_at("code") == "size_sold"
+    expect put_chart("new", with_42).status() == 200
+    expect put_model("boot", "acme", chart: "new").status() == 200
+
+    // The sale has moved to the new chart, along with its model.
+    expect put_chart("new", without_42).text_at("code") == "size_sold"
+    expect put_chart("men", without_42).status() == 200
+  })
+}
+
+test "when a size is sold and dropped at once, only one of those happens" {
+  with_catalog(() => {
+    statuses = tasks.map_index(2, i => {
+      if i == 0 { return post_orders([boots("A", ["EU 45"])]).status() }
+      put_chart("men", with_42).status()
+    })
+
+    expect statuses == [200, 409] or statuses == [422, 200]
+  })
+}
+
+test "a size can be dropped once its last pair has been deleted" {
+  with_catalog(() => {
+    sell([boots("A", ["EU 42"]), boots("B", ["EU 41"])])
+    send_back([exchange("B", "EU 41", "EU 42")])
+
+    (first, last) = each(("/orders/A", "/returns/B-41"), ("/returns/B-41", "/orders/A"))
+    expect admin().delete(first).status() == 204
+    expect put_chart("men", without_42).text_at("code") == "size_sold"
+    expect admin().delete(last).status() == 204
+    expect put_chart("men", without_42).status() == 200
+  })
+}
+
+test "when a size's orders are deleted and loaded at once, it's sold just if one is left" {
+  set_time_limit(120s)
+  is_sold_again = each(false, true)
+  with_catalog(() => {
+    sell([boots("0", ["EU 42"]), boots("1", ["EU 42"])])
+    simulate(only: [], () => {
+      _ = tasks.map_index(3, i => {
+        if i < 2 {
+          expect admin().delete("/orders/{i}").status() == 204
+        } else if is_sold_again {
+          sell([boots("2", ["EU 42"])])
+        }
+      })
+    })
+
+    expect put_chart("men", without_42).status() == if is_sold_again { 409 } else { 200 }
+  })
+}
+
+test "when a size is sold as its model moves to a chart without it, only one of those happens" {
+  set_time_limit(120s)
+  with_catalog(() => {
+    expect put_chart("new", with_42).status() == 200
+    statuses = simulate(only: [], () => tasks.map_index(2, i => {
+      if i == 0 { return post_orders([boots("A", ["EU 45"])]).status() }
+      put_model("boot", "acme", chart: "new").status()
+    }))
+
+    expect statuses == [200, 409] or statuses == [422, 200]
+  })
+}
+
+// ## A used label keeps its size
 
 const three_sizes: Str = "EU 41=US 8, EU 42=US 9, EU 43=US 10"
 const shifted: Str = "EU 41, EU 42=US 8, EU 43=US 9"
@@ -29,7 +110,7 @@ test "neither a new chart nor a move to another can reverse a vote" {
     expect admin().get("/models/boot").body
       == `{"id":"boot","name":"The boot","supplier":"acme","chart":"men"}`
 
-    expect scenes.post_orders([sale]).body == `{"added":0,"unchanged":1}`
+    expect post_orders([sale]).body == `{"added":0,"unchanged":1}`
     send_back([slip("A", "US 8")])
     expect votes_on("boot") == (1, 0, 0)
   })
@@ -38,7 +119,7 @@ test "neither a new chart nor a move to another can reverse a vote" {
 test "a label can be corrected if no saved order was loaded by it" {
   with_chart(three_sizes, () => {
     sell([boots("A", ["US 8"]), boots("B", ["EU 42"])])
-    expect scenes.post_orders([boots("B", ["US 9"])]).int_at("unchanged") == 1
+    expect post_orders([boots("B", ["US 9"])]).int_at("unchanged") == 1
     expect outcome(put_chart("men", "EU 41=US 8=UK 7, EU 42, EU 43=US 9")) == "ok"
     expect outcome(put_chart("men", "EU 42, EU 43")) == "409 size_sold"
 
@@ -59,9 +140,23 @@ test "an exchange holds the label of its new size, until it's deleted" {
   })
 }
 
+test "an exchange holds its size and label through a change of window, until its order is deleted" {
+  with_chart("9=US 9, 10=US 10, 11=US 11", () => {
+    sell([boots("A", ["9"], "2026-03-01")])
+    send_back([exchange("A", "9", "US 10", "2026-03-08")])
+    expect put_window("A", 45).status() == 200
+
+    expect outcome(put_chart("men", "9=US 9, 11=US 11")) == "409 size_sold"
+    expect refusal(put_chart("men", "9, 10, 11")) == "409 label_used US 10"
+
+    expect admin().delete("/orders/A").status() == 204
+    expect outcome(put_chart("men", "11")) == "ok"
+  })
+}
+
 test "a record from before labels were kept counts as loaded by its sizes' names" {
   scenes.with_old_database(() => {
-    expect scenes.post_orders([boots("A", ["US 8", "US 9"])]).int_at("unchanged") == 1
+    expect post_orders([boots("A", ["US 8", "US 9"])]).int_at("unchanged") == 1
     expect outcome(put_chart("men", shifted)) == "ok"
     expect outcome(put_chart("men", "EU 42, EU 43")) == "409 size_sold"
   })
@@ -74,13 +169,45 @@ test "when a label is used and moved at once, the order means what the chart the
     is_move = each(false, true)
     expect outcome(put_chart("brand", shifted)) == "ok"
     outcomes = simulate(only: [], () => tasks.map_index(2, i => {
-      if i == 0 { return outcome(scenes.post_orders([sale])) }
+      if i == 0 { return outcome(post_orders([sale])) }
       outcome(if is_move { put_model("boot", "acme", "brand") } else { put_chart("men", shifted) })
     }))
 
     size = admin().get("/orders/A").text_at("pairs.0.size")
     expect (outcomes == ["ok", "409 label_used"] and size == "EU 41")
       or (outcomes == ["ok", "ok"] and size == "EU 42")
+  })
+}
+
+// ## Sold sizes keep their order
+
+test "a chart that's out of order only reverses the advice if staff ask for that" {
+  with_chart("8, 9, 9.5*, 10, 11", () => {
+    sell(List.filled_by(10, i => boots("A{i}-1", ["9"])))
+    send_back(List.filled_by(10, i => exchange("A{i}-1", "9", "10")))
+
+    (as_text, before) = ("10, 11, 8, 9, 9.5*", admin().get("/charts/men").body)
+    expect outcome(put_chart("men", as_text)) == "409 sizes_rearranged"
+    expect admin().get("/charts/men").body == before and advice_on("boot") == "size_up 1"
+
+    expect outcome(put_chart("new", as_text)) == "ok"
+    expect outcome(put_model("boot", "acme", "new")) == "409 sizes_rearranged"
+    expect advice_on("boot") == "size_up 1"
+
+    expect outcome(put_chart("men", "11, 9, 9.5*, 10, 8")) == "ok"
+    expect advice_on("boot") == "size_up 1"
+
+    expect put_chart("men", as_text, rearrange: true).body == admin().get("/charts/new").body
+    expect advice_on("boot") == "size_down 3"
+    expect outcome(admin().put("/charts/men", before)) == "409 sizes_rearranged"
+    for rearrange in [false, true] {
+      expect outcome(put_chart("men", "11, 9, 8", rearrange)) == "409 size_sold"
+    }
+
+    expect outcome(put_chart("men", "8, 9, 9.5*, 10, 11", rearrange: true)) == "ok"
+    expect put_model("boot", "acme", "new", rearrange: true).body
+      == `{"id":"boot","name":"The boot","supplier":"acme","chart":"new"}`
+    expect advice_on("boot") == "size_down 3"
   })
 }
 
@@ -99,6 +226,21 @@ test "a chart keeps the order of all its models' sold sizes, and a move just tha
     expect outcome(put_model("boot", "acme", "men")) == "409 sizes_rearranged"
     expect admin().delete("/returns/A-41").status() == 204
     expect outcome(put_model("boot", "acme", "men")) == "ok"
+  })
+}
+
+test "a new chart or model takes `rearrange` as true or false, and doesn't show it" {
+  with_catalog(() => {
+    for (path, fields) in [
+      ("/charts/new", `"sizes":[{"name":"9"}]`),
+      ("/models/mule", `"name":"The mule","supplier":"acme","chart":"men"`),
+    ] {
+      refused = admin().put(path, "\{{fields},\"rearrange\":\"yes\"}")
+      expect refused.status() == 400 and refused.text_at("field") == "rearrange"
+
+      accepted = admin().put(path, "\{{fields},\"rearrange\":true}")
+      expect accepted.status() == 200 and not accepted.body.contains("rearrange")
+    }
   })
 }
 
@@ -165,8 +307,8 @@ fn Store.add_order(edit self, edit rng: Rng, id: Str) {
     line.size = @any_label(edit rng, line.model, size)
   }
 
-  expect scenes.post_orders([sale, again]).body == `{"added":1,"unchanged":1}`
-  expect scenes.post_orders([again]).int_at("unchanged") == 1
+  expect post_orders([sale, again]).body == `{"added":1,"unchanged":1}`
+  expect post_orders([again]).int_at("unchanged") == 1
   @sales.push(sale)
 }
 
@@ -187,8 +329,8 @@ fn Store.add_return(edit self, edit rng: Rng, id: Str) {
     @uses.push(Use { order, slip: id, model, label, size: new_size })
   }
 
-  expect scenes.post_returns([slip, again]).body == `{"added":1,"unchanged":1}`
-  expect scenes.post_returns([again]).int_at("unchanged") == 1
+  expect post_returns([slip, again]).body == `{"added":1,"unchanged":1}`
+  expect post_returns([again]).int_at("unchanged") == 1
   @slips.push(slip)
 }
 
@@ -293,8 +435,8 @@ test "a chart or a move is accepted just if used labels keep their sizes, and so
       }
 
       // So whatever has changed, each record still reads as it did when it was saved.
-      expect scenes.post_orders(store.sales).int_at("unchanged") == store.sales.size
-      expect scenes.post_returns(store.slips).int_at("unchanged") == store.slips.size
+      expect post_orders(store.sales).int_at("unchanged") == store.sales.size
+      expect post_returns(store.slips).int_at("unchanged") == store.slips.size
     }
   })
 }
