@@ -7,6 +7,7 @@ import server/db { Tx }
 import server/http
 import server/verbs { Verbs }
 import ./access { Staff, User }
+import ./chart_changes { Change }
 import ./names { Code, Name }
 
 // A size is stored and reported by its `name`, such as "EU 42". Staff can also load it by any of
@@ -42,41 +43,7 @@ fn Chart.has_halves_in_a_row(self) -> Bool {
   false
 }
 
-fn Chart.place_of(self, name: Str) -> Int? { @sizes.find_where(size => size.name == name) }
-
-// Whether any two of the sold sizes are the other way round on `after`.
-fn Chart.is_rearranged_by(self, after: Chart, sold: [Text]) -> Bool {
-  claim result == any high in 0..@sizes.size {
-    any low in 0..high {
-      is_sold_above(after, sold, @sizes[low].name, @sizes[high].name)
-    }
-  }
-
-  var highest = 0
-  for at, size in @sizes {
-    invariant every low in 0..at {
-      if sold.has(@sizes[low].name) and after.place_of(@sizes[low].name) is some(place) {
-        place <= highest
-      }
-    }
-
-    if sold.has(size.name) and after.place_of(size.name) is some(place) {
-      if place < highest { return true }
-      highest = place
-    }
-  }
-
-  false
-}
-
-// Whether both sizes were sold, and the first is further up the chart.
-spec fn is_sold_above(chart: Chart, sold: [Text], name: Text, other: Text) -> Bool {
-  sold.has(name)
-    and sold.has(other)
-    and chart.place_of(name) is some(above)
-    and chart.place_of(other) is some(below)
-    and above > below
-}
+pub fn Chart.place_of(self, name: Str) -> Int? { @sizes.find_where(size => size.name == name) }
 
 // Returns how far up the chart a size is, in half sizes. Whole sizes are at 1, 3, 5 and so on,
 // which leaves room for a half size before, between and after them.
@@ -150,54 +117,6 @@ fn put_chart(staff: Staff, edit tx: Tx, id: Code, new: NewChart) -> Chart {
   }
 
   chart
-}
-
-// What replacing a chart does to its models, or a move to the one model.
-pub data Change { before: Chart, after: Chart, may_rearrange: Bool }
-
-// Refuses a change that would alter what these models' saved records mean.
-pub fn Change.check(self, edit tx: Tx, staff: Staff, models: sql.Rows<access.Models>) {
-  sold = tx.all<Text>("""
-    select distinct size from {access.sold_sizes(staff)}
-    where model_id in (select model.id from {models})
-    """)
-
-  // A foreign key would refuse this too, but it couldn't say why.
-  if sold.any(name => @after.place_of(name) is none) {
-    fail error.conflict("a size that has been sold has to keep its name", code: "size_sold")
-  }
-
-  @check_labels(edit tx, staff, models)
-
-  if not @may_rearrange and @before.is_rearranged_by(@after, sold) {
-    fail error.conflict(
-      "sizes that have been sold have to keep their order, unless `rearrange` is true",
-      code: "sizes_rearranged",
-    )
-  }
-}
-
-// Every label that's in use has its size on the chart as it was, so only these need looking for.
-fn Change.moved_or_dropped_labels(self) -> List<Text> {
-  kept = Set.of(@after.sizes.flat_map(size => size.also.map(label => (label, size.name))))
-  @before.sizes.flat_map(size => size.also.filter(label => not kept.has((label, size.name))))
-}
-
-fn Change.check_labels(self, edit tx: Tx, staff: Staff, models: sql.Rows<access.Models>) {
-  used = tx.all<Text>("""
-    select distinct label from {access.used_labels(staff)}
-    where label = any({@moved_or_dropped_labels()}) and model_id in (select model.id from {models})
-    order by label
-    """)
-  label = used.first() else return
-
-  fail error.with_field(
-    error.conflict(
-      "a saved record uses this label, so it has to keep its size",
-      code: "label_used",
-    ),
-    label,
-  )
 }
 
 fn show_chart(staff: Staff, edit tx: Tx, id: Code) -> Chart {

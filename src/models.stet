@@ -8,7 +8,8 @@ import server/owned
 import server/row
 import server/verbs { Verbs }
 import ./access { Reader, Staff, User }
-import ./charts { Change, Chart }
+import ./chart_changes { Change }
+import ./charts { Chart }
 import ./names { Code, Name }
 
 pub data Model is Json { id: Text, name: Text, supplier: Text, chart: Text }

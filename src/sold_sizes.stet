@@ -22,6 +22,14 @@ pub fn add(edit tx: Tx, staff: Staff, sold: [SoldSize]) {
     """)
 }
 
+// Returns the names of the sizes that any of these models has been sold in.
+pub fn of_models(edit tx: Tx, staff: Staff, models: sql.Rows<access.Models>) -> List<Text> {
+  tx.all<Text>("""
+    select distinct size from {access.sold_sizes(staff)}
+    where model_id in (select model.id from {models})
+    """)
+}
+
 pub fn of_order(edit tx: Tx, staff: Staff, order_id: Str) -> List<SoldSize> {
   tx.all<SoldSize>(
     "select distinct model_id, size from {access.pairs(staff)} where order_id = {order_id}"

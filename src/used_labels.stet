@@ -18,6 +18,21 @@ pub fn add(edit tx: Tx, staff: Staff, used: [UsedLabel]) {
   _ = tx.insert_all(access.used_labels(staff), rows)
 }
 
+// Of these labels, returns the first by name that a record of one of the models was loaded by.
+pub fn first_among(
+  edit tx: Tx,
+  staff: Staff,
+  models: sql.Rows<access.Models>,
+  labels: [Text],
+) -> Text? {
+  used = tx.all<Text>("""
+    select distinct label from {access.used_labels(staff)}
+    where label = any({labels}) and model_id in (select model.id from {models})
+    order by label
+    """)
+  used.first()
+}
+
 pub fn free_return(edit tx: Tx, staff: Staff, return_id: Str) {
   tx.execute("delete from {access.used_labels(staff)} where return_id = {return_id}")
 }
