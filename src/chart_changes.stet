@@ -3,7 +3,7 @@ import error
 import sql
 import server/db { Tx }
 import ./access { Staff }
-import ./charts { Chart }
+import ./size_chart { Chart }
 import ./sold_sizes
 import ./used_labels
 

@@ -2,6 +2,7 @@ import keys { KeyChecks }
 import server/scenarios
 import server/test_db
 import ./scenes { admin, boots, sell, standard_chart, with_catalog, with_server }
+import ./size_chart { Chart }
 
 with scenarios, Keys, KeyChecks = scenes.fake_keys()
 

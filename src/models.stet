@@ -9,8 +9,9 @@ import server/row
 import server/verbs { Verbs }
 import ./access { Reader, Staff, User }
 import ./chart_changes { Change }
-import ./charts { Chart }
+import ./charts
 import ./names { Code, Name }
+import ./size_chart { Chart }
 
 pub data Model is Json { id: Text, name: Text, supplier: Text, chart: Text }
 pub Model is Row { chart as "chart_id" }
