@@ -9,6 +9,12 @@ limits src/main.stet
   only src/access may use server/tables
   nobody may use db.unchecked
 
+  // These tables have to be kept in step, so a route reaches each through its own module.
+  only src/order_rows may use src/access.orders
+  only src/order_rows, src/sold_sizes may use src/access.pairs
+  only src/sold_sizes may use src/access.sold_sizes
+  only src/used_labels may use src/access.used_labels
+
   // The library's callers go by a token that was checked before the request's body arrived. Routes
   // take those of src/access, which look the account up in the request's transaction.
   nobody may use http.SignedIn.admit, http.Staff.admit, http.MaybeStaff.admit

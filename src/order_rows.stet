@@ -1,4 +1,5 @@
-// Reads and writes whole orders, as a row for the order and one for each of its pairs.
+// Reads and writes whole orders, as a row for the order and one for each of its pairs. Only
+// this module changes those rows (package.stet), and it keeps the sold sizes in step with them.
 import sql { Row }
 import time { Date }
 import server/db { Tx }
@@ -117,8 +118,27 @@ pub fn save_window(edit tx: Tx, staff: Staff, changed: Order) {
   save_pairs(edit tx, staff, [changed])
 }
 
-// Saves the pairs of orders that were loaded in this transaction.
-pub fn save_pairs(edit tx: Tx, staff: Staff, orders: [Order]) {
+// Saves orders that were loaded in this transaction, and have been given more returns.
+pub fn save_new_returns(edit tx: Tx, staff: Staff, changed: [Order]) {
+  save_pairs(edit tx, staff, changed)
+}
+
+// Saves an order that was loaded in this transaction, and has had a return canceled. If that was an
+// exchange, its replacement is gone too.
+pub fn save_canceled_return(edit tx: Tx, staff: Staff, changed: Order) {
+  sold_sizes.free_after(edit tx, staff, changed.id, same_tx => {
+    save_pairs(edit same_tx, staff, [changed])
+  })
+}
+
+// Its pairs, returns, exchanges and used labels go with it. An unknown order gets 404.
+pub fn delete(edit tx: Tx, staff: Staff, id: Str) {
+  sold_sizes.free_after(edit tx, staff, id, same_tx => {
+    same_tx.must_change("delete from {access.orders(staff)} where id = {id}")
+  })
+}
+
+fn save_pairs(edit tx: Tx, staff: Staff, orders: [Order]) {
   ids = orders.map(each => each.id)
   tx.execute("delete from {access.pairs(staff)} where order_id = any({ids})")
   add_pairs(edit tx, staff, orders)

@@ -11,7 +11,6 @@ import ./models { Catalog }
 import ./names { Code, Name }
 import ./order { Order, Parcel, Reason, Return }
 import ./order_rows
-import ./sold_sizes
 import ./used_labels { UsedLabel }
 
 pub fn add_routes(edit router: http.Router<User>) {
@@ -140,7 +139,7 @@ fn load_returns(staff: Staff, edit tx: Tx, batch: Batch) -> Loaded {
     fail batches.inside("returns", index, to_error(refused.why))
   }
 
-  order_rows.save_pairs(edit tx, staff, changed)
+  order_rows.save_new_returns(edit tx, staff, changed)
   used_labels.add(edit tx, staff, used)
   Loaded { added: intake.added.size, unchanged: batch.returns.size - intake.added.size }
 }
@@ -152,8 +151,6 @@ fn cancel_return(staff: Staff, edit tx: Tx, id: Code) {
     fail error.conflict("delete its replacement's return first", code: "replacement_returned")
   }
 
-  sold = sold_sizes.of_order(edit tx, staff, owner.id)
-  order_rows.save_pairs(edit tx, staff, [owner])
-  sold_sizes.free(edit tx, staff, sold)
+  order_rows.save_canceled_return(edit tx, staff, owner)
   used_labels.free_return(edit tx, staff, id)
 }

@@ -11,7 +11,6 @@ import ./models { Catalog }
 import ./names { Code, Name }
 import ./order { Order, ReturnDays }
 import ./order_rows
-import ./sold_sizes
 import ./used_labels { UsedLabel }
 
 pub fn add_routes(edit router: http.Router<User>) {
@@ -102,9 +101,4 @@ fn change_window(staff: Staff, edit tx: Tx, id: Code, window: NewWindow) -> Orde
   sale
 }
 
-// Its pairs, returns, exchanges and used labels go with it.
-fn delete_order(staff: Staff, edit tx: Tx, id: Code) {
-  sold = sold_sizes.of_order(edit tx, staff, id)
-  tx.must_change("delete from {access.orders(staff)} where id = {id}")
-  sold_sizes.free(edit tx, staff, sold)
-}
+fn delete_order(staff: Staff, edit tx: Tx, id: Code) { order_rows.delete(edit tx, staff, id) }

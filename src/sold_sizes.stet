@@ -1,6 +1,7 @@
 // The sizes that each model has been sold in, including as a replacement. Each has one row, however
 // many pairs were sold, and it's these rows that are tied to a chart. So a chart can be replaced,
 // or a model moved, without going through the pairs.
+import error
 import sql { Row }
 import server/db { Tx }
 import ./access { Staff }
@@ -30,14 +31,15 @@ pub fn of_models(edit tx: Tx, staff: Staff, models: sql.Rows<access.Models>) -> 
     """)
 }
 
-pub fn of_order(edit tx: Tx, staff: Staff, order_id: Str) -> List<SoldSize> {
-  tx.all<SoldSize>(
+// Runs `delete`, which removes some of the order's pairs for good. Each of the order's sizes that
+// then has no pair left, in any order, stops counting as sold.
+pub fn free_after(edit tx: Tx, staff: Staff, order_id: Str, delete: fn(edit Tx) fails error.Error) {
+  sold = tx.all<SoldSize>(
     "select distinct model_id, size from {access.pairs(staff)} where order_id = {order_id}"
   )
-}
 
-// Call this after deleting pairs. It removes those of the sizes that have none left.
-pub fn free(edit tx: Tx, staff: Staff, sold: [SoldSize]) {
+  delete(edit tx)
+
   for each in sold {
     tx.execute("""
       delete from {access.sold_sizes(staff)}
