@@ -1,5 +1,6 @@
 // The routes that give a model's fit votes, and its advice to size up or down.
 import error
+import format { Flat }
 import json { Json }
 import time
 import server/db { Page }
@@ -10,7 +11,7 @@ import ./access { Reader, User }
 import ./filters { NoMore, Only, Period }
 import ./models { Model }
 import ./names { Code }
-import ./poll { Advice, Poll, SentBack, Votes }
+import ./poll { Advice, Counts, Poll }
 import ./purchases { Joiner }
 
 pub fn add_routes(edit router: http.Router<User>) {
@@ -20,9 +21,7 @@ pub fn add_routes(edit router: http.Router<User>) {
 
 data Report {
   model: Text,
-  votes: Votes,
-  kept_as_ordered: Size,
-  sent_back: SentBack,
+  counts: Flat<Counts>,
   advice: Advice?,
   by: F64?,  // in sizes. A half is exact, and a whole number is written without a point
 }
@@ -63,11 +62,11 @@ fn report_on(reader: Reader, model: Model, period: Period) -> Report {
   )
   voters.add_purchases(joiner.finish(), period)
 
-  (votes, kept_as_ordered, sent_back) = voters.count()
-  advice = votes.advice(kept_as_ordered, sent_back)
+  counts = voters.count()
+  advice = counts.advice()
   by = advice.map(given => {
     F64(voters.distance(given) else panic("advice has votes, and each has a distance")) / 2.0
   })
 
-  Report { model: model.id, votes, kept_as_ordered, sent_back, advice, by }
+  Report { model: model.id, counts: Flat(counts), advice, by }
 }

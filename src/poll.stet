@@ -8,6 +8,13 @@ import ./purchases { Purchase }
 pub data Votes is Json { runs_small: Size, true_to_size: Size, runs_large: Size }
 pub data SentBack is Json { too_small: Size, too_large: Size }
 
+// A model's shoppers, each in at most one of six counts.
+pub data Counts is Json {
+  votes: Votes,
+  kept_as_ordered: Size,  // those with no vote who kept the one size that they ordered
+  sent_back: SentBack,    // the others who sent a whole purchase back for its fit
+}
+
 // A vote, its distance in half sizes, and the first day of the purchase that gave it.
 data Ballot { vote: Vote, distance: Int?, sold_on: Date }
 
@@ -125,34 +132,33 @@ spec fn holds_as_much(says: Map<Text, Say>, shopper: Str, say: Say) -> Bool {
   }
 }
 
-// Returns the votes, how many other shoppers kept what they ordered, and how many sent it all back.
-pub fn Poll.count(self) -> (Votes, Size, SentBack) {
+pub fn Poll.count(self) -> Counts {
   // Each shopper in the poll is counted once, and as what they said.
-  claim result.0.runs_small
-      + result.0.true_to_size
-      + result.0.runs_large
-      + result.1
-      + result.2.too_small
-      + result.2.too_large
+  claim result.votes.runs_small
+      + result.votes.true_to_size
+      + result.votes.runs_large
+      + result.kept_as_ordered
+      + result.sent_back.too_small
+      + result.sent_back.too_large
     == @says.size
-  claim result.0.runs_small == @says.values().count(say => say.vote() == :runs_small)
-  claim result.0.runs_large == @says.values().count(say => say.vote() == :runs_large)
-  claim result.1 == @says.values().count(say => say is :kept_as_ordered)
-  claim result.2.too_small == @says.values().count(say => say is :sent_back(:too_small, _))
-  claim result.2.too_large == @says.values().count(say => say is :sent_back(:too_large, _))
+  claim result.votes.runs_small == @says.values().count(say => say.vote() == :runs_small)
+  claim result.votes.runs_large == @says.values().count(say => say.vote() == :runs_large)
+  claim result.kept_as_ordered == @says.values().count(say => say is :kept_as_ordered)
+  claim result.sent_back.too_small == @says.values().count(say => say is :sent_back(:too_small, _))
+  claim result.sent_back.too_large == @says.values().count(say => say is :sent_back(:too_large, _))
 
-  votes = Votes {
-    runs_small: @says.count((_, say) => say.vote() == :runs_small),
-    true_to_size: @says.count((_, say) => say.vote() == :true_to_size),
-    runs_large: @says.count((_, say) => say.vote() == :runs_large),
+  Counts {
+    votes: Votes {
+      runs_small: @says.count((_, say) => say.vote() == :runs_small),
+      true_to_size: @says.count((_, say) => say.vote() == :true_to_size),
+      runs_large: @says.count((_, say) => say.vote() == :runs_large),
+    },
+    kept_as_ordered: @says.count((_, say) => say is :kept_as_ordered),
+    sent_back: SentBack {
+      too_small: @says.count((_, say) => say.misfit() == :too_small),
+      too_large: @says.count((_, say) => say.misfit() == :too_large),
+    },
   }
-
-  sent_back = SentBack {
-    too_small: @says.count((_, say) => say.misfit() == :too_small),
-    too_large: @says.count((_, say) => say.misfit() == :too_large),
-  }
-
-  (votes, @says.count((_, say) => say is :kept_as_ordered), sent_back)
 }
 
 // Returns the median distance of the votes that agree with the advice, in half sizes.
@@ -186,41 +192,43 @@ fn median(numbers: [Int]) -> Int? {
 pub type Advice = size_up | size_down
 pub Advice is Json
 
-pub fn Votes.advice(self, kept_as_ordered: Size, sent_back: SentBack) -> Advice? {
+pub fn Counts.advice(self) -> Advice? {
   // What was sent back can hold advice back, but only the votes can give it.
   claim (result == :size_up)
-    == (leans_clearly(@runs_small, @true_to_size + @runs_large, kept_as_ordered)
-      and @runs_small + sent_back.too_small >= 2 * (@runs_large + sent_back.too_large))
+    == (leans_clearly(@votes.runs_small, @votes.true_to_size + @votes.runs_large, @kept_as_ordered)
+      and @votes.runs_small + @sent_back.too_small
+        >= 2 * (@votes.runs_large + @sent_back.too_large))
   claim (result == :size_down)
-    == (leans_clearly(@runs_large, @true_to_size + @runs_small, kept_as_ordered)
-      and @runs_large + sent_back.too_large >= 2 * (@runs_small + sent_back.too_small))
+    == (leans_clearly(@votes.runs_large, @votes.true_to_size + @votes.runs_small, @kept_as_ordered)
+      and @votes.runs_large + @sent_back.too_large
+        >= 2 * (@votes.runs_small + @sent_back.too_small))
 
   // If the returns lean against the advice, it's by no more than half of the votes for it.
   claim if result == :size_up {
-    2 * (sent_back.too_large - sent_back.too_small) <= @runs_small
+    2 * (@sent_back.too_large - @sent_back.too_small) <= @votes.runs_small
   }
 
   claim if result == :size_down {
-    2 * (sent_back.too_small - sent_back.too_large) <= @runs_large
+    2 * (@sent_back.too_small - @sent_back.too_large) <= @votes.runs_large
   }
 
   // Nobody is sent to another size by a handful of shoppers, or against the majority.
   claim if result == :size_up {
-    @runs_small >= 9 and @runs_small > @true_to_size + @runs_large
+    @votes.runs_small >= 9 and @votes.runs_small > @votes.true_to_size + @votes.runs_large
   }
 
   claim if result == :size_down {
-    @runs_large >= 9 and @runs_large > @true_to_size + @runs_small
+    @votes.runs_large >= 9 and @votes.runs_large > @votes.true_to_size + @votes.runs_small
   }
 
   // Nor is there advice if the model fitted more than four shoppers for each one who voted for it.
-  claim if result == :size_up { kept_as_ordered <= 4 * @runs_small }
-  claim if result == :size_down { kept_as_ordered <= 4 * @runs_large }
+  claim if result == :size_up { @kept_as_ordered <= 4 * @votes.runs_small }
+  claim if result == :size_down { @kept_as_ordered <= 4 * @votes.runs_large }
 
-  total = @runs_small + @true_to_size + @runs_large
-  (small, large) = (@runs_small + sent_back.too_small, @runs_large + sent_back.too_large)
-  if is_clear_lean(@runs_small, total, kept_as_ordered) and small >= 2 * large { return :size_up }
-  if is_clear_lean(@runs_large, total, kept_as_ordered) and large >= 2 * small { return :size_down }
+  small = @votes.runs_small + @sent_back.too_small
+  large = @votes.runs_large + @sent_back.too_large
+  if @is_clear_lean(@votes.runs_small) and small >= 2 * large { return :size_up }
+  if @is_clear_lean(@votes.runs_large) and large >= 2 * small { return :size_down }
   none
 }
 
@@ -229,13 +237,15 @@ const min_votes = 10
 // A shopper who orders two sizes has to keep one, so even a model that fits well gets votes both
 // ways. If those were coin tosses, the lead's standard deviation would be the square root of the
 // total, and a clear lead is at least twice that. Those whom the model fitted mostly have no vote,
-// so the lead also has to be a fifth of all the shoppers who are counted.
-fn is_clear_lean(agreeing: Int, total: Int, kept_as_ordered: Int) -> Bool {
+// so the lead also has to be a fifth of the votes and `kept_as_ordered` together.
+// `sent_back` has no part in this.
+fn Counts.is_clear_lean(self, agreeing: Int) -> Bool {
+  total = @votes.runs_small + @votes.true_to_size + @votes.runs_large
   lead = agreeing - (total - agreeing)
   total >= min_votes
     and 3 * agreeing >= 2 * total
     and lead * lead >= 4 * total
-    and 5 * lead >= total + kept_as_ordered
+    and 5 * lead >= total + @kept_as_ordered
 }
 
 spec fn leans_clearly(agreeing: Int, others: Int, kept_as_ordered: Int) -> Bool {

@@ -3,7 +3,7 @@ import ./fit { Tried }
 const nobody = SentBack { too_small: 0, too_large: 0 }
 
 fn advice_for(runs_small: Size, true_to_size: Size, runs_large: Size) -> Advice? {
-  Votes { runs_small, true_to_size, runs_large }.advice(kept_as_ordered: 0, sent_back: nobody)
+  advice_among(runs_small, true_to_size, runs_large, kept: 0)
 }
 
 test advice_for {
@@ -24,7 +24,8 @@ test advice_for {
 }
 
 fn advice_among(runs_small: Size, true_to_size: Size, runs_large: Size, kept: Size) -> Advice? {
-  Votes { runs_small, true_to_size, runs_large }.advice(kept, nobody)
+  votes = Votes { runs_small, true_to_size, runs_large }
+  Counts { votes, kept_as_ordered: kept, sent_back: nobody }.advice()
 }
 
 test advice_among {
@@ -36,7 +37,8 @@ test advice_among {
 }
 
 fn advice_after(runs_small: Size, runs_large: Size, too_small: Size, too_large: Size) -> Advice? {
-  Votes { runs_small, true_to_size: 0, runs_large }.advice(0, SentBack { too_small, too_large })
+  votes = Votes { runs_small, true_to_size: 0, runs_large }
+  Counts { votes, kept_as_ordered: 0, sent_back: SentBack { too_small, too_large } }.advice()
 }
 
 test advice_after {
@@ -82,5 +84,6 @@ test "a shopper's vote is that of their latest purchase that has one, whichever 
   var poll = Poll()
   for batch in all.chunks(each(1..=6)) { poll.add_purchases(batch, Period {}) }
 
-  expect poll.count() == (Votes { runs_small: 1, true_to_size: 0, runs_large: 1 }, 1, nobody)
+  votes = Votes { runs_small: 1, true_to_size: 0, runs_large: 1 }
+  expect poll.count() == Counts { votes, kept_as_ordered: 1, sent_back: nobody }
 }
