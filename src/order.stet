@@ -51,6 +51,21 @@ spec fn is_new_pair(order: Order, pair: Pair, model: Str, size: Str, day: Date) 
     and pair.returned is none
 }
 
+// Whether each pair, ordered or a replacement, has this many days from whenever it went out.
+spec fn every_window_lasts(pairs: [Pair], days: Int) -> Bool {
+  every pair in pairs {
+    pair.return_by.day_number() == pair.sent_on.day_number() + days
+  }
+}
+
+// Whether each pair that was ordered has the order's window, from the day of the sale. Unlike
+// `every_window_lasts`, this says when those windows begin, and says nothing of replacements.
+spec fn ordered_windows_run_from_sale(order: Order) -> Bool {
+  every pair in ordered(order.pairs) {
+    is_new_pair(order, pair, pair.model, pair.size, order.sold_on)
+  }
+}
+
 pub fn Order.sell(edit self, model: Str, size: Str) {
   // One pair is added, which goes out on the day of the sale, and nothing else changes.
   claim @pairs.last() is some(sold)
@@ -59,8 +74,8 @@ pub fn Order.sell(edit self, model: Str, size: Str) {
     and is_new_pair(self, sold, model, size, @sold_on)
     and sold.replaces is none
   claim if replacements_are_explained(old @pairs) { replacements_are_explained(@pairs) }
-  claim if has_one_window(old self) { has_one_window(self) }
-  claim if have_window(old @pairs, @return_days) { have_window(@pairs, @return_days) }
+  claim if ordered_windows_run_from_sale(old self) { ordered_windows_run_from_sale(self) }
+  claim if every_window_lasts(old @pairs, @return_days) { every_window_lasts(@pairs, @return_days) }
 
   @pairs.push(Pair { model, size, sent_on: @sold_on, return_by: @last_day_to_return(@sold_on) })
 }
@@ -287,11 +302,11 @@ fn Order.with_only(self, parcels: [Parcel]) -> Order {
     keeps_sale(self, result) and is_matched(result.pairs, parcels)
   }
 
-  claim if succeeds and have_window(@pairs, @return_days) {
-    have_window(result.pairs, @return_days)
+  claim if succeeds and every_window_lasts(@pairs, @return_days) {
+    every_window_lasts(result.pairs, @return_days)
   }
 
-  claim if has_one_window(self) {
+  claim if ordered_windows_run_from_sale(self) {
     after_all(@return_days, ordered(@pairs), in_turn(parcels))
       == if succeeds { some(result.pairs) } else { none }
   }
@@ -300,14 +315,16 @@ fn Order.with_only(self, parcels: [Parcel]) -> Order {
   queue = in_turn(parcels)
   for at, parcel in queue {
     invariant keeps_sale(self, matched) and is_matched(matched.pairs, queue[..at])
-    invariant if have_window(@pairs, @return_days) { have_window(matched.pairs, @return_days) }
+    invariant if every_window_lasts(@pairs, @return_days) {
+      every_window_lasts(matched.pairs, @return_days)
+    }
 
     // The loop applies the returns just as `after_all` does.
-    invariant if has_one_window(self) {
+    invariant if ordered_windows_run_from_sale(self) {
       after_all(@return_days, ordered(@pairs), queue[..at]) == matched.pairs
     }
 
-    proof if has_one_window(self) { is_next_step(self, queue, at, matched.pairs) }
+    proof if ordered_windows_run_from_sale(self) { is_next_step(self, queue, at, matched.pairs) }
     matched.take_back(parcel.model, parcel.size, parcel.slip) catch why {
       fail Refused { parcel, why }
     }
@@ -321,8 +338,8 @@ pub fn Order.add_returns(edit self, new: [Parcel]) {
   claim if fails { self == old self }
   claim if succeeds { is_matched(@pairs, (old self).parcels() + new) }
   claim keeps_sale(old self, self)
-  claim if have_window(old @pairs, @return_days) { have_window(@pairs, @return_days) }
-  claim if succeeds and has_one_window(old self) {
+  claim if every_window_lasts(old @pairs, @return_days) { every_window_lasts(@pairs, @return_days) }
+  claim if succeeds and ordered_windows_run_from_sale(old self) {
     after_all(@return_days, ordered(@pairs), in_turn((old self).parcels() + new)) == @pairs
   }
 
@@ -357,9 +374,9 @@ pub fn Order.cancel_return(edit self, id: Str) {
   }
 
   claim keeps_sale(old self, self)
-  claim if have_window(old @pairs, @return_days) { have_window(@pairs, @return_days) }
+  claim if every_window_lasts(old @pairs, @return_days) { every_window_lasts(@pairs, @return_days) }
 
-  claim if has_one_window(old self) {
+  claim if ordered_windows_run_from_sale(old self) {
     after_all(
       @return_days,
       ordered(@pairs),
@@ -390,7 +407,7 @@ pub fn Order.change_window(edit self, days: ReturnDays) {
   // Every pair has the new window, including replacements and those that have come back.
   claim if succeeds { @return_days == days }
   claim if succeeds and days != old @return_days {
-    have_window(@pairs, days) and is_matched(@pairs, (old self).parcels())
+    every_window_lasts(@pairs, days) and is_matched(@pairs, (old self).parcels())
   }
 
   // Whatever happens, no return is lost, made up or left outside its window.
@@ -401,7 +418,7 @@ pub fn Order.change_window(edit self, days: ReturnDays) {
   claim @id == old @id and @shopper == old @shopper and @sold_on == old @sold_on
   claim differ_only_in_window(ordered(old @pairs), ordered(@pairs))
   claim @window_as_loaded() == (old self).window_as_loaded()
-  claim if has_one_window(old self) { has_one_window(self) }
+  claim if ordered_windows_run_from_sale(old self) { ordered_windows_run_from_sale(self) }
 
   // Even matching afresh could change an order that an early version saved.
   if days == @return_days { return }
@@ -411,12 +428,6 @@ pub fn Order.change_window(edit self, days: ReturnDays) {
     @pairs.map(pair => Pair { ..pair, return_by: changed.last_day_to_return(pair.sent_on) })
   proof same_pairs_were_ordered(@pairs, changed.pairs)
   self = changed.with_only(@parcels()) catch _ { fail WindowTooShort {} }
-}
-
-spec fn have_window(pairs: [Pair], days: Int) -> Bool {
-  every pair in pairs {
-    pair.return_by.day_number() == pair.sent_on.day_number() + days
-  }
 }
 
 spec fn differ_only_in_window(before: [Pair], after: [Pair]) -> Bool {

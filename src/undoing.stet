@@ -8,7 +8,7 @@ part of order
 // an order as `with_only` gives it. The route refuses an id that's in use. Nothing calls this,
 // since it's only here to be proved.
 pub fn deleting_undoes_a_return(sale: Order, earlier: [Parcel], new: Parcel) -> Bool fails nothing {
-  proved require has_one_window(sale),
+  proved require ordered_windows_run_from_sale(sale),
     have_own_ids(earlier),
     earlier.all(each => each.slip.id != new.slip.id)
   claim result
@@ -29,7 +29,7 @@ pub fn deleting_undoes_a_return(sale: Order, earlier: [Parcel], new: Parcel) -> 
   third = in_turn(rest)
 
   prove is_unreturned(sold)
-  prove has_one_window(order) and has_one_window(changed)
+  prove ordered_windows_run_from_sale(order) and ordered_windows_run_from_sale(changed)
   prove ordered(order.pairs) == sold and ordered(changed.pairs) == sold
   proof ranks_itself(earlier)
   proof matching_keeps_rivals_in_order(days, sold, earlier, first, order.pairs, listed, earlier)
@@ -46,13 +46,6 @@ pub fn deleting_undoes_a_return(sale: Order, earlier: [Parcel], new: Parcel) -> 
 
   changed.cancel_return(new.slip.id) catch _ { return false }
   changed == order
-}
-
-// Whether the pairs that were ordered are as `sell` makes them.
-spec fn has_one_window(order: Order) -> Bool {
-  every pair in ordered(order.pairs) {
-    is_new_pair(order, pair, pair.model, pair.size, order.sold_on)
-  }
 }
 
 spec fn have_own_ids(parcels: [Parcel]) -> Bool {
@@ -106,7 +99,7 @@ spec fn close_in_order(pairs: [Pair]) -> Bool {
 }
 
 proof fn windows_close_in_order(order: Order, parcels: [Parcel], pairs: [Pair]) {
-  require has_one_window(order), are_in_turn(parcels)
+  require ordered_windows_run_from_sale(order), are_in_turn(parcels)
   require after_all(order.return_days, ordered(order.pairs), parcels) == pairs
   claim close_in_order(pairs)
   claim every pair in pairs {
@@ -134,7 +127,7 @@ proof fn windows_close_in_order(order: Order, parcels: [Parcel], pairs: [Pair]) 
 
 // What each turn of the loop in `with_only` needs.
 proof fn is_next_step(order: Order, queue: [Parcel], at: Int, pairs: [Pair]) {
-  require has_one_window(order), are_in_turn(queue), 0 <= at < queue.size
+  require ordered_windows_run_from_sale(order), are_in_turn(queue), 0 <= at < queue.size
   require after_all(order.return_days, ordered(order.pairs), queue[..at]) == pairs
   claim close_in_order(pairs)
   claim after_all(order.return_days, ordered(order.pairs), queue[..at + 1])
