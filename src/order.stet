@@ -228,7 +228,7 @@ fn Order.pair_to_take_back(self, model: Str, size: Str, day: Date) -> Size? {
   best
 }
 
-// Says why no pair of this model and size could come back.
+// Says why no pair of this model and size could come back, of those that have gone out so far.
 fn Order.refusal(self, model: Str, size: Str) -> Refusal {
   if not @pairs.any(pair => pair.is_of(model, size)) { return :not_in_order }
   if @pairs.any(pair => pair.is_of(model, size) and pair.returned is none) {
@@ -350,6 +350,9 @@ pub fn Order.add_returns(edit self, new: [Parcel]) {
 fn Order.blame(self, new: [Parcel], stuck: Refused) -> Refused {
   Parcel { model, size, .. } = stuck.parcel
   if new.has(stuck.parcel) {
+    // Matching stopped at this return, so `refusal` didn't see the replacements of later exchanges.
+    // If the saved order has one in this size, it's the return's date that's wrong, and not its
+    // size.
     is_sent_later = stuck.why is :not_in_order and @pairs.any(pair => pair.is_of(model, size))
     return Refused { ..stuck, why: if is_sent_later { :outside_window } else { stuck.why } }
   }
