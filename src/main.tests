@@ -14,19 +14,20 @@ fn date(days: Int) -> Date {
   Date { year: 2027, month: 3, day: 1 }.plus_days(days) else panic("that's a date")
 }
 
+fn month_of(days: Int) -> Text { "{date(days).year_month()}" }
+
+// A pair that went out, and what became of it.
 data Shoe {
   order: Text,
   shopper: Text,
   sold: Int,
   model: Text,
-  size: Int,
+  size: Int,  // its EU number
   last_day: Int,
   sent_by: Text? = none,  // the id of the exchange, if it's a replacement
   reason: Text? = none,
   returned: Int? = none,
 }
-
-fn Shoe.month(self) -> Text { "{date(@sold).year_month()}" }
 
 // ## Making up a history
 
@@ -51,9 +52,10 @@ data History {
   shoes: List<Shoe> = [],
 }
 
-const reasons: List<Text> = [
-  "too_small", "too_large", "changed_mind", "other", "damaged", "wrong_item",
-]
+// The reasons that `sent_back` counts.
+const misfits: List<Text> = ["too_small", "too_large"]
+
+const reasons: List<Text> = misfits + ["changed_mind", "other", "damaged", "wrong_item"]
 
 fn label(edit rng: Rng, size: Int) -> Text {
   if rng.below(2) == 0 { "EU {size}" } else { "US {size - 33}" }
@@ -110,21 +112,61 @@ fn History.set_slips(edit self, order: Str, slips: List<Slip>) -> Bool {
   true
 }
 
-fn History.add_order(edit self, edit rng: Rng) {
-  (order, shopper) = ("{@sales.size.zero_pad(3)}", "shopper {rng.below(25)}")
-  (sold, window) = (-rng.below(75), 1 + rng.below(30))
+// Adds an order for a shoe of each model and size, which is loaded by either of its labels.
+fn History.add_sale(
+  edit self,
+  edit rng: Rng,
+  shopper: Str,
+  sold: Int,
+  window: Int,
+  wanted: [(Text, Int)],
+) -> Sale {
+  order = @next_order_id()
+  var sale = Sale { id: order, shopper, sold_on: "{date(sold)}", return_days: window, lines: [] }
+  for (model, size) in wanted {
+    sale.lines.push(Line { model, size: label(edit rng, size) })
+    @shoes.push(Shoe { order, shopper, sold, model, size, last_day: sold + window })
+  }
 
-  var shoes = List<Shoe>(), size = 40 + rng.below(2)
+  @sales.push(sale)
+  sale
+}
+
+fn History.next_order_id(self) -> Text { "{@sales.size.zero_pad(3)}" }
+
+// Adds a return of the order's shoe with the line's model and label, which has to be out that day.
+fn History.add_slip(
+  edit self,
+  order: Str,
+  line: Line,
+  reason: Str,
+  returned: Int,
+  exchanged_for: Text? = none,
+) {
+  slip = Slip {
+    id: "R{@slips.size}",
+    order,
+    model: line.model,
+    size: line.size,
+    reason,
+    returned_on: "{date(returned)}",
+    exchanged_for,
+  }
+
+  expect @set_slips(order, @slips + [slip])
+}
+
+// One of 25 regular shoppers orders up to three shoes, and returns or exchanges some.
+fn History.add_regular(edit self, edit rng: Rng) {
+  (shopper, sold, window) = ("shopper {rng.below(25)}", -rng.below(75), 1 + rng.below(30))
+
+  var wanted = List<(Text, Int)>(), size = 40 + rng.below(2)
   for _ in 0..=rng.below(3) {
-    model = if rng.below(5) == 0 { "clog" } else { "boot" }
-    shoes.push(Shoe { order, shopper, sold, model, size, last_day: sold + window })
+    wanted.push((if rng.below(5) == 0 { "clog" } else { "boot" }, size))
     size += [0, 1, 1, 1, 2][rng.below(5)]
   }
 
-  lines = shoes.map(shoe => Line { model: shoe.model, size: label(edit rng, shoe.size) })
-  @sales.push(Sale { id: order, shopper, sold_on: "{date(sold)}", return_days: window, lines })
-
-  @shoes.extend(shoes)
+  order = @add_sale(edit rng, shopper, sold, window, wanted).id
 
   var now = sold
   for _ in 0..rng.below(4) {
@@ -135,64 +177,24 @@ fn History.add_order(edit self, edit rng: Rng) {
 
     chosen = can_return[rng.below(can_return.size)]
     reason = reasons[rng.below(reasons.size)]
-    var slip = Slip {
-      id: "R{@slips.size}",
-      order,
-      model: chosen.model,
-      size: label(edit rng, chosen.size),
-      reason,
-      returned_on: "{date(now)}",
-    }
-
-    if rng.below(3) == 0 {
-      new_size = 40 + rng.below(4)
-      slip.exchanged_for = label(edit rng, new_size)
-    }
-
-    expect @set_slips(order, @slips + [slip])
+    line = Line { model: chosen.model, size: label(edit rng, chosen.size) }
+    new_size = if rng.below(3) == 0 { some(40 + rng.below(4)) } else { none }
+    @add_slip(order, line, reason, now, exchanged_for: new_size.map(new => label(edit rng, new)))
   }
 }
 
 // A new shopper orders a 41 and a 42, and sends one back.
 fn History.add_voter(edit self, edit rng: Rng, model: Str, unwanted: Int) {
-  (order, sold) = ("{@sales.size.zero_pad(3)}", -rng.below(75))
-  shopper = "voter {order}"
-  lines = [41, 42].map(size => Line { model, size: label(edit rng, size) })
-  @sales.push(Sale { id: order, shopper, sold_on: "{date(sold)}", return_days: 14, lines })
-
-  id = "R{@slips.size}"
-  @slips.push(Slip {
-    id,
-    order,
-    model,
-    size: label(edit rng, unwanted),
-    reason: "other",
-    returned_on: "{date(sold)}",
-  })
-
-  for size in [41, 42] {
-    shoe = Shoe { order, shopper, sold, model, size, last_day: sold + 14 }
-    @shoes.push(
-      if size == unwanted { Shoe { ..shoe, reason: "other", returned: sold } } else { shoe }
-    )
-  }
+  (shopper, sold) = ("voter {@next_order_id()}", -rng.below(75))
+  sale = @add_sale(edit rng, shopper, sold, window: 14, [(model, 41), (model, 42)])
+  @add_slip(sale.id, Line { model, size: label(edit rng, unwanted) }, "other", returned: sold)
 }
 
 // A new shopper orders a 41, sends it back, and buys nothing else.
 fn History.add_returner(edit self, edit rng: Rng, model: Str, reason: Str) {
-  (order, sold) = ("{@sales.size.zero_pad(3)}", -rng.below(75))
-  (shopper, size) = ("returner {order}", label(edit rng, 41))
-  (id, on) = ("R{@slips.size}", "{date(sold)}")
-  @sales.push(Sale {
-    id: order,
-    shopper,
-    sold_on: on,
-    return_days: 14,
-    lines: [Line { model, size }],
-  })
-
-  @shoes.push(Shoe { order, shopper, sold, model, size: 41, last_day: sold + 14 })
-  expect @set_slips(order, @slips + [Slip { id, order, model, size, reason, returned_on: on }])
+  (shopper, sold) = ("returner {@next_order_id()}", -rng.below(75))
+  sale = @add_sale(edit rng, shopper, sold, window: 14, [(model, 41)])
+  @add_slip(sale.id, sale.lines[0], reason, returned: sold)
 }
 
 // A new shopper orders one or two boots at a time, and sends back most of all but one order. Some
@@ -205,31 +207,14 @@ fn History.add_reorderer(edit self, edit rng: Rng) {
   for nth in 0..orders {
     if sold > -3 { break }
 
-    (order, window, first) =
-      ("{@sales.size.zero_pad(3)}", [3, 14, 40][rng.below(3)], 40 + rng.below(3))
-    sizes: List<Int> = if rng.below(4) > 0 { [first] } else { [first, first + 1 + rng.below(2)] }
-    lines = sizes.map(size => Line { size: label(edit rng, size) })
-    @sales.push(Sale { id: order, shopper, sold_on: "{date(sold)}", return_days: window, lines })
-    @shoes.extend(sizes.map(size => Shoe {
-      order,
-      shopper,
-      sold,
-      model: "boot",
-      size,
-      last_day: sold + window,
-    }))
+    (window, first) = ([3, 14, 40][rng.below(3)], 40 + rng.below(3))
+    var wanted: List<(Text, Int)> = [("boot", first)]
+    if rng.below(4) == 0 { wanted.push(("boot", first + 1 + rng.below(2))) }
+    sale = @add_sale(edit rng, shopper, sold, window, wanted)
 
-    for line in lines {
+    for line in sale.lines {
       if rng.below(8) < if nth == favorite { 6 } else { 1 } { continue }
-      slip = Slip {
-        id: "R{@slips.size}",
-        order,
-        size: line.size,
-        reason: reasons[rng.below(reasons.size)],
-        returned_on: "{date(sold + rng.below(3))}",
-      }
-
-      expect @set_slips(order, @slips + [slip])
+      @add_slip(sale.id, line, reasons[rng.below(reasons.size)], returned: sold + rng.below(3))
     }
 
     sold += [0, 1, 5, 5, 30, 31, 32][rng.below(7)]
@@ -238,7 +223,7 @@ fn History.add_reorderer(edit self, edit rng: Rng) {
 
 fn random_history(edit rng: Rng) -> History {
   var history = History {}
-  for _ in 0..100 { history.add_order(edit rng) }
+  for _ in 0..100 { history.add_regular(edit rng) }
   for _ in 0..25 { history.add_reorderer(edit rng) }
 
   // Those orders lean neither way, so add enough that do for a model to be near having advice.
@@ -247,7 +232,7 @@ fn random_history(edit rng: Rng) -> History {
     unwanted = 41 + rng.below(2)
     for _ in 0..rng.below(30) { history.add_voter(edit rng, model, unwanted) }
 
-    reason = reasons[rng.below(2)]
+    reason = misfits[rng.below(misfits.size)]
     for _ in 0..rng.below(20) { history.add_returner(edit rng, model, reason) }
   }
 
@@ -279,11 +264,11 @@ fn expect_row(reply: Reply, row: Int, shoes: [Shoe], today: Int) {
 
 fn expect_months(reader: TestClient, query: Str, shoes: [Shoe], today: Int) {
   reply = reader.get("/rates/by-month?{query}")
-  months = Set.of(shoes.map(shoe => shoe.month())).keys().sorted()
+  months = Set.of(shoes.map(shoe => month_of(shoe.sold))).keys().sorted()
   expect reply.int_at("items.size") == months.size
   for row, month in months {
     expect reply.text_at("items.{row}.month") == month
-    expect_row(reply, row, shoes.filter(shoe => shoe.month() == month), today)
+    expect_row(reply, row, shoes.filter(shoe => month_of(shoe.sold) == month), today)
   }
 }
 
@@ -303,12 +288,31 @@ fn distance_from_first(chart: [ChartRow], halves: Int) -> Int {
   panic("a sold size is on its chart")
 }
 
+// A shoe, as evidence about fit.
+data Fitting {
+  sold: Int,
+  position: Int,      // how far up its size is, on the chart as that is now
+  was_ordered: Bool,  // false for a replacement, or once its order has joined an earlier purchase
+  reason: Text?,
+  returned: Int?,
+}
+
+fn fitting_of(shoe: Shoe, chart: [ChartRow]) -> Fitting {
+  Fitting {
+    sold: shoe.sold,
+    position: distance_from_first(chart, 2 * shoe.size),
+    was_ordered: shoe.sent_by is none,
+    reason: shoe.reason,
+    returned: shoe.returned,
+  }
+}
+
 data Voted { kind: Text, distance: Int = 0 }
 
-fn vote(shoes: [Shoe]) -> Voted? {
-  kept = Set.of(shoes.filter(shoe => shoe.reason is none).map(shoe => shoe.size)).keys()
+fn vote(shoes: [Fitting]) -> Voted? {
+  kept = Set.of(shoes.filter(shoe => shoe.reason is none).map(shoe => shoe.position)).keys()
   ordered =
-    Set.of(shoes.filter(shoe => shoe.sent_by is none).map(shoe => shoe.size)).keys().sorted()
+    Set.of(shoes.filter(shoe => shoe.was_ordered).map(shoe => shoe.position)).keys().sorted()
   if kept.size != 1 { return none }
   for i in 1..ordered.size {
     if ordered[i] - ordered[i - 1] > whole_size { return none }
@@ -317,37 +321,38 @@ fn vote(shoes: [Shoe]) -> Voted? {
   side = (kept[0] - (ordered[0] + ordered[ordered.size - 1]) / 2).sign()
   unwanted =
     shoes.filter(shoe => shoe.reason is some(why) and why != "damaged" and why != "wrong_item")
-  if side > 0 and unwanted.any(shoe => shoe.size < kept[0]) {
-    nearest = ordered.last_where(size => size < kept[0]) else panic("it's above the middle")
+  if side > 0 and unwanted.any(shoe => shoe.position < kept[0]) {
+    nearest = ordered.last_where(each => each < kept[0]) else panic("it's above the middle")
     return Voted { kind: "runs_small", distance: kept[0] - nearest }
   }
 
-  if side < 0 and unwanted.any(shoe => shoe.size > kept[0]) {
-    nearest = ordered.first_where(size => size > kept[0]) else panic("it's below the middle")
+  if side < 0 and unwanted.any(shoe => shoe.position > kept[0]) {
+    nearest = ordered.first_where(each => each > kept[0]) else panic("it's below the middle")
     return Voted { kind: "runs_large", distance: nearest - kept[0] }
   }
 
-  if side == 0 and unwanted.any(shoe => shoe.size != kept[0]) {
+  if side == 0 and unwanted.any(shoe => shoe.position != kept[0]) {
     return Voted { kind: "true_to_size" }
   }
 
   none
 }
 
-fn is_kept_as_ordered(shoes: [Shoe]) -> Bool {
-  kept = Set.of(shoes.filter(shoe => shoe.reason is none).map(shoe => shoe.size))
-  ordered = Set.of(shoes.filter(shoe => shoe.sent_by is none).map(shoe => shoe.size))
+fn is_kept_as_ordered(shoes: [Fitting]) -> Bool {
+  kept = Set.of(shoes.filter(shoe => shoe.reason is none).map(shoe => shoe.position))
+  ordered = Set.of(shoes.filter(shoe => shoe.was_ordered).map(shoe => shoe.position))
   ordered.size == 1 and kept == ordered
 }
 
-fn sent_back_as(shoes: [Shoe]) -> Text? {
-  reasons[..2].first_where(reason => shoes.all(shoe => shoe.reason == reason))
+fn sent_back_as(shoes: [Fitting]) -> Text? {
+  misfits.first_where(reason => shoes.all(shoe => shoe.reason == reason))
 }
 
 // Returns one shopper's purchases of one model, from the earliest on.
-fn purchases_in(shoes: [Shoe], today: Int) -> List<List<Shoe>> {
-  closed =
-    shoes.filter(shoe => shoes.all(other => other.order != shoe.order or other.last_day < today))
+fn purchases_in(shoes: [Shoe], chart: [ChartRow], today: Int) -> List<List<Fitting>> {
+  closed = shoes
+    .filter(shoe => shoes.all(other => other.order != shoe.order or other.last_day < today))
+    .map(shoe => fitting_of(shoe, chart))
   days = Set.of(closed.map(shoe => shoe.sold)).keys().sorted()
 
   orders = days.map(sold => closed.filter(shoe => shoe.sold == sold))
@@ -355,11 +360,14 @@ fn purchases_in(shoes: [Shoe], today: Int) -> List<List<Shoe>> {
 }
 
 // Joins each group to the one just before it, if `joins` says to.
-fn joined(groups: [List<Shoe>], joins: fn([Shoe], [Shoe]) -> Bool) -> List<List<Shoe>> {
-  var purchases = List<List<Shoe>>()
+fn joined(groups: [List<Fitting>], joins: fn([Fitting], [Fitting]) -> Bool) -> List<List<Fitting>> {
+  var purchases = List<List<Fitting>>()
   for group in groups {
     if purchases.last() is some(last) and joins(group, last) {
-      purchases[purchases.size - 1].extend(group.map(shoe => Shoe { ..shoe, sent_by: "joining" }))
+      purchases[purchases.size - 1].extend(group.map(shoe => Fitting {
+        ..shoe,
+        was_ordered: false,
+      }))
     } else {
       purchases.push(group)
     }
@@ -368,23 +376,23 @@ fn joined(groups: [List<Shoe>], joins: fn([Shoe], [Shoe]) -> Bool) -> List<List<
   purchases
 }
 
-fn is_near(later: [Shoe], purchase: [Shoe]) -> Bool {
-  ordered = later.filter(shoe => shoe.sent_by is none).map(shoe => shoe.size).sorted()
+fn is_near(later: [Fitting], purchase: [Fitting]) -> Bool {
+  ordered = later.filter(shoe => shoe.was_ordered).map(shoe => shoe.position).sorted()
   for i in 1..ordered.size {
     if ordered[i] - ordered[i - 1] > whole_size { return false }
   }
 
-  purchase.any(shoe => ordered.any(size => (size - shoe.size).abs() <= whole_size))
+  purchase.any(shoe => ordered.any(each => (each - shoe.position).abs() <= whole_size))
 }
 
-fn is_reorder(order: [Shoe], purchase: [Shoe]) -> Bool {
+fn is_reorder(order: [Fitting], purchase: [Fitting]) -> Bool {
   returns = purchase.filter_map(shoe => shoe.returned)
   returns.size == purchase.size
     and returns.any(returned => order[0].sold <= returned + 30)
     and is_near(order, purchase)
 }
 
-fn is_second_try(later: [Shoe], purchase: [Shoe]) -> Bool {
+fn is_second_try(later: [Fitting], purchase: [Fitting]) -> Bool {
   later.all(shoe => shoe.returned is not none)
     and purchase.any(shoe => shoe.returned is none)
     and later[0].sold <= purchase[0].sold + 30
@@ -404,16 +412,13 @@ fn History.survey(
   from: Str = "0000",
   to: Str = "9999",
 ) -> Survey {
-  // From here on, a shoe's size is how far up it is on the chart as that is now.
   chart = @chart_of(listing)
-  shoes = @shoes
-    .filter(shoe => shoe.model == listing.model)
-    .map(shoe => Shoe { ..shoe, size: distance_from_first(chart, 2 * shoe.size) })
+  shoes = @shoes.filter(shoe => shoe.model == listing.model)
 
   var survey = Survey {}
   for shopper in Set.of(shoes.map(shoe => shoe.shopper)) {
-    purchases = purchases_in(shoes.filter(shoe => shoe.shopper == shopper), today)
-      .filter(each => from <= each[0].month() <= to)
+    purchases = purchases_in(shoes.filter(shoe => shoe.shopper == shopper), chart, today)
+      .filter(each => from <= month_of(each[0].sold) <= to)
     if purchases.filter_map(each => vote(each)).last() is some(latest) {
       survey.votes.push(latest)
     } else if purchases.any(each => is_kept_as_ordered(each)) {
@@ -469,7 +474,7 @@ fn expect_advice(reply: Reply, survey: Survey) {
   expect reply.int_at("kept_as_ordered") == survey.kept_as_ordered
   expect json.decode<Text?>(reply.json_at("advice")) == advice_from(survey)
   expect reply.json_at("by") == by_from(survey)
-  for reason in reasons[..2] {
+  for reason in misfits {
     expect reply.int_at("sent_back.{reason}") == survey.sent_back.count(each => each == reason)
   }
 }
@@ -515,7 +520,7 @@ fn History.expect_reports(self, viewer: Viewer, today: Int) {
     expect by_size.int_at("items.size") == @chart_of(listing).size
     for i, halves in @chart_of(listing).map(each => each.halves) {
       expect by_size.text_at("items.{i}.size") == size_name(halves)
-      wanted = shoes.filter(shoe => 2 * shoe.size == halves and shoe.month() == "2027-01")
+      wanted = shoes.filter(shoe => 2 * shoe.size == halves and month_of(shoe.sold) == "2027-01")
       expect_row(by_size, i, wanted, today)
     }
   }
